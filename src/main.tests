@@ -1,0 +1,48 @@
+// These tests run the real server beside an empty database, on a simulated network and clock.
+import json
+import keys { FakeKeys }
+import tasks
+import server/db { Schema }
+import server/scenarios {
+  Reply, TestClient, anonymous, as_user, becomes_true, day, kill, start, wait,
+}
+import server/test_db
+
+with scenarios
+
+const admin_token: Str = "the admin's token for tests"
+
+// The test database accepts any client, so its password is empty.
+with Keys, KeyChecks =
+  FakeKeys.with_keys([("DATABASE_URL", "".bytes), ("ADMIN_TOKEN", admin_token.bytes)])
+
+fn with_server(scene: fn()) { test_db.run(main, database.Migrations.steps, scene) }
+
+fn with_token(name: Str, token: Str) -> TestClient {
+  as_user(name).with_header("authorization", "Bearer {token}")
+}
+
+fn admin() -> TestClient { with_token("admin", admin_token) }
+
+data Person { id: Int, http: TestClient }
+
+fn add_person(name: Str, role: Role) -> Person {
+  body = json.object().text("name", name).text("role", role.name).finish()
+  id = admin().post("/accounts", body).int_at("id")
+  Person { id, http: with_token(name, admin().post("/accounts/{id}/token", "").text_at("token")) }
+}
+
+// ## Accounts
+
+test "only supervisors hand out tokens, and a new token ends the last one" {
+  with_server(() => {
+    (asha, acme) = (add_person("asha", :analyst), add_person("acme", :client))
+    expect asha.http.get("/accounts").text_at("items.2.role") == "client"
+    expect acme.http.get("/accounts").status() == 403
+    expect anonymous().get("/accounts").status() == 401
+    expect asha.http.post("/accounts", `{"name":"me","role":"supervisor"}`).status() == 403
+    expect asha.http.post("/accounts/1/token", "").status() == 403
+    expect admin().post("/accounts/{asha.id}/token", "").status() == 201
+    expect asha.http.get("/accounts").status() == 401
+  })
+}
