@@ -41,6 +41,10 @@ pub fn sign_in(request: http.SignInRequest, admin_token: keys.Key) -> auth.SignI
   })
 }
 
+pub fn account_id(user: SignedIn<Text>) -> Int {
+  user.id.to_int() else panic("sign_in only gives out the ids of accounts")
+}
+
 // ## Tables
 
 pub type Accounts {}
@@ -49,3 +53,10 @@ Accounts is tables.Shared { name = "account" }
 pub fn accounts(_: Staff<Text>) -> sql.Rows<Accounts> { Accounts.rows().read_only() }
 
 pub fn accounts_to_manage(_: Supervisor) -> sql.Writable<Accounts, sql.Everyone> { Accounts.rows() }
+
+pub type LimitRows {}
+LimitRows is tables.Shared { name = "limits" }
+
+pub fn limits(_: Staff<Text>) -> sql.Rows<LimitRows> { LimitRows.rows().read_only() }
+
+pub fn limits_to_set(_: Supervisor) -> sql.Writable<LimitRows, sql.Everyone> { LimitRows.rows() }

@@ -22,5 +22,20 @@ pub Migrations is db.Schema {
         insert into account (name, role) values ('admin', 'supervisor')
         """,
     ),
+    db.step(
+      "create_limits",
+      """
+        create table limits (
+          id bigserial primary key,
+          min_draw_ul bigint not null,
+          tube_capacity_ul bigint not null,
+          tube_residue_ul bigint not null,
+          bottle_residue_ul bigint not null,
+          set_by bigint not null references account,
+          set_at timestamptz not null default now());
+        insert into limits (min_draw_ul, tube_capacity_ul, tube_residue_ul, bottle_residue_ul, set_by)
+        values (10, 10000, 50, 200, 1)
+        """,
+    ),
   ]
 }

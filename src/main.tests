@@ -46,3 +46,26 @@ test "only supervisors hand out tokens, and a new token ends the last one" {
     expect asha.http.get("/accounts").status() == 401
   })
 }
+
+// ## Limits
+
+fn set_limits(by: TestClient, min_draw: Int, capacity: Int = 10_000, residue: Int = 50) -> Reply {
+  body = json.object()
+    .put("min_draw_ul", min_draw)
+    .put("tube_capacity_ul", capacity)
+    .put("tube_residue_ul", residue)
+    .put("bottle_residue_ul", 200)
+  by.put("/limits", body.finish())
+}
+
+test "only a supervisor sets the limits, and they have to leave room for a dilution" {
+  with_server(() => {
+    asha = add_person("asha", :analyst).http
+    expect asha.get("/limits").int_at("min_draw_ul") == 10
+    expect set_limits(asha, 20).status() == 403
+    expect set_limits(admin(), 0).status() == 400
+    expect set_limits(admin(), 20, capacity: 89).status() == 400
+    expect set_limits(admin(), 20, capacity: 90).status() == 200
+    expect asha.get("/limits").int_at("min_draw_ul") == 20
+  })
+}
