@@ -4,6 +4,7 @@ import error
 import json { Json }
 import sql { Row }
 import ./measures { BenchVolume, Container, Limits, Volume, max_volume }
+import ./steps { Draw, Step }
 import ./strength { Strength, neat }
 
 pub type Level = Int where 0 <= it <= max_volume
@@ -109,4 +110,141 @@ fn position_of(tube: Int, tubes: [Tube]) -> Size {
   }
 
   tube - 1
+}
+
+// ## Tests
+
+pub fn Bench.add_test(edit self, volume_ul: BenchVolume, strength: Strength) {
+  @tests.push(Test { volume_ul, strength })
+}
+
+pub fn Bench.cancel(edit self, test: Int) {
+  @tests[pending_position(test, @tests)].status = :canceled
+}
+
+fn pending_position(test: Int, tests: [Test]) -> Size {
+  if not (1 <= test <= tests.size) {
+    fail error.conflict("This sample has no test {test}.", code: "no_such_test")
+  }
+
+  status = tests[test - 1].status
+  if status != :pending {
+    fail error.conflict("Test {test} is {status}.", code: "not_pending")
+  }
+
+  test - 1
+}
+
+// ## Steps
+
+// Carries out the step, or fails and changes nothing. Recorded steps and planned ones both have to
+// get through here.
+pub fn Bench.perform(edit self, step: Step) {
+  var tubes = copy @tubes
+  liquid = draw_all(edit tubes, step.draws(), @held(), @limits)
+  match step {
+    :portion(portion) => fill(edit tubes, liquid, portion.new_tube, @limits)
+    :dilution(dilution) => {
+      diluted = dilute(liquid, dilution.diluent_ul, @limits)
+      if dilution.strength is some(expected) and expected != diluted.strength {
+        Strength { numerator, denominator } = diluted.strength
+        fail error.conflict("That makes {numerator}/{denominator}.", code: "wrong_strength")
+      }
+
+      fill(edit tubes, diluted, dilution.new_tube, @limits)
+    }
+    :run(run) => use_in_test(edit @tests, run.test, liquid)
+  }
+
+  @tubes = tubes
+}
+
+// What's in the pipette, on its way to a tube or a test.
+data Liquid { strength: Strength, volume_ul: Int }
+
+fn draw_all(edit tubes: List<Tube>, draws: [Draw], held: [Level], limits: Limits) -> Liquid {
+  require not draws.is_empty(), held.size == tubes.size
+
+  strength = tubes[position_of(draws[0].tube, tubes)].strength
+  var volume_ul = 0
+  for draw in draws {
+    at = position_of(draw.tube, tubes)
+    if tubes[at].strength != strength {
+      fail error.conflict("Only tubes of one strength can be pooled.", code: "mixed_strengths")
+    }
+
+    draw_from(edit tubes[at], draw, held[at], limits)
+    volume_ul += draw.volume_ul
+  }
+
+  Liquid { strength, volume_ul }
+}
+
+fn draw_from(edit tube: Tube, draw: Draw, held: Level, limits: Limits) {
+  check_measurable(draw.volume_ul, limits)
+  reachable = tube.reachable(limits)
+  if draw.volume_ul > reachable {
+    fail error.conflict(
+      "A pipette can only get {reachable} uL out of tube {draw.tube}.",
+      code: "not_enough",
+    )
+  }
+
+  if draw.volume_ul > reachable - held {
+    fail error.conflict(
+      "Tube {draw.tube} holds {held} uL of the retest reserve, which a supervisor has to release.",
+      code: "reserved",
+    )
+  }
+
+  tube.volume_ul -= draw.volume_ul
+}
+
+fn check_measurable(volume_ul: Volume, limits: Limits) {
+  if volume_ul < limits.min_draw_ul {
+    fail error.conflict("A pipette can't measure under {limits.min_draw_ul} uL.", code: "too_small")
+  }
+}
+
+fn dilute(liquid: Liquid, diluent_ul: Volume, limits: Limits) -> Liquid {
+  require liquid.volume_ul >= 1
+
+  check_measurable(diluent_ul, limits)
+  volume_ul = fitting_a_tube(liquid.volume_ul + diluent_ul, limits)
+  strength = liquid.strength.times(Strength(liquid.volume_ul, volume_ul))
+    else fail error.conflict("That strength's fraction is too long to keep.", code: "too_fine")
+  Liquid { strength, volume_ul }
+}
+
+fn fitting_a_tube(volume_ul: Int, limits: Limits) -> BenchVolume {
+  require volume_ul >= 1
+
+  if volume_ul > limits.tube_capacity_ul {
+    fail error.conflict("A tube only holds {limits.tube_capacity_ul} uL.", code: "overfull")
+  }
+
+  volume_ul
+}
+
+fn fill(edit tubes: List<Tube>, liquid: Liquid, expected_number: Int?, limits: Limits) {
+  volume_ul = fitting_a_tube(liquid.volume_ul, limits)
+  number = tubes.size + 1
+  if expected_number is some(expected) and expected != number {
+    fail error.conflict("The next tube is number {number}.", code: "wrong_tube")
+  }
+
+  tubes.push(Tube { container: :tube, strength: liquid.strength, volume_ul })
+}
+
+fn use_in_test(edit tests: List<Test>, number: Int, liquid: Liquid) {
+  edit test = tests[pending_position(number, tests)]
+  if liquid.strength != test.strength {
+    fail error.conflict("Test {number} needs another strength.", code: "wrong_strength")
+  }
+
+  if liquid.volume_ul < test.volume_ul {
+    fail error.conflict("Test {number} needs {test.volume_ul} uL.", code: "too_little")
+  }
+
+  test.status = :done
 }
