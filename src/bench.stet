@@ -34,7 +34,54 @@ pub fn Bench.new(
   Bench { limits, reserve_ul, tubes, tests }
 }
 
+// ## Terms for the claims
+
 pub spec fn total(tubes: [Tube]) -> Int { tubes.sum(tube => tube.volume_ul) }
+
+spec fn drawn(draws: [Draw]) -> Int { draws.sum(draw => draw.volume_ul) }
+
+spec fn residue_of(tube: Tube, limits: Limits) -> Int {
+  if tube.container == :bottle { limits.bottle_residue_ul } else { limits.tube_residue_ul }
+}
+
+// The undiluted product that a pipette could get for a retest.
+spec fn retestable_in(tube: Tube, limits: Limits) -> Int {
+  spare = tube.volume_ul - residue_of(tube, limits)
+  if tube.strength.numerator == tube.strength.denominator and spare >= limits.min_draw_ul {
+    spare
+  } else {
+    0
+  }
+}
+
+pub spec fn retestable(tubes: [Tube], limits: Limits) -> Int {
+  tubes.sum(tube => retestable_in(tube, limits))
+}
+
+pub spec fn is_measurable(step: Step, limits: Limits) -> Bool {
+  every draw in step.draws() { draw.volume_ul >= limits.min_draw_ul }
+    and if step is :dilution(dilution) { dilution.diluent_ul >= limits.min_draw_ul }
+}
+
+spec fn only_gives_what_is_free(
+  before: [Tube],
+  after: [Tube],
+  held: [Level],
+  limits: Limits,
+) -> Bool {
+  held.size == before.size <= after.size and every at in 0..before.size {
+    after[at].strength == before[at].strength
+      and after[at].container == before[at].container
+      and (after[at].volume_ul == before[at].volume_ul
+        or residue_of(before[at], limits) + held[at] <= after[at].volume_ul < before[at].volume_ul)
+  }
+}
+
+// The tube's volume times its strength equals `drawn_ul` times the source's strength.
+spec fn is_diluted_from(tube: Tube, source: Strength, drawn_ul: Int) -> Bool {
+  tube.volume_ul * tube.strength.numerator * source.denominator
+    == drawn_ul * source.numerator * tube.strength.denominator
+}
 
 // ## The reserve
 
@@ -47,8 +94,18 @@ fn Tube.reachable(self, limits: Limits) -> Level {
 // Returns how much of the reserve each tube holds. It's kept in the oldest undiluted tubes, so it
 // starts in the first bottle, and moves on only if that's spilled. Each part can be pipetted.
 pub fn Bench.held(self) -> List<Level> {
+  claim result.size == @tubes.size
+  claim every at in 0..@tubes.size {
+    result[at] == 0 or @limits.min_draw_ul <= result[at] <= retestable_in(@tubes[at], @limits)
+  }
+
+  claim result.sum() >= min(@reserve_ul, retestable(@tubes, @limits))
+
   var held = List<Level>(), left: Int = @reserve_ul
-  for tube in @tubes {
+  for at, tube in @tubes {
+    invariant held.size == at and left == @reserve_ul - held.sum()
+    invariant left <= 0 or held.sum() == retestable(@tubes[..at], @limits)
+
     part: Level = if left > 0 and tube.strength.is_neat() {
       min(max(left, @limits.min_draw_ul), tube.reachable(@limits))
     } else {
@@ -140,6 +197,50 @@ fn pending_position(test: Int, tests: [Test]) -> Size {
 // Carries out the step, or fails and changes nothing. Recorded steps and planned ones both have to
 // get through here.
 pub fn Bench.perform(edit self, step: Step) {
+  claim if fails { self == old self }
+  claim @limits == old @limits
+
+  // Volumes balance.
+  claim if succeeds {
+    total(@tubes)
+      == total(old @tubes)
+        + step.diluent_ul()
+        - if step is :run(_) { drawn(step.draws()) } else { 0 }
+  }
+
+  // Everything can be measured, and each tube keeps its residue and its part of the reserve.
+  claim if succeeds { is_measurable(step, @limits) }
+  claim if succeeds {
+    only_gives_what_is_free(old @tubes, @tubes, (old self).held(), @limits)
+  }
+
+  // Whichever tubes are said to hold the reserve, a retest can still have it.
+  claim retestable(@tubes, @limits) >= min(@reserve_ul, retestable(old @tubes, @limits))
+
+  // A new tube isn't overfull, and has exactly the product that went into it.
+  claim if succeeds and step is not :run(_) {
+    @tubes.size == old @tubes.size + 1
+      and @tubes[@tubes.size - 1].volume_ul == drawn(step.draws()) + step.diluent_ul()
+      and @tubes[@tubes.size - 1].volume_ul <= @limits.tube_capacity_ul
+      and every draw in step.draws() {
+        is_diluted_from(
+          @tubes[@tubes.size - 1],
+          (old @tubes)[draw.tube - 1].strength,
+          drawn(step.draws()),
+        )
+      }
+  }
+
+  // A test is run once, on enough liquid of its own strength.
+  claim if succeeds and step is :run(run) {
+    (old @tests)[run.test - 1].status == :pending
+      and @tests[run.test - 1].status == :done
+      and drawn(run.draws) >= @tests[run.test - 1].volume_ul
+      and every draw in run.draws {
+        (old @tubes)[draw.tube - 1].strength == @tests[run.test - 1].strength
+      }
+  }
+
   var tubes = copy @tubes
   liquid = draw_all(edit tubes, step.draws(), @held(), @limits)
   match step {
@@ -164,6 +265,17 @@ data Liquid { strength: Strength, volume_ul: Int }
 
 fn draw_all(edit tubes: List<Tube>, draws: [Draw], held: [Level], limits: Limits) -> Liquid {
   require not draws.is_empty(), held.size == tubes.size
+  claim tubes.size == old tubes.size
+  claim if succeeds {
+    result.volume_ul == drawn(draws)
+      and total(tubes) == total(old tubes) - drawn(draws)
+      and only_gives_what_is_free(old tubes, tubes, held, limits)
+      and every draw in draws {
+        draw.volume_ul >= limits.min_draw_ul
+          and 1 <= draw.tube <= tubes.size
+          and (old tubes)[draw.tube - 1].strength == result.strength
+      }
+  }
 
   strength = tubes[position_of(draws[0].tube, tubes)].strength
   var volume_ul = 0
