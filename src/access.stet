@@ -5,7 +5,8 @@ import json { Json }
 import keys
 import sql { Row }
 import server/auth
-import server/http { MaybeStaff, SignedIn, Staff }
+import server/http { SignedIn }
+import server/row_ids
 import server/tables
 import server/verbs
 
@@ -17,8 +18,28 @@ pub type Role = client | analyst | supervisor
 pub Role is Json
 pub Role is Row
 
-pub type Supervisor = verbs.HasRole<Text, 2>
-expect Int(Role.supervisor) == 2
+// An analyst or a supervisor.
+pub check Staff { pub readonly id: Int }
+
+pub Staff is verbs.Caller<Text> {
+  checks = ["staff"]
+  role = Int(Role.analyst)
+
+  fn admit(take by: SignedIn<Text>, _given: (), edit _tx: verbs.NoDatabase) -> Staff {
+    Staff { id: account_id(by) }
+  }
+}
+
+pub check Supervisor { pub readonly staff: Staff }
+
+pub Supervisor is verbs.Caller<Text> {
+  checks = ["staff", "supervisor"]
+  role = Int(Role.supervisor)
+
+  fn admit(take by: SignedIn<Text>, _given: (), edit _tx: verbs.NoDatabase) -> Supervisor {
+    Supervisor { staff: Staff { id: account_id(by) } }
+  }
+}
 
 // The first migration adds this account, which is a supervisor's.
 const admin_id: Str = "1"
@@ -41,7 +62,7 @@ pub fn sign_in(request: http.SignInRequest, admin_token: keys.Key) -> auth.SignI
   })
 }
 
-pub fn account_id(user: SignedIn<Text>) -> Int {
+fn account_id(user: SignedIn<Text>) -> Int {
   user.id.to_int() else panic("sign_in only gives out the ids of accounts")
 }
 
@@ -50,13 +71,39 @@ pub fn account_id(user: SignedIn<Text>) -> Int {
 pub type Accounts {}
 Accounts is tables.Shared { name = "account" }
 
-pub fn accounts(_: Staff<Text>) -> sql.Rows<Accounts> { Accounts.rows().read_only() }
+pub fn accounts(_: Staff) -> sql.Rows<Accounts> { Accounts.rows().read_only() }
 
 pub fn accounts_to_manage(_: Supervisor) -> sql.Writable<Accounts, sql.Everyone> { Accounts.rows() }
 
 pub type LimitRows {}
 LimitRows is tables.Shared { name = "limits" }
 
-pub fn limits(_: Staff<Text>) -> sql.Rows<LimitRows> { LimitRows.rows().read_only() }
+pub fn limits(_: Staff) -> sql.Rows<LimitRows> { LimitRows.rows().read_only() }
 
 pub fn limits_to_set(_: Supervisor) -> sql.Writable<LimitRows, sql.Everyone> { LimitRows.rows() }
+
+pub type Samples {}
+Samples is tables.Shared { name = "sample" }
+
+pub Samples is row_ids.Table {
+  Key = Int
+  fn column() -> row_ids.Column { Samples.whole().ids_in("id") }
+}
+
+pub fn samples(_: Staff) -> sql.Writable<Samples, sql.Everyone> { Samples.rows() }
+
+// Staff see every sample, and a client only their own.
+pub fn visible_samples(user: SignedIn<Text>) -> sql.Rows<Samples> {
+  all = Samples.rows().read_only()
+  if user.role >= Int(Role.analyst) { all } else { all.where("client_id = {account_id(user)}") }
+}
+
+pub type Entries {}
+Entries is tables.Shared { name = "entry" }
+
+pub fn entries(_: Staff) -> sql.Writable<Entries, sql.Everyone> { Entries.rows() }
+
+pub type Tubes {}
+Tubes is tables.Shared { name = "tube" }
+
+pub fn tubes(_: Staff) -> sql.Writable<Tubes, sql.Everyone> { Tubes.rows() }

@@ -3,11 +3,11 @@ import json { Json }
 import sql { Row }
 import server/auth
 import server/db { Tx }
-import server/http { Created, Staff }
+import server/http { Created }
 import server/owned
 import server/row
 import server/verbs { Verbs }
-import ./access { Role, Supervisor }
+import ./access { Role, Staff, Supervisor }
 
 pub fn add_routes(edit router: http.Router<Text>) {
   router.read("GET /accounts", list_accounts)
@@ -21,7 +21,7 @@ type Name = Text where 1 <= it.char_count() <= 100
 
 data Account is Json, Row { id: Int, name: Text, role: Role }
 
-fn list_accounts(staff: Staff<Text>, paging: owned.Wanted<100>) -> db.Page<Account> {
+fn list_accounts(staff: Staff, paging: owned.Wanted<100>) -> db.Page<Account> {
   db.page<Account>(access.accounts(staff), "id", paging.page())
 }
 

@@ -37,5 +37,35 @@ pub Migrations is db.Schema {
         values (10, 10000, 50, 200, 1)
         """,
     ),
+    db.step(
+      "create_sample",
+      """
+        create table sample (
+          id bigserial primary key,
+          client_id bigint not null references account,
+          product text not null,
+          reserve_ul bigint not null check (reserve_ul > 0),
+          registered_at timestamptz not null default now());
+        create index sample_by_client on sample (client_id, id);
+        create table entry (
+          sample_id bigint not null references sample,
+          number bigint not null,
+          kind text not null,
+          note text,
+          recorded_by bigint not null references account,
+          recorded_at timestamptz not null default now(),
+          primary key (sample_id, number));
+        create table tube (
+          sample_id bigint not null,
+          number bigint not null,
+          entry bigint not null,
+          container text not null,
+          strength text not null,
+          filled_ul bigint not null check (filled_ul > 0),
+          primary key (sample_id, number),
+          unique (sample_id, entry),
+          foreign key (sample_id, entry) references entry)
+        """,
+    ),
   ]
 }

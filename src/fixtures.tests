@@ -3,8 +3,12 @@ import ./bench { Bench, Level, Test, Tube }
 import ./measures { BenchVolume, Limits }
 import ./strength { Strength, Term, neat }
 
-pub const usual_limits =
-  Limits { min_draw_ul: 10, tube_capacity_ul: 10_000, tube_residue_ul: 50, bottle_residue_ul: 200 }
+pub const usual_limits = Limits {
+  min_draw_ul: 10,
+  tube_capacity_ul: 10_000,
+  tube_residue_ul: 50,
+  bottle_residue_ul: 200,
+}
 
 pub fn bottle(volume_ul: Level) -> Tube { Tube { container: :bottle, strength: neat, volume_ul } }
 
@@ -17,6 +21,10 @@ pub fn needs(volume_ul: BenchVolume, factor: Term) -> Test {
   Test { volume_ul, strength: Strength(1, factor) }
 }
 
-pub fn usual_bench(reserve_ul: Level, take tubes: List<Tube>, take tests: List<Test> = []) -> Bench {
+pub fn usual_bench(
+  reserve_ul: Level,
+  take tubes: List<Tube>,
+  take tests: List<Test> = [],
+) -> Bench {
   Bench(usual_limits, reserve_ul, tubes, tests)
 }

@@ -1,9 +1,9 @@
 // The lab's measuring limits, which apply to every sample.
 import server/db { Tx }
-import server/http { Staff }
+import server/http
 import server/row
 import server/verbs { Verbs }
-import ./access { Supervisor }
+import ./access { Staff, Supervisor }
 import ./measures { Limits }
 
 pub fn add_routes(edit router: http.Router<Text>) {
@@ -11,7 +11,7 @@ pub fn add_routes(edit router: http.Router<Text>) {
   router.change("PUT /limits", set_limits)
 }
 
-pub fn current_limits(staff: Staff<Text>, edit tx: Tx) -> Limits {
+pub fn current_limits(staff: Staff, edit tx: Tx) -> Limits {
   row.required(tx.one<Limits>("select * from {access.limits(staff)} order by id desc limit 1"))
 }
 
@@ -21,7 +21,7 @@ fn set_limits(supervisor: Supervisor, edit tx: Tx, new: Limits) -> Limits {
     insert into {access.limits_to_set(supervisor)}
       (min_draw_ul, tube_capacity_ul, tube_residue_ul, bottle_residue_ul, set_by)
     values ({new.min_draw_ul}, {new.tube_capacity_ul}, {new.tube_residue_ul},
-      {new.bottle_residue_ul}, {access.account_id(supervisor.caller)})
+      {new.bottle_residue_ul}, {supervisor.staff.id})
     """)
   new
 }

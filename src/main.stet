@@ -9,14 +9,16 @@ import system
 import server/config
 import server/db { Db, Tx }
 import server/http
-import ./access { Role }
+import ./access
 import ./accounts
 import ./database
 import ./lab
+import ./samples
 
 fn add_routes(edit router: http.Router<Text>) {
   accounts.add_routes(edit router)
   lab.add_routes(edit router)
+  samples.add_routes(edit router)
   router.health("/healthz", () => true)
 }
 
@@ -30,7 +32,7 @@ fn main() {
     fail config.invalid("ADMIN_TOKEN", "it's under 16 bytes, so it could be guessed")
   }
 
-  http_config = http.Config { max_body: 65_536, staff_role: Int(Role.analyst) }
+  http_config = http.Config { max_body: 65_536 }
 
   // Check the settings first, since a migration can't be undone.
   http_config.validate(host)

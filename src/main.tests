@@ -26,7 +26,7 @@ fn admin() -> TestClient { with_token("admin", admin_token) }
 
 data Person { id: Int, http: TestClient }
 
-fn add_person(name: Str, role: Role) -> Person {
+fn add_person(name: Str, role: access.Role) -> Person {
   body = json.object().text("name", name).text("role", role.name).finish()
   id = admin().post("/accounts", body).int_at("id")
   Person { id, http: with_token(name, admin().post("/accounts/{id}/token", "").text_at("token")) }
@@ -67,5 +67,61 @@ test "only a supervisor sets the limits, and they have to leave room for a dilut
     expect set_limits(admin(), 20, capacity: 89).status() == 400
     expect set_limits(admin(), 20, capacity: 90).status() == 200
     expect asha.get("/limits").int_at("min_draw_ul") == 20
+  })
+}
+
+// ## Samples
+
+fn register(
+  by: TestClient,
+  client_id: Int,
+  volume: Int,
+  reserve: Int,
+  product: Str = "Syrup",
+) -> Reply {
+  body = json.object()
+    .put("client_id", client_id)
+    .put("product", product)
+    .put("volume_ul", volume)
+    .put("reserve_ul", reserve)
+  by.post("/samples", body.finish())
+}
+
+// An analyst, a client, and the client's sample, which is at /samples/1.
+fn with_sample(volume: Int, reserve: Int, scene: fn(TestClient, TestClient)) {
+  with_server(() => {
+    (asha, acme) = (add_person("asha", :analyst), add_person("acme", :client))
+    expect register(asha.http, acme.id, volume, reserve).int_at("id") == 1
+    scene(asha.http, acme.http)
+  })
+}
+
+test "a new sample is one bottle, which holds the reserve" {
+  with_sample(5_000, 1_000, (asha, _) => {
+    expect asha.get("/samples/1").json_at("tubes")
+      == `[{"tube":1,"container":"bottle","strength":"1","volume_ul":5000,"reserved_ul":1000,"free_ul":3800}]`
+    expect asha.get("/samples/2").status() == 404
+  })
+}
+
+test "a sample needs a client, a name, a volume and a reserve" {
+  with_server(() => {
+    acme = add_person("acme", :client)
+    for not_a_client in [1, 99] {
+      expect register(admin(), not_a_client, 5_000, 1_000).text_at("code") == "no_such_client"
+    }
+
+    expect register(admin(), acme.id, 0, 1_000).status() == 400
+    expect register(admin(), acme.id, 5_000, 0).status() == 400
+    expect register(admin(), acme.id, 5_000, 1_000, " ").status() == 400
+    expect register(acme.http, acme.id, 5_000, 1_000).status() == 403
+  })
+}
+
+test "a client lists only their own samples" {
+  with_sample(5_000, 1_000, (asha, acme) => {
+    expect asha.get("/samples").int_at("items.size") == 1
+    expect acme.get("/samples").text_at("items.0.product") == "Syrup"
+    expect add_person("rival", :client).http.get("/samples").int_at("items.size") == 0
   })
 }

@@ -32,4 +32,6 @@ pub fn Step.draws(self) -> [Draw] {
   }
 }
 
-pub fn Step.diluent_ul(self) -> Int { if self is :dilution(dilution) { dilution.diluent_ul } else { 0 } }
+pub fn Step.diluent_ul(self) -> Int {
+  if self is :dilution(dilution) { dilution.diluent_ul } else { 0 }
+}

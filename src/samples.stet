@@ -1,0 +1,80 @@
+// The routes that register samples, and show them.
+import error
+import format
+import json { Json }
+import sql { Row }
+import server/db { Page, Tx }
+import server/http { Created, SignedIn }
+import server/owned
+import server/row
+import server/row_ids { Id }
+import server/verbs { Verbs }
+import ./access { Role, Samples, Staff }
+import ./ledger
+import ./measures { BenchVolume, Container, Volume }
+import ./strength { Strength }
+
+pub fn add_routes(edit router: http.Router<Text>) {
+  router.read("GET /samples", list_samples)
+  router.change("POST /samples", register)
+  router.query("GET /samples/:id", show_sample)
+}
+
+data Sample is Json, Row { id: Id<Samples>, client_id: Int, product: Text, registered_at: Moment }
+
+fn list_samples(user: SignedIn<Text>, paging: owned.Wanted<100>) -> Page<Sample> {
+  db.page<Sample>(access.visible_samples(user), "id", paging.page())
+}
+
+type Name = Text where not it.is_blank() and it.char_count() <= 200, "must be 1 to 200 characters"
+
+data NewSample is Json { client_id: Int, product: Name, volume_ul: Volume, reserve_ul: BenchVolume }
+
+fn register(staff: Staff, edit tx: Tx, new: NewSample) -> Created<Sample> {
+  role = tx.one<Role>("select role from {access.accounts(staff)} where id = {new.client_id}")
+  if role != :client {
+    fail error.conflict("That isn't a client's account.", code: "no_such_client")
+  }
+
+  sample = row.required(tx.execute_one<Sample>("""
+    insert into {access.samples(staff)} (client_id, product, reserve_ul)
+    values ({new.client_id}, {new.product}, {new.reserve_ul}) returning *
+    """))
+  _ = ledger.receive(edit tx, staff, sample.id.value, new.volume_ul, note: none)
+  Created(sample)
+}
+
+data TubeView {
+  tube: Int,
+  container: Container,
+  strength: Strength,
+  volume_ul: Int,
+  reserved_ul: Int,
+  free_ul: Int,
+}
+
+data SampleView is Json {
+  sample: format.Flat<Sample>,
+  reserve_ul: Int,
+  reserve_missing_ul: Int,
+  tubes: List<TubeView>,
+}
+
+fn show_sample(staff: Staff, edit tx: Tx, id: Int) -> SampleView {
+  sample = error.found(tx.find<Sample>(access.samples(staff), id))
+  bench = ledger.load(edit tx, staff, id)
+  (held, free) = (bench.held(), bench.free())
+  SampleView {
+    sample: format.Flat(sample),
+    reserve_ul: bench.reserve_ul,
+    reserve_missing_ul: bench.reserve_missing(),
+    tubes: List.filled_by(bench.tubes.size, at => TubeView {
+      tube: at + 1,
+      container: bench.tubes[at].container,
+      strength: bench.tubes[at].strength,
+      volume_ul: bench.tubes[at].volume_ul,
+      reserved_ul: held[at],
+      free_ul: free[at],
+    }),
+  }
+}
