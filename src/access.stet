@@ -107,3 +107,8 @@ pub type Tubes {}
 Tubes is tables.Shared { name = "tube" }
 
 pub fn tubes(_: Staff) -> sql.Writable<Tubes, sql.Everyone> { Tubes.rows() }
+
+pub type Draws {}
+Draws is tables.Shared { name = "draw" }
+
+pub fn draws(_: Staff) -> sql.Writable<Draws, sql.Everyone> { Draws.rows() }

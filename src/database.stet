@@ -67,5 +67,23 @@ pub Migrations is db.Schema {
           foreign key (sample_id, entry) references entry)
         """,
     ),
+    db.step(
+      "create_draw",
+      """
+        alter table entry
+          add diluent_ul bigint check (diluent_ul > 0),
+          add released_ul bigint check (released_ul > 0);
+        create table draw (
+          sample_id bigint not null,
+          entry bigint not null,
+          position bigint not null,
+          tube bigint not null,
+          volume_ul bigint not null check (volume_ul > 0),
+          primary key (sample_id, entry, position),
+          foreign key (sample_id, entry) references entry,
+          foreign key (sample_id, tube) references tube);
+        create index draw_by_tube on draw (sample_id, tube)
+        """,
+    ),
   ]
 }

@@ -5,10 +5,11 @@ import json { Json }
 import sql { Row }
 import server/db { Tx }
 import server/row
-import ./access { Staff }
+import ./access { Staff, Supervisor }
 import ./bench { Bench, Level, Tube }
 import ./lab
 import ./measures { Volume }
+import ./steps { Draw, Step }
 
 const max_tubes = 1_000
 
@@ -18,11 +19,17 @@ pub Kind is Row
 
 // Fails with 404 if there's no such sample.
 pub fn load(edit tx: Tx, staff: Staff, sample_id: Int) -> Bench {
-  reserve_ul = error.found(
-    tx.one<Level>("select reserve_ul from {access.samples(staff)} where id = {sample_id}")
-  )
+  reserve_ul = error.found(tx.one<Level>("""
+    select (reserve_ul - (
+      select coalesce(sum(released_ul), 0) from {access.entries(staff)} where sample_id = sample.id
+    ))::bigint
+    from {access.samples(staff)} where id = {sample_id}
+    """))
   tubes = tx.all<Tube>("""
-    select container, strength, filled_ul as volume_ul
+    select container, strength, (filled_ul - (
+      select coalesce(sum(draw.volume_ul), 0) from {access.draws(staff)}
+      where draw.sample_id = tube.sample_id and draw.tube = tube.number
+    ))::bigint as volume_ul
     from {access.tubes(staff)} where sample_id = {sample_id} order by number
     """)
   Bench(lab.current_limits(staff, edit tx), reserve_ul, tubes, [])
@@ -42,7 +49,50 @@ pub fn receive(
   append(edit tx, staff, sample_id, NewEntry { kind: :bottle, note }, bench)
 }
 
-data NewEntry { kind: Kind, note: Str? }
+pub fn perform(edit tx: Tx, staff: Staff, sample_id: Int, step: Step) -> Recorded {
+  var bench = load(edit tx, staff, sample_id)
+  bench.perform(step)
+  entry = match step {
+    :portion(portion) => NewEntry { kind: :portion, draws: portion.draws }
+    :dilution(dilution) => NewEntry {
+      kind: :dilution,
+      draws: dilution.draws,
+      diluent_ul: dilution.diluent_ul,
+    }
+    :run(run) => NewEntry { kind: :run, draws: run.draws }
+  }
+
+  append(edit tx, staff, sample_id, entry, bench)
+}
+
+pub fn spill(edit tx: Tx, staff: Staff, sample_id: Int, lost: Draw, note: Str?) -> Recorded {
+  var bench = load(edit tx, staff, sample_id)
+  bench.spill(lost.tube, lost.volume_ul)
+  append(edit tx, staff, sample_id, NewEntry { kind: :spill, draws: [lost], note }, bench)
+}
+
+pub fn release(
+  edit tx: Tx,
+  supervisor: Supervisor,
+  sample_id: Int,
+  volume_ul: Volume,
+  reason: Str,
+) -> Recorded {
+  var bench = load(edit tx, supervisor.staff, sample_id)
+  bench.release(volume_ul)
+  entry = NewEntry { kind: :release, released_ul: volume_ul, note: reason }
+  append(edit tx, supervisor.staff, sample_id, entry, bench)
+}
+
+data NewEntry {
+  kind: Kind,
+  draws: List<Draw> = [],
+  diluent_ul: Int? = none,
+  released_ul: Int? = none,
+  note: Str? = none,
+}
+
+data DrawRow is Row { sample_id: Int, entry: Int, position: Int, tube: Int, volume_ul: Int }
 
 // `after` is the sample with the entry applied.
 fn append(edit tx: Tx, staff: Staff, sample_id: Int, new: NewEntry, after: Bench) -> Recorded {
@@ -51,9 +101,17 @@ fn append(edit tx: Tx, staff: Staff, sample_id: Int, new: NewEntry, after: Bench
     tx.one<Int>("select coalesce(max(number), 0) from {entries} where sample_id = {sample_id}")
   )
   tx.execute("""
-    insert into {entries} (sample_id, number, kind, note, recorded_by)
-    values ({sample_id}, {entry}, {new.kind}, {new.note}, {staff.id})
+    insert into {entries} (sample_id, number, kind, diluent_ul, released_ul, note, recorded_by)
+    values ({sample_id}, {entry}, {new.kind}, {new.diluent_ul}, {new.released_ul}, {new.note},
+      {staff.id})
     """)
+  _ = tx.insert_all(
+    access.draws(staff),
+    List.filled_by(new.draws.size, position => {
+      Draw { tube, volume_ul } = new.draws[position]
+      DrawRow { sample_id, entry, position, tube, volume_ul }
+    }),
+  )
 
   if new.kind is not (:bottle | :portion | :dilution) { return Recorded { entry, new_tube: none } }
 

@@ -14,11 +14,13 @@ import ./accounts
 import ./database
 import ./lab
 import ./samples
+import ./records
 
 fn add_routes(edit router: http.Router<Text>) {
   accounts.add_routes(edit router)
   lab.add_routes(edit router)
   samples.add_routes(edit router)
+  records.add_routes(edit router)
   router.health("/healthz", () => true)
 }
 

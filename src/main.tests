@@ -7,6 +7,7 @@ import server/scenarios {
   Reply, TestClient, anonymous, as_user, becomes_true, day, kill, start, wait,
 }
 import server/test_db
+import ./steps
 
 with scenarios
 
@@ -123,5 +124,84 @@ test "a client lists only their own samples" {
     expect asha.get("/samples").int_at("items.size") == 1
     expect acme.get("/samples").text_at("items.0.product") == "Syrup"
     expect add_person("rival", :client).http.get("/samples").int_at("items.size") == 0
+  })
+}
+
+// ## Records
+
+fn draws(tube: Int, volume: Int) -> List<steps.Draw> { [steps.Draw { tube, volume_ul: volume }] }
+
+fn record(by: TestClient, step: steps.Step) -> Reply {
+  by.post("/samples/1/steps", json.encode(step))
+}
+
+fn portion(by: TestClient, tube: Int, volume: Int) -> Reply {
+  record(by, :portion(steps.Portion { draws: draws(tube, volume) }))
+}
+
+fn dilute(by: TestClient, tube: Int, volume: Int, diluent: Int) -> Reply {
+  record(by, :dilution(steps.Dilution { draws: draws(tube, volume), diluent_ul: diluent }))
+}
+
+fn spill(by: TestClient, tube: Int, volume: Int) -> Reply {
+  by.post("/samples/1/spills", json.object().put("tube", tube).put("volume_ul", volume).finish())
+}
+
+fn receive(by: TestClient, volume: Int) -> Reply {
+  by.post("/samples/1/bottles", json.object().put("volume_ul", volume).finish())
+}
+
+fn release(by: TestClient, volume: Int) -> Reply {
+  body = json.object().put("volume_ul", volume).put("reason", "Assay out of specification")
+  by.post("/samples/1/releases", body.finish())
+}
+
+fn volumes() -> List<Int> {
+  sample = admin().get("/samples/1")
+  List.filled_by(sample.int_at("tubes.size"), at => sample.int_at("tubes.{at}.volume_ul"))
+}
+
+test "what remains follows from portions, dilutions, spills and bottles" {
+  with_sample(5_000, 1_000, (asha, _) => {
+    expect portion(asha, 1, 500).int_at("new_tube") == 2
+    expect dilute(asha, 2, 100, 200).int_at("new_tube") == 3
+    expect dilute(asha, 3, 60, 150).int_at("new_tube") == 4
+    expect spill(asha, 2, 390).status() == 201
+    expect spill(asha, 2, 11).text_at("code") == "not_enough"
+    expect portion(asha, 1, 9).text_at("code") == "too_small"
+    expect receive(asha, 700).int_at("new_tube") == 5
+    expect volumes() == [4_500, 10, 240, 210, 700]
+    expect asha.get("/samples/1").text_at("tubes.3.strength") == "2/21"
+  })
+}
+
+test "the reserve can be drawn only after a supervisor's release" {
+  with_sample(1_200, 1_000, (asha, _) => {
+    expect portion(asha, 1, 400).text_at("code") == "reserved"
+    expect portion(admin(), 1, 400).text_at("code") == "reserved"
+    expect release(asha, 400).status() == 403
+    expect release(admin(), 1_001).text_at("code") == "over_reserve"
+    expect release(admin(), 400).status() == 201
+    expect portion(asha, 1, 401).text_at("code") == "reserved"
+    expect portion(asha, 1, 400).status() == 201
+    expect asha.get("/samples/1").int_at("reserve_ul") == 600
+  })
+}
+
+test "when analysts draw at once, they don't get into the reserve together" {
+  with_sample(2_200, 1_000, (asha, _) => {
+    analysts = [asha, add_person("bala", :analyst).http, add_person("charu", :analyst).http]
+    statuses = tasks.map_index(3, at => portion(analysts[at], 1, 400).status())
+    expect statuses.sorted() == [201, 201, 409]
+    expect volumes() == [1_400, 400, 400]
+  })
+}
+
+test "a retry doesn't draw twice, even if a reply is lost" {
+  with_sample(5_000, 1_000, (asha, _) => {
+    keyed = asha.with_header("idempotency-key", "k")
+    _ = simulate(only: [:lost_reply], () => portion(keyed, 1, 400))
+    expect portion(keyed, 1, 400).int_at("new_tube") == 2
+    expect volumes() == [4_600, 400]
   })
 }

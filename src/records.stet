@@ -1,0 +1,47 @@
+// The routes that record what happens to a sample.
+import json { Json }
+import server/db { Tx }
+import server/http { Created }
+import server/verbs { Verbs }
+import ./access { Staff, Supervisor }
+import ./ledger { Recorded }
+import ./measures { Volume }
+import ./steps { Draw, Step }
+
+pub fn add_routes(edit router: http.Router<Text>) {
+  router.change("POST /samples/:id/steps", record_step)
+  router.change("POST /samples/:id/spills", record_spill)
+  router.change("POST /samples/:id/bottles", receive_bottle)
+  router.change("POST /samples/:id/releases", release_reserve)
+}
+
+type Note = Text
+  where not it.is_blank() and it.char_count() <= 1_000, "must be 1 to 1,000 characters"
+
+fn record_step(staff: Staff, edit tx: Tx, id: Int, step: Step) -> Created<Recorded> {
+  Created(ledger.perform(edit tx, staff, id, step))
+}
+
+data Spill is Json { tube: Int, volume_ul: Volume, note: Note? = none }
+
+fn record_spill(staff: Staff, edit tx: Tx, id: Int, spill: Spill) -> Created<Recorded> {
+  lost = Draw { tube: spill.tube, volume_ul: spill.volume_ul }
+  Created(ledger.spill(edit tx, staff, id, lost, spill.note))
+}
+
+data Bottle is Json { volume_ul: Volume, note: Note? = none }
+
+fn receive_bottle(staff: Staff, edit tx: Tx, id: Int, bottle: Bottle) -> Created<Recorded> {
+  Created(ledger.receive(edit tx, staff, id, bottle.volume_ul, bottle.note))
+}
+
+data Release is Json { volume_ul: Volume, reason: Note }
+
+fn release_reserve(
+  supervisor: Supervisor,
+  edit tx: Tx,
+  id: Int,
+  release: Release,
+) -> Created<Recorded> {
+  Created(ledger.release(edit tx, supervisor, id, release.volume_ul, release.reason))
+}
