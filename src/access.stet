@@ -112,3 +112,8 @@ pub type Draws {}
 Draws is tables.Shared { name = "draw" }
 
 pub fn draws(_: Staff) -> sql.Writable<Draws, sql.Everyone> { Draws.rows() }
+
+pub type Tests {}
+Tests is tables.Shared { name = "test" }
+
+pub fn tests(_: Staff) -> sql.Writable<Tests, sql.Everyone> { Tests.rows() }

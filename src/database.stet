@@ -85,5 +85,22 @@ pub Migrations is db.Schema {
         create index draw_by_tube on draw (sample_id, tube)
         """,
     ),
+    db.step(
+      "create_test",
+      """
+        create table test (
+          sample_id bigint not null references sample,
+          number bigint not null,
+          name text not null,
+          volume_ul bigint not null check (volume_ul > 0),
+          strength text not null,
+          added_by bigint not null references account,
+          primary key (sample_id, number));
+        alter table entry
+          add test bigint,
+          add foreign key (sample_id, test) references test,
+          add constraint test_ends_once unique (sample_id, test)
+        """,
+    ),
   ]
 }

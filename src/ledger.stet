@@ -6,12 +6,15 @@ import sql { Row }
 import server/db { Tx }
 import server/row
 import ./access { Staff, Supervisor }
-import ./bench { Bench, Level, Tube }
+import ./bench { Bench, Level, Test, Tube }
 import ./lab
-import ./measures { Volume }
+import ./measures { BenchVolume, Volume }
 import ./steps { Draw, Step }
+import ./strength { Strength }
 
 const max_tubes = 1_000
+const max_tests = 1_000
+const max_pending_tests = 100
 
 pub type Kind = bottle | portion | dilution | spill | run | cancel | release
 pub Kind is Json
@@ -32,7 +35,47 @@ pub fn load(edit tx: Tx, staff: Staff, sample_id: Int) -> Bench {
     ))::bigint as volume_ul
     from {access.tubes(staff)} where sample_id = {sample_id} order by number
     """)
-  Bench(lab.current_limits(staff, edit tx), reserve_ul, tubes, [])
+  tests = named_tests(edit tx, staff, sample_id).map(named => named.test)
+  Bench(lab.current_limits(staff, edit tx), reserve_ul, tubes, tests)
+}
+
+pub data NamedTest is Row { name: Text, test: Test }
+
+// A test is pending until an entry runs or cancels it.
+pub fn named_tests(edit tx: Tx, staff: Staff, sample_id: Int) -> List<NamedTest> {
+  tx.all<NamedTest>("""
+    select test.name, test.volume_ul, test.strength,
+      case entry.kind when 'run' then 'done' when 'cancel' then 'canceled' else 'pending' end as status
+    from {access.tests(staff)}
+    left join {access.entries(staff)} on entry.sample_id = test.sample_id and entry.test = test.number
+    where test.sample_id = {sample_id} order by test.number
+    """)
+}
+
+// Returns the test's number.
+pub fn add_test(
+  edit tx: Tx,
+  staff: Staff,
+  sample_id: Int,
+  name: Str,
+  volume_ul: BenchVolume,
+  strength: Strength,
+) -> Int {
+  var bench = load(edit tx, staff, sample_id)
+  bench.add_test(volume_ul, strength)
+  number = bench.tests.size
+  if number > max_tests or bench.tests.count(test => test.status == :pending) > max_pending_tests {
+    fail error.conflict(
+      "A sample can have {max_tests} tests, with {max_pending_tests} of them pending.",
+      code: "too_many_tests",
+    )
+  }
+
+  tx.execute("""
+    insert into {access.tests(staff)} (sample_id, number, name, volume_ul, strength, added_by)
+    values ({sample_id}, {number}, {name}, {volume_ul}, {strength}, {staff.id})
+    """)
+  number
 }
 
 pub data Recorded is Json { entry: Int, new_tube: Int? }
@@ -59,7 +102,7 @@ pub fn perform(edit tx: Tx, staff: Staff, sample_id: Int, step: Step) -> Recorde
       draws: dilution.draws,
       diluent_ul: dilution.diluent_ul,
     }
-    :run(run) => NewEntry { kind: :run, draws: run.draws }
+    :run(run) => NewEntry { kind: :run, draws: run.draws, test: run.test }
   }
 
   append(edit tx, staff, sample_id, entry, bench)
@@ -84,11 +127,30 @@ pub fn release(
   append(edit tx, supervisor.staff, sample_id, entry, bench)
 }
 
+pub fn cancel(
+  edit tx: Tx,
+  supervisor: Supervisor,
+  sample_id: Int,
+  test: Int,
+  reason: Str,
+) -> Recorded {
+  var bench = load(edit tx, supervisor.staff, sample_id)
+  bench.cancel(test)
+  append(
+    edit tx,
+    supervisor.staff,
+    sample_id,
+    NewEntry { kind: :cancel, test, note: reason },
+    bench,
+  )
+}
+
 data NewEntry {
   kind: Kind,
   draws: List<Draw> = [],
   diluent_ul: Int? = none,
   released_ul: Int? = none,
+  test: Int? = none,
   note: Str? = none,
 }
 
@@ -101,9 +163,10 @@ fn append(edit tx: Tx, staff: Staff, sample_id: Int, new: NewEntry, after: Bench
     tx.one<Int>("select coalesce(max(number), 0) from {entries} where sample_id = {sample_id}")
   )
   tx.execute("""
-    insert into {entries} (sample_id, number, kind, diluent_ul, released_ul, note, recorded_by)
-    values ({sample_id}, {entry}, {new.kind}, {new.diluent_ul}, {new.released_ul}, {new.note},
-      {staff.id})
+    insert into {entries}
+      (sample_id, number, kind, diluent_ul, released_ul, test, note, recorded_by)
+    values ({sample_id}, {entry}, {new.kind}, {new.diluent_ul}, {new.released_ul}, {new.test},
+      {new.note}, {staff.id})
     """)
   _ = tx.insert_all(
     access.draws(staff),

@@ -205,3 +205,48 @@ test "a retry doesn't draw twice, even if a reply is lost" {
     expect volumes() == [4_600, 400]
   })
 }
+
+// ## Tests
+
+fn add_test(by: TestClient, volume: Int, strength: Str, name: Str = "Assay") -> Reply {
+  body = json.object().put("name", name).put("volume_ul", volume).put("strength", strength)
+  by.post("/samples/1/tests", body.finish())
+}
+
+fn run(by: TestClient, test: Int, tube: Int, volume: Int) -> Reply {
+  record(by, :run(steps.Run { test, draws: draws(tube, volume) }))
+}
+
+fn cancel(by: TestClient, test: Int) -> Reply {
+  by.post("/samples/1/tests/{test}/cancel", `{"reason":"The client withdrew it"}`)
+}
+
+test "a test is run or canceled, once" {
+  with_sample(5_000, 1_000, (asha, _) => {
+    for number in 1..=3 { expect add_test(asha, 100, "2/20").int_at("test") == number }
+    expect add_test(asha, 100, "3/2").status() == 400
+    expect run(asha, 1, 1, 100).text_at("code") == "wrong_strength"
+    expect dilute(asha, 1, 50, 450).status() == 201
+    expect run(asha, 1, 2, 100).status() == 201
+    expect cancel(asha, 2).status() == 403 and cancel(admin(), 2).status() == 201
+    for ended in 1..=2 {
+      expect run(asha, ended, 2, 100).text_at("code") == "not_pending"
+      expect cancel(admin(), ended).text_at("code") == "not_pending"
+    }
+
+    sample = asha.get("/samples/1")
+    expect [0, 1, 2].map(at => sample.text_at("tests.{at}.status"))
+      == ["done", "canceled", "pending"]
+    expect sample.text_at("tests.0.strength") == "1/10"
+    expect volumes() == [4_950, 400]
+  })
+}
+
+test "when two analysts record the same test at once, it's run once" {
+  with_sample(5_000, 1_000, (asha, _) => {
+    _ = add_test(asha, 100, "1")
+    analysts = [asha, add_person("bala", :analyst).http]
+    expect tasks.map_index(2, at => run(analysts[at], 1, 1, 100).status()).sorted() == [201, 409]
+    expect volumes() == [4_900]
+  })
+}

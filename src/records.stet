@@ -13,6 +13,7 @@ pub fn add_routes(edit router: http.Router<Text>) {
   router.change("POST /samples/:id/spills", record_spill)
   router.change("POST /samples/:id/bottles", receive_bottle)
   router.change("POST /samples/:id/releases", release_reserve)
+  router.change("POST /samples/:id/tests/:test/cancel", cancel_test)
 }
 
 type Note = Text
@@ -44,4 +45,16 @@ fn release_reserve(
   release: Release,
 ) -> Created<Recorded> {
   Created(ledger.release(edit tx, supervisor, id, release.volume_ul, release.reason))
+}
+
+data Cancellation is Json { reason: Note }
+
+fn cancel_test(
+  supervisor: Supervisor,
+  edit tx: Tx,
+  id: Int,
+  test: Int,
+  why: Cancellation,
+) -> Created<Recorded> {
+  Created(ledger.cancel(edit tx, supervisor, id, test, why.reason))
 }

@@ -1,4 +1,4 @@
-// The routes that register samples, and show them.
+// The routes that register samples and their tests, and show them.
 import error
 import format
 import json { Json }
@@ -10,6 +10,7 @@ import server/row
 import server/row_ids { Id }
 import server/verbs { Verbs }
 import ./access { Role, Samples, Staff }
+import ./bench { TestStatus }
 import ./ledger
 import ./measures { BenchVolume, Container, Volume }
 import ./strength { Strength }
@@ -18,6 +19,7 @@ pub fn add_routes(edit router: http.Router<Text>) {
   router.read("GET /samples", list_samples)
   router.change("POST /samples", register)
   router.query("GET /samples/:id", show_sample)
+  router.change("POST /samples/:id/tests", add_test)
 }
 
 data Sample is Json, Row { id: Id<Samples>, client_id: Int, product: Text, registered_at: Moment }
@@ -44,6 +46,16 @@ fn register(staff: Staff, edit tx: Tx, new: NewSample) -> Created<Sample> {
   Created(sample)
 }
 
+data NewTest is Json { name: Name, volume_ul: BenchVolume, strength: Strength }
+data AddedTest is Json { test: Int }
+
+fn add_test(staff: Staff, edit tx: Tx, id: Int, new: NewTest) -> Created<AddedTest> {
+  test = ledger.add_test(edit tx, staff, id, new.name, new.volume_ul, new.strength)
+  Created(AddedTest { test })
+}
+
+data TestView { test: Int, name: Text, volume_ul: Int, strength: Strength, status: TestStatus }
+
 data TubeView {
   tube: Int,
   container: Container,
@@ -58,11 +70,13 @@ data SampleView is Json {
   reserve_ul: Int,
   reserve_missing_ul: Int,
   tubes: List<TubeView>,
+  tests: List<TestView>,
 }
 
 fn show_sample(staff: Staff, edit tx: Tx, id: Int) -> SampleView {
   sample = error.found(tx.find<Sample>(access.samples(staff), id))
   bench = ledger.load(edit tx, staff, id)
+  tests = ledger.named_tests(edit tx, staff, id)
   (held, free) = (bench.held(), bench.free())
   SampleView {
     sample: format.Flat(sample),
@@ -75,6 +89,13 @@ fn show_sample(staff: Staff, edit tx: Tx, id: Int) -> SampleView {
       volume_ul: bench.tubes[at].volume_ul,
       reserved_ul: held[at],
       free_ul: free[at],
+    }),
+    tests: List.filled_by(tests.size, at => TestView {
+      test: at + 1,
+      name: tests[at].name,
+      volume_ul: tests[at].test.volume_ul,
+      strength: tests[at].test.strength,
+      status: tests[at].test.status,
     }),
   }
 }
