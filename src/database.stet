@@ -1,5 +1,6 @@
 // The tables. `stet test` checks every statement in the program against them.
 import server/db
+import server/db_rules
 import server/idempotency_sql
 
 pub type Migrations {}
@@ -102,5 +103,32 @@ pub Migrations is db.Schema {
           add constraint test_ends_once unique (sample_id, test)
         """,
     ),
+    // The Bench refuses these first. The database refuses them too, whoever writes the rows.
+    db_rules.always(
+      "tube_is_not_overdrawn",
+      "tube",
+      """
+        filled_ul >= (select coalesce(sum(volume_ul), 0) from draw
+          where draw.sample_id = tube.sample_id and draw.tube = tube.number)
+        """,
+    ),
+    db_rules.always(
+      "tube_got_what_was_drawn",
+      "tube",
+      """
+        container = 'bottle' or filled_ul =
+          (select coalesce(sum(volume_ul), 0) from draw
+            where draw.sample_id = tube.sample_id and draw.entry = tube.entry)
+          + (select coalesce(sum(diluent_ul), 0) from entry
+            where entry.sample_id = tube.sample_id and entry.number = tube.entry)
+        """,
+    ),
+    db_rules.on_update("sample_reserve_is_fixed", "sample", "new.reserve_ul = old.reserve_ul"),
+    db_rules.on_update("entry_is_final", "entry", "false"),
+    db_rules.on_delete("entry_is_kept", "entry", "false"),
+    db_rules.on_update("draw_is_final", "draw", "false"),
+    db_rules.on_delete("draw_is_kept", "draw", "false"),
+    db_rules.on_update("tube_is_final", "tube", "false"),
+    db_rules.on_delete("tube_is_kept", "tube", "false"),
   ]
 }

@@ -15,12 +15,14 @@ import ./database
 import ./lab
 import ./samples
 import ./records
+import ./history
 
 fn add_routes(edit router: http.Router<Text>) {
   accounts.add_routes(edit router)
   lab.add_routes(edit router)
   samples.add_routes(edit router)
   records.add_routes(edit router)
+  history.add_routes(edit router)
   router.health("/healthz", () => true)
 }
 

@@ -1,4 +1,5 @@
 // These tests run the real server beside an empty database, on a simulated network and clock.
+import error
 import json
 import keys { FakeKeys }
 import tasks
@@ -248,5 +249,51 @@ test "when two analysts record the same test at once, it's run once" {
     analysts = [asha, add_person("bala", :analyst).http]
     expect tasks.map_index(2, at => run(analysts[at], 1, 1, 100).status()).sorted() == [201, 409]
     expect volumes() == [4_900]
+  })
+}
+
+// ## History
+
+test "the entries say who did what, and the books balance" {
+  with_sample(5_000, 1_000, (asha, _) => {
+    _ = add_test(asha, 100, "1/10")
+    _ = dilute(asha, 1, 50, 450)
+    _ = spill(asha, 2, 30)
+    _ = run(asha, 1, 2, 110)
+    _ = release(admin(), 5)
+    expect asha.get("/samples/1").json_at("balance")
+      == `{"received_ul":5000,"diluent_ul":450,"spilled_ul":30,"tested_ul":110}`
+    expect volumes().sum() == 5_000 + 450 - 30 - 110
+
+    page = asha.get("/samples/1/entries?limit=4")
+    expect [0, 1, 2, 3].map(at => page.text_at("items.{at}.kind"))
+      == ["bottle", "dilution", "spill", "run"]
+    expect page.json_at("items.1.draws") == `[{"tube":1,"volume_ul":50}]`
+    expect page.int_at("items.1.new_tube") == 2 and page.int_at("items.1.recorded_by") == 2
+    rest = asha.get("/samples/1/entries?after={page.text_at("next")}")
+    expect rest.text_at("items.0.note") == "Assay out of specification"
+    expect rest.int_at("items.0.released_ul") == 5 and rest.int_at("items.0.recorded_by") == 1
+    expect asha.get("/samples/2/entries").status() == 404
+  })
+}
+
+test "the database itself refuses to unbalance the books, or to rewrite them" {
+  with_sample(5_000, 1_000, (asha, _) => {
+    _ = dilute(asha, 1, 50, 450)
+    _ = release(admin(), 5)
+    _ = spill(asha, 2, 30)
+    _ = receive(asha, 700)
+    with db.Pool = db.new_pool(), db.Db = test_db.of_scene() {
+      expect db.execute("insert into draw values (1, 4, 1, 2, 471)") fails error.Error { .. }
+      expect db.execute("insert into draw values (1, 2, 1, 1, 10)") fails error.Error { .. }
+      expect db.execute("update sample set reserve_ul = 1") fails error.Error { .. }
+      expect db.execute("update entry set note = 'x'") fails error.Error { .. }
+      expect db.execute("update draw set volume_ul = 1 where entry = 4") fails error.Error { .. }
+      expect db.execute("update tube set strength = '1'") fails error.Error { .. }
+      expect db.execute("delete from entry where number = 3") fails error.Error { .. }
+      expect db.execute("delete from draw where entry = 4") fails error.Error { .. }
+      expect db.execute("delete from tube where number = 3") fails error.Error { .. }
+      expect db.execute("insert into draw values (1, 4, 1, 2, 470)") == 1
+    }
   })
 }

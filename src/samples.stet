@@ -11,6 +11,7 @@ import server/row_ids { Id }
 import server/verbs { Verbs }
 import ./access { Role, Samples, Staff }
 import ./bench { TestStatus }
+import ./history
 import ./ledger
 import ./measures { BenchVolume, Container, Volume }
 import ./strength { Strength }
@@ -69,6 +70,7 @@ data SampleView is Json {
   sample: format.Flat<Sample>,
   reserve_ul: Int,
   reserve_missing_ul: Int,
+  balance: history.Balance,
   tubes: List<TubeView>,
   tests: List<TestView>,
 }
@@ -82,6 +84,7 @@ fn show_sample(staff: Staff, edit tx: Tx, id: Int) -> SampleView {
     sample: format.Flat(sample),
     reserve_ul: bench.reserve_ul,
     reserve_missing_ul: bench.reserve_missing(),
+    balance: history.balance(edit tx, staff, id),
     tubes: List.filled_by(bench.tubes.size, at => TubeView {
       tube: at + 1,
       container: bench.tubes[at].container,

@@ -1,0 +1,64 @@
+// Shows a sample's entries, and where its liquid has gone.
+import error
+import json { Json }
+import sql { Row }
+import server/db { Page, Tx }
+import server/http
+import server/owned
+import server/row
+import server/verbs { Verbs }
+import ./access { Staff }
+import ./ledger { Kind }
+import ./steps { Draw }
+
+pub fn add_routes(edit router: http.Router<Text>) {
+  router.query("GET /samples/:id/entries", list_entries)
+}
+
+data Entry is Json, Row {
+  entry: Int,
+  kind: Kind,
+  draws: json.AsText<List<Draw>>,
+  diluent_ul: Int?,
+  new_tube: Int?,
+  filled_ul: Int?,
+  released_ul: Int?,
+  test: Int?,
+  note: Text?,
+  recorded_by: Int,
+  recorded_at: Moment,
+}
+
+fn list_entries(staff: Staff, edit tx: Tx, id: Int, paging: owned.Wanted<100>) -> Page<Entry> {
+  _ = error.found(tx.one<Int>("select id from {access.samples(staff)} where id = {id}"))
+  entries: sql.Rows<Entry> = """
+    select entry.number as entry, kind, diluent_ul, tube.number as new_tube, filled_ul, released_ul,
+      test, note, recorded_by, recorded_at,
+      (select coalesce(jsonb_agg(
+          jsonb_build_object('tube', draw.tube, 'volume_ul', draw.volume_ul) order by position), '[]')
+        from {access.draws(staff)}
+        where draw.sample_id = entry.sample_id and draw.entry = entry.number) as draws
+    from {access.entries(staff)}
+    left join {access.tubes(staff)} on tube.sample_id = entry.sample_id and tube.entry = entry.number
+    where entry.sample_id = {id}
+    """
+  tx.page<Entry>(entries, "entry", paging.page())
+}
+
+// What came in, less what went out, is what the tubes hold.
+pub data Balance is Json, Row { received_ul: Int, diluent_ul: Int, spilled_ul: Int, tested_ul: Int }
+
+pub fn balance(edit tx: Tx, staff: Staff, sample_id: Int) -> Balance {
+  row.required(tx.one<Balance>("""
+    select
+      (select coalesce(sum(filled_ul), 0) from {access.tubes(staff)}
+        where sample_id = {sample_id} and container = 'bottle')::bigint as received_ul,
+      (select coalesce(sum(diluent_ul), 0) from {access.entries(staff)}
+        where sample_id = {sample_id})::bigint as diluent_ul,
+      coalesce(sum(volume_ul) filter (where kind = 'spill'), 0)::bigint as spilled_ul,
+      coalesce(sum(volume_ul) filter (where kind = 'run'), 0)::bigint as tested_ul
+    from {access.draws(staff)}
+    join {access.entries(staff)} on entry.sample_id = draw.sample_id and entry.number = draw.entry
+    where draw.sample_id = {sample_id}
+    """))
+}
