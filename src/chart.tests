@@ -1,0 +1,30 @@
+import ./fixtures { usual_limits }
+
+// Returns the strengths on the cheapest way from `target` back to the bottle.
+fn Chart.way_to_neat(self, target: Strength) -> Text {
+  var stage = @stages[@positions[target]], way = "{target}"
+  while stage.to_neat is some(at) {
+    stage = @stages[stage.sources[at].stage]
+    way.add(" < {stage.strength}")
+  }
+
+  way
+}
+
+fn way_to_neat(target: Strength) -> Text { Chart([target], [], usual_limits).way_to_neat(target) }
+
+test "the way back to the bottle spares the product first, and then tubes" {
+  expect way_to_neat(neat) == "1"
+  expect way_to_neat(Strength(1, 500)) == "1/500 < 1"
+  expect way_to_neat(Strength(1, 2_000)) == "1/2000 < 1/100 < 1"
+  expect way_to_neat(Strength(123, 10_000)) == "123/10000 < 1/10 < 1"
+  expect way_to_neat(Strength(1, 10_007)) == "1/10007"
+}
+
+test "stronger stock is a source, and weaker stock is left out" {
+  (target, stronger, weaker) = (Strength(1, 14), Strength(1, 7), Strength(1, 15))
+  chart = Chart([target], [weaker, stronger, stronger], usual_limits)
+  expect chart.stages.map(stage => stage.strength) == [target, Strength(1, 10), stronger, neat]
+  expect chart.stages[0].sources[1]
+    == Source { stage: 2, factor: Strength(1, 2), least_multiple: 10 }
+}
