@@ -7,6 +7,9 @@ import ./measures { BenchVolume, Container, Limits, Volume, max_volume }
 import ./steps { Draw, Step }
 import ./strength { Strength, neat }
 
+// A quota on one sample's portions and dilutions, which plans keep to as well.
+const max_tubes = 500
+
 pub type Level = Int where 0 <= it <= max_volume
 
 pub data Tube is Row { container: Container, strength: Strength, volume_ul: Level }
@@ -194,6 +197,10 @@ fn pending_position(test: Int, tests: [Test]) -> Size {
 
 // ## Steps
 
+pub fn Bench.room_for_tubes(self) -> Int {
+  max_tubes - @tubes.count(tube => tube.container == :tube)
+}
+
 // Carries out the step, or fails and changes nothing. Recorded steps and planned ones both have to
 // get through here.
 pub fn Bench.perform(edit self, step: Step) {
@@ -239,6 +246,10 @@ pub fn Bench.perform(edit self, step: Step) {
       and every draw in run.draws {
         (old @tubes)[draw.tube - 1].strength == @tests[run.test - 1].strength
       }
+  }
+
+  if step is not :run(_) and @room_for_tubes() <= 0 {
+    fail error.conflict("A sample can have {max_tubes} tubes.", code: "too_many_tubes")
   }
 
   var tubes = copy @tubes

@@ -103,3 +103,9 @@ test "a step is refused if it wouldn't make what it says" {
     == "wrong_strength"
   expect bench.refusal(dilution(2, 10, 10)) == "too_fine"
 }
+
+test "a sample with its full quota of tubes can still be tested" {
+  bench = usual_bench(0, List.filled(max_tubes, tube(500, 1)), [needs(100, 1)])
+  expect bench.refusal(portion(1, 10)) == "too_many_tubes"
+    and bench.refusal(run(1, [(1, 100)])) == ""
+}

@@ -1,6 +1,7 @@
 // Helpers for the tests of the rules and the planner.
 import ./bench { Bench, Level, Test, Tube }
 import ./measures { BenchVolume, Limits }
+import ./steps { Step }
 import ./strength { Strength, Term, neat }
 
 pub const usual_limits = Limits {
@@ -27,4 +28,17 @@ pub fn usual_bench(
   take tests: List<Test> = [],
 ) -> Bench {
   Bench(usual_limits, reserve_ul, tubes, tests)
+}
+
+pub fn describe(step: Step) -> Text {
+  drawn = step.draws().map(draw => "{draw.volume_ul} of #{draw.tube}").join(", ")
+  match step {
+    :portion(_) => "{drawn} -> a portion"
+    :dilution(made) => {
+      (number, strength) =
+        (made.new_tube else panic("no tube"), made.strength else panic("no strength"))
+      "{drawn} + {made.diluent_ul} -> #{number} at {strength}"
+    }
+    :run(run) => "{drawn} -> test {run.test}"
+  }
 }

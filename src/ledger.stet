@@ -12,7 +12,7 @@ import ./measures { BenchVolume, Volume }
 import ./steps { Draw, Step }
 import ./strength { Strength }
 
-const max_tubes = 1_000
+const max_bottles = 100
 const max_tests = 1_000
 const max_pending_tests = 100
 
@@ -88,6 +88,10 @@ pub fn receive(
   note: Str?,
 ) -> Recorded {
   var bench = load(edit tx, staff, sample_id)
+  if bench.tubes.count(tube => tube.container == :bottle) >= max_bottles {
+    fail error.conflict("A sample can have {max_bottles} bottles.", code: "too_many_bottles")
+  }
+
   bench.receive(volume_ul)
   append(edit tx, staff, sample_id, NewEntry { kind: :bottle, note }, bench)
 }
@@ -179,10 +183,6 @@ fn append(edit tx: Tx, staff: Staff, sample_id: Int, new: NewEntry, after: Bench
   if new.kind is not (:bottle | :portion | :dilution) { return Recorded { entry, new_tube: none } }
 
   number = after.tubes.size
-  if number > max_tubes {
-    fail error.conflict("A sample can have {max_tubes} tubes.", code: "too_many_tubes")
-  }
-
   tube = after.tubes[number - 1]
   tx.execute("""
     insert into {access.tubes(staff)} (sample_id, number, entry, container, strength, filled_ul)

@@ -1,0 +1,180 @@
+// Works out the tubes and volumes of a plan, once each strength's source has been chosen.
+//
+// It goes from the weakest strength to the strongest. All that's needed at one strength is taken
+// from tubes that already exist, and the rest from as few new ones as will hold it. Filling those
+// is then a need at a stronger stage, and so on, until only needs for the neat product are left.
+import ./bench { Bench }
+import ./chart { Chart, Source }
+import ./ladder
+import ./steps { Dilution, Draw, Run, Step }
+import ./strength { Strength }
+
+// A batch is a tube that the plan makes. It goes by its position in `Layout.batches`.
+pub data Batch { stage: Size, strength: Strength, diluent_ul: Int }
+
+pub type Giver = tube(Int) | batch(Size)
+pub type Taker = test(Int) | batch(Size)
+
+// No need is ever less than a pipette can measure.
+pub data Need { taker: Taker, volume_ul: Int }
+pub data Pour { giver: Giver, need: Need }
+
+// What may be drawn from a tube that already exists.
+pub data Supply { tube: Int, free_ul: Int }
+
+// What stays the same while layouts are tried, for any of a sample's pending tests.
+pub data Job {
+  bench: Bench,
+  chart: Chart,
+  supplies: List<List<Supply>>,  // for each stage, oldest first
+  room: Int,                     // how many tubes may still be made
+}
+
+pub fn Job.new(take bench: Bench) -> Job {
+  free = bench.free()
+  var stocked = List<Strength>()
+  for at, tube in bench.tubes {
+    if free[at] >= bench.limits.min_draw_ul { stocked.push(tube.strength) }
+  }
+
+  wanted = bench.tests.filter(test => test.status == :pending).map(test => test.strength)
+  chart = Chart(wanted, stocked, bench.limits)
+  var supplies = List.filled(chart.stages.size, List<Supply>())
+  for at, tube in bench.tubes {
+    if free[at] >= bench.limits.min_draw_ul and chart.positions.get(tube.strength) is some(stage) {
+      supplies[stage].push(Supply { tube: at + 1, free_ul: free[at] })
+    }
+  }
+
+  Job { room: bench.room_for_tubes(), bench, chart, supplies }
+}
+
+pub fn Job.stage_of(self, test: Int) -> Size { @chart.positions[@bench.tests[test - 1].strength] }
+
+pub data Layout {
+  batches: List<Batch> = [],
+  pours: List<Pour> = [],
+  neat_ul: Int = 0,          // All that's needed of the neat product, whether or not it's there.
+  lacking_ul: Int = 0,       // The part of that which isn't there.
+  unmakeable_ul: Int = 0,    // What's needed of dilutions that can't be made this way.
+  to_make: List<Size> = [],  // The stages whose stock isn't enough, so that their source matters.
+}
+
+// `choices` has a position in each stage's sources. The tests have to be pending.
+pub fn Job.lay_out(self, tests: [Int], choices: [Size]) -> Layout {
+  min_draw = @bench.limits.min_draw_ul
+  var layout = Layout {}, waiting = List.filled(@chart.stages.size, List<Need>())
+  for test in tests {
+    volume_ul = max(@bench.tests[test - 1].volume_ul, min_draw)
+    waiting[@stage_of(test)].push(Need { taker: :test(test), volume_ul })
+  }
+
+  for stage in 0..waiting.size {
+    if waiting[stage].is_empty() { continue }
+    var needs = replace(edit waiting[stage], [])
+    needs.sort_by(need => -need.volume_ul)
+    if stage == @chart.neat_stage() { layout.neat_ul = volume_of(needs) }
+    for supply in @supplies[stage] {
+      _ = layout.serve(edit needs, :tube(supply.tube), supply.free_ul, min_draw)
+    }
+
+    if stage == @chart.neat_stage() {
+      layout.lacking_ul = volume_of(needs)
+    } else if not needs.is_empty() {
+      layout.to_make.push(stage)
+      if @chart.stages[stage].sources.get(choices[stage]) is some(source) {
+        while not needs.is_empty() and layout.batches.size < @room {
+          waiting[source.stage].push(@add_batch(edit layout, edit needs, stage, source))
+        }
+      }
+
+      layout.unmakeable_ul += volume_of(needs)
+    }
+  }
+
+  layout
+}
+
+fn volume_of(needs: [Need]) -> Int { needs.sum(need => need.volume_ul) }
+
+// Adds the smallest tube that meets the needs, or else a full one. Returns what it has to draw.
+fn Job.add_batch(
+  self,
+  edit layout: Layout,
+  edit needs: List<Need>,
+  stage: Size,
+  source: Source,
+) -> Need {
+  (limits, factor, batch) = (@bench.limits, source.factor, layout.batches.size)
+  most = ladder.most_from_a_tube(factor, limits)
+  multiple =
+    source.multiple_for(layout.serve(edit needs, :batch(batch), most, limits.min_draw_ul), limits)
+  diluent_ul = multiple * (factor.denominator - factor.numerator)
+  layout.batches.push(Batch { stage, strength: @chart.stages[stage].strength, diluent_ul })
+  Need { taker: :batch(batch), volume_ul: multiple * factor.numerator }
+}
+
+// Meets what it can of the needs from one tube, and returns how much that takes. A need is only
+// split if both parts can be measured.
+fn Layout.serve(
+  edit self,
+  edit needs: List<Need>,
+  giver: Giver,
+  free_ul: Int,
+  min_draw: Int,
+) -> Int {
+  var left = free_ul
+  for edit need in needs {
+    if left < min_draw { break }
+    part = if need.volume_ul <= left {
+      need.volume_ul
+    } else {
+      min(left, need.volume_ul - min_draw)
+    }
+
+    if part < min_draw { continue }
+
+    @pours.push(Pour { giver, need: Need { taker: need.taker, volume_ul: part } })
+    need.volume_ul -= part
+    left -= part
+  }
+
+  needs.retain(need => need.volume_ul > 0)
+  free_ul - left
+}
+
+pub fn Layout.is_complete(self) -> Bool { @lacking_ul == 0 and @unmakeable_ul == 0 }
+
+// Returns the dilutions, strongest first, and then the runs.
+pub fn Layout.steps(self, tests: [Int], first_new_tube: Int) -> List<Step> {
+  require @is_complete()
+
+  order =
+    List.filled_by(@batches.size, batch => Size(batch)).sorted_by(batch => -@batches[batch].stage)
+  var numbers = List.filled(order.size, 0)
+  for at, batch in order { numbers[batch] = first_new_tube + at }
+
+  var steps = List<Step>()
+  for batch in order {
+    Batch { strength, diluent_ul, .. } = @batches[batch]
+    draws = @draws_for(:batch(batch), numbers)
+    steps.push(:dilution(Dilution { draws, diluent_ul, new_tube: numbers[batch], strength }))
+  }
+
+  for test in tests {
+    steps.push(:run(Run { draws: @draws_for(:test(test), numbers), test }))
+  }
+
+  steps
+}
+
+fn Layout.draws_for(self, taker: Taker, batch_numbers: [Int]) -> List<Draw> {
+  @pours.filter(pour => pour.need.taker == taker).map(pour => {
+    tube = match pour.giver {
+      :tube(number) => number
+      :batch(batch) => batch_numbers[batch]
+    }
+
+    Draw { tube, volume_ul: pour.need.volume_ul }
+  })
+}
