@@ -182,6 +182,10 @@ pub fn Bench.cancel(edit self, test: Int) {
   @tests[pending_position(test, @tests)].status = :canceled
 }
 
+pub fn Bench.pending_tests(self) -> List<Int> {
+  List.filled_by(@tests.size, at => at + 1).filter(test => @tests[test - 1].status == :pending)
+}
+
 fn pending_position(test: Int, tests: [Test]) -> Size {
   if not (1 <= test <= tests.size) {
     fail error.conflict("This sample has no test {test}.", code: "no_such_test")
@@ -269,6 +273,19 @@ pub fn Bench.perform(edit self, step: Step) {
   }
 
   @tubes = tubes
+}
+
+// Whether the rules allow each of the steps in turn, and those run each of these tests.
+pub fn Bench.is_covered_by(self, steps: [Step], tests: [Int]) -> Bool {
+  _ = @after(steps) catch _ { return false }
+  tests.all(test => steps.any(step => step is :run(run) and run.test == test))
+}
+
+fn Bench.after(self, steps: [Step]) -> Bench {
+  var bench = copy self
+  for step in steps { bench.perform(step) }
+
+  bench
 }
 
 // What's in the pipette, on its way to a tube or a test.

@@ -1,4 +1,5 @@
 // Helpers for the tests of the rules and the planner.
+import random
 import ./bench { Bench, Level, Test, Tube }
 import ./measures { BenchVolume, Limits }
 import ./steps { Step }
@@ -41,4 +42,25 @@ pub fn describe(step: Step) -> Text {
     }
     :run(run) => "{drawn} -> test {run.test}"
   }
+}
+
+const usual_factors: List<Term> = [
+  1, 2, 3, 4, 5, 8, 10, 12, 20, 25, 40, 50, 75, 100, 125, 200, 250, 500, 1_000, 5_000, 100_000,
+]
+
+const usual_volumes: List<BenchVolume> = [5, 20, 50, 100, 250, 500, 1_000, 2_000, 5_000, 12_000]
+
+// A sample as a lab might have it, with up to two dilutions in stock, and an empty bottle.
+pub fn random_bench(edit rng: random.Rng, most_tests: Int) -> Bench {
+  var tubes: List<Tube> = [bottle(0)], tests = List<Test>()
+  for _ in 0..rng.below(3) {
+    tubes.push(tube(1 + rng.below(2_000), usual_factors[rng.below(usual_factors.size)]))
+  }
+
+  for _ in 0..=rng.below(most_tests) {
+    volume_ul = usual_volumes[rng.below(usual_volumes.size)]
+    tests.push(needs(volume_ul, usual_factors[rng.below(usual_factors.size)]))
+  }
+
+  usual_bench(500, tubes, tests)
 }

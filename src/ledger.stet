@@ -64,7 +64,7 @@ pub fn add_test(
   var bench = load(edit tx, staff, sample_id)
   bench.add_test(volume_ul, strength)
   number = bench.tests.size
-  if number > max_tests or bench.tests.count(test => test.status == :pending) > max_pending_tests {
+  if number > max_tests or bench.pending_tests().size > max_pending_tests {
     fail error.conflict(
       "A sample can have {max_tests} tests, with {max_pending_tests} of them pending.",
       code: "too_many_tests",

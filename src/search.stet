@@ -1,0 +1,55 @@
+// Chooses each strength's source, to use as little of the neat product as it can find a way to.
+// It starts from a few plain designs, and changes one source at a time while that helps.
+import ./layout { Job, Layout }
+
+// How much work one start may be given, counted in the stages and pours of the layouts that it
+// tries. It isn't a time, so the same sample always gets the same plan.
+const max_work = 60_000
+
+// The tests have to be pending. The choice doesn't depend on how much neat product there is, so a
+// new bottle leads to the same dilutions that its size was worked out for.
+pub fn best_layout(job: Job, tests: [Int]) -> Layout {
+  var best = improve(job, tests, serial(job, tests))
+  other = improve(job, tests, separate(job))
+  if cost(other) < cost(best) { best = other }
+  best
+}
+
+fn cost(layout: Layout) -> (Int, Int, Int, Int) {
+  diluent_ul = layout.batches.sum(batch => batch.diluent_ul)
+  (layout.unmakeable_ul, layout.neat_ul, layout.batches.size, diluent_ul)
+}
+
+// Each strength takes its own cheapest way from the bottle, or else the nearest source.
+fn separate(job: Job) -> List<Size> { job.chart.stages.map(stage => stage.to_neat else 0) }
+
+// Each strength is made from the nearest one that's in stock, or that a test needs anyway.
+fn serial(job: Job, tests: [Int]) -> List<Size> {
+  var is_at_hand = job.supplies.map(supplies => not supplies.is_empty())
+  for test in tests { is_at_hand[job.stage_of(test)] = true }
+
+  job.chart.stages.map(stage => {
+    stage.sources.find_where(source => is_at_hand[source.stage]) else stage.to_neat else 0
+  })
+}
+
+// The strongest stages are tried first, since they're the ones that draw the most product.
+fn improve(job: Job, tests: [Int], take start: List<Size>) -> Layout {
+  var choices = start, best = job.lay_out(tests, choices), work = 0
+  loop {
+    before = cost(best)
+    for stage in best.to_make.reversed() {
+      for choice in 0..job.chart.stages[stage].sources.size {
+        if work > max_work { return best }
+        if choice == choices[stage] { continue }
+
+        previous = replace(edit choices[stage], choice)
+        tried = job.lay_out(tests, choices)
+        work += choices.size + tried.pours.size
+        if cost(tried) < cost(best) { best = tried } else { choices[stage] = previous }
+      }
+    }
+
+    if cost(best) == before { return best }
+  }
+}
