@@ -1,3 +1,7 @@
+import big
+import random
+import ./bench { Test, Tube }
+import ./strength { Strength, neat }
 import ./measures
 import ./fixtures { bottle, describe, needs, tube, usual_bench }
 
@@ -35,4 +39,134 @@ test "a spilled reserve is a shortfall, while dilutions in stock can still be te
   expect plan.outlooks() == [:planned] and plan.shortfall_ul == 300 + 200
   expect for_bench(usual_bench(1_000, [bottle(1_199)])).shortfall_ul == 10 + 200
   expect for_bench(usual_bench(1_000, [bottle(1_200)])).shortfall_ul == 0
+}
+
+// ## A plain model
+// This follows a plan as an analyst would, and calls none of the program's rules.
+
+data ModelTube { volume: Int, residue: Int, top: big.Nat, bottom: big.Nat }
+
+fn nat(number: Int) -> big.Nat { big.Nat.from_u64(u64(number)) }
+
+fn ModelTube.has_strength(self, top: big.Nat, bottom: big.Nat) -> Bool {
+  @top.mul(bottom) == top.mul(@bottom)
+}
+
+fn for_a_retest(tubes: [ModelTube], min_draw: Int) -> Int {
+  tubes
+    .filter(tube => tube.top == tube.bottom and tube.volume - tube.residue >= min_draw)
+    .sum(tube => tube.volume - tube.residue)
+}
+
+// Returns how much is left for a retest.
+fn follow_by_hand(bench: Bench, plan: Plan) -> Int {
+  limits = bench.limits
+  var tubes = bench.tubes.map(tube => ModelTube {
+    volume: tube.volume_ul,
+    residue: if tube.container == :bottle {
+      limits.bottle_residue_ul
+    } else {
+      limits.tube_residue_ul
+    },
+    top: nat(tube.strength.numerator),
+    bottom: nat(tube.strength.denominator),
+  })
+
+  before = for_a_retest(tubes, limits.min_draw_ul)
+
+  var done = List<Int>()
+  for step in plan.steps {
+    source = copy tubes[step.draws()[0].tube - 1]
+    drawn = step.draws().sum(draw => draw.volume_ul)
+    for draw in step.draws() {
+      edit from = tubes[draw.tube - 1]
+      from.volume -= draw.volume_ul
+      expect draw.volume_ul >= limits.min_draw_ul and from.volume >= from.residue
+      expect from.has_strength(source.top, source.bottom)
+    }
+
+    if step is :run(run) {
+      test = bench.tests[run.test - 1]
+      expect drawn >= test.volume_ul
+      expect source.has_strength(nat(test.strength.numerator), nat(test.strength.denominator))
+      done.push(run.test)
+    } else {
+      volume = drawn + step.diluent_ul()
+      expect step.diluent_ul() >= limits.min_draw_ul and volume <= limits.tube_capacity_ul
+      (top, bottom) = (source.top.mul(nat(drawn)), source.bottom.mul(nat(volume)))
+      tubes.push(ModelTube { volume, residue: limits.tube_residue_ul, top, bottom })
+    }
+  }
+
+  expect done == plan.tests.filter(test => test.outlook == :planned).map(test => test.test)
+  after = for_a_retest(tubes, limits.min_draw_ul)
+  expect after >= min(before, bench.reserve_ul)
+  after
+}
+
+fn check_plan_and_shortfall(bench: Bench, extra_ul: Int) {
+  plan = for_bench(bench)
+  is_short = follow_by_hand(bench, plan) < bench.reserve_ul
+    or plan.outlooks().any(outlook => outlook is :crowded_out | :short)
+  expect (plan.shortfall_ul > 0) == is_short and shortfall_ul(bench) == plan.shortfall_ul
+  if not is_short { return }
+
+  var after = copy bench
+  after.receive(plan.shortfall_ul + extra_ul)
+  next = for_bench(after)
+  expect next.shortfall_ul == 0 and follow_by_hand(after, next) >= bench.reserve_ul
+  for at, outlook in next.outlooks() {
+    expect outlook == if plan.outlooks()[at] == :beyond_limits { :beyond_limits } else { :planned }
+  }
+
+  // Nothing less would do.
+  var stinted = copy bench
+  stinted.receive(measures.Volume.of(plan.shortfall_ul - 1) else return)
+  expect shortfall_ul(stinted) > 0
+}
+
+// Small numbers, so that volumes often meet the limits.
+type Few = Int where 1 <= it <= 12
+type Some = Int where 1 <= it <= 400
+data AnyLiquid { volume: Some, part: Few, rest: Some, is_neat: Bool }
+type Liquids = List<AnyLiquid> where it.size <= 6
+
+fn AnyLiquid.strength(self) -> Strength {
+  if @is_neat { neat } else { Strength(@part, @part + @rest) }
+}
+
+test "under any limits, a plan can be followed by hand, and its shortfall is just enough" (
+  min_draw: Few,
+  residues: (Few, Few),
+  spare_capacity: Some,
+  reserve: Some,
+  stock: Liquids,
+  wanted: Liquids,
+  extra: Few,
+) {
+  limits = measures.Limits {
+    min_draw_ul: min_draw,
+    tube_capacity_ul: residues.0 - 1 + 2 * min_draw + spare_capacity - 1,
+    tube_residue_ul: residues.0 - 1,
+    bottle_residue_ul: residues.1 - 1,
+  }
+
+  tubes = stock.map(liquid => Tube {
+    container: if liquid.is_neat { :bottle } else { :tube },
+    strength: liquid.strength(),
+    volume_ul: liquid.volume,
+  })
+
+  tests = wanted.map(liquid => Test { volume_ul: liquid.volume, strength: liquid.strength() })
+  check_plan_and_shortfall(Bench(limits, reserve - 1, tubes, tests), extra - 1)
+}
+
+test "so can the plans of usual samples, which never have a test beyond the limits" {
+  var rng = random.new(2)
+  for _ in 0..100 {
+    var bench = fixtures.random_bench(edit rng, most_tests: 8)
+    bench.receive(1 + rng.below(4_000))
+    check_plan_and_shortfall(bench, rng.below(30))
+    expect not for_bench(bench).outlooks().has(:beyond_limits)
+  }
 }
