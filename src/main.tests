@@ -297,3 +297,50 @@ test "the database itself refuses to unbalance the books, or to rewrite them" {
     }
   })
 }
+
+// ## Plans
+
+fn outlooks() -> List<Text> {
+  plan = admin().get("/samples/1/plan")
+  List.filled_by(plan.int_at("tests.size"), at => plan.text_at("tests.{at}.outlook"))
+}
+
+// Records each of the plan's steps, just as it was sent.
+fn follow_plan(by: TestClient) {
+  plan = by.get("/samples/1/plan")
+  for at in 0..plan.int_at("steps.size") {
+    expect by.post("/samples/1/steps", plan.json_at("steps.{at}")).status() == 201
+  }
+}
+
+test "a plan's steps can be recorded as they are, and leave the reserve" {
+  with_sample(1_565, 1_000, (asha, acme) => {
+    for (volume, strength) in [(300, "1"), (300, "1/10"), (200, "1/10"), (450, "1/50")] {
+      _ = add_test(asha, volume, strength)
+    }
+
+    expect asha.get("/samples/1/plan").json_at("steps.0")
+      == `{"kind":"dilution","draws":[{"tube":1,"volume_ul":65}],"diluent_ul":585,"new_tube":2,"strength":"1/10"}`
+    expect acme.get("/samples/1/plan").status() == 403
+    expect asha.get("/samples/2/plan").status() == 404
+    follow_plan(asha)
+    expect volumes() == [1_200, 50, 50]
+    expect asha.get("/samples/1/plan").body == `{"tests":[],"shortfall_ul":0,"steps":[]}`
+  })
+}
+
+test "which tests can still be run follows spills, releases and the lab's limits" {
+  with_sample(1_600, 1_000, (asha, _) => {
+    for (volume, strength) in [(200, "1"), (190, "1"), (100, "1/100")] {
+      _ = add_test(asha, volume, strength)
+    }
+
+    expect outlooks() == ["planned", "planned", "planned"]
+    _ = set_limits(admin(), 20)
+    expect outlooks() == ["planned", "planned", "crowded_out"]
+    _ = spill(asha, 1, 205)
+    expect outlooks() == ["short", "planned", "crowded_out"]
+    _ = release(admin(), 215)
+    expect outlooks() == ["planned", "planned", "planned"]
+  })
+}

@@ -1,4 +1,4 @@
-// The routes that register samples and their tests, and show them.
+// The routes that register samples and their tests, and show them and their plans.
 import error
 import format
 import json { Json }
@@ -14,6 +14,7 @@ import ./bench { TestStatus }
 import ./history
 import ./ledger
 import ./measures { BenchVolume, Container, Volume }
+import ./plan { Plan }
 import ./strength { Strength }
 
 pub fn add_routes(edit router: http.Router<Text>) {
@@ -21,6 +22,7 @@ pub fn add_routes(edit router: http.Router<Text>) {
   router.change("POST /samples", register)
   router.query("GET /samples/:id", show_sample)
   router.change("POST /samples/:id/tests", add_test)
+  router.read("GET /samples/:id/plan", show_plan)
 }
 
 data Sample is Json, Row { id: Id<Samples>, client_id: Int, product: Text, registered_at: Moment }
@@ -101,4 +103,10 @@ fn show_sample(staff: Staff, edit tx: Tx, id: Int) -> SampleView {
       status: tests[at].test.status,
     }),
   }
+}
+
+// The search runs after the snapshot has ended, so that it doesn't hold a connection.
+fn show_plan(staff: Staff, request: http.Request, id: Int) -> Plan {
+  bench = db.snapshot(tx => ledger.load(edit tx, staff, id))
+  request.compute(() => plan.for_bench(bench))
 }
