@@ -130,5 +130,6 @@ pub Migrations is db.Schema {
     db_rules.on_delete("draw_is_kept", "draw", "false"),
     db_rules.on_update("tube_is_final", "tube", "false"),
     db_rules.on_delete("tube_is_kept", "tube", "false"),
+    db.step("add_plan", "alter table sample add plan_under_way jsonb not null default '[]'"),
   ]
 }

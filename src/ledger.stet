@@ -9,6 +9,7 @@ import ./access { Staff, Supervisor }
 import ./bench { Bench, Level, Test, Tube }
 import ./lab
 import ./measures { BenchVolume, Volume }
+import ./plan
 import ./steps { Draw, Step }
 import ./strength { Strength }
 
@@ -37,6 +38,15 @@ pub fn load(edit tx: Tx, staff: Staff, sample_id: Int) -> Bench {
     """)
   tests = named_tests(edit tx, staff, sample_id).map(named => named.test)
   Bench(lab.current_limits(staff, edit tx), reserve_ul, tubes, tests)
+}
+
+// The plan as it stood when the last step was recorded. It's only a proposal, so it's no entry.
+pub fn plan_under_way(edit tx: Tx, staff: Staff, sample_id: Int) -> List<Step> {
+  row.required(
+    tx.one<json.AsText<List<Step>>>(
+      "select plan_under_way from {access.samples(staff)} where id = {sample_id}"
+    )
+  ).value
 }
 
 pub data NamedTest is Row { name: Text, test: Test }
@@ -97,8 +107,13 @@ pub fn receive(
 }
 
 pub fn perform(edit tx: Tx, staff: Staff, sample_id: Int, step: Step) -> Recorded {
-  var bench = load(edit tx, staff, sample_id)
+  before = load(edit tx, staff, sample_id)
+  var bench = copy before
   bench.perform(step)
+
+  planned = json.AsText(plan.steps_for(before, plan_under_way(edit tx, staff, sample_id)))
+  tx.execute("update {access.samples(staff)} set plan_under_way = {planned} where id = {sample_id}")
+
   entry = match step {
     :portion(portion) => NewEntry { kind: :portion, draws: portion.draws }
     :dilution(dilution) => NewEntry {

@@ -344,3 +344,33 @@ test "which tests can still be run follows spills, releases and the lab's limits
     expect outlooks() == ["planned", "planned", "planned"]
   })
 }
+
+// Planned afresh after its second step, this sample would seem to be short.
+test "a plan that's under way outlasts a restart" {
+  with_sample(700, 500, (asha, _) => {
+    for (volume, factor) in [
+      (500, 200),
+      (500, 8),
+      (50, 1_000),
+      (250, 500),
+      (1_000, 250),
+      (2_000, 50),
+      (1_000, 100),
+    ] {
+      _ = add_test(asha, volume, "1/{factor}")
+    }
+
+    _ = receive(asha, asha.get("/samples/1/plan").int_at("shortfall_ul"))
+    first = asha.get("/samples/1/plan")
+    for at in 0..first.int_at("steps.size") {
+      plan = asha.get("/samples/1/plan")
+      expect plan.int_at("shortfall_ul") == 0
+      expect plan.json_at("steps.0") == first.json_at("steps.{at}")
+      expect asha.post("/samples/1/steps", plan.json_at("steps.0")).status() == 201
+      if at == 1 {
+        kill()
+        start([])
+      }
+    }
+  })
+}

@@ -1,6 +1,11 @@
 // Plans how to cover a sample's pending tests, and says how much more material that would take.
 //
 // The search only proposes. Each answer is rehearsed under the Bench's rules before it's returned.
+//
+// `under_way` is the plan that stood when the last step was recorded. The search may not find the
+// rest of its own plan again once part of it is done, and with a bottle that's just large enough,
+// that would mean asking the client for more. So that plan stands for as long as it still works,
+// unless the search finds one that's plainly better.
 import json { Json }
 import ./bench { Bench }
 import ./layout { Job, Layout }
@@ -23,13 +28,11 @@ pub data Plan is Json {
   steps: List<Step>,
 }
 
-pub fn for_bench(bench: Bench) -> Plan {
+pub fn for_bench(bench: Bench, under_way: [Step] = []) -> Plan {
   job = Job(bench)
   makeable = makeable_tests(job)
-  covered = earliest_that_fit(job, makeable.tests, layout => layout.is_complete())
-  steps = covered.layout.steps(covered.tests, bench.tubes.size + 1)
-  if not bench.is_covered_by(steps, covered.tests) { panic("the plan breaks a rule") }
-
+  kept = rest_of(under_way, bench)
+  covered = choose(job, makeable, kept)
   tests = bench.pending_tests().map(test => {
     outlook: Outlook = if covered.tests.has(test) {
       :planned
@@ -44,11 +47,60 @@ pub fn for_bench(bench: Bench) -> Plan {
     TestOutlook { test, outlook }
   })
 
-  Plan { tests, shortfall_ul: bottle_for(bench, makeable), steps }
+  Plan { tests, shortfall_ul: bottle_for(bench, makeable, kept), steps: covered.steps }
 }
 
-// The same as the plan's, without the work of choosing among the tests.
-pub fn shortfall_ul(bench: Bench) -> Int { bottle_for(bench, makeable_tests(Job(bench))) }
+// These two return parts of the plan, without the work of the rest.
+
+pub fn steps_for(bench: Bench, under_way: [Step]) -> List<Step> {
+  job = Job(bench)
+  choose(job, makeable_tests(job), rest_of(under_way, bench)).steps
+}
+
+pub fn shortfall_ul(bench: Bench, under_way: [Step] = []) -> Int {
+  bottle_for(bench, makeable_tests(Job(bench)), rest_of(under_way, bench))
+}
+
+// Some steps, and the tests that they run.
+data Course { steps: List<Step> = [], tests: List<Int> = [] }
+
+fn Course.runs_all(self, tests: [Int]) -> Bool { tests.all(test => @tests.has(test)) }
+
+// Less is better: more tests, then less neat product, and then fewer steps.
+fn Course.cost(self, bench: Bench) -> (Int, Int, Int) {
+  neat_ul = @steps.sum(step => step.draws().sum(draw => {
+    is_neat = bench.tubes.get(draw.tube - 1) is some(tube) and tube.strength.is_neat()
+    if is_neat { draw.volume_ul } else { 0 }
+  }))
+
+  (-@tests.size, neat_ul, @steps.size)
+}
+
+// Returns the steps that are still to do, or none of them if they no longer work.
+fn rest_of(under_way: [Step], bench: Bench) -> Course {
+  pending = bench.pending_tests()
+  steps = under_way.filter(step => match step {
+    :portion(_) => false
+    :dilution(dilution) => dilution.new_tube is some(number) and number > bench.tubes.size
+    :run(run) => pending.has(run.test)
+  })
+
+  tests = steps.filter_map(step => if step is :run(run) { run.test } else { none })
+  if bench.is_covered_by(steps, tests) { Course { steps, tests } } else { Course {} }
+}
+
+fn choose(job: Job, makeable: Selection, kept: Course) -> Course {
+  bench = job.bench
+  found = earliest_that_fit(job, makeable.tests, layout => layout.is_complete())
+  fresh = Course {
+    steps: found.layout.steps(found.tests, bench.tubes.size + 1),
+    tests: found.tests,
+  }
+
+  if not bench.is_covered_by(fresh.steps, fresh.tests) { panic("the plan breaks a rule") }
+
+  if fresh.runs_all(kept.tests) and fresh.cost(bench) < kept.cost(bench) { fresh } else { kept }
+}
 
 data Selection { tests: List<Int>, layout: Layout }
 
@@ -77,9 +129,9 @@ fn earliest_that_fit(job: Job, tests: [Int], fits: fn(Layout) -> Bool) -> Select
 
 // Older tubes are drawn on first, and hold the reserve first. So a new bottle has to hold just what
 // they leave unmet, above its own residue.
-fn bottle_for(bench: Bench, wanted: Selection) -> Int {
+fn bottle_for(bench: Bench, wanted: Selection, kept: Course) -> Int {
   missing = bench.reserve_missing()
-  if missing == 0 and wanted.layout.is_complete() { return 0 }
+  if missing == 0 and (wanted.layout.is_complete() or kept.runs_all(wanted.tests)) { return 0 }
 
   for_reserve = if missing > 0 { max(missing, bench.limits.min_draw_ul) } else { 0 }
   volume_ul = wanted.layout.lacking_ul + for_reserve + bench.limits.bottle_residue_ul

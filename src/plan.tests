@@ -170,3 +170,49 @@ test "so can the plans of usual samples, which never have a test beyond the limi
     expect not for_bench(bench).outlooks().has(:beyond_limits)
   }
 }
+
+// ## A plan that's under way
+
+// Follows the plan a step at a time, and plans again after each, as the server does.
+fn work_through(edit bench: Bench) {
+  var under_way = List<Step>()
+  loop {
+    plan = for_bench(bench, under_way)
+    expect plan.shortfall_ul == 0 and shortfall_ul(bench, under_way) == 0
+    expect plan.steps == steps_for(bench, under_way)
+    _ = follow_by_hand(bench, plan)
+    bench.perform(plan.steps.first() else return)
+    under_way = plan.steps
+  }
+}
+
+test "a bottle that's just large enough lasts until every test is done" {
+  var rng = random.new(3)
+  for _ in 0..100 {
+    var bench = fixtures.random_bench(edit rng, most_tests: 8)
+    if measures.Volume.of(shortfall_ul(bench)) is some(volume_ul) { bench.receive(volume_ul) }
+    work_through(edit bench)
+    expect bench.pending_tests().is_empty()
+  }
+}
+
+test "a plan that's under way gives way when it no longer works, or wastes product" {
+  var bench = usual_bench(0, [bottle(5_000)], [needs(300, 10), needs(9_000, 20), needs(900, 3)])
+  under_way = for_bench(bench).steps
+  bench.perform(under_way[0])
+  expect for_bench(bench, under_way).steps == under_way[1..]
+
+  if each(true, false) { bench.spill(2, 1) } else { bench.cancel(2) }
+  expect for_bench(bench, under_way) == for_bench(bench)
+}
+
+test "a plan stands where a fresh search would ask for more" {
+  tests = [(500, 200), (500, 8), (50, 1_000), (250, 500), (1_000, 250), (2_000, 50), (1_000, 100)]
+  var bench =
+    usual_bench(500, [bottle(700)], tests.map(((volume, factor)) => needs(volume, factor)))
+  bench.receive(shortfall_ul(bench))
+  under_way = for_bench(bench).steps
+  for step in under_way[..2] { bench.perform(step) }
+
+  expect shortfall_ul(bench) > 0 and shortfall_ul(bench, under_way) == 0
+}

@@ -107,6 +107,9 @@ fn show_sample(staff: Staff, edit tx: Tx, id: Int) -> SampleView {
 
 // The search runs after the snapshot has ended, so that it doesn't hold a connection.
 fn show_plan(staff: Staff, request: http.Request, id: Int) -> Plan {
-  bench = db.snapshot(tx => ledger.load(edit tx, staff, id))
-  request.compute(() => plan.for_bench(bench))
+  (bench, under_way) = db.snapshot(tx => {
+    (ledger.load(edit tx, staff, id), ledger.plan_under_way(edit tx, staff, id))
+  })
+
+  request.compute(() => plan.for_bench(bench, under_way))
 }
