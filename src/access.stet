@@ -117,3 +117,17 @@ pub type Tests {}
 Tests is tables.Shared { name = "test" }
 
 pub fn tests(_: Staff) -> sql.Writable<Tests, sql.Everyone> { Tests.rows() }
+
+pub type Requests {}
+Requests is tables.Shared { name = "request" }
+
+pub Requests is row_ids.Table {
+  Key = Int
+  fn column() -> row_ids.Column { Requests.whole().ids_in("id") }
+}
+
+pub fn requests(_: Staff) -> sql.Writable<Requests, sql.Everyone> { Requests.rows() }
+
+pub fn visible_requests(user: SignedIn<Text>) -> sql.Rows<Requests> {
+  Requests.rows().read_only().where("sample_id in (select id from {visible_samples(user)})")
+}

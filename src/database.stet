@@ -131,5 +131,19 @@ pub Migrations is db.Schema {
     db_rules.on_update("tube_is_final", "tube", "false"),
     db_rules.on_delete("tube_is_kept", "tube", "false"),
     db.step("add_plan", "alter table sample add plan_under_way jsonb not null default '[]'"),
+    db.step(
+      "create_request",
+      """
+        create table request (
+          id bigserial primary key,
+          sample_id bigint not null references sample,
+          volume_ul bigint not null check (volume_ul > 0),
+          status text not null default 'open',
+          asked_by bigint not null references account,
+          asked_at timestamptz not null default now());
+        create index request_by_sample on request (sample_id);
+        create unique index one_open_request on request (sample_id) where status = 'open'
+        """,
+    ),
   ]
 }

@@ -5,6 +5,7 @@ import server/row
 import server/verbs { Verbs }
 import ./access { Staff, Supervisor }
 import ./measures { Limits }
+import ./requests
 
 pub fn add_routes(edit router: http.Router<Text>) {
   router.query("GET /limits", current_limits)
@@ -23,5 +24,6 @@ fn set_limits(supervisor: Supervisor, edit tx: Tx, new: Limits) -> Limits {
     values ({new.min_draw_ul}, {new.tube_capacity_ul}, {new.tube_residue_ul},
       {new.bottle_residue_ul}, {supervisor.staff.id})
     """)
+  requests.review_all(edit tx, supervisor.staff)
   new
 }

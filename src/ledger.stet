@@ -10,6 +10,7 @@ import ./bench { Bench, Level, Test, Tube }
 import ./lab
 import ./measures { BenchVolume, Volume }
 import ./plan
+import ./requests
 import ./steps { Draw, Step }
 import ./strength { Strength }
 
@@ -85,6 +86,7 @@ pub fn add_test(
     insert into {access.tests(staff)} (sample_id, number, name, volume_ul, strength, added_by)
     values ({sample_id}, {number}, {name}, {volume_ul}, {strength}, {staff.id})
     """)
+  requests.review(edit tx, staff, sample_id)
   number
 }
 
@@ -195,13 +197,22 @@ fn append(edit tx: Tx, staff: Staff, sample_id: Int, new: NewEntry, after: Bench
     }),
   )
 
-  if new.kind is not (:bottle | :portion | :dilution) { return Recorded { entry, new_tube: none } }
+  var new_tube: Int? = none
+  if new.kind is :bottle | :portion | :dilution {
+    number = after.tubes.size
+    tube = after.tubes[number - 1]
+    tx.execute("""
+      insert into {access.tubes(staff)} (sample_id, number, entry, container, strength, filled_ul)
+      values ({sample_id}, {number}, {entry}, {tube.container}, {tube.strength}, {tube.volume_ul})
+      """)
+    new_tube = number
+  }
 
-  number = after.tubes.size
-  tube = after.tubes[number - 1]
-  tx.execute("""
-    insert into {access.tubes(staff)} (sample_id, number, entry, container, strength, filled_ul)
-    values ({sample_id}, {number}, {entry}, {tube.container}, {tube.strength}, {tube.volume_ul})
-    """)
-  Recorded { entry, new_tube: number }
+  requests.review(
+    edit tx,
+    staff,
+    sample_id,
+    if new.kind == :bottle { :fulfilled } else { :withdrawn },
+  )
+  Recorded { entry, new_tube }
 }

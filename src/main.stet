@@ -16,6 +16,7 @@ import ./lab
 import ./samples
 import ./records
 import ./history
+import ./requests
 
 fn add_routes(edit router: http.Router<Text>) {
   accounts.add_routes(edit router)
@@ -23,6 +24,7 @@ fn add_routes(edit router: http.Router<Text>) {
   samples.add_routes(edit router)
   records.add_routes(edit router)
   history.add_routes(edit router)
+  requests.add_routes(edit router)
   router.health("/healthz", () => true)
 }
 

@@ -374,3 +374,74 @@ test "a plan that's under way outlasts a restart" {
     }
   })
 }
+
+// ## Requests for more material
+
+fn ask(by: TestClient) -> Reply { by.post("/samples/1/requests", "") }
+
+fn requests_seen(by: TestClient) -> List<Text> {
+  page = by.get("/requests")
+  List.filled_by(page.int_at("items.size"), at => {
+    "{page.text_at("items.{at}.status")} {page.int_at("items.{at}.volume_ul")}"
+  })
+}
+
+test "a client is asked only when the plan falls short, and for just enough" {
+  with_sample(1_500, 1_000, (asha, acme) => {
+    _ = add_test(asha, 300, "1")
+    expect ask(admin()).text_at("code") == "not_short"
+    _ = add_test(asha, 950, "1/10")
+    expect requests_seen(acme).is_empty()
+    expect ask(asha).status() == 403
+    expect ask(admin()).int_at("volume_ul") == 100 + 200
+    expect ask(admin()).text_at("code") == "already_asked"
+    expect requests_seen(acme) == ["open 300"] and requests_seen(asha) == ["open 300"]
+    expect requests_seen(add_person("rival", :client).http).is_empty()
+
+    _ = receive(asha, 300)
+    expect requests_seen(acme) == ["fulfilled 300"]
+    expect acme.get("/requests?status=open").int_at("items.size") == 0
+    follow_plan(asha)
+    expect volumes() == [1_200, 200, 50]
+  })
+}
+
+test "an open request follows the shortfall" {
+  with_sample(1_500, 1_000, (asha, acme) => {
+    _ = add_test(asha, 400, "1")
+    _ = ask(admin())
+    _ = spill(asha, 1, 50)
+    expect requests_seen(acme) == ["open 350"]
+    _ = add_test(asha, 25, "1")
+    expect requests_seen(acme) == ["open 375"]
+    _ = portion(asha, 1, 100)  // Its tube has a residue too.
+    expect requests_seen(acme) == ["open 425"]
+    _ = receive(asha, 300)
+    expect requests_seen(acme) == ["open 325"]
+  })
+}
+
+test "a request is withdrawn once a release, a canceled test or a finer pipette ends the need" {
+  with_sample(1_205, 1_000, (asha, acme) => {
+    _ = add_test(asha, 5, "1")
+    expect ask(admin()).int_at("volume_ul") == 210
+    _ = match each(0..3) {
+      0 => release(admin(), 5)
+      1 => cancel(admin(), 1)
+      else => set_limits(admin(), 5)
+    }
+
+    expect requests_seen(acme) == ["withdrawn 210"]
+  })
+}
+
+test "a request that races with a release isn't left open" {
+  with_sample(1_200, 1_000, (asha, acme) => {
+    _ = add_test(asha, 100, "1")
+    _ = simulate(only: [], () => {
+      tasks.map_index(2, at => if at == 0 { ask(admin()).end } else { release(admin(), 100).end })
+    })
+
+    expect outlooks() == ["planned"] and not requests_seen(acme).has("open 300")
+  })
+}

@@ -1,0 +1,81 @@
+// Requests to a client for more material. A supervisor opens one, and from then on it follows the
+// plan's shortfall, until there's none.
+import error
+import json { Json }
+import sql { Row }
+import server/db { Page, Tx }
+import server/http { Created, SignedIn }
+import server/owned
+import server/row_ids { Id }
+import server/verbs { Verbs }
+import ./access { Requests, Staff, Supervisor }
+import ./ledger
+import ./plan
+
+pub fn add_routes(edit router: http.Router<Text>) {
+  router.read("GET /requests", list_requests)
+  router.change("POST /samples/:id/requests", ask_client)
+}
+
+pub type Status = open | fulfilled | withdrawn
+Status is Json
+Status is Row
+
+data Request is Json, Row {
+  id: Id<Requests>,
+  sample_id: Int,
+  volume_ul: Int,
+  status: Status,
+  asked_at: Moment,
+}
+
+data Filter is http.Query { status: Status? = none }
+
+fn list_requests(user: SignedIn<Text>, filter: Filter, paging: owned.Wanted<100>) -> Page<Request> {
+  var rows = access.visible_requests(user)
+  if filter.status is some(status) { rows = rows.where("status = {status}") }
+  db.page<Request>(rows, "id", paging.page())
+}
+
+fn ask_client(supervisor: Supervisor, edit tx: Tx, id: Int) -> Created<Request> {
+  staff = supervisor.staff
+  volume_ul = shortfall_ul(edit tx, staff, id)
+  if volume_ul == 0 {
+    fail error.conflict("The plan doesn't fall short.", code: "not_short")
+  }
+
+  Created(
+    tx.execute_one<Request>("""
+      insert into {access.requests(staff)} (sample_id, volume_ul, asked_by)
+      values ({id}, {volume_ul}, {staff.id})
+      on conflict (sample_id) where status = 'open' do nothing returning *
+      """)
+      else fail error.conflict("The client has been asked already.", code: "already_asked")
+  )
+}
+
+fn shortfall_ul(edit tx: Tx, staff: Staff, sample_id: Int) -> Int {
+  bench = ledger.load(edit tx, staff, sample_id)
+  plan.shortfall_ul(bench, ledger.plan_under_way(edit tx, staff, sample_id))
+}
+
+// Brings the sample's open request up to date, if it has one. Every change to a sample ends with
+// this. `ending` is the status that the request gets if nothing more is needed.
+pub fn review(edit tx: Tx, staff: Staff, sample_id: Int, ending: Status = :withdrawn) {
+  requests = access.requests(staff)
+  id = tx.one<Int>("select id from {requests} where sample_id = {sample_id} and status = 'open'")
+    else return
+  volume_ul = shortfall_ul(edit tx, staff, sample_id)
+  if volume_ul == 0 {
+    tx.execute("update {requests} set status = {ending} where id = {id}")
+  } else {
+    tx.execute("update {requests} set volume_ul = {volume_ul} where id = {id}")
+  }
+}
+
+pub fn review_all(edit tx: Tx, staff: Staff) {
+  asked_for = tx.all<Int>(
+    "select sample_id from {access.requests(staff)} where status = 'open' order by sample_id"
+  )
+  for sample_id in asked_for { review(edit tx, staff, sample_id) }
+}
