@@ -26,8 +26,9 @@ pub data Supply { tube: Int, free_ul: Int }
 pub data Job {
   bench: Bench,
   chart: Chart,
-  supplies: List<List<Supply>>,  // for each stage, oldest first
-  room: Int,                     // how many tubes may still be made
+  supplies: List<List<Supply>>,  // The dilutions in stock at each stage, oldest first.
+  neat_supplies: List<Supply>,   // These are kept apart, so that they can't sway the search.
+  room: Int,                     // How many tubes may still be made.
 }
 
 pub fn Job.new(take bench: Bench) -> Job {
@@ -46,7 +47,8 @@ pub fn Job.new(take bench: Bench) -> Job {
     }
   }
 
-  Job { room: bench.room_for_tubes(), bench, chart, supplies }
+  neat_supplies = replace(edit supplies[chart.neat_stage()], [])
+  Job { room: bench.room_for_tubes(), bench, chart, supplies, neat_supplies }
 }
 
 pub fn Job.stage_of(self, test: Int) -> Size { @chart.positions[@bench.tests[test - 1].strength] }
@@ -55,7 +57,7 @@ pub data Layout {
   batches: List<Batch> = [],
   pours: List<Pour> = [],
   neat_ul: Int = 0,          // All that's needed of the neat product, whether or not it's there.
-  lacking_ul: Int = 0,       // The part of that which isn't there.
+  lacking: List<Need> = [],  // The needs for it that haven't been met.
   unmakeable_ul: Int = 0,    // What's needed of dilutions that can't be made this way.
   to_make: List<Size> = [],  // The stages whose stock isn't enough, so that their source matters.
 }
@@ -69,30 +71,40 @@ pub fn Job.lay_out(self, tests: [Int], choices: [Size]) -> Layout {
     waiting[@stage_of(test)].push(Need { taker: :test(test), volume_ul })
   }
 
-  for stage in 0..waiting.size {
+  for stage in 0..@chart.neat_stage() {
     if waiting[stage].is_empty() { continue }
-    var needs = replace(edit waiting[stage], [])
-    needs.sort_by(need => -need.volume_ul)
-    if stage == @chart.neat_stage() { layout.neat_ul = volume_of(needs) }
-    for supply in @supplies[stage] {
-      _ = layout.serve(edit needs, :tube(supply.tube), supply.free_ul, min_draw)
-    }
+    var needs = largest_first(replace(edit waiting[stage], []))
+    layout.serve_from_stock(edit needs, @supplies[stage], min_draw)
+    if needs.is_empty() { continue }
 
-    if stage == @chart.neat_stage() {
-      layout.lacking_ul = volume_of(needs)
-    } else if not needs.is_empty() {
-      layout.to_make.push(stage)
-      if @chart.stages[stage].sources.get(choices[stage]) is some(source) {
-        while not needs.is_empty() and layout.batches.size < @room {
-          waiting[source.stage].push(@add_batch(edit layout, edit needs, stage, source))
-        }
+    layout.to_make.push(stage)
+    if @chart.stages[stage].sources.get(choices[stage]) is some(source) {
+      while not needs.is_empty() and layout.batches.size < @room {
+        waiting[source.stage].push(@add_batch(edit layout, edit needs, stage, source))
       }
-
-      layout.unmakeable_ul += volume_of(needs)
     }
+
+    layout.unmakeable_ul += volume_of(needs)
   }
 
+  layout.lacking = largest_first(replace(edit waiting[@chart.neat_stage()], []))
+  layout.neat_ul = volume_of(layout.lacking)
   layout
+}
+
+// Finishes a layout, by meeting what it can of the needs for neat product.
+pub fn Job.draw_neat(self, take layout: Layout) -> Layout {
+  var finished = layout
+  var needs = replace(edit finished.lacking, [])
+  finished.serve_from_stock(edit needs, @neat_supplies, @bench.limits.min_draw_ul)
+  finished.lacking = needs
+  finished
+}
+
+fn largest_first(take needs: List<Need>) -> List<Need> {
+  var sorted = needs
+  sorted.sort_by(need => -need.volume_ul)
+  sorted
 }
 
 fn volume_of(needs: [Need]) -> Int { needs.sum(need => need.volume_ul) }
@@ -112,6 +124,12 @@ fn Job.add_batch(
   diluent_ul = multiple * (factor.denominator - factor.numerator)
   layout.batches.push(Batch { stage, strength: @chart.stages[stage].strength, diluent_ul })
   Need { taker: :batch(batch), volume_ul: multiple * factor.numerator }
+}
+
+fn Layout.serve_from_stock(edit self, edit needs: List<Need>, supplies: [Supply], min_draw: Int) {
+  for supply in supplies {
+    _ = @serve(edit needs, :tube(supply.tube), supply.free_ul, min_draw)
+  }
 }
 
 // Meets what it can of the needs from one tube, and returns how much that takes. A need is only
@@ -143,7 +161,9 @@ fn Layout.serve(
   free_ul - left
 }
 
-pub fn Layout.is_complete(self) -> Bool { @lacking_ul == 0 and @unmakeable_ul == 0 }
+pub fn Layout.lacking_ul(self) -> Int { volume_of(@lacking) }
+
+pub fn Layout.is_complete(self) -> Bool { @lacking.is_empty() and @unmakeable_ul == 0 }
 
 // Returns the dilutions, strongest first, and then the runs.
 pub fn Layout.steps(self, tests: [Int], first_new_tube: Int) -> List<Step> {

@@ -3,7 +3,7 @@ import ./fixtures { bottle, describe, needs, tube, usual_bench }
 // Lays out every test, with each stage made from the nearest stronger one.
 fn serial(bench: Bench) -> Layout {
   job = Job(bench)
-  job.lay_out(numbers(bench), List.filled(job.chart.stages.size, 0))
+  job.draw_neat(job.lay_out(numbers(bench), List.filled(job.chart.stages.size, 0)))
 }
 
 fn numbers(bench: Bench) -> List<Int> { List.filled_by(bench.tests.size, at => at + 1) }
@@ -41,7 +41,7 @@ test "more than a tube holds is made in several" {
 }
 
 test "what's lacking leaves out the reserve and the residue" {
-  expect serial(usual_bench(1_000, [bottle(1_500)], [needs(400, 1)]))
-    is Layout { neat_ul: 400, lacking_ul: 100, .. }
+  layout = serial(usual_bench(1_000, [bottle(1_500)], [needs(400, 1)]))
+  expect layout.neat_ul == 400 and layout.lacking_ul() == 100
   expect serial(usual_bench(0, [bottle(1_500)], [needs(400, 10_007)])).unmakeable_ul == 400
 }

@@ -38,7 +38,8 @@ fn main() {
     fail config.invalid("ADMIN_TOKEN", "it's under 16 bytes, so it could be guessed")
   }
 
-  http_config = http.Config { max_body: 65_536 }
+  // Most changes plan again inside their transaction. At the quotas, that takes about a second.
+  http_config = http.Config { max_body: 65_536, cpu: 10s }
 
   // Check the settings first, since a migration can't be undone.
   http_config.validate(host)

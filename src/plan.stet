@@ -134,7 +134,7 @@ fn bottle_for(bench: Bench, wanted: Selection, kept: Course) -> Int {
   if missing == 0 and (wanted.layout.is_complete() or kept.runs_all(wanted.tests)) { return 0 }
 
   for_reserve = if missing > 0 { max(missing, bench.limits.min_draw_ul) } else { 0 }
-  volume_ul = wanted.layout.lacking_ul + for_reserve + bench.limits.bottle_residue_ul
+  volume_ul = wanted.layout.lacking_ul() + for_reserve + bench.limits.bottle_residue_ul
   if not is_enough(bench, volume_ul, wanted.tests) { panic("the shortfall wouldn't be enough") }
   volume_ul
 }

@@ -2,7 +2,7 @@
 // It starts from a few plain designs, and changes one source at a time while that helps.
 import ./layout { Job, Layout }
 
-// How much work one start may be given, counted in the stages and pours of the layouts that it
+// How much work one start may be given, counted in the stages and needs of the layouts that it
 // tries. It isn't a time, so the same sample always gets the same plan.
 const max_work = 60_000
 
@@ -12,7 +12,7 @@ pub fn best_layout(job: Job, tests: [Int]) -> Layout {
   var best = improve(job, tests, serial(job, tests))
   other = improve(job, tests, separate(job))
   if cost(other) < cost(best) { best = other }
-  best
+  job.draw_neat(best)
 }
 
 fn cost(layout: Layout) -> (Int, Int, Int, Int) {
@@ -45,7 +45,7 @@ fn improve(job: Job, tests: [Int], take start: List<Size>) -> Layout {
 
         previous = replace(edit choices[stage], choice)
         tried = job.lay_out(tests, choices)
-        work += choices.size + tried.pours.size
+        work += choices.size + tried.pours.size + tried.lacking.size
         if cost(tried) < cost(best) { best = tried } else { choices[stage] = previous }
       }
     }

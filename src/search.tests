@@ -46,3 +46,17 @@ test "weak tests share their draw from the bottle" {
 test "a dilution that's in stock spares the bottle, even from far above" {
   expect neat_ul(usual_bench(0, [bottle(5_000), tube(60, 7)], [needs(1_000, 700_000)])) == 0
 }
+
+// A shortfall is only enough if the new bottle doesn't change the dilutions.
+test "the dilutions don't depend on what's in the bottles" {
+  var rng = random.new(1)
+  for _ in 0..8 {
+    tests = List.filled_by(100, _ => needs(1 + rng.below(5_000), 2 + rng.below(9_999)))
+    made = [0, 1_000_000].map(volume_ul => {
+      bench = usual_bench(0, [bottle(volume_ul)], tests)
+      best_layout(Job(bench), numbers(bench)).batches
+    })
+
+    expect made[0] == made[1]
+  }
+}
