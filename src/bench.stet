@@ -257,7 +257,9 @@ pub fn Bench.perform(edit self, step: Step) {
   }
 
   var tubes = copy @tubes
-  liquid = draw_all(edit tubes, step.draws(), @held(), @limits)
+  held = @held()
+  liquid = draw_all(edit tubes, step.draws(), held, @limits)
+  proof held_parts_add_up(tubes, held, @limits)
   match step {
     :portion(portion) => fill(edit tubes, liquid, portion.new_tube, @limits)
     :dilution(dilution) => {
@@ -277,15 +279,37 @@ pub fn Bench.perform(edit self, step: Step) {
 
 // Whether the rules allow each of the steps in turn, and those run each of these tests.
 pub fn Bench.is_covered_by(self, steps: [Step], tests: [Int]) -> Bool {
-  _ = @after(steps) catch _ { return false }
-  tests.all(test => steps.any(step => step is :run(run) and run.test == test))
+  @after(steps) is not none
+    and tests.all(test => steps.any(step => step is :run(run) and run.test == test))
 }
 
-fn Bench.after(self, steps: [Step]) -> Bench {
+// Returns the sample as these steps would leave it, or none if the rules refuse any of them.
+pub fn Bench.after(self, steps: [Step]) -> Bench? {
+  claim if result is some(left) {
+    every step in steps { is_measurable(step, @limits) }
+      and retestable(left.tubes, @limits) >= min(@reserve_ul, retestable(@tubes, @limits))
+  }
+
   var bench = copy self
-  for step in steps { bench.perform(step) }
+  for step in steps {
+    invariant bench.limits == @limits and bench.reserve_ul == @reserve_ul
+    invariant retestable(bench.tubes, @limits) >= min(@reserve_ul, retestable(@tubes, @limits))
+
+    bench.perform(step) catch _ { return none }
+  }
 
   bench
+}
+
+// If each tube can still give its part of the reserve, then together they can give all of it.
+proof fn held_parts_add_up(tubes: [Tube], held: [Level], limits: Limits) {
+  require held.size == tubes.size
+  require every at in 0..tubes.size { held[at] <= retestable_in(tubes[at], limits) }
+  claim held.sum() <= retestable(tubes, limits)
+
+  if tubes.size > 0 {
+    held_parts_add_up(tubes[..tubes.size - 1], held[..held.size - 1], limits)
+  }
 }
 
 // What's in the pipette, on its way to a tube or a test.

@@ -28,11 +28,12 @@ const branches = 3
 // Returns the strengths of the tubes between a source and `factor` of it, weakest first, as
 // fractions of the source. It's empty if one tube will do, and none if no series was found.
 pub fn rungs(factor: Strength, limits: Limits) -> List<Strength>? {
-  var tries = max_tries
+  var tries: Size = max_tries
   climb(factor, limits, edit tries)
 }
 
-fn climb(factor: Strength, limits: Limits, edit tries: Int) -> List<Strength>? {
+// allow(may-not-terminate): each call uses up one of the tries, which also bounds the depth.
+fn climb(factor: Strength, limits: Limits, edit tries: Size) -> List<Strength>? {
   if least_multiple(factor, limits) is not none { return [] }
   if tries == 0 { return none }
   tries -= 1

@@ -3,7 +3,9 @@ import error
 import json
 import keys { FakeKeys }
 import tasks
+import server/access_test { Customer }
 import server/db { Schema }
+import server/request_search
 import server/scenarios {
   Reply, TestClient, anonymous, as_user, becomes_true, day, kill, start, wait,
 }
@@ -444,4 +446,48 @@ test "a request that races with a release isn't left open" {
 
     expect outlooks() == ["planned"] and not requests_seen(acme).has("open 300")
   })
+}
+
+// ## Every route
+
+// A client with two samples, the first of which has something of every kind.
+fn set_up_client(name: Str) -> Customer {
+  (client, analyst) = (add_person(name, :client), add_person("{name}'s analyst", :analyst).http)
+  for _ in 0..2 {
+    sample = "/samples/{register(analyst, client.id, 1_500, 1_000, "{name}'s syrup").int_at("id")}"
+    for _ in 0..2 {
+      _ = analyst.post("{sample}/tests", `{"name":"Assay","volume_ul":2000,"strength":"1/10"}`)
+    }
+
+    _ = analyst.post("{sample}/steps", analyst.get("{sample}/plan").json_at("steps.0"))
+    _ = analyst.post("{sample}/spills", `{"tube":1,"volume_ul":5}`)
+    _ = admin().post("{sample}/releases", `{"volume_ul":5,"reason":"Retest"}`)
+    expect admin().post("{sample}/requests", "").status() == 201
+  }
+
+  for list in ["/samples", "/requests"] {
+    _ = client.http.get("{list}?after={client.http.get("{list}?limit=1").text_at("next")}")
+  }
+
+  Customer {
+    people: [client.http],
+    staff: [admin(), analyst],
+    staff_only: ["/accounts/*", "/limits", "POST /samples", "/samples/:id/*"],
+    refused: [
+      (analyst, "POST /accounts/*"),
+      (analyst, "PUT /limits"),
+      (analyst, "POST /samples/:id/releases /samples/:id/requests /samples/:id/tests/:test/cancel"),
+    ],
+  }
+}
+
+// This finds each route by itself, and fails if one client can see or change another's data.
+test "each route keeps clients apart, and keeps them out of the lab's records" {
+  set_time_limit(5m)
+  access_test.run(with_server, set_up_client)
+}
+
+test "no sequence of requests gets a 500" (seed: request_search.Seed) {
+  set_time_limit(5m)
+  request_search.run(with_server, seed, set_up_client, requests: 200)
 }

@@ -29,10 +29,17 @@ pub data Plan is Json {
 }
 
 pub fn for_bench(bench: Bench, under_way: [Step] = []) -> Plan {
+  claim bench.after(result.steps) is not none
+  claim every shown in result.tests {
+    if shown.outlook == :planned {
+      any step in result.steps { step is :run(run) and run.test == shown.test }
+    }
+  }
+
   job = Job(bench)
   makeable = makeable_tests(job)
-  kept = rest_of(under_way, bench)
-  covered = choose(job, makeable, kept)
+  rest = rest_of(under_way, bench)
+  covered = choose(bench, job, makeable, rest)
   tests = bench.pending_tests().map(test => {
     outlook: Outlook = if covered.tests.has(test) {
       :planned
@@ -47,14 +54,14 @@ pub fn for_bench(bench: Bench, under_way: [Step] = []) -> Plan {
     TestOutlook { test, outlook }
   })
 
-  Plan { tests, shortfall_ul: bottle_for(bench, makeable, kept), steps: covered.steps }
+  Plan { tests, shortfall_ul: bottle_for(bench, makeable, rest), steps: covered.steps }
 }
 
 // These two return parts of the plan, without the work of the rest.
 
 pub fn steps_for(bench: Bench, under_way: [Step]) -> List<Step> {
   job = Job(bench)
-  choose(job, makeable_tests(job), rest_of(under_way, bench)).steps
+  choose(bench, job, makeable_tests(job), rest_of(under_way, bench)).steps
 }
 
 pub fn shortfall_ul(bench: Bench, under_way: [Step] = []) -> Int {
@@ -62,7 +69,7 @@ pub fn shortfall_ul(bench: Bench, under_way: [Step] = []) -> Int {
 }
 
 // Some steps, and the tests that they run.
-data Course { steps: List<Step> = [], tests: List<Int> = [] }
+data Course { steps: List<Step>, tests: List<Int> }
 
 fn Course.runs_all(self, tests: [Int]) -> Bool { tests.all(test => @tests.has(test)) }
 
@@ -76,8 +83,10 @@ fn Course.cost(self, bench: Bench) -> (Int, Int, Int) {
   (-@tests.size, neat_ul, @steps.size)
 }
 
-// Returns the steps that are still to do, or none of them if they no longer work.
-fn rest_of(under_way: [Step], bench: Bench) -> Course {
+// Returns the steps that are still to do, or none if they no longer work.
+fn rest_of(under_way: [Step], bench: Bench) -> Course? {
+  claim if result is some(rest) { bench.is_covered_by(rest.steps, rest.tests) }
+
   pending = bench.pending_tests()
   steps = under_way.filter(step => match step {
     :portion(_) => false
@@ -86,11 +95,12 @@ fn rest_of(under_way: [Step], bench: Bench) -> Course {
   })
 
   tests = steps.filter_map(step => if step is :run(run) { run.test } else { none })
-  if bench.is_covered_by(steps, tests) { Course { steps, tests } } else { Course {} }
+  if bench.is_covered_by(steps, tests) { Course { steps, tests } } else { none }
 }
 
-fn choose(job: Job, makeable: Selection, kept: Course) -> Course {
-  bench = job.bench
+fn choose(bench: Bench, job: Job, makeable: Selection, rest: Course?) -> Course {
+  claim rest == result or bench.is_covered_by(result.steps, result.tests)
+
   found = earliest_that_fit(job, makeable.tests, layout => layout.is_complete())
   fresh = Course {
     steps: found.layout.steps(found.tests, bench.tubes.size + 1),
@@ -99,6 +109,7 @@ fn choose(job: Job, makeable: Selection, kept: Course) -> Course {
 
   if not bench.is_covered_by(fresh.steps, fresh.tests) { panic("the plan breaks a rule") }
 
+  kept = rest else return fresh
   if fresh.runs_all(kept.tests) and fresh.cost(bench) < kept.cost(bench) { fresh } else { kept }
 }
 
@@ -129,9 +140,10 @@ fn earliest_that_fit(job: Job, tests: [Int], fits: fn(Layout) -> Bool) -> Select
 
 // Older tubes are drawn on first, and hold the reserve first. So a new bottle has to hold just what
 // they leave unmet, above its own residue.
-fn bottle_for(bench: Bench, wanted: Selection, kept: Course) -> Int {
+fn bottle_for(bench: Bench, wanted: Selection, rest: Course?) -> Int {
   missing = bench.reserve_missing()
-  if missing == 0 and (wanted.layout.is_complete() or kept.runs_all(wanted.tests)) { return 0 }
+  is_covered = wanted.layout.is_complete() or (rest is some(kept) and kept.runs_all(wanted.tests))
+  if missing == 0 and is_covered { return 0 }
 
   for_reserve = if missing > 0 { max(missing, bench.limits.min_draw_ul) } else { 0 }
   volume_ul = wanted.layout.lacking_ul() + for_reserve + bench.limits.bottle_residue_ul
