@@ -19,3 +19,24 @@
 4. Nobody draws on the retest reserve until a supervisor releases it.
 5. A client is asked for more only while the plan falls short, and what's asked for is enough.
 6. A client sees only their own samples and requests, and changes nothing.
+
+## Other rules
+- The reserve is held in the oldest undiluted tubes, above their residue, in parts that a pipette
+  can measure. After a spill it moves on to undiluted portions, and then to a new bottle.
+- A spill may take the reserve. The plan then falls short, even if no test is pending.
+- A step may pool tubes, but only of one strength. All of a sample's bottles count as one product.
+- A pipette can be used repeatedly, so a draw has no upper limit. Diluent is unlimited.
+- A test that needs less than a pipette measures is given the smallest draw. All that's drawn for a
+  test counts as used.
+- New limits apply at once to every sample, including to the residue of tubes that exist.
+- A plan spares the undiluted product first, then tubes, and then diluent.
+- Once a step is recorded, the rest of the plan stands while it still works, unless another runs the
+  same tests and is better. So work that's under way keeps its place ahead of earlier tests.
+- The shortfall is the size of one new bottle, including its residue. It leaves out tests that are
+  beyond the limits.
+- A sample has at most one open request. Its volume follows the shortfall, and it closes when there
+  is none: as fulfilled if a bottle did that, and otherwise as withdrawn. It never reopens.
+- A request is only listed for the client. No mail is sent.
+- Quotas for a sample: 500 portions and dilutions, 100 bottles, and 1,000 tests, of which 100 may be
+  pending. A test, a reserve or a tube is at most a liter, and a bottle 1,000 liters.
+- A strength's numerator and denominator are at most 10^18. A finer dilution is refused, not rounded.
