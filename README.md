@@ -68,7 +68,7 @@ Lists come in pages: pass a reply's `next` as `?after=`. Send an `idempotency-ke
 ## How far it's checked
 
 **Proved,** of the rules in src/bench.stet, which each recorded or planned step goes through:
-- Volumes balance. A sample's total changes only by a bottle received, diluent added, a spill, or what a test draws. A refused step changes nothing.
+- Volumes balance. A sample's total changes only by a bottle received, diluent added, a spill, or what a test draws. In a step, each tube loses just what was drawn from it. A refused step changes nothing.
 - A new tube holds exactly what was drawn plus its diluent, at exactly the strength that gives, and isn't overfull.
 - A run is of a pending test, and draws at least its volume at exactly its strength.
 - No step draws or adds less than the pipette measures, or draws a tube down into its residue.

@@ -27,6 +27,7 @@ pub type Bench {
   pub readonly tests: List<Test>,
 }
   claim every method except [release] { @reserve_ul == old @reserve_ul }
+  claim every method except [receive, spill, perform] { @tubes == old @tubes }
 
 pub fn Bench.new(
   limits: Limits,
@@ -42,6 +43,10 @@ pub fn Bench.new(
 pub spec fn total(tubes: [Tube]) -> Int { tubes.sum(tube => tube.volume_ul) }
 
 spec fn drawn(draws: [Draw]) -> Int { draws.sum(draw => draw.volume_ul) }
+
+spec fn drawn_from(tube: Int, draws: [Draw]) -> Int {
+  draws.sum(draw => if draw.tube == tube { draw.volume_ul } else { 0 })
+}
 
 spec fn residue_of(tube: Tube, limits: Limits) -> Int {
   if tube.container == :bottle { limits.bottle_residue_ul } else { limits.tube_residue_ul }
@@ -134,7 +139,6 @@ pub fn Bench.free(self) -> List<Level> {
 pub fn Bench.release(edit self, volume_ul: Volume) {
   claim fails == (volume_ul > old @reserve_ul)
   claim @reserve_ul == old @reserve_ul - if succeeds { volume_ul } else { 0 }
-  claim @tubes == old @tubes
 
   if volume_ul > @reserve_ul {
     fail error.conflict("The reserve is only {@reserve_ul} uL.", code: "over_reserve")
@@ -211,7 +215,13 @@ pub fn Bench.perform(edit self, step: Step) {
   claim if fails { self == old self }
   claim @limits == old @limits
 
-  // Volumes balance.
+  // Volumes balance, in each tube and in all.
+  claim if succeeds {
+    every at in 0..old @tubes.size {
+      @tubes[at].volume_ul == (old @tubes)[at].volume_ul - drawn_from(at + 1, step.draws())
+    }
+  }
+
   claim if succeeds {
     total(@tubes)
       == total(old @tubes)
@@ -318,6 +328,12 @@ data Liquid { strength: Strength, volume_ul: Int }
 fn draw_all(edit tubes: List<Tube>, draws: [Draw], held: [Level], limits: Limits) -> Liquid {
   require not draws.is_empty(), held.size == tubes.size
   claim tubes.size == old tubes.size
+  claim if succeeds {
+    every at in 0..tubes.size {
+      tubes[at].volume_ul == (old tubes)[at].volume_ul - drawn_from(at + 1, draws)
+    }
+  }
+
   claim if succeeds {
     result.volume_ul == drawn(draws)
       and total(tubes) == total(old tubes) - drawn(draws)
