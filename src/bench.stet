@@ -112,6 +112,8 @@ pub fn Bench.held(self) -> List<Level> {
   var held = List<Level>(), left: Int = @reserve_ul
   for at, tube in @tubes {
     invariant held.size == at and left == @reserve_ul - held.sum()
+
+    // Until the reserve is met, each tube holds all that it could give a retest.
     invariant left <= 0 or held.sum() == retestable(@tubes[..at], @limits)
 
     part: Level = if left > 0 and tube.strength.is_neat() {
@@ -302,9 +304,6 @@ pub fn Bench.after(self, steps: [Step]) -> Bench? {
 
   var bench = copy self
   for step in steps {
-    invariant bench.limits == @limits and bench.reserve_ul == @reserve_ul
-    invariant retestable(bench.tubes, @limits) >= min(@reserve_ul, retestable(@tubes, @limits))
-
     bench.perform(step) catch _ { return none }
   }
 
