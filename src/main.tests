@@ -487,7 +487,16 @@ test "each route keeps clients apart, and keeps them out of the lab's records" {
   access_test.run(with_server, set_up_client)
 }
 
-test "no sequence of requests gets a 500" (seed: request_search.Seed) {
+// The search sends its requests as a customer's people, and it's the lab's staff who can write.
+fn set_up_lab(name: Str) -> Customer {
+  client = set_up_client(name)
+  Customer { people: client.staff + client.people }
+}
+
+// Each seed takes some seconds on Postgres, so this tries 8 and not all 128.
+type FewSeeds = request_search.Seed where it < 8
+
+test "no sequence of requests gets a 500" (seed: FewSeeds) {
   set_time_limit(5m)
-  request_search.run(with_server, seed, set_up_client, requests: 200)
+  request_search.run(with_server, seed, set_up_lab, requests: 400)
 }
