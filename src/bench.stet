@@ -28,6 +28,8 @@ pub type Bench {
 }
   claim every method except [release] { @reserve_ul == old @reserve_ul }
   claim every method except [receive, spill, perform] { @tubes == old @tubes }
+  claim every method except [add_test, cancel, perform] { @tests == old @tests }
+  claim every method { @limits == old @limits }
 
 pub fn Bench.new(
   limits: Limits,
@@ -35,6 +37,9 @@ pub fn Bench.new(
   take tubes: List<Tube>,
   take tests: List<Test>,
 ) -> Bench {
+  claim result.limits == limits and result.reserve_ul == reserve_ul
+  claim result.tubes == old tubes and result.tests == old tests
+
   Bench { limits, reserve_ul, tubes, tests }
 }
 
@@ -89,6 +94,19 @@ spec fn only_gives_what_is_free(
 spec fn is_diluted_from(tube: Tube, source: Strength, drawn_ul: Int) -> Bool {
   tube.volume_ul * tube.strength.numerator * source.denominator
     == drawn_ul * source.numerator * tube.strength.denominator
+}
+
+spec fn is_pending(test: Int, tests: [Test]) -> Bool {
+  1 <= test <= tests.size and tests[test - 1].status == :pending
+}
+
+// This test has the new status, and nothing else about any test has changed.
+spec fn only_ends(test: Int, status: TestStatus, before: [Test], after: [Test]) -> Bool {
+  after.size == before.size and every at in 0..before.size {
+    after[at].volume_ul == before[at].volume_ul
+      and after[at].strength == before[at].strength
+      and after[at].status == if at == test - 1 { status } else { before[at].status }
+  }
 }
 
 // ## The reserve
@@ -154,6 +172,12 @@ pub fn Bench.release(edit self, volume_ul: Volume) {
 pub fn Bench.receive(edit self, volume_ul: Volume) {
   claim total(@tubes) == total(old @tubes) + volume_ul
 
+  // It's one new bottle of undiluted product, and the other tubes stay as they were.
+  spec bottle = (old @tubes).size
+  claim @tubes.size == bottle + 1 and @tubes[..bottle] == old @tubes
+  claim @tubes[bottle].container == :bottle and @tubes[bottle].volume_ul == volume_ul
+  claim @tubes[bottle].strength.numerator == 1 and @tubes[bottle].strength.denominator == 1
+
   @tubes.push(Tube { container: :bottle, strength: neat, volume_ul })
 }
 
@@ -161,6 +185,14 @@ pub fn Bench.receive(edit self, volume_ul: Volume) {
 pub fn Bench.spill(edit self, tube: Int, volume_ul: Volume) {
   claim succeeds == (1 <= tube <= @tubes.size and volume_ul <= (old @tubes)[tube - 1].volume_ul)
   claim total(@tubes) == total(old @tubes) - if succeeds { volume_ul } else { 0 }
+
+  // Only that tube changes, and only in volume.
+  claim @tubes.size == old @tubes.size and every at in 0..@tubes.size {
+    @tubes[at].strength == (old @tubes)[at].strength
+      and @tubes[at].container == (old @tubes)[at].container
+      and @tubes[at].volume_ul
+        == (old @tubes)[at].volume_ul - if succeeds and at == tube - 1 { volume_ul } else { 0 }
+  }
 
   edit spilled = @tubes[position_of(tube, @tubes)]
   if volume_ul > spilled.volume_ul {
@@ -181,10 +213,15 @@ fn position_of(tube: Int, tubes: [Tube]) -> Size {
 // ## Tests
 
 pub fn Bench.add_test(edit self, volume_ul: BenchVolume, strength: Strength) {
+  claim @tests == old @tests + [Test { volume_ul, strength, status: :pending }]
+
   @tests.push(Test { volume_ul, strength })
 }
 
 pub fn Bench.cancel(edit self, test: Int) {
+  claim succeeds == is_pending(test, old @tests)
+  claim if succeeds { only_ends(test, :canceled, old @tests, @tests) } else { @tests == old @tests }
+
   @tests[pending_position(test, @tests)].status = :canceled
 }
 
@@ -215,7 +252,6 @@ pub fn Bench.room_for_tubes(self) -> Int {
 // get through here.
 pub fn Bench.perform(edit self, step: Step) {
   claim if fails { self == old self }
-  claim @limits == old @limits
 
   // Volumes balance, in each tube and in all.
   claim if succeeds {
@@ -243,6 +279,7 @@ pub fn Bench.perform(edit self, step: Step) {
   // A new tube isn't overfull, and has exactly the product that went into it.
   claim if succeeds and step is not :run(_) {
     @tubes.size == old @tubes.size + 1
+      and @tubes[@tubes.size - 1].container == :tube
       and @tubes[@tubes.size - 1].volume_ul == drawn(step.draws()) + step.diluent_ul()
       and @tubes[@tubes.size - 1].volume_ul <= @limits.tube_capacity_ul
       and every draw in step.draws() {
@@ -263,6 +300,13 @@ pub fn Bench.perform(edit self, step: Step) {
         (old @tubes)[draw.tube - 1].strength == @tests[run.test - 1].strength
       }
   }
+
+  // A run makes no tube, and leaves the other tests alone. Other steps leave them all alone.
+  claim if succeeds and step is :run(run) {
+    @tubes.size == old @tubes.size and only_ends(run.test, :done, old @tests, @tests)
+  }
+
+  claim if step is not :run(_) { @tests == old @tests }
 
   if step is not :run(_) and @room_for_tubes() <= 0 {
     fail error.conflict("A sample can have {max_tubes} tubes.", code: "too_many_tubes")
