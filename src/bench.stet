@@ -5,7 +5,7 @@ import json { Json }
 import sql { Row }
 import ./measures { BenchVolume, Container, Limits, Volume, max_volume }
 import ./steps { Draw, Step }
-import ./strength { Strength, neat }
+import ./strength { Strength, max_term, neat }
 
 // A quota on one sample's portions and dilutions, which plans keep to as well.
 const max_tubes = 500
@@ -109,6 +109,43 @@ spec fn only_ends(test: Int, status: TestStatus, before: [Test], after: [Test]) 
   }
 }
 
+// The draws can be measured, are of one strength, and leave each tube its residue and reserve.
+spec fn can_be_drawn(draws: [Draw], tubes: [Tube], held: [Level], limits: Limits) -> Bool {
+  held.size == tubes.size
+    and every draw in draws { 1 <= draw.tube <= tubes.size }
+    and every draw in draws {
+      draw.volume_ul >= limits.min_draw_ul
+        and tubes[draw.tube - 1].strength == tubes[draws[0].tube - 1].strength
+        and drawn_from(draw.tube, draws)
+            + residue_of(tubes[draw.tube - 1], limits)
+            + held[draw.tube - 1]
+          <= tubes[draw.tube - 1].volume_ul
+    }
+}
+
+spec fn has_room(bench: Bench, volume_ul: Int, new_tube: Int?) -> Bool {
+  bench.tubes.count(tube => tube.container == :tube) < max_tubes
+    and volume_ul <= bench.limits.tube_capacity_ul
+    and if new_tube is some(number) { number == bench.tubes.size + 1 }
+}
+
+// There's a tube or a test that can take what the step draws, which has the strength `source`.
+spec fn can_be_poured(step: Step, source: Strength, bench: Bench) -> Bool {
+  match step {
+    :portion(portion) => has_room(bench, drawn(portion.draws), portion.new_tube)
+    :dilution(dilution) => {
+      volume_ul = drawn(dilution.draws) + dilution.diluent_ul
+      has_room(bench, volume_ul, dilution.new_tube)
+        and dilution.diluent_ul >= bench.limits.min_draw_ul
+        and source.denominator * volume_ul <= max_term
+        and dilution.strength is none
+    }
+    :run(run) => is_pending(run.test, bench.tests)
+      and bench.tests[run.test - 1].strength == source
+      and bench.tests[run.test - 1].volume_ul <= drawn(run.draws)
+  }
+}
+
 // ## The reserve
 
 // What a pipette can get out of the tube.
@@ -126,6 +163,9 @@ pub fn Bench.held(self) -> List<Level> {
   }
 
   claim result.sum() >= min(@reserve_ul, retestable(@tubes, @limits))
+
+  // No more is held back than the reserve, apart from rounding its last part up to a draw.
+  claim result.sum() < @reserve_ul + @limits.min_draw_ul
 
   var held = List<Level>(), left: Int = @reserve_ul
   for at, tube in @tubes {
@@ -253,6 +293,12 @@ pub fn Bench.room_for_tubes(self) -> Int {
 pub fn Bench.perform(edit self, step: Step) {
   claim if fails { self == old self }
 
+  // A step that keeps to the rules isn't refused.
+  claim if can_be_drawn(step.draws(), old @tubes, (old self).held(), @limits)
+      and can_be_poured(step, (old @tubes)[step.draws()[0].tube - 1].strength, old self) {
+    succeeds
+  }
+
   // Volumes balance, in each tube and in all.
   claim if succeeds {
     every at in 0..old @tubes.size {
@@ -371,6 +417,7 @@ data Liquid { strength: Strength, volume_ul: Int }
 fn draw_all(edit tubes: List<Tube>, draws: [Draw], held: [Level], limits: Limits) -> Liquid {
   require not draws.is_empty(), held.size == tubes.size
   claim tubes.size == old tubes.size
+  claim if can_be_drawn(draws, old tubes, held, limits) { succeeds }
   claim if succeeds {
     every at in 0..tubes.size {
       tubes[at].volume_ul == (old tubes)[at].volume_ul - drawn_from(at + 1, draws)

@@ -13,6 +13,7 @@ pub const neat = Strength { numerator: 1, denominator: 1 }
 pub fn Strength.new(numerator: Term, denominator: Term) -> Strength {
   require numerator <= denominator
   claim result.numerator * denominator == numerator * result.denominator
+  claim result.denominator <= denominator
 
   (top, bottom) = cancel(numerator, denominator)
   Strength { numerator: top, denominator: bottom }
@@ -21,6 +22,7 @@ pub fn Strength.new(numerator: Term, denominator: Term) -> Strength {
 // Divides both numbers by their greatest common divisor.
 fn cancel(a: Term, b: Term) -> (Term, Term) {
   claim result.0 * b == a * result.1
+  claim result.0 <= a and result.1 <= b
 
   common = a.gcd(b)
   (a / common, b / common)
@@ -39,6 +41,8 @@ pub fn Strength.times(self, factor: Strength) -> Strength? {
       == @numerator * factor.numerator * product.denominator
   }
 
+  claim if @denominator * factor.denominator <= max_term { result is not none }
+
   multiply(@numerator, @denominator, factor.numerator, factor.denominator)
 }
 
@@ -51,6 +55,7 @@ pub fn Strength.over(self, source: Strength) -> Strength? {
 // Multiplies a/b by c/d. Both are in lowest terms, so after canceling across, the product is too.
 fn multiply(a: Term, b: Term, c: Term, d: Term) -> Strength? {
   claim if result is some(product) { product.numerator * b * d == a * c * product.denominator }
+  claim if a <= b and c <= d and b * d <= max_term { result is not none }
 
   (a_left, d_left) = cancel(a, d)
   (c_left, b_left) = cancel(c, b)
