@@ -138,7 +138,10 @@ spec fn can_be_poured(step: Step, source: Strength, bench: Bench) -> Bool {
       has_room(bench, volume_ul, dilution.new_tube)
         and dilution.diluent_ul >= bench.limits.min_draw_ul
         and source.denominator * volume_ul <= max_term
-        and dilution.strength is none
+        and if dilution.strength is some(named) {
+          volume_ul * named.numerator * source.denominator
+            == drawn(dilution.draws) * source.numerator * named.denominator
+        }
     }
     :run(run) => is_pending(run.test, bench.tests)
       and bench.tests[run.test - 1].strength == source
@@ -367,6 +370,7 @@ pub fn Bench.perform(edit self, step: Step) {
     :dilution(dilution) => {
       diluted = dilute(liquid, dilution.diluent_ul, @limits)
       if dilution.strength is some(expected) and expected != diluted.strength {
+        proof one_strength_fits(liquid, diluted.volume_ul, diluted.strength, expected)
         Strength { numerator, denominator } = diluted.strength
         fail error.conflict("That makes {numerator}/{denominator}.", code: "wrong_strength")
       }
@@ -408,6 +412,21 @@ proof fn held_parts_add_up(tubes: [Tube], held: [Level], limits: Limits) {
 
   if tubes.size > 0 {
     held_parts_add_up(tubes[..tubes.size - 1], held[..held.size - 1], limits)
+  }
+}
+
+// Only one strength is what the liquid has when it's made up to this volume.
+proof fn one_strength_fits(liquid: Liquid, volume_ul: Int, made: Strength, other: Strength) {
+  spec (top, bottom) =
+    (liquid.volume_ul * liquid.strength.numerator, volume_ul * liquid.strength.denominator)
+
+  require volume_ul > 0, other != made, bottom * made.numerator == top * made.denominator
+
+  claim bottom * other.numerator != top * other.denominator
+
+  strength.differ_in_value(other, made)
+  prove if bottom * other.numerator == top * other.denominator {
+    bottom * other.numerator * made.denominator == bottom * made.numerator * other.denominator
   }
 }
 
@@ -478,6 +497,11 @@ fn check_measurable(volume_ul: Volume, limits: Limits) {
 
 fn dilute(liquid: Liquid, diluent_ul: Volume, limits: Limits) -> Liquid {
   require liquid.volume_ul >= 1
+  claim if succeeds {
+    result.volume_ul == liquid.volume_ul + diluent_ul
+      and result.volume_ul * result.strength.numerator * liquid.strength.denominator
+        == liquid.volume_ul * liquid.strength.numerator * result.strength.denominator
+  }
 
   check_measurable(diluent_ul, limits)
   volume_ul = fitting_a_tube(liquid.volume_ul + diluent_ul, limits)

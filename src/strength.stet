@@ -7,6 +7,24 @@ pub type Term = Int where 1 <= it <= max_term
 // It's always in lowest terms, so equal strengths have equal fields.
 pub type Strength { pub readonly numerator: Term, pub readonly denominator: Term }
   where numerator <= denominator
+  claim are_coprime(@numerator, @denominator)
+
+spec fn are_coprime(a: Int, b: Int) -> Bool {
+  every common: Int {
+    if common > 1 { a % common != 0 or b % common != 0 }
+  }
+}
+
+// So comparing two strengths with `==` never tells equal fractions apart.
+pub proof fn differ_in_value(one: Strength, other: Strength) {
+  require one != other
+  claim one.numerator * other.denominator != other.numerator * one.denominator
+
+  if one.numerator * other.denominator == other.numerator * one.denominator {
+    euclid(one.numerator, one.denominator, other.denominator, one.denominator)
+    euclid(other.numerator, other.denominator, one.denominator, other.denominator)
+  }
+}
 
 pub const neat = Strength { numerator: 1, denominator: 1 }
 
@@ -23,8 +41,18 @@ pub fn Strength.new(numerator: Term, denominator: Term) -> Strength {
 fn cancel(a: Term, b: Term) -> (Term, Term) {
   claim result.0 * b == a * result.1
   claim result.0 <= a and result.1 <= b
+  claim a % result.0 == 0 and b % result.1 == 0 and are_coprime(result.0, result.1)
 
   common = a.gcd(b)
+  prove every more: Int {
+    if more > 1 { (a / common) % more != 0 or (b / common) % more != 0 }
+  } by {
+    if more > 1 and (a / common) % more == 0 and (b / common) % more == 0 {
+      divides(more * common, a, a / common / more)
+      divides(more * common, b, b / common / more)
+    }
+  }
+
   (a / common, b / common)
 }
 
@@ -54,6 +82,7 @@ pub fn Strength.over(self, source: Strength) -> Strength? {
 
 // Multiplies a/b by c/d. Both are in lowest terms, so after canceling across, the product is too.
 fn multiply(a: Term, b: Term, c: Term, d: Term) -> Strength? {
+  proved require are_coprime(a, b) and are_coprime(c, d)
   claim if result is some(product) { product.numerator * b * d == a * c * product.denominator }
   claim if a <= b and c <= d and b * d <= max_term { result is not none }
 
@@ -62,6 +91,14 @@ fn multiply(a: Term, b: Term, c: Term, d: Term) -> Strength? {
   numerator = try Term.of(try a_left.checked_mul(c_left))
   denominator = try Term.of(try b_left.checked_mul(d_left))
   if numerator > denominator { return none }
+  proof {
+    parts_are_coprime(a, b, a_left, b_left)
+    parts_are_coprime(c, d, c_left, d_left)
+    product_is_coprime(a_left, c_left, b_left)
+    product_is_coprime(a_left, c_left, d_left)
+    product_is_coprime(b_left, d_left, numerator)
+  }
+
   Strength { numerator, denominator }
 }
 
@@ -86,3 +123,63 @@ pub Strength is FromText {
 }
 
 fn read_term(digits: Str) -> Term? { Term.of(try Int.of(try digits.to_u64())) }
+
+// ## Lemmas about lowest terms
+
+proof fn divides(divisor: Int, number: Int, times: Int) {
+  require divisor > 0, number >= 0, number == divisor * times
+  claim number % divisor == 0
+}
+
+proof fn euclid(a: Int, b: Int, c: Int, divisor: Int) {
+  require a >= 0, b >= 0, c >= 0, divisor > 0, are_coprime(a, b)
+  require (a * c) % divisor == 0, (b * c) % divisor == 0
+  claim c % divisor == 0
+  decreases b
+
+  if b == 0 {
+    prove a == 1 by {
+      if a == 0 { divides(2, a, 0) } else { divides(a, a, 1) }
+    }
+  } else {
+    prove every common: Int {
+      if common > 1 { b % common != 0 or (a % b) % common != 0 }
+    } by {
+      if common > 1 and b % common == 0 and (a % b) % common == 0 {
+        divides(common, a, a / b * (b / common) + a % b / common)
+      }
+    }
+
+    divides(divisor, a % b * c, a * c / divisor - a / b * (b * c / divisor))
+    euclid(b, a % b, c, divisor)
+  }
+}
+
+proof fn parts_are_coprime(a: Int, b: Int, of_a: Int, of_b: Int) {
+  require a > 0, b > 0, of_a > 0, of_b > 0, a % of_a == 0, b % of_b == 0, are_coprime(a, b)
+  claim are_coprime(of_a, of_b)
+
+  prove every common: Int {
+    if common > 1 { of_a % common != 0 or of_b % common != 0 }
+  } by {
+    if common > 1 and of_a % common == 0 and of_b % common == 0 {
+      divides(common, a, a / of_a * (of_a / common))
+      divides(common, b, b / of_b * (of_b / common))
+    }
+  }
+}
+
+proof fn product_is_coprime(a: Int, b: Int, other: Int) {
+  require a > 0, b > 0, other > 0, are_coprime(a, other), are_coprime(b, other)
+  claim are_coprime(a * b, other)
+
+  prove every common: Int {
+    if common > 1 { (a * b) % common != 0 or other % common != 0 }
+  } by {
+    if common > 1 and (a * b) % common == 0 and other % common == 0 {
+      prove other == common * (other / common)
+      divides(common, other * b, other / common * b)
+      euclid(a, other, b, common)
+    }
+  }
+}
