@@ -37,13 +37,12 @@ pub fn for_bench(bench: Bench, under_way: [Step] = []) -> Plan {
   }
 
   job = Job(bench)
-  makeable = makeable_tests(job)
-  rest = rest_of(under_way, bench)
-  covered = choose(bench, job, makeable, rest)
+  outset = Outset(job, under_way)
+  covered = choose(bench, outset)
   tests = bench.pending_tests().map(test => {
     outlook: Outlook = if covered.tests.has(test) {
       :planned
-    } else if not makeable.tests.has(test) {
+    } else if not outset.makeable.tests.has(test) {
       :beyond_limits
     } else if search.best_layout(job, [test]).is_complete() {
       :crowded_out
@@ -54,22 +53,21 @@ pub fn for_bench(bench: Bench, under_way: [Step] = []) -> Plan {
     TestOutlook { test, outlook }
   })
 
-  Plan { tests, shortfall_ul: bottle_for(bench, makeable, rest), steps: covered.steps }
+  Plan { tests, shortfall_ul: bottle_for(bench, outset), steps: covered.steps }
 }
 
 // These two return parts of the plan, without the work of the rest.
 
 pub fn steps_for(bench: Bench, under_way: [Step]) -> List<Step> {
-  job = Job(bench)
-  choose(bench, job, makeable_tests(job), rest_of(under_way, bench)).steps
+  choose(bench, Outset(Job(bench), under_way)).steps
 }
 
 pub fn shortfall_ul(bench: Bench, under_way: [Step] = []) -> Int {
-  bottle_for(bench, makeable_tests(Job(bench)), rest_of(under_way, bench))
+  bottle_for(bench, Outset(Job(bench), under_way))
 }
 
 // Some steps, and the tests that they run.
-data Course { steps: List<Step>, tests: List<Int> }
+data Course { steps: List<Step> = [], tests: List<Int> = [] }
 
 fn Course.runs_all(self, tests: [Int]) -> Bool { tests.all(test => @tests.has(test)) }
 
@@ -83,12 +81,33 @@ fn Course.cost(self, bench: Bench) -> (Int, Int, Int) {
   (-@tests.size, neat_ul, @steps.size)
 }
 
+// What the search starts from.
+data Outset {
+  settled: Course,  // The plan begins with this, whatever the search finds.
+  job: Job,         // The sample as that leaves it.
+  makeable: Selection,
+  rest: Course?,  // Work under way, which the search may better.
+}
+
+// If the work under way runs a test that the search would leave out, however much product there
+// was, then no fresh plan can replace it. So the other tests are planned on what it leaves.
+fn Outset.new(job: Job, under_way: [Step]) -> Outset {
+  makeable = makeable_tests(job)
+  rest = rest_of(under_way, job.bench)
+  if rest is some(kept) and not kept.tests.all(test => makeable.tests.has(test)) {
+    later = Job(job.bench.after(kept.steps) else panic("rest_of rehearsed these steps"))
+    return Outset { settled: kept, makeable: makeable_tests(later), job: later, rest: none }
+  }
+
+  Outset { settled: Course {}, job, makeable, rest }
+}
+
 // Returns the steps that are still to do, or none if they no longer work.
 fn rest_of(under_way: [Step], bench: Bench) -> Course? {
   claim if result is some(rest) { bench.is_covered_by(rest.steps, rest.tests) }
 
   pending = bench.pending_tests()
-  steps = under_way.filter(step => match step {
+  steps = renumbered(under_way, bench).filter(step => match step {
     :portion(_) => false
     :dilution(dilution) => dilution.new_tube is some(number) and number > bench.tubes.size
     :run(run) => pending.has(run.test)
@@ -98,13 +117,28 @@ fn rest_of(under_way: [Step], bench: Bench) -> Course? {
   if bench.is_covered_by(steps, tests) { Course { steps, tests } } else { none }
 }
 
-fn choose(bench: Bench, job: Job, makeable: Selection, rest: Course?) -> Course {
-  claim rest == result or bench.is_covered_by(result.steps, result.tests)
+// A bottle that has arrived since the steps were planned may have a number that they gave a new
+// tube.
+fn renumbered(planned: [Step], bench: Bench) -> List<Step> {
+  var steps = copy planned
+  for at, tube in bench.tubes {
+    if tube.container == :bottle
+        and steps.any(step => step is :dilution(dilution) and dilution.new_tube == at + 1) {
+      steps = steps.map(step => step.skipping(at + 1))
+    }
+  }
 
+  steps
+}
+
+fn choose(bench: Bench, outset: Outset) -> Course {
+  claim outset.rest == result or bench.is_covered_by(result.steps, result.tests)
+
+  Outset { settled, job, makeable, rest } = outset
   found = earliest_that_fit(job, makeable.tests, layout => layout.is_complete())
   fresh = Course {
-    steps: found.layout.steps(found.tests, bench.tubes.size + 1),
-    tests: found.tests,
+    steps: settled.steps + found.layout.steps(found.tests, job.bench.tubes.size + 1),
+    tests: settled.tests + found.tests,
   }
 
   if not bench.is_covered_by(fresh.steps, fresh.tests) { panic("the plan breaks a rule") }
@@ -140,22 +174,28 @@ fn earliest_that_fit(job: Job, tests: [Int], fits: fn(Layout) -> Bool) -> Select
 
 // Older tubes are drawn on first, and hold the reserve first. So a new bottle has to hold just what
 // they leave unmet, above its own residue.
-fn bottle_for(bench: Bench, wanted: Selection, rest: Course?) -> Int {
+fn bottle_for(bench: Bench, outset: Outset) -> Int {
+  (wanted, rest) = (outset.makeable, outset.rest)
   missing = bench.reserve_missing()
   is_covered = wanted.layout.is_complete() or (rest is some(kept) and kept.runs_all(wanted.tests))
   if missing == 0 and is_covered { return 0 }
 
   for_reserve = if missing > 0 { max(missing, bench.limits.min_draw_ul) } else { 0 }
   volume_ul = wanted.layout.lacking_ul() + for_reserve + bench.limits.bottle_residue_ul
-  if not is_enough(bench, volume_ul, wanted.tests) { panic("the shortfall wouldn't be enough") }
+  if not is_enough(bench, volume_ul, outset.settled, wanted.tests) {
+    panic("the shortfall wouldn't be enough")
+  }
+
   volume_ul
 }
 
-fn is_enough(bench: Bench, bottle_ul: Volume, tests: [Int]) -> Bool {
+fn is_enough(bench: Bench, bottle_ul: Volume, settled: Course, tests: [Int]) -> Bool {
   var after = copy bench
   after.receive(bottle_ul)
-  layout = search.best_layout(Job(after), tests)
+  first = renumbered(settled.steps, after)
+  left = after.after(first) else return false
+  layout = search.best_layout(Job(left), tests)
   after.reserve_missing() == 0
     and layout.is_complete()
-    and after.is_covered_by(layout.steps(tests, after.tubes.size + 1), tests)
+    and after.is_covered_by(first + layout.steps(tests, left.tubes.size + 1), settled.tests + tests)
 }

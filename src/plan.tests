@@ -1,7 +1,7 @@
 import big
 import random
 import ./bench { Test, Tube }
-import ./strength { Strength, neat }
+import ./strength { Strength, Term, neat }
 import ./measures
 import ./fixtures { bottle, describe, needs, tube, usual_bench }
 
@@ -59,7 +59,7 @@ fn for_a_retest(tubes: [ModelTube], min_draw: Int) -> Int {
 }
 
 // Returns how much is left for a retest.
-fn follow_by_hand(bench: Bench, plan: Plan) -> Int {
+fn follow_by_hand(bench: Bench, plan: Plan, runs_in_order: Bool = true) -> Int {
   limits = bench.limits
   var tubes = bench.tubes.map(tube => ModelTube {
     volume: tube.volume_ul,
@@ -98,30 +98,39 @@ fn follow_by_hand(bench: Bench, plan: Plan) -> Int {
     }
   }
 
+  if not runs_in_order { done.sort() }  // Work that's under way may come before earlier tests.
   expect done == plan.tests.filter(test => test.outlook == :planned).map(test => test.test)
   after = for_a_retest(tubes, limits.min_draw_ul)
   expect after >= min(before, bench.reserve_ul)
   after
 }
 
-fn check_plan_and_shortfall(bench: Bench, extra_ul: Int) {
-  plan = for_bench(bench)
-  is_short = follow_by_hand(bench, plan) < bench.reserve_ul
+// Returns the shortfall.
+fn check_is_enough(bench: Bench, under_way: [Step], extra_ul: Int) -> Int {
+  plan = for_bench(bench, under_way)
+  is_short = follow_by_hand(bench, plan, under_way.is_empty()) < bench.reserve_ul
     or plan.outlooks().any(outlook => outlook is :crowded_out | :short)
-  expect (plan.shortfall_ul > 0) == is_short and shortfall_ul(bench) == plan.shortfall_ul
-  if not is_short { return }
+  expect (plan.shortfall_ul > 0) == is_short and shortfall_ul(bench, under_way) == plan.shortfall_ul
+  if not is_short { return 0 }
 
   var after = copy bench
   after.receive(plan.shortfall_ul + extra_ul)
-  next = for_bench(after)
-  expect next.shortfall_ul == 0 and follow_by_hand(after, next) >= bench.reserve_ul
+  next = for_bench(after, under_way)
+  expect next.shortfall_ul == 0
+    and follow_by_hand(after, next, under_way.is_empty()) >= bench.reserve_ul
   for at, outlook in next.outlooks() {
     expect outlook == if plan.outlooks()[at] == :beyond_limits { :beyond_limits } else { :planned }
   }
 
+  plan.shortfall_ul
+}
+
+fn check_plan_and_shortfall(bench: Bench, extra_ul: Int) {
+  asked_ul = check_is_enough(bench, [], extra_ul)
+
   // Nothing less would do.
   var stinted = copy bench
-  stinted.receive(measures.Volume.of(plan.shortfall_ul - 1) else return)
+  stinted.receive(measures.Volume.of(asked_ul - 1) else return)
   expect shortfall_ul(stinted) > 0
 }
 
@@ -215,4 +224,68 @@ test "a plan stands where a fresh search would ask for more" {
   for step in under_way[..2] { bench.perform(step) }
 
   expect shortfall_ul(bench) > 0 and shortfall_ul(bench, under_way) == 0
+}
+
+// A dilution that these limits can't make again, as if it dated from before they changed.
+const old_stock = 10_007
+
+// There's stock for only two of the first three tests. Once test 1 is canceled, a fresh search
+// would give it to test 2, but test 3 is under way.
+test "a bottle is enough beside work under way that a fresh search would leave out" {
+  tests = [needs(100, old_stock), needs(200, old_stock), needs(each(150, 9_950), 100 * old_stock)]
+  var bench = usual_bench(0, [bottle(200), tube(255, old_stock)], tests)
+  under_way = for_bench(bench).steps
+  bench.cancel(1)
+  bench.add_test(300, neat)
+  plan = for_bench(bench, under_way)
+  expect plan.outlooks() == [:beyond_limits, :planned, :short] and plan.shortfall_ul == 300 + 200
+
+  bench.receive(plan.shortfall_ul)
+  next = for_bench(bench, under_way)
+  expect next.outlooks() == [:beyond_limits, :planned, :planned] and next.shortfall_ul == 0
+  _ = follow_by_hand(bench, next)
+}
+
+fn random_event(edit rng: random.Rng, edit bench: Bench, edit under_way: List<Step>, stock: Term) {
+  match rng.below(11) {
+    0..=4 => {
+      factor = [1, stock][rng.below(2)] * [1, 2, 3, 4, 5, 6, 8, 10, 12, 24, 60, 120][rng.below(12)]
+      bench.add_test(1 + rng.below(300), Strength(1, factor))
+    }
+    5..=7 => {
+      steps = steps_for(bench, under_way)
+      bench.perform(steps.first() else return)
+      under_way = steps
+    }
+    8 => bench.cancel(rng.choice(bench.pending_tests()) else return)
+    9 => bench.receive(1 + rng.below(100))
+    else => {
+      at = rng.below(bench.tubes.size)
+      if bench.tubes[at].volume_ul >= 10 { bench.spill(at + 1, 1 + rng.below(10)) }
+    }
+  }
+}
+
+test "whatever happens during the work, a shortfall means a test is left out, and is enough" (
+  seed: u32,
+) {
+  var rng = random.new(seed)
+  (min_draw, residue, stock) = (1 + rng.below(12), rng.below(12), [1, 1_009][rng.below(2)])
+  limits = measures.Limits {
+    min_draw_ul: min_draw,
+    tube_capacity_ul: residue + 2 * min_draw + rng.below(400),
+    tube_residue_ul: residue,
+    bottle_residue_ul: rng.below(12),
+  }
+
+  var tubes: List<Tube> = [bottle(rng.below(400))]
+  for _ in 0..rng.below(4) {
+    tubes.push(tube(1 + rng.below(100), stock * (1 + rng.below(4))))
+  }
+
+  var bench = Bench(limits, rng.below(100), tubes, []), under_way = List<Step>()
+  for _ in 0..25 {
+    random_event(edit rng, edit bench, edit under_way, stock)
+    _ = check_is_enough(bench, under_way, rng.below(2) * rng.below(30))
+  }
 }

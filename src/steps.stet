@@ -35,3 +35,22 @@ pub fn Step.draws(self) -> [Draw] {
 pub fn Step.diluent_ul(self) -> Int {
   if self is :dilution(dilution) { dilution.diluent_ul } else { 0 }
 }
+
+// Returns the step as it reads once a bottle has taken this number, and later tubes have moved up.
+pub fn Step.skipping(self, number: Int) -> Step {
+  draws = @draws().map(draw => Draw { ..draw, tube: moved_up(draw.tube, number) })
+  match self {
+    :portion(portion) => {
+      :portion(Portion { draws, new_tube: portion.new_tube.map(tube => moved_up(tube, number)) })
+    }
+    :dilution(dilution) => {
+      new_tube = dilution.new_tube.map(tube => moved_up(tube, number))
+      :dilution(Dilution { ..dilution, draws, new_tube })
+    }
+    :run(run) => :run(Run { draws, test: run.test })
+  }
+}
+
+fn moved_up(tube: Int, taken: Int) -> Int {
+  if tube >= taken { tube + 1 } else { tube }
+}
