@@ -96,8 +96,18 @@ spec fn is_diluted_from(tube: Tube, source: Strength, drawn_ul: Int) -> Bool {
     == drawn_ul * source.numerator * tube.strength.denominator
 }
 
-spec fn is_pending(test: Int, tests: [Test]) -> Bool {
+pub spec fn is_pending(test: Int, tests: [Test]) -> Bool {
   1 <= test <= tests.size and tests[test - 1].status == :pending
+}
+
+pub spec fn is_rising(numbers: [Int]) -> Bool {
+  every later in 0..numbers.size {
+    every earlier in 0..later { numbers[earlier] < numbers[later] }
+  }
+}
+
+pub spec fn runs(steps: [Step], test: Int) -> Bool {
+  any step in steps { step is :run(run) and run.test == test }
 }
 
 // This test has the new status, and nothing else about any test has changed.
@@ -191,7 +201,13 @@ pub fn Bench.held(self) -> List<Level> {
 }
 
 // How much of the reserve no tube holds, because of a spill or a bottle that was too small.
-pub fn Bench.reserve_missing(self) -> Int { max(@reserve_ul - @held().sum(), 0) }
+pub fn Bench.reserve_missing(self) -> Int {
+  claim result == max(@reserve_ul - retestable(@tubes, @limits), 0)
+
+  held = @held()
+  proof held_parts_add_up(@tubes, held, @limits)
+  max(@reserve_ul - held.sum(), 0)
+}
 
 // Returns how much may be drawn from each tube.
 pub fn Bench.free(self) -> List<Level> {
@@ -269,6 +285,9 @@ pub fn Bench.cancel(edit self, test: Int) {
 }
 
 pub fn Bench.pending_tests(self) -> List<Int> {
+  claim every test: Int { result.has(test) == is_pending(test, @tests) }
+  claim is_rising(result)
+
   List.filled_by(@tests.size, at => at + 1).filter(test => @tests[test - 1].status == :pending)
 }
 
@@ -385,6 +404,8 @@ pub fn Bench.perform(edit self, step: Step) {
 
 // Whether the rules allow each of the steps in turn, and those run each of these tests.
 pub fn Bench.is_covered_by(self, steps: [Step], tests: [Int]) -> Bool {
+  claim result == (@after(steps) is not none and every test in tests { runs(steps, test) })
+
   @after(steps) is not none
     and tests.all(test => steps.any(step => step is :run(run) and run.test == test))
 }
@@ -396,8 +417,27 @@ pub fn Bench.after(self, steps: [Step]) -> Bench? {
       and retestable(left.tubes, @limits) >= min(@reserve_ul, retestable(@tubes, @limits))
   }
 
+  // They run only pending tests, and those are the ones that stop being pending.
+  claim if result is some(left) {
+    every test: Int {
+      if runs(steps, test) {
+        is_pending(test, @tests) and not is_pending(test, left.tests)
+      } else {
+        is_pending(test, left.tests) == is_pending(test, @tests)
+      }
+    }
+  }
+
   var bench = copy self
-  for step in steps {
+  for at, step in steps {
+    invariant every test: Int {
+      if runs(steps[..at], test) {
+        is_pending(test, @tests) and not is_pending(test, bench.tests)
+      } else {
+        is_pending(test, bench.tests) == is_pending(test, @tests)
+      }
+    }
+
     bench.perform(step) catch _ { return none }
   }
 

@@ -32,6 +32,8 @@ pub data Job {
 }
 
 pub fn Job.new(take bench: Bench) -> Job {
+  claim result.bench == old bench
+
   free = bench.free()
   var stocked = List<Strength>()
   for at, tube in bench.tubes {

@@ -7,7 +7,7 @@
 // that would mean asking the client for more. So that plan stands for as long as it still works,
 // unless the search finds one that's plainly better.
 import json { Json }
-import ./bench { Bench }
+import ./bench { Bench, is_pending, is_rising, retestable, runs }
 import ./layout { Job, Layout }
 import ./measures { Volume }
 import ./search
@@ -28,12 +28,44 @@ pub data Plan is Json {
   steps: List<Step>,
 }
 
+// ## Terms for the claims
+
+spec fn has_whole_reserve(bench: Bench) -> Bool {
+  retestable(bench.tubes, bench.limits) >= bench.reserve_ul
+}
+
+pub spec fn falls_short(bench: Bench, plan: Plan) -> Bool {
+  not has_whole_reserve(bench) or any shown in plan.tests { shown.outlook is :crowded_out | :short }
+}
+
+fn with_bottle(bench: Bench, volume_ul: Int) -> Bench? {
+  var after = copy bench
+  after.receive(try Volume.of(volume_ul))
+  after
+}
+
+// ## Plans
+
 pub fn for_bench(bench: Bench, under_way: [Step] = []) -> Plan {
+  claim result.tests.map(shown => shown.test) == bench.pending_tests()
   claim bench.after(result.steps) is not none
   claim every shown in result.tests {
-    if shown.outlook == :planned {
-      any step in result.steps { step is :run(run) and run.test == shown.test }
-    }
+    if shown.outlook == :planned { runs(result.steps, shown.test) }
+  }
+
+  // There's a shortfall just when the reserve isn't whole, or a test waits for material.
+  claim result.shortfall_ul >= 0 and (result.shortfall_ul > 0) == falls_short(bench, result)
+
+  // With a bottle of that size the reserve is whole, and the rules allow some steps that run every
+  // test that isn't beyond the limits.
+  claim if result.shortfall_ul > 0 {
+    with_bottle(bench, result.shortfall_ul) is some(supplied)
+      and has_whole_reserve(supplied)
+      and any steps: [Step] {
+        supplied.after(steps) is not none and every shown in result.tests {
+          shown.outlook == :beyond_limits or runs(steps, shown.test)
+        }
+      }
   }
 
   job = Job(bench)
@@ -63,6 +95,8 @@ pub fn steps_for(bench: Bench, under_way: [Step]) -> List<Step> {
 }
 
 pub fn shortfall_ul(bench: Bench, under_way: [Step] = []) -> Int {
+  claim if for_bench(bench, under_way) returns plan { result == plan.shortfall_ul }
+
   bottle_for(bench, Outset(Job(bench), under_way))
 }
 
@@ -71,27 +105,40 @@ data Course { steps: List<Step> = [], tests: List<Int> = [] }
 
 fn Course.runs_all(self, tests: [Int]) -> Bool { tests.all(test => @tests.has(test)) }
 
-// Less is better: more tests, then less neat product, and then fewer steps.
-fn Course.cost(self, bench: Bench) -> (Int, Int, Int) {
+// Less is better: less neat product, and then fewer steps.
+fn Course.cost(self, bench: Bench) -> (Int, Int) {
   neat_ul = @steps.sum(step => step.draws().sum(draw => {
     is_neat = bench.tubes.get(draw.tube - 1) is some(tube) and tube.strength.is_neat()
     if is_neat { draw.volume_ul } else { 0 }
   }))
 
-  (-@tests.size, neat_ul, @steps.size)
+  (neat_ul, @steps.size)
 }
 
 // What the search starts from.
-data Outset {
-  settled: Course,  // The plan begins with this, whatever the search finds.
-  job: Job,         // The sample as that leaves it.
-  makeable: Selection,
-  rest: Course?,  // Work under way, which the search may better.
+type Outset {
+  settled: Course,      // The plan begins with this, whatever the search finds.
+  job: Job,             // The sample as that leaves it.
+  makeable: Selection,  // The other tests that are worth planning, or asking for.
+  rest: Course?,        // Work under way, which the search may better.
+}
+  claim is_rising(@makeable.tests)
+  claim @makeable.layout.is_complete() or not @makeable.tests.is_empty()
+  claim every test in @makeable.tests { not @settled.tests.has(test) }
+  claim if @rest is some(kept) {
+    @settled.tests.is_empty() and every test in kept.tests { @makeable.tests.has(test) }
+  }
+
+fn Outset.covers_all(self) -> Bool {
+  @makeable.layout.is_complete() or (@rest is some(kept) and kept.runs_all(@makeable.tests))
 }
 
 // If the work under way runs a test that the search would leave out, however much product there
 // was, then no fresh plan can replace it. So the other tests are planned on what it leaves.
 fn Outset.new(job: Job, under_way: [Step]) -> Outset {
+  claim every test in result.makeable.tests { is_pending(test, job.bench.tests) }
+  claim if result.rest is some(kept) { job.bench.is_covered_by(kept.steps, kept.tests) }
+
   makeable = makeable_tests(job)
   rest = rest_of(under_way, job.bench)
   if rest is some(kept) and not kept.tests.all(test => makeable.tests.has(test)) {
@@ -133,9 +180,19 @@ fn renumbered(planned: [Step], bench: Bench) -> List<Step> {
 
 fn choose(bench: Bench, outset: Outset) -> Course {
   claim outset.rest == result or bench.is_covered_by(result.steps, result.tests)
+  claim every test in result.tests {
+    outset.settled.tests.has(test) or outset.makeable.tests.has(test)
+  }
+
+  claim outset.covers_all() == every test in outset.makeable.tests { result.tests.has(test) }
 
   Outset { settled, job, makeable, rest } = outset
-  found = earliest_that_fit(job, makeable.tests, layout => layout.is_complete())
+  found = if makeable.layout.is_complete() {
+    makeable
+  } else {
+    earliest_that_fit(job, makeable.tests, layout => layout.is_complete())
+  }
+
   fresh = Course {
     steps: settled.steps + found.layout.steps(found.tests, job.bench.tubes.size + 1),
     tests: settled.tests + found.tests,
@@ -144,27 +201,43 @@ fn choose(bench: Bench, outset: Outset) -> Course {
   if not bench.is_covered_by(fresh.steps, fresh.tests) { panic("the plan breaks a rule") }
 
   kept = rest else return fresh
-  if fresh.runs_all(kept.tests) and fresh.cost(bench) < kept.cost(bench) { fresh } else { kept }
+  if not fresh.runs_all(kept.tests) { return kept }
+  if kept.runs_all(fresh.tests) and kept.cost(bench) <= fresh.cost(bench) { kept } else { fresh }
 }
 
 data Selection { tests: List<Int>, layout: Layout }
 
 // The pending tests that could be run if there were no end of neat product.
 fn makeable_tests(job: Job) -> Selection {
+  claim is_rising(result.tests)
+  claim every test in result.tests { is_pending(test, job.bench.tests) }
+  claim result.layout.is_complete() or not result.tests.is_empty()
+
   candidates =
     job.bench.pending_tests().filter(test => search.best_layout(job, [test]).unmakeable_ul == 0)
+  if candidates.is_empty() { return Selection { tests: [], layout: Layout {} } }
+
+  whole = search.best_layout(job, candidates)
+  if whole.unmakeable_ul == 0 { return Selection { tests: candidates, layout: whole } }
   earliest_that_fit(job, candidates, layout => layout.unmakeable_ul == 0)
 }
 
-// Takes all of the tests if it can. Otherwise it takes them in order, and skips any that won't fit
-// beside those it has.
+// For tests that don't all fit. It takes them in order, and skips any that won't fit beside those
+// it has.
 fn earliest_that_fit(job: Job, tests: [Int], fits: fn(Layout) -> Bool) -> Selection {
-  whole = search.best_layout(job, tests)
-  if fits(whole) { return Selection { tests: copy tests, layout: whole } }
+  proved require is_rising(tests)
+  claim is_rising(result.tests) and every test in result.tests { tests.has(test) }
+  claim result.layout.is_complete() or not result.tests.is_empty()
+  claim tests.is_empty() or any test in tests { not result.tests.has(test) }
 
   var chosen = Selection { tests: [], layout: Layout {} }
-  for test in tests {
+  for at, test in tests {
+    invariant is_rising(chosen.tests) and every taken in chosen.tests { tests[..at].has(taken) }
+    invariant chosen.tests.size <= at and (at == 0 or chosen.tests.size < tests.size)
+    invariant chosen.tests.size == at or any seen in tests[..at] { not chosen.tests.has(seen) }
+
     more = chosen.tests + [test]
+    if more.size == tests.size { break }
     layout = search.best_layout(job, more)
     if fits(layout) { chosen = Selection { tests: more, layout } }
   }
@@ -175,27 +248,33 @@ fn earliest_that_fit(job: Job, tests: [Int], fits: fn(Layout) -> Bool) -> Select
 // Older tubes are drawn on first, and hold the reserve first. So a new bottle has to hold just what
 // they leave unmet, above its own residue.
 fn bottle_for(bench: Bench, outset: Outset) -> Int {
-  (wanted, rest) = (outset.makeable, outset.rest)
-  missing = bench.reserve_missing()
-  is_covered = wanted.layout.is_complete() or (rest is some(kept) and kept.runs_all(wanted.tests))
-  if missing == 0 and is_covered { return 0 }
-
-  for_reserve = if missing > 0 { max(missing, bench.limits.min_draw_ul) } else { 0 }
-  volume_ul = wanted.layout.lacking_ul() + for_reserve + bench.limits.bottle_residue_ul
-  if not is_enough(bench, volume_ul, outset.settled, wanted.tests) {
-    panic("the shortfall wouldn't be enough")
+  claim result >= 0 and (result == 0) == (has_whole_reserve(bench) and outset.covers_all())
+  claim if result > 0 {
+    with_bottle(bench, result) is some(supplied)
+      and has_whole_reserve(supplied)
+      and any steps: [Step] {
+        supplied.after(steps) is not none
+          and every test in outset.settled.tests { runs(steps, test) }
+          and every test in outset.makeable.tests { runs(steps, test) }
+      }
   }
 
+  missing = bench.reserve_missing()
+  if missing == 0 and outset.covers_all() { return 0 }
+
+  for_reserve = if missing > 0 { max(missing, bench.limits.min_draw_ul) } else { 0 }
+  volume_ul = outset.makeable.layout.lacking_ul() + for_reserve + bench.limits.bottle_residue_ul
+  supplied = with_bottle(bench, volume_ul) else panic("the shortfall isn't a bottle's volume")
+  steps = steps_once_supplied(supplied, outset)
+  is_enough = supplied.reserve_missing() == 0
+    and supplied.is_covered_by(steps, outset.settled.tests + outset.makeable.tests)
+  if not is_enough { panic("the shortfall wouldn't be enough") }
   volume_ul
 }
 
-fn is_enough(bench: Bench, bottle_ul: Volume, settled: Course, tests: [Int]) -> Bool {
-  var after = copy bench
-  after.receive(bottle_ul)
-  first = renumbered(settled.steps, after)
-  left = after.after(first) else return false
-  layout = search.best_layout(Job(left), tests)
-  after.reserve_missing() == 0
-    and layout.is_complete()
-    and after.is_covered_by(first + layout.steps(tests, left.tubes.size + 1), settled.tests + tests)
+fn steps_once_supplied(supplied: Bench, outset: Outset) -> List<Step> {
+  first = renumbered(outset.settled.steps, supplied)
+  left = supplied.after(first) else panic("a new bottle spoils the work under way")
+  tests = outset.makeable.tests
+  first + search.best_layout(Job(left), tests).steps(tests, left.tubes.size + 1)
 }
