@@ -71,6 +71,14 @@ pub spec fn retestable(tubes: [Tube], limits: Limits) -> Int {
   tubes.sum(tube => retestable_in(tube, limits))
 }
 
+// What a tube has above its residue, even if it has to hold the whole reserve.
+pub spec fn spare_in(tube: Tube, bench: Bench) -> Int {
+  is_reserved = tube.strength.numerator == tube.strength.denominator and bench.reserve_ul > 0
+  tube.volume_ul
+    - residue_of(tube, bench.limits)
+    - if is_reserved { max(bench.reserve_ul, bench.limits.min_draw_ul) } else { 0 }
+}
+
 pub spec fn is_measurable(step: Step, limits: Limits) -> Bool {
   every draw in step.draws() { draw.volume_ul >= limits.min_draw_ul }
     and if step is :dilution(dilution) { dilution.diluent_ul >= limits.min_draw_ul }
@@ -177,6 +185,12 @@ pub fn Bench.held(self) -> List<Level> {
 
   claim result.sum() >= min(@reserve_ul, retestable(@tubes, @limits))
 
+  claim every at in 0..@tubes.size {
+    result[at] == 0
+      or result[at]
+        <= @tubes[at].volume_ul - residue_of(@tubes[at], @limits) - spare_in(@tubes[at], self)
+  }
+
   // No more is held back than the reserve, apart from rounding its last part up to a draw.
   claim result.sum() < @reserve_ul + @limits.min_draw_ul
 
@@ -211,6 +225,12 @@ pub fn Bench.reserve_missing(self) -> Int {
 
 // Returns how much may be drawn from each tube.
 pub fn Bench.free(self) -> List<Level> {
+  claim result.size == @tubes.size and every at in 0..@tubes.size {
+    if spare_in(@tubes[at], self) >= @limits.min_draw_ul {
+      result[at] >= spare_in(@tubes[at], self)
+    }
+  }
+
   held = @held()
   List.filled_by(@tubes.size, at => @tubes[at].reachable(@limits) - held[at])
 }

@@ -3,7 +3,7 @@
 // It goes from the weakest strength to the strongest. All that's needed at one strength is taken
 // from tubes that already exist, and the rest from as few new ones as will hold it. Filling those
 // is then a need at a stronger stage, and so on, until only needs for the neat product are left.
-import ./bench { Bench }
+import ./bench { Bench, spare_in }
 import ./chart { Chart, Source }
 import ./ladder
 import ./steps { Dilution, Draw, Run, Step }
@@ -23,13 +23,63 @@ pub data Pour { giver: Giver, need: Need }
 pub data Supply { tube: Int, free_ul: Int }
 
 // What stays the same while layouts are tried, for any of a sample's pending tests.
-pub data Job {
-  bench: Bench,
-  chart: Chart,
-  supplies: List<List<Supply>>,  // The dilutions in stock at each stage, oldest first.
-  neat_supplies: List<Supply>,   // These are kept apart, so that they can't sway the search.
-  room: Int,                     // How many tubes may still be made.
+pub type Job {
+  pub readonly bench: Bench,
+  pub readonly chart: Chart,
+  pub readonly supplies: List<List<Supply>>,  // The dilutions in stock at each stage, oldest first.
+  neat_supplies: List<Supply>,  // These are kept apart, so that they can't sway the search.
+  room: Int,  // How many tubes may still be made.
 }
+  // No tube that has something to spare is overlooked.
+  claim @supplies.size == @chart.stages.size
+  claim every tube in @bench.tubes {
+    if spare_in(tube, @bench) >= @bench.limits.min_draw_ul
+        and @chart.positions.get(tube.strength) is some(stage) {
+      stage < @supplies.size
+        and can_give(
+          if stage == @supplies.size - 1 { @neat_supplies } else { @supplies[stage] },
+          spare_in(tube, @bench),
+        )
+    }
+  }
+
+// ## Terms for the claims
+
+pub spec fn needed_for(tests: [Int], bench: Bench) -> Int {
+  tests.sum(test => max(bench.tests.get(test - 1)?.volume_ul else 0, bench.limits.min_draw_ul))
+}
+
+// For each of the tests, some tube of its strength can spare as much as all of them need.
+pub spec fn is_in_stock(tests: [Int], bench: Bench) -> Bool {
+  every test in tests {
+    1 <= test <= bench.tests.size and any tube in bench.tubes {
+      tube.strength == bench.tests[test - 1].strength
+        and spare_in(tube, bench) >= needed_for(tests, bench)
+    }
+  }
+}
+
+spec fn can_give(supplies: [Supply], volume_ul: Int) -> Bool {
+  any supply in supplies { supply.free_ul >= volume_ul }
+}
+
+spec fn total_of(needs: [Need]) -> Int { needs.sum(need => need.volume_ul) }
+
+spec fn can_be_measured(needs: [Need], min_draw: Int) -> Bool {
+  every need in needs { need.volume_ul >= min_draw }
+}
+
+spec fn are_met_by(needs: [Need], supplies: [Supply], min_draw: Int) -> Bool {
+  needs.is_empty() or (can_be_measured(needs, min_draw) and can_give(supplies, total_of(needs)))
+}
+
+// All that the layout lacks is neat product, which one tube can give.
+pub spec fn Job.can_finish(self, layout: Layout) -> Bool {
+  layout.unmakeable_ul == 0
+    and are_met_by(layout.lacking, @neat_supplies, @bench.limits.min_draw_ul)
+}
+
+// ## Layouts
 
 pub fn Job.new(take bench: Bench) -> Job {
   claim result.bench == old bench
@@ -64,16 +114,54 @@ pub data Layout {
   to_make: List<Size> = [],  // The stages whose stock isn't enough, so that their source matters.
 }
 
-// `choices` has a position in each stage's sources. The tests have to be pending.
-pub fn Job.lay_out(self, tests: [Int], choices: [Size]) -> Layout {
+spec fn Job.stock_at(self, stage: Int) -> [Supply] {
+  if 0 <= stage < @supplies.size - 1 { @supplies[stage] } else { @neat_supplies }
+}
+
+spec fn Job.can_serve(self, waiting: [List<Need>]) -> Bool {
+  every stage in 0..waiting.size {
+    are_met_by(waiting[stage], @stock_at(stage), @bench.limits.min_draw_ul)
+  }
+}
+
+// Returns what the tests need at each stage.
+fn Job.needs_of(self, tests: [Int]) -> List<List<Need>> {
+  claim result.size == @supplies.size
+  claim if is_in_stock(tests, @bench) { @can_serve(result) }
+
   min_draw = @bench.limits.min_draw_ul
-  var layout = Layout {}, waiting = List.filled(@chart.stages.size, List<Need>())
-  for test in tests {
+  var waiting = List.filled(@chart.stages.size, List<Need>())
+  for at, test in tests {
+    invariant waiting.size == @supplies.size
+    invariant every stage in 0..waiting.size {
+      can_be_measured(waiting[stage], min_draw)
+        and total_of(waiting[stage]) <= needed_for(tests[..at], @bench)
+    }
+
+    invariant if is_in_stock(tests, @bench) {
+      every stage in 0..waiting.size {
+        waiting[stage].is_empty() or can_give(@stock_at(stage), needed_for(tests, @bench))
+      }
+    }
+
+    prove needed_for(tests, @bench) >= min_draw
     volume_ul = max(@bench.tests[test - 1].volume_ul, min_draw)
     waiting[@stage_of(test)].push(Need { taker: :test(test), volume_ul })
   }
 
+  waiting
+}
+
+// `choices` has a position in each stage's sources. The tests have to be pending.
+pub fn Job.lay_out(self, tests: [Int], choices: [Size]) -> Layout {
+  claim if is_in_stock(tests, @bench) { @can_finish(result) }
+
+  min_draw = @bench.limits.min_draw_ul
+  var layout = Layout {}, waiting = @needs_of(tests)
   for stage in 0..@chart.neat_stage() {
+    invariant waiting.size == @supplies.size
+    invariant if is_in_stock(tests, @bench) { layout.unmakeable_ul == 0 and @can_serve(waiting) }
+
     if waiting[stage].is_empty() { continue }
     var needs = largest_first(replace(edit waiting[stage], []))
     layout.serve_from_stock(edit needs, @supplies[stage], min_draw)
@@ -96,6 +184,8 @@ pub fn Job.lay_out(self, tests: [Int], choices: [Size]) -> Layout {
 
 // Finishes a layout, by meeting what it can of the needs for neat product.
 pub fn Job.draw_neat(self, take layout: Layout) -> Layout {
+  claim if @can_finish(old layout) { result.is_complete() }
+
   var finished = layout
   var needs = replace(edit finished.lacking, [])
   finished.serve_from_stock(edit needs, @neat_supplies, @bench.limits.min_draw_ul)
@@ -104,6 +194,8 @@ pub fn Job.draw_neat(self, take layout: Layout) -> Layout {
 }
 
 fn largest_first(take needs: List<Need>) -> List<Need> {
+  claim total_of(result) == total_of(old needs) and is_permutation(result, old needs)
+
   var sorted = needs
   sorted.sort_by(need => -need.volume_ul)
   sorted
@@ -129,7 +221,16 @@ fn Job.add_batch(
 }
 
 fn Layout.serve_from_stock(edit self, edit needs: List<Need>, supplies: [Supply], min_draw: Int) {
-  for supply in supplies {
+  require min_draw >= 1
+  claim @unmakeable_ul == old @unmakeable_ul
+  claim if are_met_by(old needs, supplies, min_draw) { needs.is_empty() }
+
+  for at, supply in supplies {
+    invariant @unmakeable_ul == old @unmakeable_ul
+    invariant if are_met_by(old needs, supplies, min_draw) {
+      are_met_by(needs, supplies[at..], min_draw)
+    }
+
     _ = @serve(edit needs, :tube(supply.tube), supply.free_ul, min_draw)
   }
 }
@@ -143,8 +244,28 @@ fn Layout.serve(
   free_ul: Int,
   min_draw: Int,
 ) -> Int {
+  require min_draw >= 1
+  claim @unmakeable_ul == old @unmakeable_ul
+  claim if can_be_measured(old needs, min_draw) {
+    can_be_measured(needs, min_draw)
+      and total_of(needs) <= total_of(old needs)
+      and needs.size <= old needs.size
+      and if total_of(old needs) <= free_ul { needs.is_empty() }
+  }
+
   var left = free_ul
-  for edit need in needs {
+  for at, edit need in needs {
+    invariant @unmakeable_ul == old @unmakeable_ul
+    invariant needs.size == old needs.size and needs[at..] == (old needs)[at..]
+    invariant if can_be_measured(old needs, min_draw) {
+      total_of(needs) <= total_of(old needs)
+        and every each in needs { each.volume_ul == 0 or each.volume_ul >= min_draw }
+    }
+
+    invariant if can_be_measured(old needs, min_draw) and total_of(old needs) <= free_ul {
+      left >= total_of((old needs)[at..]) and every each in needs[..at] { each.volume_ul == 0 }
+    }
+
     if left < min_draw { break }
     part = if need.volume_ul <= left {
       need.volume_ul

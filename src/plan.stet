@@ -8,7 +8,7 @@
 // unless the search finds one that's plainly better.
 import json { Json }
 import ./bench { Bench, is_pending, is_rising, retestable, runs }
-import ./layout { Job, Layout }
+import ./layout { Job, Layout, is_in_stock }
 import ./measures { Volume }
 import ./search
 import ./steps { Step }
@@ -66,6 +66,23 @@ pub fn for_bench(bench: Bench, under_way: [Step] = []) -> Plan {
           shown.outlook == :beyond_limits or runs(steps, shown.test)
         }
       }
+  }
+
+  // No test is called short while a tube can spare what it needs. And if that's so of all the
+  // tests together, then they're all planned.
+  claim every shown in result.tests {
+    if is_in_stock([shown.test], bench) { shown.outlook != :short }
+  }
+
+  claim if is_in_stock(bench.pending_tests(), bench) {
+    every shown in result.tests { shown.outlook == :planned }
+  }
+
+  // While the rest of the plan under way works, each test that it runs stays planned.
+  claim if rest_of(under_way, bench) is some(rest) {
+    every shown in result.tests {
+      if rest.tests.has(shown.test) { shown.outlook == :planned }
+    }
   }
 
   job = Job(bench)
@@ -138,6 +155,13 @@ fn Outset.covers_all(self) -> Bool {
 fn Outset.new(job: Job, under_way: [Step]) -> Outset {
   claim every test in result.makeable.tests { is_pending(test, job.bench.tests) }
   claim if result.rest is some(kept) { job.bench.is_covered_by(kept.steps, kept.tests) }
+  claim if rest_of(under_way, job.bench) is some(kept) {
+    result.rest == kept or (result.settled == kept and result.rest is none)
+  }
+
+  claim if is_in_stock(job.bench.pending_tests(), job.bench) {
+    result.covers_all() and result.makeable.tests == job.bench.pending_tests()
+  }
 
   makeable = makeable_tests(job)
   rest = rest_of(under_way, job.bench)
@@ -184,6 +208,11 @@ fn choose(bench: Bench, outset: Outset) -> Course {
     outset.settled.tests.has(test) or outset.makeable.tests.has(test)
   }
 
+  claim every test in outset.settled.tests { result.tests.has(test) }
+  claim if outset.rest is some(kept) {
+    every test in kept.tests { result.tests.has(test) }
+  }
+
   claim outset.covers_all() == every test in outset.makeable.tests { result.tests.has(test) }
 
   Outset { settled, job, makeable, rest } = outset
@@ -212,9 +241,16 @@ fn makeable_tests(job: Job) -> Selection {
   claim is_rising(result.tests)
   claim every test in result.tests { is_pending(test, job.bench.tests) }
   claim result.layout.is_complete() or not result.tests.is_empty()
+  claim if is_in_stock(job.bench.pending_tests(), job.bench) {
+    result.layout.is_complete() and result.tests == job.bench.pending_tests()
+  }
 
-  candidates =
-    job.bench.pending_tests().filter(test => search.best_layout(job, [test]).unmakeable_ul == 0)
+  pending = job.bench.pending_tests()
+  prove if is_in_stock(pending, job.bench) {
+    every test in pending { is_in_stock([test], job.bench) }
+  }
+
+  candidates = pending.filter(test => search.best_layout(job, [test]).unmakeable_ul == 0)
   if candidates.is_empty() { return Selection { tests: [], layout: Layout {} } }
 
   whole = search.best_layout(job, candidates)

@@ -1,6 +1,6 @@
 // Chooses each strength's source, to use as little of the neat product as it can find a way to.
 // It starts from a few plain designs, and changes one source at a time while that helps.
-import ./layout { Job, Layout }
+import ./layout { Job, Layout, is_in_stock }
 
 // How much work one start may be given, counted in the stages and needs of the layouts that it
 // tries. It isn't a time, so the same sample always gets the same plan.
@@ -9,6 +9,8 @@ const max_work = 60_000
 // The tests have to be pending. The choice doesn't depend on how much neat product there is, so a
 // new bottle leads to the same dilutions that its size was worked out for.
 pub fn best_layout(job: Job, tests: [Int]) -> Layout {
+  claim if is_in_stock(tests, job.bench) { result.is_complete() }
+
   var best = improve(job, tests, serial(job, tests))
   other = improve(job, tests, separate(job))
   if cost(other) < cost(best) { best = other }
@@ -35,6 +37,8 @@ fn serial(job: Job, tests: [Int]) -> List<Size> {
 
 // The strongest stages are tried first, since they're the ones that draw the most product.
 fn improve(job: Job, tests: [Int], take start: List<Size>) -> Layout {
+  claim if is_in_stock(tests, job.bench) { job.can_finish(result) }
+
   var choices = start, best = job.lay_out(tests, choices), work = 0
   loop {
     before = cost(best)
