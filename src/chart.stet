@@ -86,12 +86,14 @@ fn Chart.connect(edit self, stage: Size, limits: Limits) {
   cheapest = sources
     .filter(source => source.stage == @neat_stage() or @stages[source.stage].to_neat is not none)
     .min_by(source => @cost_of_a_draw(source, limits))
+  from_bottle = sources.first_where(source => source.stage == @neat_stage())
   sources.truncate(max_sources)
   if cheapest is some(source) {
     sources.push_unique(source)
     @stages[stage].to_neat = sources.find(source)
   }
 
+  if from_bottle is some(source) { sources.push_unique(source) }
   @stages[stage].sources = sources
 }
 

@@ -180,6 +180,56 @@ test "so can the plans of usual samples, which never have a test beyond the limi
   }
 }
 
+// What an analyst draws from the bottle for one test, if they share nothing and give it a tube of
+// its own. It's none if one tube won't do.
+fn drawn_without_sharing(volume: Int, part: Int, whole: Int) -> Int? {
+  given = max(volume, 10)
+  if part == whole { return given }
+
+  for drawn in 10..=10_000 {
+    total = drawn * whole / part
+    if total > 10_000 { return none }
+    if drawn * whole % part == 0 and total - drawn >= 10 and total - 50 >= given { return drawn }
+  }
+
+  none
+}
+
+// Each test is a volume, and the two parts of its strength.
+fn check_is_no_worse_than_not_sharing(wanted: [(Int, Int, Int)]) {
+  var tests = List<Test>(), drawn = 0
+  for (volume_ul, part, whole) in wanted {
+    drawn += drawn_without_sharing(volume_ul, part, whole) else continue
+    tests.push(Test { volume_ul, strength: Strength(part, whole) })
+  }
+
+  plan = for_bench(usual_bench(1_000, [bottle(drawn + 1_000 + 200)], tests))
+  expect plan.shortfall_ul == 0 and plan.outlooks().all(outlook => outlook == :planned)
+}
+
+test "nothing is asked for if an analyst who shared nothing would have enough" (seed: u32) {
+  var rng = random.new(seed)
+  check_is_no_worse_than_not_sharing(List.filled_by(1 + rng.below(30), _ => {
+    whole = 1 + rng.below([10, 100, 1_000][rng.below(3)])
+    volume = 1 + rng.below([30, 1_000, 9_000][rng.below(3)])
+    (volume, 1 + rng.below(2) * rng.below(whole), whole)
+  }))
+}
+
+// The last two can share a 1/10, which takes 2 uL more, and moving either one alone doesn't help.
+test "nor where sharing is a trap" {
+  check_is_no_worse_than_not_sharing([
+    (271, 7, 8),
+    (4, 31, 75),
+    (882, 785, 881),
+    (7, 1, 2),
+    (7_470, 2, 3),
+    (436, 341, 377),
+    (785, 1, 98),
+    (1_686, 4, 445),
+  ])
+}
+
 // ## A plan that's under way
 
 // Follows the plan a step at a time, and plans again after each, as the server does.

@@ -14,12 +14,25 @@ pub fn best_layout(job: Job, tests: [Int]) -> Layout {
   var best = improve(job, tests, serial(job, tests))
   other = improve(job, tests, separate(job))
   if cost(other) < cost(best) { best = other }
+
+  // Sharing can be a trap that no one change gets out of, so it has to beat the plainest design.
+  plain = job.lay_out(tests, direct(job))
+  if cost(plain) < cost(best) { best = plain }
   job.draw_neat(best)
 }
 
 fn cost(layout: Layout) -> (Int, Int, Int, Int) {
   diluent_ul = layout.batches.sum(batch => batch.diluent_ul)
   (layout.unmakeable_ul, layout.neat_ul, layout.batches.size, diluent_ul)
+}
+
+// Each strength is made straight from the bottle, if one tube can do that.
+fn direct(job: Job) -> List<Size> {
+  job.chart.stages.map(stage => {
+    stage.sources.find_where(source => source.stage == job.chart.neat_stage())
+      else stage.to_neat
+      else 0
+  })
 }
 
 // Each strength takes its own cheapest way from the bottle, or else the nearest source.
