@@ -145,5 +145,29 @@ pub Migrations is db.Schema {
         create unique index one_open_request on request (sample_id) where status = 'open'
         """,
     ),
+    db.step(
+      "check_entry_kind",
+      """
+        alter table entry add constraint entry_fits_its_kind check (
+          kind in ('bottle', 'portion', 'dilution', 'spill', 'run', 'cancel', 'release')
+          and (kind = 'dilution') = (diluent_ul is not null)
+          and (kind = 'release') = (released_ul is not null)
+          and (kind in ('run', 'cancel')) = (test is not null))
+        """,
+    ),
+    db_rules.always(
+      "reserve_covers_releases",
+      "sample",
+      "reserve_ul >= (select coalesce(sum(released_ul), 0) from entry where sample_id = sample.id)",
+    ),
+    // It's the role at the time that counts, so this is only about new entries.
+    db_rules.on_insert(
+      "entry_is_by_someone_who_may",
+      "entry",
+      """
+        exists (select 1 from account where account.id = new.recorded_by
+          and (role = 'supervisor' or (role = 'analyst' and new.kind not in ('release', 'cancel'))))
+        """,
+    ),
   ]
 }

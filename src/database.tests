@@ -1,0 +1,105 @@
+// These write to the tables directly, as a route with a bug would, or another program.
+import fake_net
+import server/db { Db, Schema }
+import server/test_db
+
+with fake_net.Network = test_db.network(),
+  Net = fake_net.FakeNet {},
+  test_db.TestDb = test_db.new(Migrations.steps)
+
+// Account 1 is a supervisor's. The sample has a bottle, a 1/10 made from that, and 600 uL left of
+// its reserve. Its next entry is number 4.
+fn with_rows(scene: fn(take db.Database)) {
+  test_db.connect(database => {
+    with db.Pool = db.new_pool(), Db = database {
+      db.transaction(tx => {
+        tx.execute(
+          "insert into account (name, role) values ('asha', 'analyst'), ('acme', 'client')"
+        )
+        tx.execute("insert into sample (client_id, product, reserve_ul) values (3, 'Syrup', 1000)")
+        tx.execute("insert into test values (1, 1, 'Assay', 100, '1/10', 2)")
+        tx.execute("""
+          insert into entry (sample_id, number, kind, diluent_ul, released_ul, recorded_by) values
+            (1, 1, 'bottle', null, null, 2), (1, 2, 'dilution', 450, null, 2),
+            (1, 3, 'release', null, 400, 1)
+          """)
+        tx.execute(
+          "insert into tube values (1, 1, 1, 'bottle', '1', 5000), (1, 2, 2, 'tube', '1/10', 500)"
+        )
+        tx.execute("insert into draw values (1, 2, 0, 1, 50)")
+      })
+    }
+
+    scene(database)
+  })
+}
+
+data Entry {
+  kind: Text,
+  by: Int = 2,
+  draws: List<(Int, Int)> = [],  // Each is a tube and a volume.
+  diluent_ul: Int? = none,
+  released_ul: Int? = none,
+  test: Int? = none,
+  makes: (Text, Text, Int)? = none,  // A container, a strength and a volume.
+}
+
+// Returns why the database refuses this as the next entry, or "" if it's saved.
+fn refusal(entry: Entry) -> Text {
+  db.transaction(tx => {
+    tx.execute("""
+      insert into entry (sample_id, number, kind, diluent_ul, released_ul, test, recorded_by)
+      values (1, 4, {entry.kind}, {entry.diluent_ul}, {entry.released_ul}, {entry.test}, {entry.by})
+      """)
+    if entry.makes is some((container, strength, volume_ul)) {
+      tx.execute("insert into tube values (1, 3, 4, {container}, {strength}, {volume_ul})")
+    }
+
+    for position, (tube, volume_ul) in entry.draws {
+      tx.execute("insert into draw values (1, 4, {position}, {tube}, {volume_ul})")
+    }
+  }) catch e {
+    return "{e.detail()}"
+  }
+
+  ""
+}
+
+// Each of the bad entries has to break this very rule, and then the good one has to be saved.
+fn check_rule(rule: Str, bad: [Entry], good: Entry) {
+  with_rows(database => with db.Pool = db.new_pool(), Db = database {
+    for entry in bad { expect refusal(entry).contains(rule) }
+    expect refusal(good) == ""
+  })
+}
+
+fn release(volume_ul: Int, by: Int = 1) -> Entry {
+  Entry { kind: "release", released_ul: volume_ul, by }
+}
+
+test "no more of the reserve is released than is left" {
+  check_rule("reserve_covers_releases", [release(601)], release(600))
+}
+
+test "only a supervisor releases or cancels, and a client records nothing" {
+  bad = [
+    release(1, by: 2),
+    release(1, by: 3),
+    Entry { kind: "cancel", test: 1 },
+    Entry { kind: "spill", draws: [(1, 5)], by: 3 },
+  ]
+
+  check_rule("entry_is_by_someone_who_may", bad, release(1))
+}
+
+test "no other kind of entry shrinks the reserve, adds diluent or ends a test" {
+  spill = Entry { kind: "spill", draws: [(1, 5)] }
+  bad = [
+    Entry { ..spill, released_ul: 1 },
+    Entry { ..spill, diluent_ul: 10 },
+    Entry { ..spill, test: 1 },
+    Entry { ..spill, kind: "leak" },
+  ]
+
+  check_rule("entry_fits_its_kind", bad, spill)
+}
