@@ -169,5 +169,64 @@ pub Migrations is db.Schema {
           and (role = 'supervisor' or (role = 'analyst' and new.kind not in ('release', 'cancel'))))
         """,
     ),
+    // A strength is saved as "1" or as "numerator/denominator", in lowest terms.
+    db.step(
+      "check_tube_strength",
+      """
+        alter table tube add constraint tube_has_a_strength check (case
+          when strength = '1' then container in ('bottle', 'tube')
+          when container = 'tube' and strength ~ '^[1-9][0-9]*/[1-9][0-9]*$' then
+            split_part(strength, '/', 1)::numeric < split_part(strength, '/', 2)::numeric
+            and gcd(split_part(strength, '/', 1)::numeric, split_part(strength, '/', 2)::numeric) = 1
+          else false end)
+        """,
+    ),
+    // Its volume times its strength equals what was drawn for it, times the strength of each
+    // source.
+    db_rules.always(
+      "tube_strength_is_exact",
+      "tube",
+      """
+        not exists (select 1 from draw
+          join entry on entry.sample_id = draw.sample_id and entry.number = draw.entry
+          join tube source on source.sample_id = draw.sample_id and source.number = draw.tube
+          where draw.sample_id = tube.sample_id and draw.entry = tube.entry
+            and (source.entry >= tube.entry
+              or tube.filled_ul
+                * split_part(tube.strength, '/', 1)::numeric
+                * split_part(source.strength || '/1', '/', 2)::numeric
+              <> (tube.filled_ul - coalesce(entry.diluent_ul, 0))
+                * split_part(source.strength, '/', 1)::numeric
+                * split_part(tube.strength || '/1', '/', 2)::numeric))
+        """,
+    ),
+    // So liquid can't come from nowhere, or leave without being spilled or tested.
+    db_rules.always(
+      "entry_has_its_draws_and_tube",
+      "entry",
+      """
+        (kind in ('portion', 'dilution', 'spill', 'run')) = exists (select 1 from draw
+          where draw.sample_id = entry.sample_id and draw.entry = entry.number)
+        and (case when kind = 'bottle' then 'bottle' when kind in ('portion', 'dilution') then 'tube' end)
+          is not distinct from (select container from tube
+            where tube.sample_id = entry.sample_id and tube.entry = entry.number)
+        """,
+    ),
+    db_rules.always(
+      "run_gets_what_its_test_needs",
+      "entry",
+      """
+        entry.kind <> 'run' or exists (select 1 from test
+          where test.sample_id = entry.sample_id and test.number = entry.test
+            and test.volume_ul <= (select coalesce(sum(draw.volume_ul), 0) from draw
+              where draw.sample_id = entry.sample_id and draw.entry = entry.number)
+            and not exists (select 1 from draw
+              join tube on tube.sample_id = draw.sample_id and tube.number = draw.tube
+              where draw.sample_id = entry.sample_id and draw.entry = entry.number
+                and tube.strength <> test.strength))
+        """,
+    ),
+    db_rules.on_update("test_is_final", "test", "false"),
+    db_rules.on_delete("test_is_kept", "test", "false"),
   ]
 }

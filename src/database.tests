@@ -1,5 +1,6 @@
 // These write to the tables directly, as a route with a bug would, or another program.
 import fake_net
+import sql
 import server/db { Db, Schema }
 import server/test_db
 
@@ -65,6 +66,12 @@ fn refusal(entry: Entry) -> Text {
   ""
 }
 
+// Returns why the database refuses the statement, or "" if it doesn't.
+fn refusal_of(statement: sql.Statement) -> Text {
+  _ = db.execute(statement) catch e { return "{e.detail()}" }
+  ""
+}
+
 // Each of the bad entries has to break this very rule, and then the good one has to be saved.
 fn check_rule(rule: Str, bad: [Entry], good: Entry) {
   with_rows(database => with db.Pool = db.new_pool(), Db = database {
@@ -102,4 +109,59 @@ test "no other kind of entry shrinks the reserve, adds diluent or ends a test" {
   ]
 
   check_rule("entry_fits_its_kind", bad, spill)
+}
+
+// 100 uL of the 1/10, made up to 300 uL.
+fn dilution(strength: Text, draws: List<(Int, Int)> = [(2, 100)]) -> Entry {
+  Entry { kind: "dilution", draws, diluent_ul: 200, makes: ("tube", strength, 300) }
+}
+
+test "a tube has exactly the strength that its draws give" {
+  bad = [
+    dilution("1/3"),
+    dilution("1/10"),
+    dilution("33333333333333333/1000000000000000000"),
+    dilution("1/30", [(2, 50), (1, 50)]),
+    Entry { kind: "portion", draws: [(2, 100)], makes: ("tube", "1", 100) },
+    Entry { kind: "portion", draws: [(3, 100)], makes: ("tube", "1", 100) },  // From itself.
+  ]
+
+  check_rule("tube_strength_is_exact", bad, dilution("1/30", [(2, 60), (2, 40)]))
+}
+
+fn bottle(strength: Text = "1") -> Entry {
+  Entry { kind: "bottle", makes: ("bottle", strength, 700) }
+}
+
+test "a strength is a fraction in lowest terms, and a bottle is undiluted" {
+  bad = ["2/60", "1/1", "30/1", "0/30", "0.03", ""].map(text => dilution(text)) + [bottle("1/2")]
+  check_rule("tube_has_a_strength", bad, bottle())
+}
+
+test "liquid neither comes from nowhere nor vanishes" {
+  bad = [
+    Entry { kind: "portion", draws: [(1, 100)] },
+    Entry { kind: "dilution", diluent_ul: 100, makes: ("tube", "1", 100) },
+    Entry { kind: "portion", draws: [(1, 100)], makes: ("bottle", "1", 100) },
+    Entry { kind: "spill", draws: [(1, 100)], makes: ("tube", "1", 100) },
+    Entry { ..release(1), draws: [(1, 100)] },
+    Entry { kind: "bottle" },
+  ]
+
+  good = Entry { kind: "portion", draws: [(1, 100)], makes: ("tube", "1", 100) }
+  check_rule("entry_has_its_draws_and_tube", bad, good)
+}
+
+fn run(draws: List<(Int, Int)>) -> Entry { Entry { kind: "run", test: 1, draws } }
+
+test "a run has its test's whole volume, at its strength" {
+  bad = [run([(2, 99)]), run([(1, 100)]), run([(2, 100), (1, 10)])]
+  check_rule("run_gets_what_its_test_needs", bad, run([(2, 60), (2, 40)]))
+}
+
+test "a test is never edited or removed" {
+  with_rows(database => with db.Pool = db.new_pool(), Db = database {
+    expect refusal_of("update test set strength = '1'").contains("test_is_final")
+    expect refusal_of("delete from test").contains("test_is_kept")
+  })
 }
