@@ -18,7 +18,8 @@
    residue at the bottom of one.
 4. Nobody draws on the retest reserve until a supervisor releases it.
 5. A client is asked for more only while the plan falls short, and what's asked for is enough.
-6. A client sees only their own samples and requests, and changes nothing.
+6. A client sees only their own samples and requests, learns nothing of another's, and changes
+   nothing.
 
 ## Other rules
 - The reserve is held in the oldest undiluted tubes, above their residue, in parts that a pipette

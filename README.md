@@ -15,11 +15,11 @@ That serves http://127.0.0.1:8080 on a development database. In production, run 
 
     lab() { path=$1; shift; curl -s "127.0.0.1:8080$path" -H "Authorization: Bearer $ADMIN_TOKEN" "$@"; echo; }
     lab /accounts --json '{"name": "Acme Pharma", "role": "client"}'
-    lab /samples --json '{"client_id": 2, "product": "Cough syrup", "volume_ul": 1500, "reserve_ul": 1000}'
-    lab /samples/1/tests --json '{"name": "Assay", "volume_ul": 500, "strength": "1/10"}'
-    lab /samples/1/tests --json '{"name": "Impurities", "volume_ul": 450, "strength": "1/50"}'
-    lab /samples/1/tests --json '{"name": "pH", "volume_ul": 400, "strength": "1"}'
-    lab /samples/1/plan
+    id=$(lab /samples --json '{"client_id": 2, "product": "Cough syrup", "volume_ul": 1500, "reserve_ul": 1000}' | sed 's/{"id":\([0-9]*\).*/\1/')
+    lab /samples/$id/tests --json '{"name": "Assay", "volume_ul": 500, "strength": "1/10"}'
+    lab /samples/$id/tests --json '{"name": "Impurities", "volume_ul": 450, "strength": "1/50"}'
+    lab /samples/$id/tests --json '{"name": "pH", "volume_ul": 400, "strength": "1"}'
+    lab /samples/$id/plan
 
 The plan makes the 1/50 from the 1/10, so two tests cost 65 µL of the bottle. The third doesn't fit beside the reserve:
 
@@ -33,13 +33,13 @@ The plan makes the 1/50 from the 1/10, so two tests cost 65 µL of the bottle. T
 
 Record each step as it's done, and ask the client for the rest:
 
-    lab /samples/1/steps --json '{"kind": "dilution", "draws": [{"tube": 1, "volume_ul": 65}], "diluent_ul": 585}'
-    lab /samples/1/requests -X POST
-    lab /samples/1
+    lab /samples/$id/steps --json '{"kind": "dilution", "draws": [{"tube": 1, "volume_ul": 65}], "diluent_ul": 585}'
+    lab /samples/$id/requests -X POST
+    lab /samples/$id
 
 ## Routes
 
-A supervisor can do all that an analyst can. Tubes, tests and entries are numbered from 1 within their sample, and tube 1 is the client's bottle. `?` marks an optional field.
+A supervisor can do all that an analyst can. Tubes, tests and entries are numbered from 1 within their sample, and tube 1 is the client's bottle. A sample's or a request's id is a random number of up to 15 digits, so that it tells a client nothing about the others, and their lists come oldest first. `?` marks an optional field.
 
 | Route | Who | Body, or what it shows |
 |-|-|-|

@@ -1,6 +1,7 @@
 // Who is calling, and which rows they may reach. A statement takes each table from one of these
 // functions, so a handler can't forget the rule.
 
+import clock
 import json { Json }
 import keys
 import sql { Row }
@@ -67,6 +68,12 @@ fn account_id(user: SignedIn<Text>) -> Int {
 }
 
 // ## Tables
+
+// JavaScript reads numbers of this many digits exactly.
+const max_id = 999_999_999_999_999
+
+// For a row that a client sees. Gaps in a counter would tell them how many rows the others have.
+pub fn new_id() -> Int { 1 + clock.random_id(max_id) }
 
 pub type Accounts {}
 Accounts is tables.Shared { name = "account" }

@@ -228,5 +228,14 @@ pub Migrations is db.Schema {
     ),
     db_rules.on_update("test_is_final", "test", "false"),
     db_rules.on_delete("test_is_kept", "test", "false"),
+    // New samples and requests have random ids, so their lists go by time.
+    db.step(
+      "index_by_time",
+      """
+        create index sample_by_time on sample (registered_at, id);
+        create index sample_by_client_and_time on sample (client_id, registered_at, id);
+        create index request_by_time on request (asked_at, id)
+        """,
+    ),
   ]
 }

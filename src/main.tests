@@ -10,6 +10,7 @@ import server/scenarios {
   Reply, TestClient, anonymous, as_user, becomes_true, day, kill, start, wait,
 }
 import server/test_db
+import server/two_worlds
 import ./steps
 
 with scenarios
@@ -91,18 +92,26 @@ fn register(
   by.post("/samples", body.finish())
 }
 
-// An analyst, a client, and the client's sample, which is at /samples/1.
+// The id and the path of the scene's only sample.
+fn sample_id() -> Int {
+  [[some(id)]] = test_db.rows("select id from sample") else panic("there isn't just one sample")
+  id.to_int() else panic("an id is a number")
+}
+
+fn the_sample() -> Text { "/samples/{sample_id()}" }
+
+// An analyst, a client, and the client's sample.
 fn with_sample(volume: Int, reserve: Int, scene: fn(TestClient, TestClient)) {
   with_server(() => {
     (asha, acme) = (add_person("asha", :analyst), add_person("acme", :client))
-    expect register(asha.http, acme.id, volume, reserve).int_at("id") == 1
+    expect register(asha.http, acme.id, volume, reserve).int_at("id") == sample_id()
     scene(asha.http, acme.http)
   })
 }
 
 test "a new sample is one bottle, which holds the reserve" {
   with_sample(5_000, 1_000, (asha, _) => {
-    expect asha.get("/samples/1").json_at("tubes")
+    expect asha.get(the_sample()).json_at("tubes")
       == `[{"tube":1,"container":"bottle","strength":"1","volume_ul":5000,"reserved_ul":1000,"free_ul":3800}]`
     expect asha.get("/samples/2").status() == 404
   })
@@ -130,12 +139,26 @@ test "a client lists only their own samples" {
   })
 }
 
+test "samples and requests are listed in the order that they came, a page at a time" {
+  with_server(() => {
+    acme = add_person("acme", :client)
+    asked = List.filled_by(5, _ => register_and_ask(acme))
+    for (list, field) in [("/samples", "sample_id"), ("/requests", "id")] {
+      first = acme.http.get("{list}?limit=3")
+      rest = acme.http.get("{list}?after={first.text_at("next")}")
+      listed = [0, 1, 2].map(at => first.int_at("items.{at}.id"))
+        + [0, 1].map(at => rest.int_at("items.{at}.id"))
+      expect listed == asked.map(reply => reply.int_at(field))
+    }
+  })
+}
+
 // ## Records
 
 fn draws(tube: Int, volume: Int) -> List<steps.Draw> { [steps.Draw { tube, volume_ul: volume }] }
 
 fn record(by: TestClient, step: steps.Step) -> Reply {
-  by.post("/samples/1/steps", json.encode(step))
+  by.post("{the_sample()}/steps", json.encode(step))
 }
 
 fn portion(by: TestClient, tube: Int, volume: Int) -> Reply {
@@ -147,20 +170,23 @@ fn dilute(by: TestClient, tube: Int, volume: Int, diluent: Int) -> Reply {
 }
 
 fn spill(by: TestClient, tube: Int, volume: Int) -> Reply {
-  by.post("/samples/1/spills", json.object().put("tube", tube).put("volume_ul", volume).finish())
+  by.post(
+    "{the_sample()}/spills",
+    json.object().put("tube", tube).put("volume_ul", volume).finish(),
+  )
 }
 
 fn receive(by: TestClient, volume: Int) -> Reply {
-  by.post("/samples/1/bottles", json.object().put("volume_ul", volume).finish())
+  by.post("{the_sample()}/bottles", json.object().put("volume_ul", volume).finish())
 }
 
 fn release(by: TestClient, volume: Int) -> Reply {
   body = json.object().put("volume_ul", volume).put("reason", "Assay out of specification")
-  by.post("/samples/1/releases", body.finish())
+  by.post("{the_sample()}/releases", body.finish())
 }
 
 fn volumes() -> List<Int> {
-  sample = admin().get("/samples/1")
+  sample = admin().get(the_sample())
   List.filled_by(sample.int_at("tubes.size"), at => sample.int_at("tubes.{at}.volume_ul"))
 }
 
@@ -174,7 +200,7 @@ test "what remains follows from portions, dilutions, spills and bottles" {
     expect portion(asha, 1, 9).text_at("code") == "too_small"
     expect receive(asha, 700).int_at("new_tube") == 5
     expect volumes() == [4_500, 10, 240, 210, 700]
-    expect asha.get("/samples/1").text_at("tubes.3.strength") == "2/21"
+    expect asha.get(the_sample()).text_at("tubes.3.strength") == "2/21"
   })
 }
 
@@ -187,7 +213,7 @@ test "the reserve can be drawn only after a supervisor's release" {
     expect release(admin(), 400).status() == 201
     expect portion(asha, 1, 401).text_at("code") == "reserved"
     expect portion(asha, 1, 400).status() == 201
-    expect asha.get("/samples/1").int_at("reserve_ul") == 600
+    expect asha.get(the_sample()).int_at("reserve_ul") == 600
   })
 }
 
@@ -213,7 +239,7 @@ test "a retry doesn't draw twice, even if a reply is lost" {
 
 fn add_test(by: TestClient, volume: Int, strength: Str, name: Str = "Assay") -> Reply {
   body = json.object().put("name", name).put("volume_ul", volume).put("strength", strength)
-  by.post("/samples/1/tests", body.finish())
+  by.post("{the_sample()}/tests", body.finish())
 }
 
 fn run(by: TestClient, test: Int, tube: Int, volume: Int) -> Reply {
@@ -221,7 +247,7 @@ fn run(by: TestClient, test: Int, tube: Int, volume: Int) -> Reply {
 }
 
 fn cancel(by: TestClient, test: Int) -> Reply {
-  by.post("/samples/1/tests/{test}/cancel", `{"reason":"The client withdrew it"}`)
+  by.post("{the_sample()}/tests/{test}/cancel", `{"reason":"The client withdrew it"}`)
 }
 
 test "a test is run or canceled, once" {
@@ -237,7 +263,7 @@ test "a test is run or canceled, once" {
       expect cancel(admin(), ended).text_at("code") == "not_pending"
     }
 
-    sample = asha.get("/samples/1")
+    sample = asha.get(the_sample())
     expect [0, 1, 2].map(at => sample.text_at("tests.{at}.status"))
       == ["done", "canceled", "pending"]
     expect sample.text_at("tests.0.strength") == "1/10"
@@ -263,16 +289,16 @@ test "the entries say who did what, and the books balance" {
     _ = spill(asha, 2, 30)
     _ = run(asha, 1, 2, 110)
     _ = release(admin(), 5)
-    expect asha.get("/samples/1").json_at("balance")
+    expect asha.get(the_sample()).json_at("balance")
       == `{"received_ul":5000,"diluent_ul":450,"spilled_ul":30,"tested_ul":110}`
     expect volumes().sum() == 5_000 + 450 - 30 - 110
 
-    page = asha.get("/samples/1/entries?limit=4")
+    page = asha.get("{the_sample()}/entries?limit=4")
     expect [0, 1, 2, 3].map(at => page.text_at("items.{at}.kind"))
       == ["bottle", "dilution", "spill", "run"]
     expect page.json_at("items.1.draws") == `[{"tube":1,"volume_ul":50}]`
     expect page.int_at("items.1.new_tube") == 2 and page.int_at("items.1.recorded_by") == 2
-    rest = asha.get("/samples/1/entries?after={page.text_at("next")}")
+    rest = asha.get("{the_sample()}/entries?after={page.text_at("next")}")
     expect rest.text_at("items.0.note") == "Assay out of specification"
     expect rest.int_at("items.0.released_ul") == 5 and rest.int_at("items.0.recorded_by") == 1
     expect asha.get("/samples/2/entries").status() == 404
@@ -285,9 +311,10 @@ test "the database itself refuses to unbalance the books, or to rewrite them" {
     _ = release(admin(), 5)
     _ = spill(asha, 2, 30)
     _ = receive(asha, 700)
+    id = sample_id()
     with db.Pool = db.new_pool(), db.Db = test_db.of_scene() {
-      expect db.execute("insert into draw values (1, 4, 1, 2, 471)") fails error.Error { .. }
-      expect db.execute("insert into draw values (1, 2, 1, 1, 10)") fails error.Error { .. }
+      expect db.execute("insert into draw values ({id}, 4, 1, 2, 471)") fails error.Error { .. }
+      expect db.execute("insert into draw values ({id}, 2, 1, 1, 10)") fails error.Error { .. }
       expect db.execute("update sample set reserve_ul = 1") fails error.Error { .. }
       expect db.execute("update entry set note = 'x'") fails error.Error { .. }
       expect db.execute("update draw set volume_ul = 1 where entry = 4") fails error.Error { .. }
@@ -295,7 +322,7 @@ test "the database itself refuses to unbalance the books, or to rewrite them" {
       expect db.execute("delete from entry where number = 3") fails error.Error { .. }
       expect db.execute("delete from draw where entry = 4") fails error.Error { .. }
       expect db.execute("delete from tube where number = 3") fails error.Error { .. }
-      expect db.execute("insert into draw values (1, 4, 1, 2, 470)") == 1
+      expect db.execute("insert into draw values ({id}, 4, 1, 2, 470)") == 1
     }
   })
 }
@@ -303,15 +330,15 @@ test "the database itself refuses to unbalance the books, or to rewrite them" {
 // ## Plans
 
 fn outlooks() -> List<Text> {
-  plan = admin().get("/samples/1/plan")
+  plan = admin().get("{the_sample()}/plan")
   List.filled_by(plan.int_at("tests.size"), at => plan.text_at("tests.{at}.outlook"))
 }
 
 // Records each of the plan's steps, just as it was sent.
 fn follow_plan(by: TestClient) {
-  plan = by.get("/samples/1/plan")
+  plan = by.get("{the_sample()}/plan")
   for at in 0..plan.int_at("steps.size") {
-    expect by.post("/samples/1/steps", plan.json_at("steps.{at}")).status() == 201
+    expect by.post("{the_sample()}/steps", plan.json_at("steps.{at}")).status() == 201
   }
 }
 
@@ -321,13 +348,13 @@ test "a plan's steps can be recorded as they are, and leave the reserve" {
       _ = add_test(asha, volume, strength)
     }
 
-    expect asha.get("/samples/1/plan").json_at("steps.0")
+    expect asha.get("{the_sample()}/plan").json_at("steps.0")
       == `{"kind":"dilution","draws":[{"tube":1,"volume_ul":65}],"diluent_ul":585,"new_tube":2,"strength":"1/10"}`
-    expect acme.get("/samples/1/plan").status() == 403
+    expect acme.get("{the_sample()}/plan").status() == 403
     expect asha.get("/samples/2/plan").status() == 404
     follow_plan(asha)
     expect volumes() == [1_200, 50, 50]
-    expect asha.get("/samples/1/plan").body == `{"tests":[],"shortfall_ul":0,"steps":[]}`
+    expect asha.get("{the_sample()}/plan").body == `{"tests":[],"shortfall_ul":0,"steps":[]}`
   })
 }
 
@@ -362,13 +389,13 @@ test "a plan that's under way outlasts a restart" {
       _ = add_test(asha, volume, "1/{factor}")
     }
 
-    _ = receive(asha, asha.get("/samples/1/plan").int_at("shortfall_ul"))
-    first = asha.get("/samples/1/plan")
+    _ = receive(asha, asha.get("{the_sample()}/plan").int_at("shortfall_ul"))
+    first = asha.get("{the_sample()}/plan")
     for at in 0..first.int_at("steps.size") {
-      plan = asha.get("/samples/1/plan")
+      plan = asha.get("{the_sample()}/plan")
       expect plan.int_at("shortfall_ul") == 0
       expect plan.json_at("steps.0") == first.json_at("steps.{at}")
-      expect asha.post("/samples/1/steps", plan.json_at("steps.0")).status() == 201
+      expect asha.post("{the_sample()}/steps", plan.json_at("steps.0")).status() == 201
       if at == 1 {
         kill()
         start([])
@@ -379,7 +406,7 @@ test "a plan that's under way outlasts a restart" {
 
 // ## Requests for more material
 
-fn ask(by: TestClient) -> Reply { by.post("/samples/1/requests", "") }
+fn ask(by: TestClient) -> Reply { by.post("{the_sample()}/requests", "") }
 
 fn requests_seen(by: TestClient) -> List<Text> {
   page = by.get("/requests")
@@ -485,6 +512,28 @@ fn set_up_client(name: Str) -> Customer {
 test "each route keeps clients apart, and keeps them out of the lab's records" {
   set_time_limit(5m)
   access_test.run(with_server, set_up_client)
+}
+
+// Returns the reply to the request for more.
+fn register_and_ask(client: Person) -> Reply {
+  id = register(admin(), client.id, 700, 1_000).int_at("id")
+  admin().post("/samples/{id}/requests", "")
+}
+
+// The rival has samples and requests from before and after, so gaps in their ids would show too.
+test "a client can't tell that another has sent a sample, or been asked for more" {
+  set_time_limit(5m)
+  two_worlds.run(with_server, worlds => {
+    (acme, rival) = (add_person("acme", :client), add_person("rival", :client))
+    expect register_and_ask(rival).status() == 201
+    _ = worlds.secretly(
+      owner: acme.http,
+      outsiders: [rival.http, anonymous()],
+      () => register_and_ask(acme),
+    )
+    expect register_and_ask(rival).status() == 201
+    worlds.also_get(["/samples?limit=1", "/requests?limit=1", "/requests?status=open&limit=1"])
+  })
 }
 
 // The search sends its requests as a customer's people, and it's the lab's staff who can write.

@@ -34,7 +34,7 @@ data Filter is http.Query { status: Status? = none }
 fn list_requests(user: SignedIn<Text>, filter: Filter, paging: owned.Wanted<100>) -> Page<Request> {
   var rows = access.visible_requests(user)
   if filter.status is some(status) { rows = rows.where("status = {status}") }
-  db.page<Request>(rows, "id", paging.page())
+  db.page<Request>(rows, "asked_at, id", paging.page())
 }
 
 fn ask_client(supervisor: Supervisor, edit tx: Tx, id: Int) -> Created<Request> {
@@ -46,8 +46,8 @@ fn ask_client(supervisor: Supervisor, edit tx: Tx, id: Int) -> Created<Request> 
 
   Created(
     tx.execute_one<Request>("""
-      insert into {access.requests(staff)} (sample_id, volume_ul, asked_by)
-      values ({id}, {volume_ul}, {staff.id})
+      insert into {access.requests(staff)} (id, sample_id, volume_ul, asked_by)
+      values ({access.new_id()}, {id}, {volume_ul}, {staff.id})
       on conflict (sample_id) where status = 'open' do nothing returning *
       """)
       else fail error.conflict("The client has been asked already.", code: "already_asked")

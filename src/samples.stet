@@ -28,7 +28,7 @@ pub fn add_routes(edit router: http.Router<Text>) {
 data Sample is Json, Row { id: Id<Samples>, client_id: Int, product: Text, registered_at: Moment }
 
 fn list_samples(user: SignedIn<Text>, paging: owned.Wanted<100>) -> Page<Sample> {
-  db.page<Sample>(access.visible_samples(user), "id", paging.page())
+  db.page<Sample>(access.visible_samples(user), "registered_at, id", paging.page())
 }
 
 type Name = Text where not it.is_blank() and it.char_count() <= 200, "must be 1 to 200 characters"
@@ -42,8 +42,8 @@ fn register(staff: Staff, edit tx: Tx, new: NewSample) -> Created<Sample> {
   }
 
   sample = row.required(tx.execute_one<Sample>("""
-    insert into {access.samples(staff)} (client_id, product, reserve_ul)
-    values ({new.client_id}, {new.product}, {new.reserve_ul}) returning *
+    insert into {access.samples(staff)} (id, client_id, product, reserve_ul)
+    values ({access.new_id()}, {new.client_id}, {new.product}, {new.reserve_ul}) returning *
     """))
   _ = ledger.receive(edit tx, staff, sample.id.value, new.volume_ul, note: none)
   Created(sample)
