@@ -2,6 +2,7 @@
 // functions, so a handler can't forget the rule.
 
 import clock
+import error
 import json { Json }
 import keys
 import sql { Row }
@@ -10,6 +11,7 @@ import server/http { SignedIn }
 import server/row_ids
 import server/tables
 import server/verbs
+import ./requests { Listed }
 
 // ## Callers
 
@@ -27,6 +29,9 @@ pub Staff is verbs.Caller<Text> {
   role = Int(Role.analyst)
 
   fn admit(take by: SignedIn<Text>, _given: (), edit _tx: verbs.NoDatabase) -> Staff {
+    claim if succeeds { by.role >= Int(Role.analyst) and by.id.to_int() == result.id }
+
+    check_role(by, :analyst)
     Staff { id: account_id(by) }
   }
 }
@@ -38,8 +43,18 @@ pub Supervisor is verbs.Caller<Text> {
   role = Int(Role.supervisor)
 
   fn admit(take by: SignedIn<Text>, _given: (), edit _tx: verbs.NoDatabase) -> Supervisor {
+    claim if succeeds {
+      by.role >= Int(Role.supervisor) and by.id.to_int() == result.staff.id
+    }
+
+    check_role(by, :supervisor)
     Supervisor { staff: Staff { id: account_id(by) } }
   }
+}
+
+// The library has refused a lower role already, but a proof can't see that.
+fn check_role(user: SignedIn<Text>, least: Role) {
+  if user.role < Int(least) { fail error.forbidden() }
 }
 
 // The first migration adds this account, which is a supervisor's.
@@ -99,6 +114,19 @@ pub Samples is row_ids.Table {
 
 pub fn samples(_: Staff) -> sql.Writable<Samples, sql.Everyone> { Samples.rows() }
 
+pub spec fn may_see(user: SignedIn<Text>, client_id: Int) -> Bool {
+  user.role >= Int(Role.analyst) or user.id.to_int() == client_id
+}
+
+// A proof can't see which rows a statement returns, so each is checked before it's shown.
+pub fn check_may_see(user: SignedIn<Text>, client_id: Int) {
+  claim may_see(user, client_id)
+
+  if user.role < Int(Role.analyst) and client_id != account_id(user) {
+    panic("a client's query found another's row")
+  }
+}
+
 // Staff see every sample, and a client only their own.
 pub fn visible_samples(user: SignedIn<Text>) -> sql.Rows<Samples> {
   all = Samples.rows().read_only()
@@ -135,6 +163,9 @@ pub Requests is row_ids.Table {
 
 pub fn requests(_: Staff) -> sql.Writable<Requests, sql.Everyone> { Requests.rows() }
 
-pub fn visible_requests(user: SignedIn<Text>) -> sql.Rows<Requests> {
-  Requests.rows().read_only().where("sample_id in (select id from {visible_samples(user)})")
+pub fn visible_requests(user: SignedIn<Text>) -> sql.Rows<Listed> {
+  """
+    select request.*, sample.client_id
+    from {Requests.rows().read_only()} join {visible_samples(user)} on sample.id = request.sample_id
+    """
 }

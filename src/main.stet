@@ -18,7 +18,16 @@ import ./records
 import ./history
 import ./requests
 
+// Every other way to a table takes a Staff, so these two lists are all that a client can reach.
+claim never uses access.visible_samples except [samples.list_samples, requests.list_requests]
+claim never uses access.visible_requests except [requests.list_requests]
+
 fn add_routes(edit router: http.Router<Text>) {
+  // Every caller has to be signed in, apart from the readiness check's.
+  claim before http.Router.adds(_, route, _) {
+    route.entry is :credential or route.text == "GET /healthz"
+  }
+
   accounts.add_routes(edit router)
   lab.add_routes(edit router)
   samples.add_routes(edit router)

@@ -3,7 +3,7 @@
 import error
 import json { Json }
 import sql { Row }
-import server/db { Page, Tx }
+import server/db { Db, Page, Tx }
 import server/http { Created, SignedIn }
 import server/owned
 import server/row_ids { Id }
@@ -21,7 +21,7 @@ pub type Status = open | fulfilled | withdrawn
 Status is Json
 Status is Row
 
-data Request is Json, Row {
+pub data Request is Json, Row {
   id: Id<Requests>,
   sample_id: Int,
   volume_ul: Int,
@@ -31,10 +31,27 @@ data Request is Json, Row {
 
 data Filter is http.Query { status: Status? = none }
 
+// A request, and the client that it's for.
+pub data Listed is Row { request: Request, client_id: Int }
+
 fn list_requests(user: SignedIn<Text>, filter: Filter, paging: owned.Wanted<100>) -> Page<Request> {
+  claim if succeeds {
+    last db.page<Listed, sql.Rows<Listed>>(_, _, _) returned page
+      and result.items == page.items.map(listed => listed.request)
+      and result.next == page.next
+      and every listed in page.items { access.may_see(user, listed.client_id) }
+  }
+
+  // Nothing else is read, so there's nothing else that the reply could give away.
+  claim never uses Db except [db.page]
+  claim db.page.calls.size <= 1
+  claim before access.visible_requests(reader) { identical(reader, user) }
+
   var rows = access.visible_requests(user)
   if filter.status is some(status) { rows = rows.where("status = {status}") }
-  db.page<Request>(rows, "asked_at, id", paging.page())
+  page = db.page<Listed>(rows, "asked_at, id", paging.page())
+  for listed in page.items { access.check_may_see(user, listed.client_id) }
+  Page { items: page.items.map(listed => listed.request), next: page.next }
 }
 
 fn ask_client(supervisor: Supervisor, edit tx: Tx, id: Int) -> Created<Request> {

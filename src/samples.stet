@@ -3,7 +3,7 @@ import error
 import format
 import json { Json }
 import sql { Row }
-import server/db { Page, Tx }
+import server/db { Db, Page, Tx }
 import server/http { Created, SignedIn }
 import server/owned
 import server/row
@@ -28,7 +28,22 @@ pub fn add_routes(edit router: http.Router<Text>) {
 data Sample is Json, Row { id: Id<Samples>, client_id: Int, product: Text, registered_at: Moment }
 
 fn list_samples(user: SignedIn<Text>, paging: owned.Wanted<100>) -> Page<Sample> {
-  db.page<Sample>(access.visible_samples(user), "registered_at, id", paging.page())
+  claim if succeeds {
+    every sample in result.items { access.may_see(user, sample.client_id) }
+  }
+
+  // Nothing else is read, so there's nothing else that the reply could give away.
+  claim never uses Db except [db.page]
+  claim db.page.calls.size <= 1
+  claim before db.page<Sample, sql.Rows<Samples>>(rows, _, _) {
+    last access.visible_samples(reader) returned visible
+      and identical(reader, user)
+      and identical(rows, visible)
+  }
+
+  page = db.page<Sample>(access.visible_samples(user), "registered_at, id", paging.page())
+  for sample in page.items { access.check_may_see(user, sample.client_id) }
+  page
 }
 
 type Name = Text where not it.is_blank() and it.char_count() <= 200, "must be 1 to 200 characters"
