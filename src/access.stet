@@ -136,22 +136,30 @@ pub fn visible_samples(user: SignedIn<Text>) -> sql.Rows<Samples> {
 pub type Entries {}
 Entries is tables.Shared { name = "entry" }
 
-pub fn entries(_: Staff) -> sql.Writable<Entries, sql.Everyone> { Entries.rows() }
+pub fn entries(_: Staff) -> sql.Rows<Entries> { Entries.rows().read_only() }
+
+pub fn entries_to_add(_: Staff) -> sql.Writable<Entries, sql.Everyone> { Entries.rows() }
 
 pub type Tubes {}
 Tubes is tables.Shared { name = "tube" }
 
-pub fn tubes(_: Staff) -> sql.Writable<Tubes, sql.Everyone> { Tubes.rows() }
+pub fn tubes(_: Staff) -> sql.Rows<Tubes> { Tubes.rows().read_only() }
+
+pub fn tubes_to_add(_: Staff) -> sql.Writable<Tubes, sql.Everyone> { Tubes.rows() }
 
 pub type Draws {}
 Draws is tables.Shared { name = "draw" }
 
-pub fn draws(_: Staff) -> sql.Writable<Draws, sql.Everyone> { Draws.rows() }
+pub fn draws(_: Staff) -> sql.Rows<Draws> { Draws.rows().read_only() }
+
+pub fn draws_to_add(_: Staff) -> sql.Writable<Draws, sql.Everyone> { Draws.rows() }
 
 pub type Tests {}
 Tests is tables.Shared { name = "test" }
 
-pub fn tests(_: Staff) -> sql.Writable<Tests, sql.Everyone> { Tests.rows() }
+pub fn tests(_: Staff) -> sql.Rows<Tests> { Tests.rows().read_only() }
+
+pub fn tests_to_add(_: Staff) -> sql.Writable<Tests, sql.Everyone> { Tests.rows() }
 
 pub type Requests {}
 Requests is tables.Shared { name = "request" }
@@ -161,7 +169,9 @@ pub Requests is row_ids.Table {
   fn column() -> row_ids.Column { Requests.whole().ids_in("id") }
 }
 
-pub fn requests(_: Staff) -> sql.Writable<Requests, sql.Everyone> { Requests.rows() }
+pub fn requests(_: Staff) -> sql.Rows<Requests> { Requests.rows().read_only() }
+
+pub fn requests_to_save(_: Staff) -> sql.Writable<Requests, sql.Everyone> { Requests.rows() }
 
 pub fn visible_requests(user: SignedIn<Text>) -> sql.Rows<Listed> {
   """

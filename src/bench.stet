@@ -47,9 +47,9 @@ pub fn Bench.new(
 
 pub spec fn total(tubes: [Tube]) -> Int { tubes.sum(tube => tube.volume_ul) }
 
-spec fn drawn(draws: [Draw]) -> Int { draws.sum(draw => draw.volume_ul) }
+pub spec fn drawn(draws: [Draw]) -> Int { draws.sum(draw => draw.volume_ul) }
 
-spec fn drawn_from(tube: Int, draws: [Draw]) -> Int {
+pub spec fn drawn_from(tube: Int, draws: [Draw]) -> Int {
   draws.sum(draw => if draw.tube == tube { draw.volume_ul } else { 0 })
 }
 

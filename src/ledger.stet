@@ -6,7 +6,7 @@ import sql { Row }
 import server/db { Tx }
 import server/row
 import ./access { Staff, Supervisor }
-import ./bench { Bench, Level, Test, Tube }
+import ./bench { Bench, Level, Test, Tube, drawn, drawn_from, is_pending, retestable }
 import ./lab
 import ./measures { BenchVolume, Volume }
 import ./plan
@@ -83,7 +83,7 @@ pub fn add_test(
   }
 
   tx.execute("""
-    insert into {access.tests(staff)} (sample_id, number, name, volume_ul, strength, added_by)
+    insert into {access.tests_to_add(staff)} (sample_id, number, name, volume_ul, strength, added_by)
     values ({sample_id}, {number}, {name}, {volume_ul}, {strength}, {staff.id})
     """)
   requests.review(edit tx, staff, sample_id)
@@ -166,7 +166,7 @@ pub fn cancel(
   )
 }
 
-data NewEntry {
+pub data NewEntry {
   kind: Kind,
   draws: List<Draw> = [],
   diluent_ul: Int? = none,
@@ -175,11 +175,31 @@ data NewEntry {
   note: Str? = none,
 }
 
+// The entry says just what changed, and only a spill takes from the reserve that's left.
+pub spec fn NewEntry.leads(self, before: Bench, after: Bench) -> Bool {
+  count = before.tubes.size
+  after.reserve_ul == before.reserve_ul - (@released_ul else 0)
+    and after.tubes.size == count + if @kind is :bottle | :portion | :dilution { 1 } else { 0 }
+    and every at in 0..count {
+      after.tubes[at].volume_ul == before.tubes[at].volume_ul - drawn_from(at + 1, @draws)
+    }
+    and if @kind is :portion | :dilution {
+      after.tubes[count].volume_ul == drawn(@draws) + (@diluent_ul else 0)
+    }
+    and every test: Int {
+      is_pending(test, after.tests) == (is_pending(test, before.tests) and @test != test)
+    }
+    and if @kind != :spill {
+      retestable(after.tubes, before.limits)
+        >= min(after.reserve_ul, retestable(before.tubes, before.limits))
+    }
+}
+
 data DrawRow is Row { sample_id: Int, entry: Int, position: Int, tube: Int, volume_ul: Int }
 
 // `after` is the sample with the entry applied.
 fn append(edit tx: Tx, staff: Staff, sample_id: Int, new: NewEntry, after: Bench) -> Recorded {
-  entries = access.entries(staff)
+  entries = access.entries_to_add(staff)
   entry = 1 + row.required(
     tx.one<Int>("select coalesce(max(number), 0) from {entries} where sample_id = {sample_id}")
   )
@@ -190,7 +210,7 @@ fn append(edit tx: Tx, staff: Staff, sample_id: Int, new: NewEntry, after: Bench
       {new.note}, {staff.id})
     """)
   _ = tx.insert_all(
-    access.draws(staff),
+    access.draws_to_add(staff),
     List.filled_by(new.draws.size, position => {
       Draw { tube, volume_ul } = new.draws[position]
       DrawRow { sample_id, entry, position, tube, volume_ul }
@@ -202,7 +222,7 @@ fn append(edit tx: Tx, staff: Staff, sample_id: Int, new: NewEntry, after: Bench
     number = after.tubes.size
     tube = after.tubes[number - 1]
     tx.execute("""
-      insert into {access.tubes(staff)} (sample_id, number, entry, container, strength, filled_ul)
+      insert into {access.tubes_to_add(staff)} (sample_id, number, entry, container, strength, filled_ul)
       values ({sample_id}, {number}, {entry}, {tube.container}, {tube.strength}, {tube.volume_ul})
       """)
     new_tube = number

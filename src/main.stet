@@ -13,6 +13,7 @@ import ./access
 import ./accounts
 import ./database
 import ./lab
+import ./ledger
 import ./samples
 import ./records
 import ./history
@@ -21,6 +22,37 @@ import ./requests
 // Every other way to a table takes a Staff, so these two lists are all that a client can reach.
 claim never uses access.visible_samples except [samples.list_samples, requests.list_requests]
 claim never uses access.visible_requests except [requests.list_requests]
+
+// Each entry that's saved is a change that the rules allowed, to the sample as that same
+// transaction found it.
+claim before ledger.append(_, _, sample_id, entry, after) inside db.change {
+  last ledger.load(_, _, loaded_id) returned before
+    and loaded_id == sample_id
+    and entry.leads(before, after)
+}
+
+claim never uses access.entries_to_add except [ledger.append]
+claim never uses access.draws_to_add except [ledger.append]
+claim never uses access.tubes_to_add except [ledger.append]
+claim never uses access.tests_to_add except [ledger.add_test]
+
+// A request is only ever for the shortfall that its transaction found, and only closes at none.
+claim before requests.add(_, _, sample_id, volume_ul) inside db.change {
+  volume_ul > 0 and requests.is_shortfall(sample_id, volume_ul)
+}
+
+claim before requests.set_volume(_, _, sample_id, volume_ul) inside db.change {
+  volume_ul > 0 and requests.is_shortfall(sample_id, volume_ul)
+}
+
+claim before requests.close(_, _, sample_id, _) inside db.change {
+  requests.is_shortfall(sample_id, 0)
+}
+
+claim never uses access.requests_to_save except [requests.add, requests.set_volume, requests.close]
+
+// Those rules count on transactions behaving as if they ran one at a time.
+claim never uses db.all_read_committed
 
 fn add_routes(edit router: http.Router<Text>) {
   // Every caller has to be signed in, apart from the readiness check's.

@@ -61,14 +61,39 @@ fn ask_client(supervisor: Supervisor, edit tx: Tx, id: Int) -> Created<Request> 
     fail error.conflict("The plan doesn't fall short.", code: "not_short")
   }
 
-  Created(
-    tx.execute_one<Request>("""
-      insert into {access.requests(staff)} (id, sample_id, volume_ul, asked_by)
-      values ({access.new_id()}, {id}, {volume_ul}, {staff.id})
-      on conflict (sample_id) where status = 'open' do nothing returning *
-      """)
-      else fail error.conflict("The client has been asked already.", code: "already_asked")
-  )
+  Created(add(edit tx, staff, id, volume_ul))
+}
+
+fn add(edit tx: Tx, staff: Staff, sample_id: Int, volume_ul: Int) -> Request {
+  tx.execute_one<Request>("""
+    insert into {access.requests_to_save(staff)} (id, sample_id, volume_ul, asked_by)
+    values ({access.new_id()}, {sample_id}, {volume_ul}, {staff.id})
+    on conflict (sample_id) where status = 'open' do nothing returning *
+    """)
+    else fail error.conflict("The client has been asked already.", code: "already_asked")
+}
+
+fn set_volume(edit tx: Tx, staff: Staff, sample_id: Int, volume_ul: Int) {
+  tx.execute("""
+    update {access.requests_to_save(staff)} set volume_ul = {volume_ul}
+    where sample_id = {sample_id} and status = 'open'
+    """)
+}
+
+fn close(edit tx: Tx, staff: Staff, sample_id: Int, ending: Status) {
+  tx.execute("""
+    update {access.requests_to_save(staff)} set status = {ending}
+    where sample_id = {sample_id} and status = 'open'
+    """)
+}
+
+// This is the shortfall of the sample as it was last loaded, with its plan that's under way.
+pub spec fn is_shortfall(sample_id: Int, volume_ul: Int) -> Bool {
+  last ledger.load(_, _, loaded_id) returned bench
+    and last ledger.plan_under_way(_, _, planned_id) returned under_way
+    and loaded_id == sample_id
+    and planned_id == sample_id
+    and plan.shortfall_ul(bench, under_way) == volume_ul
 }
 
 fn shortfall_ul(edit tx: Tx, staff: Staff, sample_id: Int) -> Int {
@@ -80,13 +105,13 @@ fn shortfall_ul(edit tx: Tx, staff: Staff, sample_id: Int) -> Int {
 // this. `ending` is the status that the request gets if nothing more is needed.
 pub fn review(edit tx: Tx, staff: Staff, sample_id: Int, ending: Status = :withdrawn) {
   requests = access.requests(staff)
-  id = tx.one<Int>("select id from {requests} where sample_id = {sample_id} and status = 'open'")
+  _ = tx.one<Int>("select id from {requests} where sample_id = {sample_id} and status = 'open'")
     else return
   volume_ul = shortfall_ul(edit tx, staff, sample_id)
   if volume_ul == 0 {
-    tx.execute("update {requests} set status = {ending} where id = {id}")
+    close(edit tx, staff, sample_id, ending)
   } else {
-    tx.execute("update {requests} set volume_ul = {volume_ul} where id = {id}")
+    set_volume(edit tx, staff, sample_id, volume_ul)
   }
 }
 
