@@ -464,14 +464,29 @@ test "a request is withdrawn once a release, a canceled test or a finer pipette 
   })
 }
 
-test "a request that races with a release isn't left open" {
-  with_sample(1_200, 1_000, (asha, acme) => {
-    _ = add_test(asha, 100, "1")
-    _ = simulate(only: [], () => {
-      tasks.map_index(2, at => if at == 0 { ask(admin()).end } else { release(admin(), 100).end })
-    })
+// Each input is run in another order of the server's tasks. requests.tests has more such races.
+test "a request that races with a release or new limits isn't left open" (
+  is_release: Bool,
+  _order: u32,
+) {
+  set_time_limit(5m)
+  with_sample(1_205, 1_000, (asha, acme) => {
+    _ = add_test(asha, 5, "1")
+    (asked, changed) = simulate(
+      only: [],
+      () => tasks.all(
+        () => ask(admin()).status(),
+        () => if is_release {
+          release(admin(), 5).status()
+        } else {
+          set_limits(admin(), 5).status()
+        },
+      ),
+    )
 
-    expect outlooks() == ["planned"] and not requests_seen(acme).has("open 300")
+    expect changed == if is_release { 201 } else { 200 }
+    expect outlooks() == ["planned"]
+    expect (asked, requests_seen(acme)) is (409, []) | (201, ["withdrawn 210"])
   })
 }
 

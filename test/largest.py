@@ -61,6 +61,19 @@ def analysts_race(client):
     assert check_books(sample)["tubes"][0]["volume_ul"] == 1200
 
 
+def requests_race_with_releases(client):
+    release = {"volume_ul": 100, "reason": "Retest"}
+    with ThreadPoolExecutor(2) as pool:
+        for _ in range(200):
+            sample = register(client, 1200)
+            add_test(sample, 100, 1)
+            calls = [("POST", f"{sample}/requests"), ("POST", f"{sample}/releases", release)]
+            random.shuffle(calls)
+            statuses = sorted(pool.map(lambda request: send(*request)[0], calls))
+            assert statuses in ([201, 201], [201, 409]), statuses
+    assert call("GET", "/requests?status=open")["items"] == []
+
+
 # The sample has `stock` dilutions, each of another strength, and then an empty bottle and 100 tests.
 # Returns the plan once the client has sent what they were asked for.
 def short_sample(client, stock, strengths, most_volume):
@@ -93,11 +106,12 @@ def report(what):
 
 
 def main():
-    random.seed(1)
     client = call("POST", "/accounts", {"name": "Acme", "role": "client"})["id"]
     analysts_race(client)
+    requests_race_with_releases(client)
     report("race")
 
+    random.seed(1)
     sample, plan = short_sample(client, 0, lambda: Fraction(1, random.randint(2, 10_000)), 5_000)
     for step in plan["steps"]:
         call("POST", f"{sample}/steps", step)
