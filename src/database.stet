@@ -237,5 +237,11 @@ pub Migrations is db.Schema {
         create index request_by_time on request (asked_at, id)
         """,
     ),
+    db_rules.on_update("sample_keeps_its_client", "sample", "new.client_id = old.client_id"),
+    db_rules.on_update(
+      "request_changes_only_while_open",
+      "request",
+      "old.status = 'open' and new.sample_id = old.sample_id",
+    ),
   ]
 }

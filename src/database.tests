@@ -165,3 +165,18 @@ test "a test is never edited or removed" {
     expect refusal_of("delete from test").contains("test_is_kept")
   })
 }
+
+test "a sample stays its client's, and a closed request stays as it ended" {
+  with_rows(database => with db.Pool = db.new_pool(), Db = database {
+    expect refusal_of("update sample set client_id = 2").contains("sample_keeps_its_client")
+    expect refusal_of("insert into request (sample_id, volume_ul, asked_by) values (1, 300, 1)")
+      == ""
+    expect refusal_of("insert into sample (client_id, product, reserve_ul) values (2, 'Tea', 1)")
+      == ""
+    rule = "request_changes_only_while_open"
+    expect refusal_of("update request set sample_id = 2").contains(rule)
+    expect refusal_of("update request set status = 'withdrawn'") == ""
+    expect refusal_of("update request set status = 'open'").contains(rule)
+    expect refusal_of("update request set volume_ul = 1").contains(rule)
+  })
+}
