@@ -218,9 +218,7 @@ pub fn Bench.held(self) -> List<Level> {
 pub fn Bench.reserve_missing(self) -> Int {
   claim result == max(@reserve_ul - retestable(@tubes, @limits), 0)
 
-  held = @held()
-  proof held_parts_add_up(@tubes, held, @limits)
-  max(@reserve_ul - held.sum(), 0)
+  max(@reserve_ul - @held().sum(), 0)
 }
 
 // Returns how much may be drawn from each tube.

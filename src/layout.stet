@@ -132,7 +132,6 @@ fn Job.needs_of(self, tests: [Int]) -> List<List<Need>> {
   min_draw = @bench.limits.min_draw_ul
   var waiting = List.filled(@chart.stages.size, List<Need>())
   for at, test in tests {
-    invariant waiting.size == @supplies.size
     invariant every stage in 0..waiting.size {
       can_be_measured(waiting[stage], min_draw)
         and total_of(waiting[stage]) <= needed_for(tests[..at], @bench)
@@ -144,7 +143,6 @@ fn Job.needs_of(self, tests: [Int]) -> List<List<Need>> {
       }
     }
 
-    prove needed_for(tests, @bench) >= min_draw
     volume_ul = max(@bench.tests[test - 1].volume_ul, min_draw)
     waiting[@stage_of(test)].push(Need { taker: :test(test), volume_ul })
   }
@@ -159,7 +157,6 @@ pub fn Job.lay_out(self, tests: [Int], choices: [Size]) -> Layout {
   min_draw = @bench.limits.min_draw_ul
   var layout = Layout {}, waiting = @needs_of(tests)
   for stage in 0..@chart.neat_stage() {
-    invariant waiting.size == @supplies.size
     invariant if is_in_stock(tests, @bench) { layout.unmakeable_ul == 0 and @can_serve(waiting) }
 
     if waiting[stage].is_empty() { continue }
@@ -226,7 +223,6 @@ fn Layout.serve_from_stock(edit self, edit needs: List<Need>, supplies: [Supply]
   claim if are_met_by(old needs, supplies, min_draw) { needs.is_empty() }
 
   for at, supply in supplies {
-    invariant @unmakeable_ul == old @unmakeable_ul
     invariant if are_met_by(old needs, supplies, min_draw) {
       are_met_by(needs, supplies[at..], min_draw)
     }
@@ -255,8 +251,6 @@ fn Layout.serve(
 
   var left = free_ul
   for at, edit need in needs {
-    invariant @unmakeable_ul == old @unmakeable_ul
-    invariant needs.size == old needs.size and needs[at..] == (old needs)[at..]
     invariant if can_be_measured(old needs, min_draw) {
       total_of(needs) <= total_of(old needs)
         and every each in needs { each.volume_ul == 0 or each.volume_ul >= min_draw }

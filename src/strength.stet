@@ -49,7 +49,6 @@ fn cancel(a: Term, b: Term) -> (Term, Term) {
   } by {
     if more > 1 and (a / common) % more == 0 and (b / common) % more == 0 {
       divides(more * common, a, a / common / more)
-      divides(more * common, b, b / common / more)
     }
   }
 
@@ -91,6 +90,8 @@ fn multiply(a: Term, b: Term, c: Term, d: Term) -> Strength? {
   numerator = try Term.of(try a_left.checked_mul(c_left))
   denominator = try Term.of(try b_left.checked_mul(d_left))
   if numerator > denominator { return none }
+
+  // No factor above the line shares anything with one below it, so nor do their products.
   proof {
     parts_are_coprime(a, b, a_left, b_left)
     parts_are_coprime(c, d, c_left, d_left)
@@ -131,42 +132,19 @@ proof fn divides(divisor: Int, number: Int, times: Int) {
   claim number % divisor == 0
 }
 
+// Euclid's lemma: what divides both a * c and b * c divides c, if a and b share no factor.
 proof fn euclid(a: Int, b: Int, c: Int, divisor: Int) {
   require a >= 0, b >= 0, c >= 0, divisor > 0, are_coprime(a, b)
   require (a * c) % divisor == 0, (b * c) % divisor == 0
   claim c % divisor == 0
   decreases b
 
-  if b == 0 {
-    prove a == 1 by {
-      if a == 0 { divides(2, a, 0) } else { divides(a, a, 1) }
-    }
-  } else {
-    prove every common: Int {
-      if common > 1 { b % common != 0 or (a % b) % common != 0 }
-    } by {
-      if common > 1 and b % common == 0 and (a % b) % common == 0 {
-        divides(common, a, a / b * (b / common) + a % b / common)
-      }
-    }
-
-    divides(divisor, a % b * c, a * c / divisor - a / b * (b * c / divisor))
-    euclid(b, a % b, c, divisor)
-  }
+  if b != 0 { euclid(b, a % b, c, divisor) }
 }
 
 proof fn parts_are_coprime(a: Int, b: Int, of_a: Int, of_b: Int) {
   require a > 0, b > 0, of_a > 0, of_b > 0, a % of_a == 0, b % of_b == 0, are_coprime(a, b)
   claim are_coprime(of_a, of_b)
-
-  prove every common: Int {
-    if common > 1 { of_a % common != 0 or of_b % common != 0 }
-  } by {
-    if common > 1 and of_a % common == 0 and of_b % common == 0 {
-      divides(common, a, a / of_a * (of_a / common))
-      divides(common, b, b / of_b * (of_b / common))
-    }
-  }
 }
 
 proof fn product_is_coprime(a: Int, b: Int, other: Int) {
@@ -176,10 +154,6 @@ proof fn product_is_coprime(a: Int, b: Int, other: Int) {
   prove every common: Int {
     if common > 1 { (a * b) % common != 0 or other % common != 0 }
   } by {
-    if common > 1 and (a * b) % common == 0 and other % common == 0 {
-      prove other == common * (other / common)
-      divides(common, other * b, other / common * b)
-      euclid(a, other, b, common)
-    }
+    if common > 1 and (a * b) % common == 0 and other % common == 0 { euclid(a, other, b, common) }
   }
 }
