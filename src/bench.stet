@@ -435,6 +435,16 @@ pub fn Bench.after(self, steps: [Step]) -> Bench? {
       and retestable(left.tubes, @limits) >= min(@reserve_ul, retestable(@tubes, @limits))
   }
 
+  // Each step gets through `perform`, and no tube that's there now is drawn into its residue.
+  claim if result is some(left) {
+    Bench.perform never failed
+      and Bench.perform.calls.size == steps.size
+      and left.tubes.size >= @tubes.size
+      and every at in 0..@tubes.size {
+        left.tubes[at].volume_ul >= min(@tubes[at].volume_ul, residue_of(@tubes[at], @limits))
+      }
+  }
+
   // They run only pending tests, and those are the ones that stop being pending.
   claim if result is some(left) {
     every test: Int {
@@ -448,6 +458,12 @@ pub fn Bench.after(self, steps: [Step]) -> Bench? {
 
   var bench = copy self
   for at, step in steps {
+    invariant bench.limits == @limits and bench.tubes.size >= @tubes.size
+    invariant every i in 0..@tubes.size {
+      bench.tubes[i].container == @tubes[i].container
+        and bench.tubes[i].volume_ul >= min(@tubes[i].volume_ul, residue_of(@tubes[i], @limits))
+    }
+
     invariant every test: Int {
       if runs(steps[..at], test) {
         is_pending(test, @tests) and not is_pending(test, bench.tests)
