@@ -8,6 +8,9 @@
 - **How is a mistyped record put right?** The brief doesn't say, so records are final for now.
 - **Which tests come first when there isn't enough for all?** Those that were added first. A
   supervisor changes that by canceling a test, and adding it again.
+- **May a client learn how many samples the lab takes from others?** It's taken that they mustn't,
+  so new samples and requests have random ids of up to 15 digits, which are awkward on a label.
+  Accounts are still numbered in order, so a client's own id says how many came before.
 
 ## Rules that must always hold
 1. Every microliter is accounted for: what was received, plus diluent, equals what remains, plus

@@ -67,13 +67,42 @@ Lists come in pages: pass a reply's `next` as `?after=`. Send an `idempotency-ke
 
 ## How far it's checked
 
-**Proved,** of the rules in src/bench.stet, which each recorded or planned step goes through:
-- Volumes balance. A sample's total changes only by a bottle received, diluent added, a spill, or what a test draws. In a step, each tube loses just what was drawn from it. A refused step changes nothing.
-- A new tube holds exactly what was drawn plus its diluent, at exactly the strength that gives, and isn't overfull.
-- A run is of a pending test, and draws at least its volume at exactly its strength.
+A proof covers the calls that return. It can't see what a SQL statement does, so the database has rules of its own.
+
+**Proved, of the bench's rules** (src/bench.stet), which each recorded or planned step goes through:
+- Volumes balance. In a step or a spill, each tube loses just what was taken from it, and keeps its strength. A refused one changes nothing.
+- A bottle that's received is one new, undiluted bottle of that volume, and no other tube changes.
+- A new tube holds exactly what was drawn plus its diluent, at exactly the strength that gives, in lowest terms, and isn't overfull.
+- A run is of a pending test, and draws at least its volume at exactly its strength. A run or a cancel changes no other test, and no other step changes any.
 - No step draws or adds less than the pipette measures, or draws a tube down into its residue.
-- No step takes the undiluted product that a pipette can reach below the reserve, or lower still after a spill. Nothing but a release changes the size of the reserve.
+- No step takes the undiluted product that a pipette can reach below the reserve, or lower still after a spill. Nothing but a release changes the size of the reserve, and never by more than is left.
+- A step that keeps to these rules and the quota on tubes is accepted. For a dilution, that's proved while its new volume times its source's denominator is at most 10^18.
 
-**Checked on every call:** a plan is rehearsed under those rules before it's shown, and runs each test that it calls planned. (That this check can't be skipped is proved.) A shortfall is tried out with a bottle of that size. The database refuses an overdrawn tube, a tube that doesn't match what went into it, and edits to the history.
+**Proved, of the plan** (src/plan.stet):
+- It lists each pending test once. It has a shortfall just when the reserve isn't whole, or a test is `short` or `crowded_out`.
+- A test isn't called `short` while one tube of its strength can spare what it needs, above its residue and the whole reserve. If each pending test has such a tube that could supply them all, then all are planned. That the planner finds dilutions is only tested.
+- While the remaining steps of a plan under way still work, their tests stay planned. Working out which steps remain is only tested.
 
-**Only tested:** that fair steps are accepted; saving and loading; who may do what, including that only a supervisor releases the reserve; callers who race or retry; that a request follows the shortfall; and that the planner finds a plan, and a frugal one. Its search isn't exhaustive, so it may use a little more product than the best plan would. Plans are also followed by an independent model, under generated limits. At the quotas in NOTES.md, the slowest request that was tried took about a second.
+**Proved, of every route** (src/main.stet, src/access.stet):
+- An entry is saved only for a change to the sample that its own transaction loaded. It states just the volumes that moved, the reserve that was released and the test that ended, and only a spill takes from the reserve that's left.
+- A request is opened or resized only to that sample's shortfall, the same figure that the planner gives, and is closed only when there's none. That each change brings it up to date is only tested.
+- Every route but `/healthz` needs a signed-in caller. Only an analyst or a supervisor passes as staff, and only a supervisor as one. A client's two lists read the database once each, and every other way to a table, apart from signing in, takes a member of staff. Finding who a token belongs to is only tested.
+
+**Checked on every call.** That these checks can't be skipped is proved, and one that fails ends the request with 500:
+- A plan is rehearsed under the bench's rules, and runs each test that it calls planned.
+- A shortfall is tried out. With a bottle of that size the reserve is whole, and the rules allow steps that run every test that isn't `beyond_limits`. That the next plan finds those steps is only tested.
+- Each sample or request that's sent to a client is theirs.
+
+**Checked by the database at each commit,** whoever writes the rows:
+- No tube is overdrawn. Each has the volume and the exact strength that its draws give, a bottle is undiluted, and each entry has the draws and the tube that its kind calls for.
+- A run has its test's volume and strength.
+- Only a release shrinks the reserve, and never by more than is left. A new release or cancel is in a supervisor's name, and no new entry is in a client's.
+- Entries, tubes, draws and tests aren't edited or removed. A sample keeps its client, and a closed request isn't edited.
+
+**Only tested:**
+- Saving and loading. Random histories of two samples are compared with the proved rules, and their requests with their plans.
+- Which role each route asks for, and that a client learns nothing of another's samples or requests from ids, order, pages or refusals. The same scene is run with and without another client's, and the replies have to match. How long a reply takes isn't compared.
+- Callers who race or retry. A request is raced against a release, a cancel, a bottle, a spill, a new test and new limits, in several hundred task orders in all.
+- That a plan is frugal, and a shortfall no larger than it needs. The search isn't exhaustive, so it may use a little more product than the best plan would. It's compared with trying every choice, and with an analyst who shares no dilutions. Plans are also followed by an independent model, under generated limits.
+
+At the quotas in NOTES.md, the slowest request that was tried took about a second.
