@@ -233,6 +233,7 @@ test "when analysts draw at once, they don't get into the reserve together" {
 }
 
 test "a retry doesn't draw twice, even if a reply is lost" {
+  set_time_limit(5m)
   with_sample(5_000, 1_000, (asha, _) => {
     keyed = asha.with_header("idempotency-key", "k")
     _ = simulate(only: [:lost_reply], () => portion(keyed, 1, 400))

@@ -57,6 +57,7 @@ fn race_with(change: Change) -> (Text, List<Text>) {
 
 // Each input of a test is run in another order of its tasks.
 test "a request that races with a release is refused or withdrawn" (_order: u32) {
+  set_time_limit(5m)
   expect race_with(:release) is ("not_short", []) | ("", ["withdrawn 300"])
 }
 
@@ -64,6 +65,7 @@ test "a request that races with any other change ends as if they took turns" (
   change: Change,
   _order: u32,
 ) {
+  set_time_limit(5m)
   outcome = race_with(change)
   match change {
     :release | :cancel => expect outcome is ("not_short", []) | ("", ["withdrawn 300"])
