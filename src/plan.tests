@@ -265,6 +265,16 @@ test "a plan that's under way gives way when it no longer works, or wastes produ
   expect for_bench(bench, under_way) == for_bench(bench)
 }
 
+// Once test 1 is canceled, a fresh plan would run test 2 in place of test 3, so it isn't taken.
+test "work under way doesn't go on to make a canceled test's dilution" {
+  tests = [needs(5_950, 10), needs(900, 1), needs(200, 1), needs(10, 1)]
+  var bench = usual_bench(1_000, [bottle(2_200)], tests)
+  under_way = for_bench(bench).steps
+  bench.perform(under_way[3])
+  bench.cancel(1)
+  expect for_bench(bench, under_way).steps.map(step => describe(step)) == ["200 of #1 -> test 3"]
+}
+
 test "a plan stands where a fresh search would ask for more" {
   tests = [(500, 200), (500, 8), (50, 1_000), (250, 500), (1_000, 250), (2_000, 50), (1_000, 100)]
   var bench =
