@@ -7,6 +7,10 @@ import ./fixtures { bottle, describe, needs, tube, usual_bench }
 
 fn Plan.outlooks(self) -> List<Outlook> { @tests.map(test => test.outlook) }
 
+fn Plan.planned(self) -> List<Int> {
+  @tests.filter(test => test.outlook == :planned).map(test => test.test)
+}
+
 test "with enough in the bottle, every pending test is planned" {
   var bench = usual_bench(1_000, [bottle(1_565)], [needs(300, 1), needs(9_000, 1), needs(600, 10)])
   bench.cancel(2)
@@ -98,8 +102,12 @@ fn follow_by_hand(bench: Bench, plan: Plan, runs_in_order: Bool = true) -> Int {
     }
   }
 
+  for made in bench.tubes.size + 1..=tubes.size {
+    expect plan.steps.any(step => step.draws().any(draw => draw.tube == made))
+  }
+
   if not runs_in_order { done.sort() }  // Work that's under way may come before earlier tests.
-  expect done == plan.tests.filter(test => test.outlook == :planned).map(test => test.test)
+  expect done == plan.planned()
   after = for_a_retest(tubes, limits.min_draw_ul)
   expect after >= min(before, bench.reserve_ul)
   after
@@ -273,6 +281,32 @@ test "work under way doesn't go on to make a canceled test's dilution" {
   bench.perform(under_way[3])
   bench.cancel(1)
   expect for_bench(bench, under_way).steps.map(step => describe(step)) == ["200 of #1 -> test 3"]
+}
+
+// A usual sample, with anything from none to all of the product that its tests need.
+fn scarce_bench(edit rng: random.Rng) -> Bench {
+  var bench = fixtures.random_bench(edit rng, most_tests: 8)
+  bench.receive(700)  // This holds the reserve.
+  bench.receive(200 + rng.below(max(shortfall_ul(bench) - 200, 0) + 1))
+  bench
+}
+
+test "whichever test is canceled during the work, no more is spent on it" (seed: u32) {
+  var rng = random.new(seed)
+  var bench = scarce_bench(edit rng)
+  under_way = for_bench(bench).steps
+  bench.perform(under_way.first() else return)
+  for test in bench.pending_tests() {
+    var fewer = copy bench
+    fewer.cancel(test)
+    plan = for_bench(fewer, under_way)
+    _ = follow_by_hand(fewer, plan, runs_in_order: false)
+
+    afresh = search.best_layout(Job(fewer), plan.planned())
+    if afresh.is_complete() {
+      expect Course { steps: plan.steps }.cost(fewer).0 <= afresh.neat_ul
+    }
+  }
 }
 
 test "a plan stands where a fresh search would ask for more" {
