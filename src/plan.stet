@@ -10,6 +10,7 @@ import json { Json }
 import ./bench { Bench, is_pending, is_rising, retestable, runs }
 import ./layout { Job, Layout, is_in_stock }
 import ./measures { Volume }
+import ./progress
 import ./search
 import ./steps { Step }
 
@@ -122,14 +123,14 @@ data Course { steps: List<Step> = [], tests: List<Int> = [] }
 
 fn Course.runs_all(self, tests: [Int]) -> Bool { tests.all(test => @tests.has(test)) }
 
-// Less is better: less neat product, and then fewer steps.
-fn Course.cost(self, bench: Bench) -> (Int, Int) {
+// Less is better: less neat product, then fewer steps, and then less diluent.
+fn Course.cost(self, bench: Bench) -> (Int, Int, Int) {
   neat_ul = @steps.sum(step => step.draws().sum(draw => {
     is_neat = bench.tubes.get(draw.tube - 1) is some(tube) and tube.strength.is_neat()
     if is_neat { draw.volume_ul } else { 0 }
   }))
 
-  (neat_ul, @steps.size)
+  (neat_ul, @steps.size, @steps.sum(step => step.diluent_ul()))
 }
 
 // What the search starts from.
@@ -177,29 +178,9 @@ fn Outset.new(job: Job, under_way: [Step]) -> Outset {
 fn rest_of(under_way: [Step], bench: Bench) -> Course? {
   claim if result is some(rest) { bench.is_covered_by(rest.steps, rest.tests) }
 
-  pending = bench.pending_tests()
-  steps = renumbered(under_way, bench).filter(step => match step {
-    :portion(_) => false
-    :dilution(dilution) => dilution.new_tube is some(number) and number > bench.tubes.size
-    :run(run) => pending.has(run.test)
-  })
-
+  steps = progress.remaining(under_way, bench)
   tests = steps.filter_map(step => if step is :run(run) { run.test } else { none })
   if bench.is_covered_by(steps, tests) { Course { steps, tests } } else { none }
-}
-
-// A bottle that has arrived since the steps were planned may have a number that they gave a new
-// tube.
-fn renumbered(planned: [Step], bench: Bench) -> List<Step> {
-  var steps = copy planned
-  for at, tube in bench.tubes {
-    if tube.container == :bottle
-        and steps.any(step => step is :dilution(dilution) and dilution.new_tube == at + 1) {
-      steps = steps.map(step => step.skipping(at + 1))
-    }
-  }
-
-  steps
 }
 
 fn choose(bench: Bench, outset: Outset) -> Course {
@@ -230,8 +211,19 @@ fn choose(bench: Bench, outset: Outset) -> Course {
   if not bench.is_covered_by(fresh.steps, fresh.tests) { panic("the plan breaks a rule") }
 
   kept = rest else return fresh
-  if not fresh.runs_all(kept.tests) { return kept }
+  if not fresh.runs_all(kept.tests) { return or_cheaper(kept, job) }
   if kept.runs_all(fresh.tests) and kept.cost(bench) <= fresh.cost(bench) { kept } else { fresh }
+}
+
+// A dilution may have been sized for a test that has since been canceled, or run some other way.
+fn or_cheaper(course: Course, job: Job) -> Course {
+  tests = course.tests.sorted()
+  layout = search.best_layout(job, tests)
+  if not layout.is_complete() { return course }
+
+  other = Course { steps: layout.steps(tests, job.bench.tubes.size + 1), tests }
+  if not job.bench.is_covered_by(other.steps, tests) { panic("the plan breaks a rule") }
+  if other.cost(job.bench) < course.cost(job.bench) { other } else { course }
 }
 
 data Selection { tests: List<Int>, layout: Layout }
@@ -309,7 +301,7 @@ fn bottle_for(bench: Bench, outset: Outset) -> Int {
 }
 
 fn steps_once_supplied(supplied: Bench, outset: Outset) -> List<Step> {
-  first = renumbered(outset.settled.steps, supplied)
+  first = progress.remaining(outset.settled.steps, supplied)
   left = supplied.after(first) else panic("a new bottle spoils the work under way")
   tests = outset.makeable.tests
   first + search.best_layout(Job(left), tests).steps(tests, left.tubes.size + 1)

@@ -36,21 +36,21 @@ pub fn Step.diluent_ul(self) -> Int {
   if self is :dilution(dilution) { dilution.diluent_ul } else { 0 }
 }
 
-// Returns the step as it reads once a bottle has taken this number, and later tubes have moved up.
-pub fn Step.skipping(self, number: Int) -> Step {
-  draws = @draws().map(draw => Draw { ..draw, tube: moved_up(draw.tube, number) })
+pub fn Step.new_tube(self) -> Int? {
   match self {
-    :portion(portion) => {
-      :portion(Portion { draws, new_tube: portion.new_tube.map(tube => moved_up(tube, number)) })
-    }
-    :dilution(dilution) => {
-      new_tube = dilution.new_tube.map(tube => moved_up(tube, number))
-      :dilution(Dilution { ..dilution, draws, new_tube })
-    }
-    :run(run) => :run(Run { draws, test: run.test })
+    :portion(portion) => portion.new_tube
+    :dilution(dilution) => dilution.new_tube
+    :run(_) => none
   }
 }
 
-fn moved_up(tube: Int, taken: Int) -> Int {
-  if tube >= taken { tube + 1 } else { tube }
+// A tube that isn't in `numbers` keeps its own.
+pub fn Step.renumbered(self, numbers: Map<Int, Int>) -> Step {
+  draws = @draws().map(draw => Draw { ..draw, tube: numbers.get(draw.tube) else draw.tube })
+  new_tube = @new_tube().map(tube => numbers.get(tube) else tube)
+  match self {
+    :portion(_) => :portion(Portion { draws, new_tube })
+    :dilution(dilution) => :dilution(Dilution { ..dilution, draws, new_tube })
+    :run(run) => :run(Run { draws, test: run.test })
+  }
 }
