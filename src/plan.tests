@@ -309,15 +309,34 @@ test "whichever test is canceled during the work, no more is spent on it" (seed:
   }
 }
 
-test "a plan stands where a fresh search would ask for more" {
+// A sample with just enough for its plan, two steps into that. No test can use tube 2.
+fn tight_spot() -> (Bench, List<Step>) {
   tests = [(500, 200), (500, 8), (50, 1_000), (250, 500), (1_000, 250), (2_000, 50), (1_000, 100)]
-  var bench =
-    usual_bench(500, [bottle(700)], tests.map(((volume, factor)) => needs(volume, factor)))
+  var bench = usual_bench(
+    500,
+    [bottle(700), tube(5_000, old_stock)],
+    tests.map(((volume, factor)) => needs(volume, factor)),
+  )
   bench.receive(shortfall_ul(bench))
   under_way = for_bench(bench).steps
   for step in under_way[..2] { bench.perform(step) }
+  (bench, under_way)
+}
 
+test "a plan stands where a fresh search would ask for more" {
+  (bench, under_way) = tight_spot()
   expect shortfall_ul(bench) > 0 and shortfall_ul(bench, under_way) == 0
+}
+
+fn portion_of(from: Int) -> Step {
+  :portion(steps.Portion { draws: [steps.Draw { tube: from, volume_ul: 100 }] })
+}
+
+test "it still stands once a portion has been drawn from a tube that it doesn't use" {
+  (before, under_way) = tight_spot()
+  var bench = copy before
+  bench.perform(portion_of(2))
+  expect shortfall_ul(bench, steps_for(before, under_way)) == 0
 }
 
 // A dilution that these limits can't make again, as if it dated from before they changed.
