@@ -1,0 +1,55 @@
+import random
+import ./fixtures { tube, usual_bench }
+import ./plan
+import ./steps { Dilution, Draw, Portion }
+import ./strength
+
+// Does something that takes a tube's number, and nothing that the plan needs.
+fn interrupt(edit rng: random.Rng, edit bench: Bench) {
+  draws: List<Draw> = [Draw { tube: 1, volume_ul: 10 }]
+  match rng.below(3) {
+    0 => bench.receive(1 + rng.below(500))
+    1 => bench.perform(:portion(Portion { draws }))
+    else => bench.perform(:dilution(Dilution { draws, diluent_ul: 90 }))
+  }
+}
+
+// Returns the steps that could be done now, without their tubes' numbers. Tubes of one strength
+// can only be told apart by their order.
+fn ready(steps: [Step], bench: Bench) -> List<Step> {
+  var found = List<Step>(), strengths = Set<strength.Strength?>()
+  for step in steps {
+    if step is :dilution(dilution) {
+      if not strengths.has(dilution.strength) {
+        found.push(:dilution(Dilution { ..dilution, new_tube: none }))
+      }
+
+      strengths.add(dilution.strength)
+    } else {
+      found.push(step)
+    }
+  }
+
+  found.filter(step => step.draws().all(draw => draw.tube <= bench.tubes.size))
+}
+
+test "what's left of a plan works, in any order and whatever is done in between" (seed: u32) {
+  var rng = random.new(seed)
+  usual = fixtures.random_bench(edit rng, most_tests: 8)
+  var bench = usual_bench(500, [tube(5_000, 10_007)] + usual.tubes, usual.tests)
+  bench.receive(plan.shortfall_ul(bench) + 1)
+
+  var left = plan.for_bench(bench).steps
+  while not left.is_empty() {
+    var count: Int = left.size
+    if rng.below(3) == 0 {
+      interrupt(edit rng, edit bench)
+    } else {
+      bench.perform(rng.choice(ready(left, bench)) else panic("the first step is always ready"))
+      count -= 1
+    }
+
+    left = remaining(left, bench)
+    expect left.size == count and bench.is_covered_by(left, bench.pending_tests())
+  }
+}
