@@ -36,7 +36,8 @@
 - A plan spares the undiluted product first, then tubes, and then diluent.
 - Once a step is recorded, the rest of the plan stands while it still works, unless another runs the
   same tests and is better. So work that's under way keeps its place ahead of earlier tests.
-  A bottle that arrives meanwhile only moves the numbers of the plan's new tubes up.
+  A bottle or other work in between only changes the numbers of the plan's new tubes, and a dilution
+  that no pending test needs any more is dropped.
 - If work under way runs a test that a fresh plan would leave out for lack of stock or tubes, the
   other tests are planned, and asked for, on what that work leaves.
 - The shortfall is the size of one new bottle, including its residue. It leaves out tests that are

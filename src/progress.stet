@@ -28,12 +28,19 @@ pub fn remaining(planned: [Step], bench: Bench) -> List<Step> {
   to_do.map(step => step.renumbered(numbers))
 }
 
-// For each of the plan's new tubes that has been made, gives the number that it got.
+// For each of the plan's new tubes that has been made, gives the number that it got. They're known
+// by their strengths, since a bottle or other work may have taken a number in between.
 fn made_so_far(planned: [Step], bench: Bench) -> Map<Int, Int> {
-  var numbers = Map<Int, Int>(), to_make = planned.filter_map(step => step.new_tube())
-  for at, tube in bench.tubes {
-    next = to_make.first() else break
-    if at + 1 >= next and tube.container == :tube { numbers[to_make.remove(0)] = at + 1 }
+  var numbers = Map<Int, Int>()
+  var to_make = planned.filter_map(step => {
+    if step is :dilution(dilution) { (try dilution.new_tube, try dilution.strength) } else { none }
+  })
+
+  (first_new, _) = to_make.first() else return numbers
+  for tube in first_new..=bench.tubes.size {
+    at = to_make.find_where(((_, strength)) => strength == bench.tubes[tube - 1].strength)
+      else continue
+    numbers[to_make.remove(at).0] = tube
   }
 
   numbers
