@@ -31,6 +31,13 @@ test "earlier tests come first, and a later one that fits isn't held up" {
   expect plan.shortfall_ul == 1_301 - (500 - 9) + 200
 }
 
+// One search gives each strength one source, and this takes 1/200 from two.
+test "a test that fits on what the others leave isn't crowded out" {
+  tubes = [bottle(700), tube(101, 2), tube(1_004, 25), bottle(217)]
+  plan = for_bench(usual_bench(500, tubes, [needs(12_000, 200), needs(100, 200), needs(250, 200)]))
+  expect plan.planned() == [1, 2, 3] and plan.shortfall_ul == 0
+}
+
 test "nothing is asked for a test that more material wouldn't help" {
   too_many_tubes = needs(1_000_000, 2)
   limits = measures.Limits { ..fixtures.usual_limits, tube_capacity_ul: 1_000 }
@@ -337,6 +344,14 @@ test "it still stands once a portion has been drawn from a tube that it doesn't 
   var bench = copy before
   bench.perform(portion_of(2))
   expect shortfall_ul(bench, steps_for(before, under_way)) == 0
+}
+
+test "and a new test is planned beside it, if a tube that it doesn't use has the liquid" {
+  (before, under_way) = tight_spot()
+  var bench = copy before
+  bench.add_test(100, Strength(1, old_stock))
+  plan = for_bench(bench, under_way)
+  expect plan.planned() == bench.pending_tests() and plan.shortfall_ul == 0
 }
 
 // A dilution that these limits can't make again, as if it dated from before they changed.
