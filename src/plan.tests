@@ -316,6 +316,30 @@ test "whichever test is canceled during the work, no more is spent on it" (seed:
   }
 }
 
+fn done_with(bench: Bench, plan: Plan) -> Bench {
+  bench.after(plan.steps) else panic("the rules refuse the plan")
+}
+
+test "no test is left waiting that could be run once the plan is done" (seed: u32) {
+  var rng = random.new(seed)
+  for _ in 0..10 {
+    var bench = scarce_bench(edit rng), under_way = List<Step>()
+    for _ in 0..12 {
+      plan = for_bench(bench, under_way)
+      expect for_bench(done_with(bench, plan)).planned() == []
+      match rng.below(4) {
+        0 => bench.cancel(rng.choice(bench.pending_tests()) else break)
+        1 => bench.receive(210 + rng.below(300))
+        2 => bench.add_test(1 + rng.below(50), bench.tubes[rng.below(bench.tubes.size)].strength)
+        else => {
+          bench.perform(plan.steps.first() else continue)
+          under_way = plan.steps
+        }
+      }
+    }
+  }
+}
+
 // A sample with just enough for its plan, two steps into that. No test can use tube 2.
 fn tight_spot() -> (Bench, List<Step>) {
   tests = [(500, 200), (500, 8), (50, 1_000), (250, 500), (1_000, 250), (2_000, 50), (1_000, 100)]
