@@ -38,6 +38,7 @@
   same tests and is better. So work that's under way keeps its place ahead of earlier tests.
   A bottle or other work in between only changes the numbers of the plan's new tubes, and a dilution
   that no pending test needs any more is dropped.
+- A test that fits on what the planned ones leave is planned too.
 - If work under way runs a test that a fresh plan would leave out for lack of stock or tubes, the
   other tests are planned, and asked for, on what that work leaves.
 - The shortfall is the size of one new bottle, including its residue. It leaves out tests that are

@@ -384,15 +384,7 @@ test "which tests can still be run follows spills, releases and the lab's limits
 // Planned afresh after its second step, this sample would seem to be short.
 test "a plan that's under way outlasts a restart" {
   with_sample(700, 500, (asha, _) => {
-    for (volume, factor) in [
-      (500, 200),
-      (500, 8),
-      (50, 1_000),
-      (250, 500),
-      (1_000, 250),
-      (2_000, 50),
-      (1_000, 100),
-    ] {
+    for (volume, factor) in [(5_000, 75), (12_000, 50), (5_000, 25)] {
       _ = add_test(asha, volume, "1/{factor}")
     }
 

@@ -103,7 +103,7 @@ pub fn for_bench(bench: Bench, under_way: [Step] = []) -> Plan {
     TestOutlook { test, outlook }
   })
 
-  Plan { tests, shortfall_ul: bottle_for(bench, outset), steps: covered.steps }
+  Plan { tests, shortfall_ul: bottle_for(bench, outset, covered), steps: covered.steps }
 }
 
 // These two return parts of the plan, without the work of the rest.
@@ -115,13 +115,25 @@ pub fn steps_for(bench: Bench, under_way: [Step]) -> List<Step> {
 pub fn shortfall_ul(bench: Bench, under_way: [Step] = []) -> Int {
   claim if for_bench(bench, under_way) returns plan { result == plan.shortfall_ul }
 
-  bottle_for(bench, Outset(Job(bench), under_way))
+  outset = Outset(Job(bench), under_way)
+  bottle_for(bench, outset, choose(bench, outset))
 }
 
 // Some steps, and the tests that they run.
 data Course { steps: List<Step> = [], tests: List<Int> = [] }
 
 fn Course.runs_all(self, tests: [Int]) -> Bool { tests.all(test => @tests.has(test)) }
+
+// The dilutions still come first, and then the runs in the order of their tests.
+fn Course.add(edit self, next: Course) {
+  @steps.extend(next.steps)
+  @steps.sort_by(step => if step is :run(run) { run.test } else { 0 })
+  @tests.extend(next.tests)
+}
+
+fn Course.done_on(self, bench: Bench) -> Bench {
+  bench.after(@steps) else panic("the plan breaks a rule")
+}
 
 // Less is better: less neat product, then fewer steps, and then less diluent.
 fn Course.cost(self, bench: Bench) -> (Int, Int, Int) {
@@ -147,10 +159,6 @@ type Outset {
     @settled.tests.is_empty() and every test in kept.tests { @makeable.tests.has(test) }
   }
 
-fn Outset.covers_all(self) -> Bool {
-  @makeable.layout.is_complete() or (@rest is some(kept) and kept.runs_all(@makeable.tests))
-}
-
 // If the work under way runs a test that the search would leave out, however much product there
 // was, then no fresh plan can replace it. So the other tests are planned on what it leaves.
 fn Outset.new(job: Job, under_way: [Step]) -> Outset {
@@ -161,13 +169,13 @@ fn Outset.new(job: Job, under_way: [Step]) -> Outset {
   }
 
   claim if is_in_stock(job.bench.pending_tests(), job.bench) {
-    result.covers_all() and result.makeable.tests == job.bench.pending_tests()
+    result.makeable.layout.is_complete() and result.makeable.tests == job.bench.pending_tests()
   }
 
   makeable = makeable_tests(job)
   rest = rest_of(under_way, job.bench)
   if rest is some(kept) and not kept.tests.all(test => makeable.tests.has(test)) {
-    later = Job(job.bench.after(kept.steps) else panic("rest_of rehearsed these steps"))
+    later = Job(kept.done_on(job.bench))
     return Outset { settled: kept, makeable: makeable_tests(later), job: later, rest: none }
   }
 
@@ -184,45 +192,74 @@ fn rest_of(under_way: [Step], bench: Bench) -> Course? {
 }
 
 fn choose(bench: Bench, outset: Outset) -> Course {
-  claim outset.rest == result or bench.is_covered_by(result.steps, result.tests)
+  claim bench.is_covered_by(result.steps, result.tests)
   claim every test in result.tests {
     outset.settled.tests.has(test) or outset.makeable.tests.has(test)
   }
 
-  claim every test in outset.settled.tests { result.tests.has(test) }
-  claim if outset.rest is some(kept) {
-    every test in kept.tests { result.tests.has(test) }
-  }
-
-  claim outset.covers_all() == every test in outset.makeable.tests { result.tests.has(test) }
+  claim result.runs_all(outset.settled.tests)
+  claim if outset.rest is some(begun) { result.runs_all(begun.tests) }
+  claim if outset.makeable.layout.is_complete() { result.runs_all(outset.makeable.tests) }
 
   Outset { settled, job, makeable, rest } = outset
-  found = if makeable.layout.is_complete() {
-    makeable
-  } else {
-    earliest_that_fit(job, makeable.tests, layout => layout.is_complete())
+  var best = topped_up(what_fits(job, makeable), job, makeable.tests)
+  if rest is some(begun) {
+    kept = topped_up(or_cheaper(begun, job), job, makeable.tests)
+    is_as_good = kept.runs_all(best.tests)
+      and (not best.runs_all(kept.tests) or kept.cost(bench) <= best.cost(bench))
+    if is_as_good or not best.runs_all(begun.tests) { best = kept }
   }
 
-  fresh = Course {
-    steps: settled.steps + found.layout.steps(found.tests, job.bench.tubes.size + 1),
-    tests: settled.tests + found.tests,
-  }
-
-  if not bench.is_covered_by(fresh.steps, fresh.tests) { panic("the plan breaks a rule") }
-
-  kept = rest else return fresh
-  if not fresh.runs_all(kept.tests) { return or_cheaper(kept, job) }
-  if kept.runs_all(fresh.tests) and kept.cost(bench) <= fresh.cost(bench) { kept } else { fresh }
+  var whole = copy settled
+  whole.add(best)
+  if not bench.is_covered_by(whole.steps, whole.tests) { panic("the plan breaks a rule") }
+  whole
 }
 
-// A dilution may have been sized for a test that has since been canceled, or run some other way.
-fn or_cheaper(course: Course, job: Job) -> Course {
+// Runs all of the tests if there's enough for them, and otherwise the earliest that fit.
+fn what_fits(job: Job, wanted: Selection) -> Course {
+  proved require is_rising(wanted.tests)
+  claim every test in result.tests { wanted.tests.has(test) }
+  claim if wanted.layout.is_complete() { result.tests == wanted.tests }
+
+  found = if wanted.layout.is_complete() {
+    wanted
+  } else {
+    earliest_that_fit(job, wanted.tests, layout => layout.is_complete())
+  }
+
+  Course { steps: found.layout.steps(found.tests, job.bench.tubes.size + 1), tests: found.tests }
+}
+
+// Adds each of the wanted tests that can be run on what the course leaves.
+fn topped_up(start: Course, job: Job, wanted: [Int]) -> Course {
+  proved require is_rising(wanted)
+  claim result.runs_all(start.tests)
+  claim every test in result.tests { start.tests.has(test) or wanted.has(test) }
+
+  var course = copy start
+  while not course.runs_all(wanted) {
+    later = Job(course.done_on(job.bench))
+    tests = wanted.filter(test => not course.tests.has(test))
+    more = what_fits(later, Selection { layout: search.best_layout(later, tests), tests })
+    if more.tests.is_empty() { break }
+    course.add(more)
+    course = or_cheaper(course, job)
+  }
+
+  course
+}
+
+// Plans the same tests afresh, if that's better. A dilution may have been sized for a test that has
+// since been canceled, or could be shared with one that has been added.
+fn or_cheaper(take course: Course, job: Job) -> Course {
+  claim result.tests == old course.tests
+
   tests = course.tests.sorted()
   layout = search.best_layout(job, tests)
   if not layout.is_complete() { return course }
 
-  other = Course { steps: layout.steps(tests, job.bench.tubes.size + 1), tests }
-  if not job.bench.is_covered_by(other.steps, tests) { panic("the plan breaks a rule") }
+  other = Course { steps: layout.steps(tests, job.bench.tubes.size + 1), tests: course.tests }
   if other.cost(job.bench) < course.cost(job.bench) { other } else { course }
 }
 
@@ -275,8 +312,9 @@ fn earliest_that_fit(job: Job, tests: [Int], fits: fn(Layout) -> Bool) -> Select
 
 // Older tubes are drawn on first, and hold the reserve first. So a new bottle has to hold just what
 // they leave unmet, above its own residue.
-fn bottle_for(bench: Bench, outset: Outset) -> Int {
-  claim result >= 0 and (result == 0) == (has_whole_reserve(bench) and outset.covers_all())
+fn bottle_for(bench: Bench, outset: Outset, course: Course) -> Int {
+  claim result >= 0
+    and (result == 0) == (has_whole_reserve(bench) and course.runs_all(outset.makeable.tests))
   claim if result > 0 {
     with_bottle(bench, result) is some(supplied)
       and has_whole_reserve(supplied)
@@ -288,7 +326,7 @@ fn bottle_for(bench: Bench, outset: Outset) -> Int {
   }
 
   missing = bench.reserve_missing()
-  if missing == 0 and outset.covers_all() { return 0 }
+  if missing == 0 and course.runs_all(outset.makeable.tests) { return 0 }
 
   for_reserve = if missing > 0 { max(missing, bench.limits.min_draw_ul) } else { 0 }
   volume_ul = outset.makeable.layout.lacking_ul() + for_reserve + bench.limits.bottle_residue_ul

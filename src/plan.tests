@@ -140,13 +140,16 @@ fn check_is_enough(bench: Bench, under_way: [Step], extra_ul: Int) -> Int {
   plan.shortfall_ul
 }
 
-fn check_plan_and_shortfall(bench: Bench, extra_ul: Int) {
-  asked_ul = check_is_enough(bench, [], extra_ul)
+// Whether this bottle makes the reserve whole, and one search then covers each test that it can.
+fn would_do(bench: Bench, volume_ul: measures.Volume) -> Bool {
+  var supplied = copy bench
+  supplied.receive(volume_ul)
+  supplied.reserve_missing() == 0 and makeable_tests(Job(supplied)).layout.is_complete()
+}
 
-  // Nothing less would do.
-  var stinted = copy bench
-  stinted.receive(measures.Volume.of(asked_ul - 1) else return)
-  expect shortfall_ul(stinted) > 0
+fn check_plan_and_shortfall(bench: Bench, extra_ul: Int) {
+  less_ul = measures.Volume.of(check_is_enough(bench, [], extra_ul) - 1) else return
+  expect not would_do(bench, less_ul)
 }
 
 // Small numbers, so that volumes often meet the limits.
@@ -342,7 +345,7 @@ test "no test is left waiting that could be run once the plan is done" (seed: u3
 
 // A sample with just enough for its plan, two steps into that. No test can use tube 2.
 fn tight_spot() -> (Bench, List<Step>) {
-  tests = [(500, 200), (500, 8), (50, 1_000), (250, 500), (1_000, 250), (2_000, 50), (1_000, 100)]
+  tests = [(5_000, 75), (12_000, 50), (5_000, 25)]
   var bench = usual_bench(
     500,
     [bottle(700), tube(5_000, old_stock)],
