@@ -434,6 +434,16 @@ test "a client is asked only when the plan falls short, and for just enough" {
   })
 }
 
+test "the bottle is enough, though the planned tests were run while it was on its way" {
+  with_sample(1_260, 1_000, (asha, acme) => {
+    for _ in 0..2 { _ = add_test(asha, 500, "1/10") }
+    asked_ul = ask(admin()).int_at("volume_ul")
+    follow_plan(asha)
+    _ = receive(asha, asked_ul)
+    expect requests_seen(acme) == ["fulfilled {asked_ul}"] and outlooks() == ["planned"]
+  })
+}
+
 test "an open request follows the shortfall" {
   with_sample(1_500, 1_000, (asha, acme) => {
     _ = add_test(asha, 400, "1")
