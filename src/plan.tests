@@ -343,6 +343,22 @@ test "no test is left waiting that could be run once the plan is done" (seed: u3
   }
 }
 
+test "the bottle that's asked for is enough, at whichever step of the plan it arrives" (seed: u32) {
+  var rng = random.new(seed)
+  var bench = scarce_bench(edit rng), under_way = List<Step>()
+  asked_ul = measures.Volume.of(shortfall_ul(bench)) else return
+  loop {
+    var supplied = copy bench
+    supplied.receive(asked_ul)
+    next = for_bench(supplied, under_way)
+    expect next.shortfall_ul == 0 and next.planned() == bench.pending_tests()
+    _ = follow_by_hand(supplied, next)
+
+    under_way = steps_for(bench, under_way)
+    bench.perform(under_way.first() else return)
+  }
+}
+
 // A sample with just enough for its plan, two steps into that. No test can use tube 2.
 fn tight_spot() -> (Bench, List<Step>) {
   tests = [(5_000, 75), (12_000, 50), (5_000, 25)]
