@@ -35,14 +35,15 @@
 - New limits apply at once to every sample, including to the residue of tubes that exist.
 - A plan spares the undiluted product first, then tubes, and then diluent.
 - Once a step is recorded, the rest of the plan stands while it still works, unless another runs the
-  same tests and is better. So work that's under way keeps its place ahead of earlier tests.
-  A bottle or other work in between only changes the numbers of the plan's new tubes, and a dilution
+  same tests, is better, and needs no larger a bottle. So work that's under way keeps its place
+  ahead of earlier tests.
+- A bottle or other work in between only changes the numbers of the plan's new tubes, and a dilution
   that no pending test needs any more is dropped.
 - A test that fits on what the planned ones leave is planned too.
 - If work under way runs a test that a fresh plan would leave out for lack of stock or tubes, the
   other tests are planned, and asked for, on what that work leaves.
 - The shortfall is the size of one new bottle, including its residue. It leaves out tests that are
-  beyond the limits.
+  beyond the limits. It allows for the plan's steps being done before the bottle arrives.
 - A sample has at most one open request. Its volume follows the shortfall, and it closes when there
   is none: as fulfilled if a bottle did that, and otherwise as withdrawn. It never reopens.
 - A request is only listed for the client. No mail is sent.

@@ -153,11 +153,14 @@ type Outset {
   rest: Course?,        // Work under way, which the search may better.
 }
   claim is_rising(@makeable.tests)
-  claim @makeable.layout.is_complete() or not @makeable.tests.is_empty()
   claim every test in @makeable.tests { not @settled.tests.has(test) }
   claim if @rest is some(kept) {
     @settled.tests.is_empty() and every test in kept.tests { @makeable.tests.has(test) }
   }
+
+fn Outset.reaches(self, test: Int) -> Bool { @settled.tests.has(test) or @makeable.tests.has(test) }
+
+fn Outset.lacking_ul(self) -> Int { @makeable.layout.lacking_ul() }
 
 // If the work under way runs a test that the search would leave out, however much product there
 // was, then no fresh plan can replace it. So the other tests are planned on what it leaves.
@@ -172,14 +175,24 @@ fn Outset.new(job: Job, under_way: [Step]) -> Outset {
     result.makeable.layout.is_complete() and result.makeable.tests == job.bench.pending_tests()
   }
 
-  makeable = makeable_tests(job)
+  makeable = makeable_among(job, job.bench.pending_tests())
   rest = rest_of(under_way, job.bench)
   if rest is some(kept) and not kept.tests.all(test => makeable.tests.has(test)) {
-    later = Job(kept.done_on(job.bench))
-    return Outset { settled: kept, makeable: makeable_tests(later), job: later, rest: none }
+    return Outset.after(kept, job.bench, job.bench.pending_tests())
   }
 
   Outset { settled: Course {}, job, makeable, rest }
+}
+
+// For those of the wanted tests that `settled` doesn't run.
+fn Outset.after(settled: Course, bench: Bench, wanted: [Int]) -> Outset {
+  proved require is_rising(wanted)
+  claim result.settled == settled and result.rest is none
+  claim every test in result.makeable.tests { wanted.has(test) }
+
+  job = Job(settled.done_on(bench))
+  makeable = makeable_among(job, wanted.filter(test => not settled.tests.has(test)))
+  Outset { settled, job, makeable, rest: none }
 }
 
 // Returns the steps that are still to do, or none if they no longer work.
@@ -204,16 +217,30 @@ fn choose(bench: Bench, outset: Outset) -> Course {
   Outset { settled, job, makeable, rest } = outset
   var best = topped_up(what_fits(job, makeable), job, makeable.tests)
   if rest is some(begun) {
-    kept = topped_up(or_cheaper(begun, job), job, makeable.tests)
-    is_as_good = kept.runs_all(best.tests)
-      and (not best.runs_all(kept.tests) or kept.cost(bench) <= best.cost(bench))
-    if is_as_good or not best.runs_all(begun.tests) { best = kept }
+    if not best.runs_all(begun.tests) {
+      best = topped_up(or_cheaper(begun, job), job, makeable.tests)
+    }
+
+    kept = topped_up(begun, job, makeable.tests)
+    if not best.should_replace(kept, job, makeable.tests) { best = kept }
   }
 
   var whole = copy settled
   whole.add(best)
   if not bench.is_covered_by(whole.steps, whole.tests) { panic("the plan breaks a rule") }
   whole
+}
+
+// It has to be better, and not call for a larger bottle than the one that may be on its way.
+fn Course.should_replace(self, kept: Course, job: Job, wanted: [Int]) -> Bool {
+  proved require is_rising(wanted)
+  claim if @runs_all(wanted) and not kept.runs_all(wanted) { result }
+
+  is_better =
+    not kept.runs_all(@tests) or (@runs_all(kept.tests) and @cost(job.bench) < kept.cost(job.bench))
+  if not is_better or @runs_all(wanted) { return is_better }
+  Outset.after(self, job.bench, wanted).lacking_ul()
+    <= Outset.after(kept, job.bench, wanted).lacking_ul()
 }
 
 // Runs all of the tests if there's enough for them, and otherwise the earliest that fit.
@@ -265,21 +292,17 @@ fn or_cheaper(take course: Course, job: Job) -> Course {
 
 data Selection { tests: List<Int>, layout: Layout }
 
-// The pending tests that could be run if there were no end of neat product.
-fn makeable_tests(job: Job) -> Selection {
-  claim is_rising(result.tests)
-  claim every test in result.tests { is_pending(test, job.bench.tests) }
-  claim result.layout.is_complete() or not result.tests.is_empty()
-  claim if is_in_stock(job.bench.pending_tests(), job.bench) {
-    result.layout.is_complete() and result.tests == job.bench.pending_tests()
+// Those of these pending tests that could be run if there were no end of neat product.
+fn makeable_among(job: Job, tests: [Int]) -> Selection {
+  proved require is_rising(tests)
+  claim is_rising(result.tests) and every test in result.tests { tests.has(test) }
+  claim if is_in_stock(tests, job.bench) { result.layout.is_complete() and result.tests == tests }
+
+  prove if is_in_stock(tests, job.bench) {
+    every test in tests { is_in_stock([test], job.bench) }
   }
 
-  pending = job.bench.pending_tests()
-  prove if is_in_stock(pending, job.bench) {
-    every test in pending { is_in_stock([test], job.bench) }
-  }
-
-  candidates = pending.filter(test => search.best_layout(job, [test]).unmakeable_ul == 0)
+  candidates = tests.filter(test => search.best_layout(job, [test]).unmakeable_ul == 0)
   if candidates.is_empty() { return Selection { tests: [], layout: Layout {} } }
 
   whole = search.best_layout(job, candidates)
@@ -311,7 +334,8 @@ fn earliest_that_fit(job: Job, tests: [Int], fits: fn(Layout) -> Bool) -> Select
 }
 
 // Older tubes are drawn on first, and hold the reserve first. So a new bottle has to hold just what
-// they leave unmet, above its own residue.
+// they leave unmet, above its own residue. That's often more once the course has been done, since
+// the tests that waited can no longer share its dilutions.
 fn bottle_for(bench: Bench, outset: Outset, course: Course) -> Int {
   claim result >= 0
     and (result == 0) == (has_whole_reserve(bench) and course.runs_all(outset.makeable.tests))
@@ -328,14 +352,35 @@ fn bottle_for(bench: Bench, outset: Outset, course: Course) -> Int {
   missing = bench.reserve_missing()
   if missing == 0 and course.runs_all(outset.makeable.tests) { return 0 }
 
+  (early, late) = (if_supplied_now(outset), Outset.after(course, bench, outset.makeable.tests))
+  for_tests = max(early.lacking_ul(), late.lacking_ul())
   for_reserve = if missing > 0 { max(missing, bench.limits.min_draw_ul) } else { 0 }
-  volume_ul = outset.makeable.layout.lacking_ul() + for_reserve + bench.limits.bottle_residue_ul
+  volume_ul = for_tests + for_reserve + bench.limits.bottle_residue_ul
   supplied = with_bottle(bench, volume_ul) else panic("the shortfall isn't a bottle's volume")
-  steps = steps_once_supplied(supplied, outset)
-  is_enough = supplied.reserve_missing() == 0
-    and supplied.is_covered_by(steps, outset.settled.tests + outset.makeable.tests)
-  if not is_enough { panic("the shortfall wouldn't be enough") }
+  if not (is_enough(supplied, early) and is_enough(supplied, late)) {
+    panic("the shortfall wouldn't be enough")
+  }
+
   volume_ul
+}
+
+// The tests can all be planned afresh, or after the work under way. This picks what lacks less.
+fn if_supplied_now(outset: Outset) -> Outset {
+  claim every test: Int {
+    if outset.reaches(test) { result.reaches(test) }
+  }
+
+  wanted = outset.makeable.tests
+  carrying_on = Outset.after(outset.rest else return outset, outset.job.bench, wanted)
+  is_better =
+    wanted.all(test => carrying_on.reaches(test)) and carrying_on.lacking_ul() < outset.lacking_ul()
+  if is_better { carrying_on } else { outset }
+}
+
+fn is_enough(supplied: Bench, outset: Outset) -> Bool {
+  steps = steps_once_supplied(supplied, outset)
+  supplied.reserve_missing() == 0
+    and supplied.is_covered_by(steps, outset.settled.tests + outset.makeable.tests)
 }
 
 fn steps_once_supplied(supplied: Bench, outset: Outset) -> List<Step> {

@@ -141,15 +141,18 @@ fn check_is_enough(bench: Bench, under_way: [Step], extra_ul: Int) -> Int {
 }
 
 // Whether this bottle makes the reserve whole, and one search then covers each test that it can.
-fn would_do(bench: Bench, volume_ul: measures.Volume) -> Bool {
+fn would_do(bench: Bench, tests: [Int], volume_ul: measures.Volume) -> Bool {
   var supplied = copy bench
   supplied.receive(volume_ul)
-  supplied.reserve_missing() == 0 and makeable_tests(Job(supplied)).layout.is_complete()
+  supplied.reserve_missing() == 0 and makeable_among(Job(supplied), tests).layout.is_complete()
 }
 
 fn check_plan_and_shortfall(bench: Bench, extra_ul: Int) {
   less_ul = measures.Volume.of(check_is_enough(bench, [], extra_ul) - 1) else return
-  expect not would_do(bench, less_ul)
+  plan = for_bench(bench)
+  waiting = plan.tests.filter(test => test.outlook is :crowded_out | :short).map(test => test.test)
+  expect not would_do(bench, bench.pending_tests(), less_ul)
+    or not would_do(done_with(bench, plan), waiting, less_ul)
 }
 
 // Small numbers, so that volumes often meet the limits.
@@ -313,8 +316,10 @@ test "whichever test is canceled during the work, no more is spent on it" (seed:
     _ = follow_by_hand(fewer, plan, runs_in_order: false)
 
     afresh = search.best_layout(Job(fewer), plan.planned())
-    if afresh.is_complete() {
-      expect Course { steps: plan.steps }.cost(fewer).0 <= afresh.neat_ul
+    if afresh.is_complete() and Course { steps: plan.steps }.cost(fewer).0 > afresh.neat_ul {
+      // The rest has to be of use to the tests that wait.
+      frugal = Course { steps: afresh.steps(plan.planned(), fewer.tubes.size + 1) }
+      expect shortfall_ul(done_with(fewer, plan)) < shortfall_ul(frugal.done_on(fewer))
     }
   }
 }
@@ -343,11 +348,11 @@ test "no test is left waiting that could be run once the plan is done" (seed: u3
   }
 }
 
-test "the bottle that's asked for is enough, at whichever step of the plan it arrives" (seed: u32) {
-  var rng = random.new(seed)
-  var bench = scarce_bench(edit rng), under_way = List<Step>()
+fn check_is_enough_at_each_step(start: Bench) {
+  var bench = copy start, under_way = List<Step>()
   asked_ul = measures.Volume.of(shortfall_ul(bench)) else return
   loop {
+    expect shortfall_ul(bench, under_way) <= asked_ul
     var supplied = copy bench
     supplied.receive(asked_ul)
     next = for_bench(supplied, under_way)
@@ -357,6 +362,33 @@ test "the bottle that's asked for is enough, at whichever step of the plan it ar
     under_way = steps_for(bench, under_way)
     bench.perform(under_way.first() else return)
   }
+}
+
+test "the bottle that's asked for is enough, at whichever step of the plan it arrives" (seed: u32) {
+  var rng = random.new(seed)
+  check_is_enough_at_each_step(scarce_bench(edit rng))
+}
+
+test "even where a fresh search partway through would need more" {
+  tubes = [bottle(700), tube(122, 2), bottle(308)]
+  check_is_enough_at_each_step(usual_bench(500, tubes, [needs(1_000, 20), needs(500, 8)]))
+}
+
+test "or would save some diluent, with stock that the waiting tests need" {
+  tubes = [tube(646, 5), tube(595, 25), bottle(700), bottle(289)]
+  tests = [
+    (100, 5),
+    (250, 125),
+    (100, 10),
+    (12_000, 50),
+    (250, 1),
+    (12_000, 500),
+    (2_000, 4),
+    (250, 500),
+  ]
+  check_is_enough_at_each_step(
+    usual_bench(500, tubes, tests.map(((volume, factor)) => needs(volume, factor)))
+  )
 }
 
 // A sample with just enough for its plan, two steps into that. No test can use tube 2.
