@@ -175,10 +175,13 @@ fn Outset.new(job: Job, under_way: [Step]) -> Outset {
     result.makeable.layout.is_complete() and result.makeable.tests == job.bench.pending_tests()
   }
 
-  makeable = makeable_among(job, job.bench.pending_tests())
+  pending = job.bench.pending_tests()
+  makeable = makeable_among(job, pending)
   rest = rest_of(under_way, job.bench)
   if rest is some(kept) and not kept.tests.all(test => makeable.tests.has(test)) {
-    return Outset.after(kept, job.bench, job.bench.pending_tests())
+    other = or_cheaper(kept, job)
+    settled = if other.should_replace(kept, job, pending) { other } else { kept }
+    return Outset.after(settled, job.bench, pending)
   }
 
   Outset { settled: Course {}, job, makeable, rest }

@@ -449,6 +449,21 @@ test "a bottle is enough beside work under way that a fresh search would leave o
   _ = follow_by_hand(bench, next)
 }
 
+test "such work doesn't keep a canceled test's share of a dilution either" {
+  tests = [
+    needs(100, old_stock),
+    needs(200, old_stock),
+    needs(150, 100 * old_stock),
+    needs(100, 10),
+    needs(5_000, 10),
+  ]
+  var bench = usual_bench(0, [bottle(1_000), tube(255, old_stock)], tests)
+  under_way = for_bench(bench).steps
+  for test in [1, 5] { bench.cancel(test) }
+  plan = for_bench(bench, under_way)
+  expect plan.planned() == [3, 4] and Course { steps: plan.steps }.cost(bench).0 == 15
+}
+
 fn random_event(edit rng: random.Rng, edit bench: Bench, edit under_way: List<Step>, stock: Term) {
   match rng.below(11) {
     0..=4 => {
