@@ -403,6 +403,19 @@ test "a plan that's under way outlasts a restart" {
   })
 }
 
+// The 1/250 is made by way of the 1/75, and the search finds nothing as good without that.
+test "canceling a test doesn't leave the others short" {
+  with_sample(737, 500, (asha, _) => {
+    for (volume, factor) in [(20, 250), (50, 3), (100, 75)] {
+      _ = add_test(asha, volume, "1/{factor}")
+    }
+
+    expect outlooks() == ["planned", "planned", "planned"]
+    _ = cancel(admin(), 3)
+    expect outlooks() == ["planned", "planned"] and ask(admin()).text_at("code") == "not_short"
+  })
+}
+
 // ## Requests for more material
 
 fn ask(by: TestClient) -> Reply { by.post("{the_sample()}/requests", "") }
