@@ -403,16 +403,25 @@ test "a plan that's under way outlasts a restart" {
   })
 }
 
-// The 1/250 is made by way of the 1/75, and the search finds nothing as good without that.
-test "canceling a test doesn't leave the others short" {
+// This sample has just enough. The 1/250 is made by way of the 1/75, and the search finds nothing
+// as good without that test.
+test "changes that take nothing which the plan needs never leave a test short" {
   with_sample(737, 500, (asha, _) => {
     for (volume, factor) in [(20, 250), (50, 3), (100, 75)] {
       _ = add_test(asha, volume, "1/{factor}")
     }
 
-    expect outlooks() == ["planned", "planned", "planned"]
-    _ = cancel(admin(), 3)
-    expect outlooks() == ["planned", "planned"] and ask(admin()).text_at("code") == "not_short"
+    for change in [each(1..=6), each(1..=6)] {
+      _ = match change {
+        1..=3 => cancel(admin(), change)
+        4 => release(admin(), 1)
+        5 => receive(asha, 200)
+        else => set_limits(admin(), 9)
+      }
+
+      expect outlooks().all(outlook => outlook == "planned")
+      expect ask(admin()).text_at("code") == "not_short"
+    }
   })
 }
 
