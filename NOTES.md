@@ -37,6 +37,7 @@
 - Once a step is recorded, the rest of the plan stands while it still works, unless another runs the
   same tests, is better, and needs no larger a bottle. So work that's under way keeps its place
   ahead of earlier tests.
+- A plan that leaves no test waiting stands in the same way when a test is canceled.
 - A bottle or other work in between only changes the numbers of the plan's new tubes, and a dilution
   that no pending test needs any more is dropped.
 - A test that fits on what the planned ones leave is planned too.

@@ -41,13 +41,18 @@ pub fn load(edit tx: Tx, staff: Staff, sample_id: Int) -> Bench {
   Bench(lab.current_limits(staff, edit tx), reserve_ul, tubes, tests)
 }
 
-// The plan as it stood when the last step was recorded. It's only a proposal, so it's no entry.
+// The plan that was kept at the last step or cancel. It's only a proposal, so it's no entry.
 pub fn plan_under_way(edit tx: Tx, staff: Staff, sample_id: Int) -> List<Step> {
   row.required(
     tx.one<json.AsText<List<Step>>>(
       "select plan_under_way from {access.samples(staff)} where id = {sample_id}"
     )
   ).value
+}
+
+fn keep_plan(edit tx: Tx, staff: Staff, sample_id: Int, take steps: List<Step>) {
+  planned = json.AsText(steps)
+  tx.execute("update {access.samples(staff)} set plan_under_way = {planned} where id = {sample_id}")
 }
 
 pub data NamedTest is Row { name: Text, test: Test }
@@ -113,8 +118,8 @@ pub fn perform(edit tx: Tx, staff: Staff, sample_id: Int, step: Step) -> Recorde
   var bench = copy before
   bench.perform(step)
 
-  planned = json.AsText(plan.steps_for(before, plan_under_way(edit tx, staff, sample_id)))
-  tx.execute("update {access.samples(staff)} set plan_under_way = {planned} where id = {sample_id}")
+  under_way = plan_under_way(edit tx, staff, sample_id)
+  keep_plan(edit tx, staff, sample_id, plan.steps_for(before, under_way))
 
   entry = match step {
     :portion(portion) => NewEntry { kind: :portion, draws: portion.draws }
@@ -155,15 +160,19 @@ pub fn cancel(
   test: Int,
   reason: Str,
 ) -> Recorded {
-  var bench = load(edit tx, supervisor.staff, sample_id)
+  staff = supervisor.staff
+  before = load(edit tx, staff, sample_id)
+  var bench = copy before
   bench.cancel(test)
-  append(
-    edit tx,
-    supervisor.staff,
-    sample_id,
-    NewEntry { kind: :cancel, test, note: reason },
-    bench,
-  )
+
+  // The search may do worse without this test's dilution. But if others are waiting, they're free
+  // to take its place.
+  standing = plan.for_bench(before, plan_under_way(edit tx, staff, sample_id))
+  if not standing.tests.any(shown => shown.outlook is :crowded_out | :short) {
+    keep_plan(edit tx, staff, sample_id, standing.steps)
+  }
+
+  append(edit tx, staff, sample_id, NewEntry { kind: :cancel, test, note: reason }, bench)
 }
 
 pub data NewEntry {
