@@ -466,6 +466,16 @@ test "the bottle is enough, though the planned tests were run while it was on it
   })
 }
 
+test "a bottle that was asked for is accepted, even past the quota" {
+  set_time_limit(5m)
+  with_sample(1_200, 1_000, (asha, acme) => {
+    for _ in 1..100 { _ = receive(asha, 1) }
+    _ = add_test(asha, 100, "1")
+    expect receive(asha, ask(admin()).int_at("volume_ul")).status() == 201
+    expect requests_seen(acme) == ["fulfilled 300"]
+  })
+}
+
 test "an open request follows the shortfall" {
   with_sample(1_500, 1_000, (asha, acme) => {
     _ = add_test(asha, 400, "1")
