@@ -466,13 +466,21 @@ test "the bottle is enough, though the planned tests were run while it was on it
   })
 }
 
-test "a bottle that was asked for is accepted, even past the quota" {
+test "a bottle that was asked for is accepted even past the quota, and no other is" {
   set_time_limit(5m)
   with_sample(1_200, 1_000, (asha, acme) => {
-    for _ in 1..100 { _ = receive(asha, 1) }
-    _ = add_test(asha, 100, "1")
-    expect receive(asha, ask(admin()).int_at("volume_ul")).status() == 201
-    expect requests_seen(acme) == ["fulfilled 300"]
+    for _ in 1..each(97..=100) { expect receive(asha, 1).status() == 201 }
+    for round in 1..=3 {
+      _ = add_test(asha, 100, "1")
+      asked_ul = ask(admin()).int_at("volume_ul")
+      has_room = volumes().size < 100
+      expect receive(asha, 1).status() == if has_room { 201 } else { 409 }
+      expect receive(asha, asked_ul + round - 1).status() == 201
+      expect requests_seen(acme) == List.filled_by(round, _ => "fulfilled {asked_ul}")
+      follow_plan(asha)
+    }
+
+    expect receive(asha, 300).text_at("code") == "too_many_bottles"
   })
 }
 
