@@ -50,4 +50,5 @@
 - A request is only listed for the client. No mail is sent.
 - Quotas for a sample: 500 portions and dilutions, 100 bottles, and 1,000 tests, of which 100 may be
   pending. A test, a reserve or a tube is at most a liter, and a bottle 1,000 liters.
+- Past the quota of bottles, one is still accepted if it has all that an open request asks for.
 - A strength's numerator and denominator are at most 10^18. A finer dilution is refused, not rounded.

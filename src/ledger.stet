@@ -105,7 +105,9 @@ pub fn receive(
   note: Str?,
 ) -> Recorded {
   var bench = load(edit tx, staff, sample_id)
-  if bench.tubes.count(tube => tube.container == :bottle) >= max_bottles {
+  if bench.tubes.count(tube => tube.container == :bottle) >= max_bottles
+      and not (requests.asked_ul(edit tx, staff, sample_id) is some(asked_ul)
+        and asked_ul <= volume_ul) {
     fail error.conflict("A sample can have {max_bottles} bottles.", code: "too_many_bottles")
   }
 

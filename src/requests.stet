@@ -101,12 +101,16 @@ fn shortfall_ul(edit tx: Tx, staff: Staff, sample_id: Int) -> Int {
   plan.shortfall_ul(bench, ledger.plan_under_way(edit tx, staff, sample_id))
 }
 
+// The volume of the sample's open request, if it has one.
+pub fn asked_ul(edit tx: Tx, staff: Staff, sample_id: Int) -> Int? {
+  requests = access.requests(staff)
+  tx.one<Int>("select volume_ul from {requests} where sample_id = {sample_id} and status = 'open'")
+}
+
 // Brings the sample's open request up to date, if it has one. Every change to a sample ends with
 // this. `ending` is the status that the request gets if nothing more is needed.
 pub fn review(edit tx: Tx, staff: Staff, sample_id: Int, ending: Status = :withdrawn) {
-  requests = access.requests(staff)
-  _ = tx.one<Int>("select id from {requests} where sample_id = {sample_id} and status = 'open'")
-    else return
+  _ = asked_ul(edit tx, staff, sample_id) else return
   volume_ul = shortfall_ul(edit tx, staff, sample_id)
   if volume_ul == 0 {
     close(edit tx, staff, sample_id, ending)
