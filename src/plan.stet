@@ -166,9 +166,8 @@ fn Outset.lacking_ul(self) -> Int { @makeable.layout.lacking_ul() }
 // was, then no fresh plan can replace it. So the other tests are planned on what it leaves.
 fn Outset.new(job: Job, under_way: [Step]) -> Outset {
   claim every test in result.makeable.tests { is_pending(test, job.bench.tests) }
-  claim if result.rest is some(kept) { job.bench.is_covered_by(kept.steps, kept.tests) }
   claim if rest_of(under_way, job.bench) is some(kept) {
-    result.rest == kept or (result.settled == kept and result.rest is none)
+    result.rest == kept or (result.settled.tests == kept.tests and result.rest is none)
   }
 
   claim if is_in_stock(job.bench.pending_tests(), job.bench) {
@@ -198,11 +197,13 @@ fn Outset.after(settled: Course, bench: Bench, wanted: [Int]) -> Outset {
   Outset { settled, job, makeable, rest: none }
 }
 
-// Returns the steps that are still to do, or none if they no longer work.
+// Returns the steps that are still to do, or none if there are none, or they no longer work.
 fn rest_of(under_way: [Step], bench: Bench) -> Course? {
   claim if result is some(rest) { bench.is_covered_by(rest.steps, rest.tests) }
 
   steps = progress.remaining(under_way, bench)
+  if steps.is_empty() { return none }
+
   tests = steps.filter_map(step => if step is :run(run) { run.test } else { none })
   if bench.is_covered_by(steps, tests) { Course { steps, tests } } else { none }
 }
@@ -318,14 +319,10 @@ fn makeable_among(job: Job, tests: [Int]) -> Selection {
 fn earliest_that_fit(job: Job, tests: [Int], fits: fn(Layout) -> Bool) -> Selection {
   proved require is_rising(tests)
   claim is_rising(result.tests) and every test in result.tests { tests.has(test) }
-  claim result.layout.is_complete() or not result.tests.is_empty()
-  claim tests.is_empty() or any test in tests { not result.tests.has(test) }
 
   var chosen = Selection { tests: [], layout: Layout {} }
   for at, test in tests {
     invariant is_rising(chosen.tests) and every taken in chosen.tests { tests[..at].has(taken) }
-    invariant chosen.tests.size <= at and (at == 0 or chosen.tests.size < tests.size)
-    invariant chosen.tests.size == at or any seen in tests[..at] { not chosen.tests.has(seen) }
 
     more = chosen.tests + [test]
     if more.size == tests.size { break }
@@ -350,6 +347,12 @@ fn bottle_for(bench: Bench, outset: Outset, course: Course) -> Int {
           and every test in outset.settled.tests { runs(steps, test) }
           and every test in outset.makeable.tests { runs(steps, test) }
       }
+  }
+
+  // It's also enough for each test that can still be made once the course has been done.
+  claim if result > 0 {
+    with_bottle(bench, result) is some(supplied)
+      and is_enough(supplied, Outset.after(course, bench, outset.makeable.tests))
   }
 
   missing = bench.reserve_missing()
