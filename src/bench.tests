@@ -8,6 +8,11 @@ test "the reserve and the residue aren't free" {
   expect bench.reserve_missing() == 0
 }
 
+test "nor is what's left above the reserve, if a pipette can't measure it" {
+  expect usual_bench(1_000, [bottle(1_209)]).free() == [0]
+  expect usual_bench(1_000, [bottle(1_210)]).free() == [10]
+}
+
 test "after a spill, undiluted portions and new bottles make up the reserve" {
   var bench = usual_bench(1_000, [bottle(5_000), tube(500, 10), tube(350, 1)])
   bench.spill(1, 4_500)
