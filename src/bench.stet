@@ -229,6 +229,13 @@ pub fn Bench.free(self) -> List<Level> {
     }
   }
 
+  // A step may draw all of it.
+  claim every at in 0..@tubes.size {
+    if result[at] > 0 {
+      can_be_drawn([Draw { tube: at + 1, volume_ul: result[at] }], @tubes, @held(), @limits)
+    }
+  }
+
   held = @held()
   List.filled_by(@tubes.size, at => @tubes[at].reachable(@limits) - held[at])
 }
