@@ -237,7 +237,10 @@ pub fn Bench.free(self) -> List<Level> {
   }
 
   held = @held()
-  List.filled_by(@tubes.size, at => @tubes[at].reachable(@limits) - held[at])
+  List.filled_by(@tubes.size, at => {
+    spare = @tubes[at].reachable(@limits) - held[at]
+    if spare >= @limits.min_draw_ul { spare } else { 0 }
+  })
 }
 
 pub fn Bench.release(edit self, volume_ul: Volume) {
