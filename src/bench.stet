@@ -53,7 +53,7 @@ pub spec fn drawn_from(tube: Int, draws: [Draw]) -> Int {
   draws.sum(draw => if draw.tube == tube { draw.volume_ul } else { 0 })
 }
 
-spec fn residue_of(tube: Tube, limits: Limits) -> Int {
+pub spec fn residue_of(tube: Tube, limits: Limits) -> Int {
   if tube.container == :bottle { limits.bottle_residue_ul } else { limits.tube_residue_ul }
 }
 

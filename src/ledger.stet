@@ -6,7 +6,7 @@ import sql { Row }
 import server/db { Tx }
 import server/row
 import ./access { Staff, Supervisor }
-import ./bench { Bench, Level, Test, Tube, drawn, drawn_from, is_pending, retestable }
+import ./bench { Bench, Level, Test, Tube, drawn, drawn_from, is_pending, residue_of, retestable }
 import ./lab
 import ./measures { BenchVolume, Volume }
 import ./plan
@@ -186,7 +186,8 @@ pub data NewEntry {
   note: Str? = none,
 }
 
-// The entry says just what changed, and only a spill takes from the reserve that's left.
+// The entry says just what changed. Only a spill is too small to measure, or takes from a residue
+// or from the reserve that's left.
 pub spec fn NewEntry.leads(self, before: Bench, after: Bench) -> Bool {
   count = before.tubes.size
   after.reserve_ul == before.reserve_ul - (@released_ul else 0)
@@ -200,9 +201,18 @@ pub spec fn NewEntry.leads(self, before: Bench, after: Bench) -> Bool {
     and every test: Int {
       is_pending(test, after.tests) == (is_pending(test, before.tests) and @test != test)
     }
+    and if @test is some(test) {
+      after.tests.get(test - 1) is some(ended) and (ended.status == :done) == (@kind == :run)
+    }
+    and if @diluent_ul is some(added_ul) { added_ul >= before.limits.min_draw_ul }
     and if @kind != :spill {
       retestable(after.tubes, before.limits)
-        >= min(after.reserve_ul, retestable(before.tubes, before.limits))
+          >= min(after.reserve_ul, retestable(before.tubes, before.limits))
+        and every draw in @draws { draw.volume_ul >= before.limits.min_draw_ul }
+        and every at in 0..count {
+          after.tubes[at].volume_ul
+            >= min(before.tubes[at].volume_ul, residue_of(before.tubes[at], before.limits))
+        }
     }
 }
 

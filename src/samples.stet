@@ -122,6 +122,19 @@ fn show_sample(staff: Staff, edit tx: Tx, id: Int) -> SampleView {
 
 // The search runs after the snapshot has ended, so that it doesn't hold a connection.
 fn show_plan(staff: Staff, request: http.Request, id: Int) -> Plan {
+  claim if succeeds {
+    any plan.for_bench(_, _) returned made { result == made }
+  }
+
+  claim before plan.for_bench(given, begun) {
+    last ledger.load(_, _, loaded_id) returned loaded
+      and last ledger.plan_under_way(_, _, planned_id) returned kept
+      and loaded_id == id
+      and planned_id == id
+      and given == loaded
+      and begun == kept
+  }
+
   (bench, under_way) = db.snapshot(tx => {
     (ledger.load(edit tx, staff, id), ledger.plan_under_way(edit tx, staff, id))
   })
