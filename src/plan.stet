@@ -322,6 +322,7 @@ fn earliest_that_fit(job: Job, tests: [Int], fits: fn(Layout) -> Bool) -> Select
 
   var chosen = Selection { tests: [], layout: Layout {} }
   for at, test in tests {
+    // Each test is later than all that have been taken, so they stay in order.
     invariant is_rising(chosen.tests) and every taken in chosen.tests { tests[..at].has(taken) }
 
     more = chosen.tests + [test]
