@@ -10,7 +10,20 @@
   supervisor changes that by canceling a test, and adding it again.
 - **May a client learn how many samples the lab takes from others?** It's taken that they mustn't,
   so new samples and requests have random ids of up to 15 digits, which are awkward on a label.
-  Accounts are still numbered in order, so a client's own id says how many came before.
+  Accounts are still numbered in order, so a client's own id says how many came before. And
+  their list of requests took about half a millisecond longer beside 5,000 of another's.
+- **Should the lab wait for a bottle before it starts?** It's taken that it shouldn't, so the request
+  allows for dilutions that can then no longer be shared. If the plan's steps use the last of the 500
+  tubes, or stock that can't be made again, a waiting test becomes `beyond_limits`.
+- **Does the lab test at awkward fractions?** The search misses about 3% of the strengths that two
+  random dilutions give, such as 8038/35751, and asks for nothing for them. An analyst can still
+  make and record one. A full search would be much slower.
+- **May one supervisor act in another's name?** Any of them can get a token for any account, and a
+  release is then recorded under that account. One for the first account works beside `ADMIN_TOKEN`,
+  and outlasts a change to it. The alternative is that only the admin hands out tokens.
+- **Must open requests follow new limits at once?** They do, in one transaction. With some 30 open
+  for the very largest samples, that runs out of time, and the limits can't be changed. A background
+  job would avoid that, but clients could briefly see old figures.
 
 ## Rules that must always hold
 1. Every microliter is accounted for: what was received, plus diluent, equals what remains, plus
@@ -20,7 +33,8 @@
 3. A plan never draws or adds less than a pipette can measure, overfills a tube, or counts on the
    residue at the bottom of one.
 4. Nobody draws on the retest reserve until a supervisor releases it.
-5. A client is asked for more only while the plan falls short, and what's asked for is enough.
+5. A client is asked for more only while the plan falls short, and what's asked for is enough,
+   even if the lab follows its plan meanwhile.
 6. A client sees only their own samples and requests, learns nothing of another's, and changes
    nothing.
 

@@ -59,9 +59,9 @@ A supervisor can do all that an analyst can. Tubes, tests and entries are number
 | `POST /samples/:id/requests` | supervisor | No body. Asks the client for the shortfall |
 | `PUT /limits` | supervisor | `min_draw_ul` (10 at first), `tube_capacity_ul` (10,000), `tube_residue_ul` (50), `bottle_residue_ul` (200) |
 | `POST /accounts` | supervisor | `name`, and `role`: `client`, `analyst` or `supervisor` |
-| `POST /accounts/:id/token` | supervisor | No body. Returns the account's bearer token, and ends its last one |
+| `POST /accounts/:id/token` | supervisor | No body. Returns the account's bearer token, and ends its last one. `ADMIN_TOKEN` only ends when that setting is changed |
 
-A test's outlook is `planned`; `crowded_out`, if there's enough for it but not beside the planned ones; `short`, if there isn't enough for it alone; or `beyond_limits`, if no exact way to make it was found, so that more material wouldn't help.
+A test's outlook is `planned`; `crowded_out`, if there's enough for it but not beside the planned ones; `short`, if there isn't enough for it alone; or `beyond_limits`, if no exact way to make it was found within the limits and the quota of tubes, so that more material wouldn't help. The shortfall allows for the plan's steps being done while the bottle is on its way.
 
 Lists come in pages: pass a reply's `next` as `?after=`. Send an `idempotency-key` header to make a retry safe. What the lab's rules refuse gets a 409 with an `error` and a `code`, such as `reserved` or `too_small`. `GET /healthz` is for readiness checks.
 
@@ -76,7 +76,8 @@ A proof covers the calls that return. It can't see what a SQL statement does, so
 - A run is of a pending test, and draws at least its volume at exactly its strength. A run or a cancel changes no other test, and no other step changes any.
 - No step draws or adds less than the pipette measures, or draws a tube down into its residue.
 - No step takes the undiluted product that a pipette can reach below the reserve, or lower still after a spill. Nothing but a release changes the size of the reserve, and never by more than is left.
-- A step that keeps to these rules and the quota on tubes is accepted. For a dilution, that's proved while its new volume times its source's denominator is at most 10^18.
+- A tube's `free_ul` can be measured, and has none of its residue or its `reserved_ul` in it.
+- A step is accepted if it keeps to these rules and the quota on tubes, and leaves each tube its `reserved_ul`. For a dilution, that's proved while its new volume times its source's denominator is at most 10^18.
 
 **Proved, of the plan** (src/plan.stet):
 - It lists each pending test once. It has a shortfall just when the reserve isn't whole, or a test is `short` or `crowded_out`.
@@ -84,13 +85,14 @@ A proof covers the calls that return. It can't see what a SQL statement does, so
 - While the remaining steps of a plan under way still work, their tests stay planned. Working out which steps remain is only tested.
 
 **Proved, of every route** (src/main.stet, src/access.stet):
-- An entry is saved only for a change to the sample that its own transaction loaded. It states just the volumes that moved, the reserve that was released and the test that ended, and only a spill takes from the reserve that's left.
+- An entry is saved only for a change to the sample that its own transaction loaded. It states just the volumes that moved, the reserve that was released and the test that ended, and only a spill is too small to measure, or takes from a residue or the reserve that's left.
+- The plan that's shown is the planner's, for that sample and its work under way.
 - A request is opened or resized only to that sample's shortfall, the same figure that the planner gives, and is closed only when there's none. That each change brings it up to date is only tested.
 - Every route but `/healthz` needs a signed-in caller. Only an analyst or a supervisor passes as staff, and only a supervisor as one. A client's two lists read the database once each, and every other way to a table, apart from signing in, takes a member of staff. Finding who a token belongs to is only tested.
 
 **Checked on every call.** That these checks can't be skipped is proved, and one that fails ends the request with 500:
 - A plan is rehearsed under the bench's rules, and runs each test that it calls planned.
-- A shortfall is tried out. With a bottle of that size the reserve is whole, and the rules allow steps that run every test that isn't `beyond_limits`. That the next plan finds those steps is only tested.
+- A shortfall is tried out. With a bottle of that size the reserve is whole, and the rules allow steps that run every test that isn't `beyond_limits`. It's also tried after the plan's own steps, for the tests that can still be made then. That the next plan finds those steps is only tested.
 - Each sample or request that's sent to a client is theirs.
 
 **Checked by the database at each commit,** whoever writes the rows:
@@ -99,10 +101,13 @@ A proof covers the calls that return. It can't see what a SQL statement does, so
 - Only a release shrinks the reserve, and never by more than is left. A new release or cancel is in a supervisor's name, and no new entry is in a client's.
 - Entries, tubes, draws and tests aren't edited or removed. A sample keeps its client, and a closed request isn't edited.
 
+The database doesn't check a draw against the pipette, the residue or the reserve. Only the server does.
+
 **Only tested:**
 - Saving and loading. Random histories of two samples are compared with the proved rules, and their requests with their plans.
 - Which role each route asks for, and that a client learns nothing of another's samples or requests from ids, order, pages or refusals. The same scene is run with and without another client's, and the replies have to match. How long a reply takes isn't compared.
 - Callers who race or retry. A request is raced against a release, a cancel, a bottle, a spill, a new test and new limits, in several hundred task orders in all.
-- That a plan is frugal, and a shortfall no larger than it needs. The search isn't exhaustive, so it may use a little more product than the best plan would. It's compared with trying every choice, and with an analyst who shares no dilutions. Plans are also followed by an independent model, under generated limits.
+- That a bottle is enough if it arrives partway through a plan, that no test waits which could be run on what the plan leaves, and that a cancel neither wastes the sample nor leaves the other tests short.
+- That a plan is frugal, and a shortfall no larger than the search needs. The search isn't exhaustive, so it may use a little more product than the best plan would, or miss the way to an awkward fraction. It's compared with trying every choice, and with an analyst who shares no dilutions. Plans are also followed by an independent model, under generated limits.
 
-At the quotas in NOTES.md, the slowest request that was tried took about a second.
+At the quotas in NOTES.md, the slowest request that was tried on one sample took under two seconds. `PUT /limits` plans again for every open request, which took about a second for 5,000 small samples, and as long for each of the largest.

@@ -79,7 +79,7 @@ fn main() {
     fail config.invalid("ADMIN_TOKEN", "it's under 16 bytes, so it could be guessed")
   }
 
-  // Most changes plan again inside their transaction. At the quotas, that takes about a second.
+  // Most changes plan again inside their transaction. At the quotas, that takes a second or two.
   http_config = http.Config { max_body: 65_536, cpu: 10s }
 
   // Check the settings first, since a migration can't be undone.
