@@ -103,6 +103,16 @@ pub fn for_bench(bench: Bench, under_way: [Step] = []) -> Plan {
     TestOutlook { test, outlook }
   })
 
+  // A test waits for material just when it could be made, and the course leaves it out.
+  prove every shown in tests {
+    (shown.outlook is :crowded_out | :short)
+      == (outset.makeable.tests.has(shown.test) and not covered.tests.has(shown.test))
+  }
+
+  prove every test in outset.makeable.tests {
+    any shown in tests { shown.test == test }
+  }
+
   Plan { tests, shortfall_ul: bottle_for(bench, outset, covered), steps: covered.steps }
 }
 
