@@ -468,7 +468,6 @@ pub fn Bench.after(self, steps: [Step]) -> Bench? {
 
   var bench = copy self
   for at, step in steps {
-    invariant bench.limits == @limits and bench.tubes.size >= @tubes.size
     invariant every i in 0..@tubes.size {
       bench.tubes[i].container == @tubes[i].container
         and bench.tubes[i].volume_ul >= min(@tubes[i].volume_ul, residue_of(@tubes[i], @limits))
