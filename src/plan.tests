@@ -304,7 +304,7 @@ fn scarce_bench(edit rng: random.Rng) -> Bench {
   bench
 }
 
-test "whichever test is canceled during the work, no more is spent on it" (seed: u32) {
+fn check_each_cancel(seed: u32) {
   var rng = random.new(seed)
   var bench = scarce_bench(edit rng)
   under_way = for_bench(bench).steps
@@ -322,6 +322,15 @@ test "whichever test is canceled during the work, no more is spent on it" (seed:
       expect shortfall_ul(done_with(fewer, plan)) < shortfall_ul(frugal.done_on(fewer))
     }
   }
+}
+
+test "whichever test is canceled during the work, no more is spent on it" (seed: u32) {
+  check_each_cancel(seed)
+}
+
+// In this sample, test 6 waits for the 1/4 that test 8 would have used.
+test "its share of a dilution is only kept if that makes the bottle smaller" {
+  check_each_cancel(16_711_683)
 }
 
 fn done_with(bench: Bench, plan: Plan) -> Bench {
