@@ -1,29 +1,7 @@
 # Notes
 
 ## Open questions
-- **Is the reserve a volume of undiluted product?** It's taken to be, and is stated when the sample
-  is registered.
-- **Do the plan's limits bind what analysts record?** They do here: a draw that's too small to
-  measure, or that reaches into the residue or the reserve, is refused. Only a spill is exempt.
-- **How is a mistyped record put right?** The brief doesn't say, so records are final for now.
-- **Which tests come first when there isn't enough for all?** Those that were added first. A
-  supervisor changes that by canceling a test, and adding it again.
-- **May a client learn how many samples the lab takes from others?** It's taken that they mustn't,
-  so new samples and requests have random ids of up to 15 digits, which are awkward on a label.
-  Accounts are still numbered in order, so a client's own id says how many came before. And
-  their list of requests took about half a millisecond longer beside 5,000 of another's.
-- **Should the lab wait for a bottle before it starts?** It's taken that it shouldn't, so the request
-  allows for dilutions that can then no longer be shared. If the plan's steps use the last of the 500
-  tubes, or stock that can't be made again, a waiting test becomes `beyond_limits`.
-- **Does the lab test at awkward fractions?** The search misses about 3% of the strengths that two
-  random dilutions give, such as 8038/35751, and asks for nothing for them. An analyst can still
-  make and record one. A full search would be much slower.
-- **May one supervisor act in another's name?** Any of them can get a token for any account, and a
-  release is then recorded under that account. One for the first account works beside `ADMIN_TOKEN`,
-  and outlasts a change to it. The alternative is that only the admin hands out tokens.
-- **Must open requests follow new limits at once?** They do, in one transaction. With some 30 open
-  for the very largest samples, that runs out of time, and the limits can't be changed. A background
-  job would avoid that, but clients could briefly see old figures.
+None.
 
 ## Rules that must always hold
 1. Every microliter is accounted for: what was received, plus diluent, equals what remains, plus
@@ -39,14 +17,23 @@
    nothing.
 
 ## Other rules
+- The reserve is a volume of undiluted product, which is stated when the sample is registered.
 - The reserve is held in the oldest undiluted tubes, above their residue, in parts that a pipette
   can measure. After a spill it moves on to undiluted portions, and then to a new bottle.
 - A spill may take the reserve. The plan then falls short, even if no test is pending.
+- The plan's limits bind what analysts record. A draw that's too small to measure, or that reaches
+  into the residue or the reserve, is refused. Only a spill is exempt.
+- Records are final, even mistyped ones.
 - A step may pool tubes, but only of one strength. All of a sample's bottles count as one product.
 - A pipette can be used repeatedly, so a draw has no upper limit. Diluent is unlimited.
 - A test that needs less than a pipette measures is given the smallest draw. All that's drawn for a
   test counts as used.
 - New limits apply at once to every sample, including to the residue of tubes that exist.
+- Open requests follow new limits at once, in the same transaction.
+- When there isn't enough for all the tests, those that were added first come first. A supervisor
+  changes that by canceling a test, and adding it again.
+- The search may miss an awkward fraction, such as 8038/35751. Its test is then `beyond_limits`, and
+  nothing is asked for it. An analyst can still make and record it.
 - A plan spares the undiluted product first, then tubes, and then diluent.
 - Once a step is recorded, the rest of the plan stands while it still works, unless another runs the
   same tests, is better, and needs no larger a bottle. So work that's under way keeps its place
@@ -58,10 +45,16 @@
 - If work under way runs a test that a fresh plan would leave out for lack of stock or tubes, the
   other tests are planned, and asked for, on what that work leaves.
 - The shortfall is the size of one new bottle, including its residue. It leaves out tests that are
-  beyond the limits. It allows for the plan's steps being done before the bottle arrives.
+  beyond the limits.
+- The lab doesn't wait for a bottle, so the shortfall allows for the plan's steps being done first.
+  If they use the last of the 500 tubes, or stock that can't be made again, a waiting test becomes
+  `beyond_limits`.
 - A sample has at most one open request. Its volume follows the shortfall, and it closes when there
   is none: as fulfilled if a bottle did that, and otherwise as withdrawn. It never reopens.
 - A request is only listed for the client. No mail is sent.
+- Samples and requests have random ids, and accounts are numbered in order. It doesn't break rule 6
+  that a client's id says how many accounts came before, or that their list of requests takes about
+  half a millisecond longer beside 5,000 of another's.
 - Quotas for a sample: 500 portions and dilutions, 100 bottles, and 1,000 tests, of which 100 may be
   pending. A test, a reserve or a tube is at most a liter, and a bottle 1,000 liters.
 - Past the quota of bottles, one is still accepted if it has all that an open request asks for.

@@ -110,4 +110,4 @@ The database doesn't check a draw against the pipette, the residue or the reserv
 - That a bottle is enough if it arrives partway through a plan, that no test waits which could be run on what the plan leaves, and that a cancel neither wastes the sample nor leaves the other tests short.
 - That a plan is frugal, and a shortfall no larger than the search needs. The search isn't exhaustive, so it may use a little more product than the best plan would, or miss the way to an awkward fraction. It's compared with trying every choice, and with an analyst who shares no dilutions. Plans are also followed by an independent model, under generated limits.
 
-At the quotas in NOTES.md, the slowest request that was tried on one sample took under two seconds. `PUT /limits` plans again for every open request, which took about a second for 5,000 small samples, and as long for each of the largest.
+At the quotas in NOTES.md, the slowest request that was tried on one sample took under two seconds. `PUT /limits` plans again for every open request, which took about a second for 5,000 small samples, and as long for each of the largest. With too many large ones open, some 30 of the very largest, it runs out of time and gets 503. Nothing changes then, in the limits or in the requests.
