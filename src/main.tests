@@ -37,10 +37,21 @@ fn admin() -> TestClient { with_token("admin", admin_token) }
 
 data Person { id: Int, http: TestClient }
 
+fn add_account(by: TestClient, name: Str, role: access.Role) -> Reply {
+  by.post("/accounts", json.object().text("name", name).text("role", role.name).finish())
+}
+
+fn ask_for_token(by: TestClient, id: Int) -> Reply { by.post("/accounts/{id}/token", "") }
+
+fn with_new_token(name: Str, by: TestClient, id: Int) -> TestClient {
+  reply = ask_for_token(by, id)
+  expect reply.status() == 201
+  with_token(name, reply.text_at("token"))
+}
+
 fn add_person(name: Str, role: access.Role) -> Person {
-  body = json.object().text("name", name).text("role", role.name).finish()
-  id = admin().post("/accounts", body).int_at("id")
-  Person { id, http: with_token(name, admin().post("/accounts/{id}/token", "").text_at("token")) }
+  id = add_account(admin(), name, role).int_at("id")
+  Person { id, http: with_new_token(name, admin(), id) }
 }
 
 // ## Accounts
@@ -55,6 +66,103 @@ test "only supervisors hand out tokens, and a new token ends the last one" {
     expect asha.http.post("/accounts/1/token", "").status() == 403
     expect admin().post("/accounts/{asha.id}/token", "").status() == 201
     expect asha.http.get("/accounts").status() == 401
+  })
+}
+
+test "a supervisor gets no token for other staff, whose own go on working" {
+  with_server(() => {
+    sita = add_person("sita", :supervisor)
+    others = [
+      add_person("tara", :supervisor),
+      add_person("asha", :analyst),
+      Person { id: 1, http: admin() },
+    ]
+
+    for other in others {
+      expect ask_for_token(sita.http, other.id).status() == 403
+      expect other.http.get("/samples").status() == 200
+    }
+  })
+}
+
+// Makes a release, and returns the account that its entry names.
+fn name_on_release(by: TestClient) -> Int {
+  entry = release(by, 1).int_at("entry")
+  admin().get("{the_sample()}/entries").int_at("items.{entry - 1}.recorded_by")
+}
+
+test "a supervisor gets a client's token, and their own" {
+  with_server(() => {
+    (sita, acme) = (add_person("sita", :supervisor), add_person("acme", :client))
+    _ = register(admin(), acme.id, 5_000, 1_000)
+    new_acme = with_new_token("acme", sita.http, acme.id)
+    expect new_acme.get("/samples").int_at("items.0.id") == sample_id()
+    expect acme.http.get("/samples").status() == 401
+
+    expect name_on_release(with_new_token("sita", sita.http, sita.id)) == sita.id
+    expect sita.http.get("/samples").status() == 401
+  })
+}
+
+test "the first token of staff whom a supervisor added comes from the admin" {
+  with_sample(5_000, 1_000, (_, _) => {
+    sita = add_person("sita", :supervisor)
+    added = add_account(sita.http, "uma", :supervisor)
+    expect added.status() == 201
+    id = added.int_at("id")
+    expect ask_for_token(sita.http, id).status() == 403
+    expect name_on_release(with_new_token("uma", admin(), id)) == id
+  })
+}
+
+test "there's no token for the admin's account or an unknown one, or for other roles to ask for" {
+  with_server(() => {
+    refused = ask_for_token(admin(), 1)
+    expect refused.status() == 409 and refused.text_at("code") == "admin_account"
+    for by in [admin(), add_person("sita", :supervisor).http] {
+      expect ask_for_token(by, 99_999_999).status() == 404
+    }
+
+    for person in [add_person("asha", :analyst), add_person("acme", :client)] {
+      expect ask_for_token(person.http, person.id).status() == 403
+    }
+  })
+}
+
+// Under these migrations, the admin's account could be given a token, and a name could be blank.
+const early_migrations = 30
+
+fn with_upgraded_server(scene: fn()) {
+  test_db.run(
+    main,
+    database.Migrations.steps[..early_migrations],
+    inserts: [
+      "update account set token_hash = sha256('a-token-for-account-1') where id = 1",
+      """
+        insert into account (name, role, token_hash)
+        values (' ', 'analyst', sha256('a-token-for-account-2'))
+        """,
+    ],
+    scene,
+  )
+}
+
+test "the upgrade ends a token for the admin's account, and no other" {
+  with_upgraded_server(() => {
+    expect with_token("analyst", "a-token-for-account-2").get("/samples").status() == 200
+    expect with_token("impostor", "a-token-for-account-1").get("/samples").status() == 401
+    expect admin().get("/samples").status() == 200
+  })
+}
+
+test "a new ADMIN_TOKEN ends the last one" {
+  with_server(() => {
+    expect admin().get("/samples").status() == 200
+    next_token = "the admin's next token"
+    Keys.put("ADMIN_TOKEN", next_token.bytes)
+    start([])
+    expect admin().get("/samples").status() == 401
+    expect with_token("admin", next_token).get("/samples").status() == 200
   })
 }
 
