@@ -1,4 +1,5 @@
 // Supervisors add accounts, and hand out their tokens.
+import error
 import json { Json }
 import sql { Row }
 import server/auth
@@ -29,16 +30,28 @@ data NewAccount is Json { name: Name, role: Role }
 data Added is Json, Row { id: Int }
 
 fn add_account(supervisor: Supervisor, edit tx: Tx, new: NewAccount) -> Created<Added> {
+  claim never uses auth.new_token  // Adding an account gives no way to sign in as it.
+
   Created(row.required(tx.execute_one<Added>("""
     insert into {access.accounts_to_manage(supervisor)} (name, role) values ({new.name}, {new.role})
     returning *
     """)))
 }
 
-// The account's last token stops working. `must_change` fails with 404 if no row matches.
 fn replace_token(supervisor: Supervisor, edit tx: Tx, id: Int) -> http.Response {
+  account = find_account(edit tx, supervisor.staff, id)
+  issue_token(edit tx, supervisor, account)
+}
+
+// Fails with 404 if there's no such account.
+fn find_account(edit tx: Tx, staff: Staff, id: Int) -> Account {
+  error.found(tx.find<Account>(access.accounts(staff), id))
+}
+
+// The account's last token stops working.
+fn issue_token(edit tx: Tx, supervisor: Supervisor, account: Account) -> http.Response {
   token = auth.new_token()
   accounts = access.accounts_to_manage(supervisor)
-  tx.must_change("update {accounts} set token_hash = {token.hash} where id = {id}")
+  tx.must_change("update {accounts} set token_hash = {token.hash} where id = {account.id}")
   http.json_with_token(201, "token", token)
 }

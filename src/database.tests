@@ -180,3 +180,11 @@ test "a sample stays its client's, and a closed request stays as it ended" {
     expect refusal_of("update request set volume_ul = 1").contains(rule)
   })
 }
+
+test "the admin's account never has a token" {
+  with_rows(database => with db.Pool = db.new_pool(), Db = database {
+    expect refusal_of("update account set token_hash = 'x' where id = 1")
+      .contains("admin_has_no_token")
+    expect refusal_of("update account set token_hash = 'x' where id = 2") == ""
+  })
+}

@@ -23,6 +23,19 @@ import ./requests
 claim never uses access.visible_samples except [samples.list_samples, requests.list_requests]
 claim never uses access.visible_requests except [requests.list_requests]
 
+// Only the admin is given a token that passes as another member of staff, and nobody is given one
+// for the admin's account.
+claim before accounts.issue_token(_, caller, account) inside db.change {
+  last accounts.find_account(_, _, _) returned found
+    and found == account
+    and account.id != access.admin_id
+    and if Int(account.role) >= Int(access.Role.analyst) and account.id != caller.staff.id {
+      caller.staff.id == access.admin_id
+    }
+}
+
+claim never uses access.accounts_to_manage except [accounts.add_account, accounts.issue_token]
+
 // Each entry that's saved is a change that the rules allowed, to the sample as that same
 // transaction found it.
 claim before ledger.append(_, _, sample_id, entry, after) inside db.change {

@@ -129,6 +129,52 @@ test "there's no token for the admin's account or an unknown one, or for other r
   })
 }
 
+// Accounts 2 to 7 have these roles. Each row is a caller, from account 1 on, and each column is the
+// account that they ask for.
+const roles: List<access.Role> = [:supervisor, :supervisor, :analyst, :analyst, :client, :client]
+
+const token_answers: List<List<Int>> = [
+  [409, 201, 201, 201, 201, 201, 201],
+  [403, 201, 403, 403, 403, 201, 201],
+  [403, 403, 201, 403, 403, 201, 201],
+  [403, 403, 403, 403, 403, 403, 403],
+  [403, 403, 403, 403, 403, 403, 403],
+  [403, 403, 403, 403, 403, 403, 403],
+  [403, 403, 403, 403, 403, 403, 403],
+]
+
+test "whoever asks for whichever token, it ends just that account's last one, or none if refused" {
+  with_server(() => {
+    var holders: List<TestClient> = [admin()]
+    for role in roles { holders.push(add_person(role.name, role).http) }
+    for caller, answers in token_answers {
+      for asked, answer in answers {
+        reply = ask_for_token(holders[caller], asked + 1)
+        expect reply.status() == answer
+        for at, holder in holders {
+          is_ended = at == asked and answer == 201
+          expect holder.get("/samples").status() == if is_ended { 401 } else { 200 }
+        }
+
+        if answer == 201 {
+          holders[asked] = with_token("holder", reply.text_at("token"))
+        }
+      }
+    }
+  })
+}
+
+test "when several ask for one account's token at once, just one works, and a rival gets none" {
+  with_server(() => {
+    (sita, tara) = (add_person("sita", :supervisor), add_person("tara", :supervisor))
+    callers = [admin(), admin(), sita.http]
+    replies = tasks.map_index(3, at => ask_for_token(callers[at], tara.id))
+    expect replies.map(reply => reply.status()) == [201, 201, 403]
+    holders = replies[..2].map(reply => with_token("tara", reply.text_at("token")))
+    expect holders.map(holder => holder.get("/samples").status()).sorted() == [200, 401]
+  })
+}
+
 // Under these migrations, the admin's account could be given a token, and a name could be blank.
 const early_migrations = 30
 
