@@ -15,6 +15,8 @@ None.
    even if the lab follows its plan meanwhile.
 6. A client sees only their own samples and requests, learns nothing of another's, and changes
    nothing.
+7. Nobody but the admin can come by a token that records work in another person's name.
+8. Changing `ADMIN_TOKEN` ends every earlier way to sign in as the admin.
 
 ## Other rules
 - The reserve is a volume of undiluted product, which is stated when the sample is registered.
@@ -55,6 +57,8 @@ None.
 - Samples and requests have random ids, and accounts are numbered in order. It doesn't break rule 6
   that a client's id says how many accounts came before, or that their list of requests takes about
   half a millisecond longer beside 5,000 of another's.
+- Adding a member of staff gives a supervisor no right to their token, not even the first.
+- A token that an earlier version handed out still works, unless it's for account 1.
 - Quotas for a sample: 500 portions and dilutions, 100 bottles, and 1,000 tests, of which 100 may be
   pending. A test, a reserve or a tube is at most a liter, and a bottle 1,000 liters.
 - Past the quota of bottles, one is still accepted if it has all that an open request asks for.

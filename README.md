@@ -11,7 +11,9 @@ Analysts record what they draw, dilute and spill. The service derives what's lef
     export ADMIN_TOKEN=$(openssl rand -hex 16)
     kit/bin/with-database tmp/main &
 
-That serves http://127.0.0.1:8080 on a development database. In production, run the program by itself with `DATABASE_URL` set, and `HOST`, `PORT` and `HOSTS` (the names that it answers to) as needed. `ADMIN_TOKEN` signs in as the first supervisor.
+That serves http://127.0.0.1:8080 on a development database. In production, run the program by itself with `DATABASE_URL` set, and `HOST`, `PORT` and `HOSTS` (the names that it answers to) as needed.
+
+`ADMIN_TOKEN` is the only way to sign in as the admin, a supervisor who has account 1. Whoever holds it is trusted with every account, since they can get a token for any other. To end it, restart every copy of the server with a new one.
 
     lab() { path=$1; shift; curl -s "127.0.0.1:8080$path" -H "Authorization: Bearer $ADMIN_TOKEN" "$@"; echo; }
     lab /accounts --json '{"name": "Acme Pharma", "role": "client"}'
@@ -59,7 +61,7 @@ A supervisor can do all that an analyst can. Tubes, tests and entries are number
 | `POST /samples/:id/requests` | supervisor | No body. Asks the client for the shortfall |
 | `PUT /limits` | supervisor | `min_draw_ul` (10 at first), `tube_capacity_ul` (10,000), `tube_residue_ul` (50), `bottle_residue_ul` (200) |
 | `POST /accounts` | supervisor | `name`, and `role`: `client`, `analyst` or `supervisor` |
-| `POST /accounts/:id/token` | supervisor | No body. Returns the account's bearer token, and ends its last one. `ADMIN_TOKEN` only ends when that setting is changed |
+| `POST /accounts/:id/token` | supervisor | No body. Returns the account's bearer token, and ends its last one. The admin gets one for any account but account 1, which is 409 `admin_account`. Any other supervisor gets a client's or their own, and 403 for other staff. A refused call ends no token |
 
 A test's outlook is `planned`; `crowded_out`, if there's enough for it but not beside the planned ones; `short`, if there isn't enough for it alone; or `beyond_limits`, if no exact way to make it was found within the limits and the quota of tubes, so that more material wouldn't help. The shortfall allows for the plan's steps being done while the bottle is on its way.
 
@@ -88,6 +90,7 @@ A proof covers the calls that return. It can't see what a SQL statement does, so
 - An entry is saved only for a change to the sample that its own transaction loaded. It states just the volumes that moved, the reserve that was released and the test that ended, and only a spill is too small to measure, or takes from a residue or the reserve that's left.
 - The plan that's shown is the planner's, for that sample and its work under way.
 - A request is opened or resized only to that sample's shortfall, the same figure that the planner gives, and is closed only when there's none. That each change brings it up to date is only tested.
+- Only the admin is given a token for another member of staff, and nobody is given one for account 1. Reading the account's role, saving the token to that account alone, and that the other calls are accepted are only tested.
 - Every route but `/healthz` needs a signed-in caller. Only an analyst or a supervisor passes as staff, and only a supervisor as one. A client's two lists read the database once each, and every other way to a table, apart from signing in, takes a member of staff. Finding who a token belongs to is only tested.
 
 **Checked on every call.** That these checks can't be skipped is proved, and one that fails ends the request with 500:
@@ -100,12 +103,14 @@ A proof covers the calls that return. It can't see what a SQL statement does, so
 - A run has its test's volume and strength.
 - Only a release shrinks the reserve, and never by more than is left. A new release or cancel is in a supervisor's name, and no new entry is in a client's.
 - Entries, tubes, draws and tests aren't edited or removed. A sample keeps its client, and a closed request isn't edited.
+- Account 1 has no stored token.
 
 The database doesn't check a draw against the pipette, the residue or the reserve. Only the server does.
 
 **Only tested:**
 - Saving and loading. Random histories of two samples are compared with the proved rules, and their requests with their plans.
 - Which role each route asks for, and that a client learns nothing of another's samples or requests from ids, order, pages or refusals. The same scene is run with and without another client's, and the replies have to match. How long a reply takes isn't compared.
+- That a new `ADMIN_TOKEN` ends the last one, and that an upgrade keeps every stored token but account 1's.
 - Callers who race or retry. A request is raced against a release, a cancel, a bottle, a spill, a new test and new limits, in several hundred task orders in all.
 - That a bottle is enough if it arrives partway through a plan, that no test waits which could be run on what the plan leaves, and that a cancel neither wastes the sample nor leaves the other tests short.
 - That a plan is frugal, and a shortfall no larger than the search needs. The search isn't exhaustive, so it may use a little more product than the best plan would, or miss the way to an awkward fraction. It's compared with trying every choice, and with an analyst who shares no dilutions. Plans are also followed by an independent model, under generated limits.

@@ -82,6 +82,17 @@ fn account_id(user: SignedIn<Text>) -> Int {
   user.id.to_int() else panic("sign_in only gives out the ids of accounts")
 }
 
+// Work is recorded in the name of a token's account. A client records none.
+pub fn check_may_get_token(caller: Supervisor, id: Int, role: Role) {
+  if caller.staff.id != admin_id and id != caller.staff.id and role != :client {
+    fail error.forbidden()
+  }
+
+  if id == admin_id {
+    fail error.conflict("The admin only signs in with ADMIN_TOKEN.", code: "admin_account")
+  }
+}
+
 // ## Tables
 
 // JavaScript reads numbers of this many digits exactly.

@@ -1,4 +1,4 @@
-// Supervisors add accounts, and hand out their tokens.
+// Supervisors add accounts, and hand out clients' tokens. The admin hands out the staff's.
 import error
 import json { Json }
 import sql { Row }
@@ -40,6 +40,7 @@ fn add_account(supervisor: Supervisor, edit tx: Tx, new: NewAccount) -> Created<
 
 fn replace_token(supervisor: Supervisor, edit tx: Tx, id: Int) -> http.Response {
   account = find_account(edit tx, supervisor.staff, id)
+  access.check_may_get_token(supervisor, account.id, account.role)
   issue_token(edit tx, supervisor, account)
 }
 

@@ -243,5 +243,13 @@ pub Migrations is db.Schema {
       "request",
       "old.status = 'open' and new.sample_id = old.sample_id",
     ),
+    // So whoever is signed in as account 1 holds ADMIN_TOKEN.
+    db.step(
+      "end_admins_stored_token",
+      """
+        update account set token_hash = null where id = 1;
+        alter table account add constraint admin_has_no_token check (id <> 1 or token_hash is null)
+        """,
+    ),
   ]
 }
