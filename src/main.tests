@@ -212,6 +212,28 @@ test "a new ADMIN_TOKEN ends the last one" {
   })
 }
 
+test "an account needs a name" {
+  with_server(() => {
+    for name in ["   ", "\t"] {
+      refused = add_account(admin(), name, :analyst)
+      expect refused.status() == 400 and refused.text_at("field") == "name"
+    }
+
+    expect admin().get("/accounts").int_at("items.size") == 1
+    expect add_account(admin(), "QC 2", :analyst).status() == 201
+    expect add_account(admin(), "é".repeat(100), :analyst).status() == 201
+    expect add_account(admin(), "é".repeat(101), :analyst).status() == 400
+  })
+}
+
+test "one that already has a blank name is listed, signs in, and can be given a new token" {
+  with_upgraded_server(() => {
+    listed = with_token("analyst", "a-token-for-account-2").get("/accounts")
+    expect listed.json_at("items.1") == `{"id":2,"name":" ","role":"analyst"}`
+    expect with_new_token("analyst", admin(), 2).get("/samples").status() == 200
+  })
+}
+
 // ## Limits
 
 fn set_limits(by: TestClient, min_draw: Int, capacity: Int = 10_000, residue: Int = 50) -> Reply {
