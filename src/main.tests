@@ -853,6 +853,31 @@ test "the saved samples agree with the rules, and their requests with their plan
 
 // ## Every route
 
+test "no name, note or reason can be blank" {
+  with_sample(5_000, 1_000, (asha, _) => {
+    _ = add_test(asha, 100, "1")
+    sample = the_sample()
+    texts: List<(Text, Str, Str)> = [
+      ("/accounts", "name", `{"name":TEXT,"role":"client"}`),
+      ("/samples", "product", `{"product":TEXT,"client_id":3,"volume_ul":900,"reserve_ul":1}`),
+      ("{sample}/tests", "name", `{"name":TEXT,"volume_ul":10,"strength":"1"}`),
+      ("{sample}/spills", "note", `{"note":TEXT,"tube":1,"volume_ul":1}`),
+      ("{sample}/bottles", "note", `{"note":TEXT,"volume_ul":1}`),
+      ("{sample}/releases", "reason", `{"reason":TEXT,"volume_ul":1}`),
+      ("{sample}/tests/1/cancel", "reason", `{"reason":TEXT}`),
+    ]
+
+    for (path, field, body) in texts {
+      for blank in ["", " ", "\t", " \r\n ", "\u{a0}", "\u{3000}", "\u{200b}"] {
+        refused = admin().post(path, body.replace("TEXT", json.quote(blank)))
+        expect refused.status() == 400 and refused.text_at("field") == field
+      }
+
+      expect admin().post(path, body.replace("TEXT", `" x "`)).status() == 201
+    }
+  })
+}
+
 // A client with two samples, the first of which has something of every kind.
 fn set_up_client(name: Str) -> Customer {
   (client, analyst) = (add_person(name, :client), add_person("{name}'s analyst", :analyst).http)
