@@ -59,6 +59,8 @@ None.
   half a millisecond longer beside 5,000 of another's.
 - Adding a member of staff gives a supervisor no right to their token, not even the first.
 - A token that an earlier version handed out still works, unless it's for account 1.
+- No new name, product, note or reason may be blank. An account that already has a blank name is
+  still listed, and can still sign in.
 - Quotas for a sample: 500 portions and dilutions, 100 bottles, and 1,000 tests, of which 100 may be
   pending. A test, a reserve or a tube is at most a liter, and a bottle 1,000 liters.
 - Past the quota of bottles, one is still accepted if it has all that an open request asks for.

@@ -18,8 +18,9 @@ pub fn add_routes(edit router: http.Router<Text>) {
   router.change("POST /accounts/:id/token", replace_token, key: :ignored)
 }
 
-type Name = Text where 1 <= it.char_count() <= 100
+type Name = Text where not it.is_blank() and it.char_count() <= 100, "must have 1 to 100 characters"
 
+// An account from an earlier version may have a blank name.
 data Account is Json, Row { id: Int, name: Text, role: Role }
 
 fn list_accounts(staff: Staff, paging: owned.Wanted<100>) -> db.Page<Account> {
