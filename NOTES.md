@@ -1,7 +1,11 @@
 # Notes
 
 ## Open questions
-None.
+- **Is it still fine if a rare request is over by more than 5 µL?** It's taken to be, so no shortfall
+  has changed. Of some 51,000 short samples under the starting limits, 1% were over, and 7 by more
+  than 10 µL. The most was 22 µL, and 39 under other limits. For example, take a bottle of 718 µL, a
+  reserve of 500, 287 µL of 1/2 in stock, and tests of 1,100 µL at 1/10 and 100 µL at 1/4. The client
+  is asked for 241 µL, and 220 would do.
 
 ## Rules that must always hold
 1. Every microliter is accounted for: what was received, plus diluent, equals what remains, plus

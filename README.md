@@ -113,6 +113,7 @@ The database doesn't check a draw against the pipette, the residue or the reserv
 - That a new `ADMIN_TOKEN` ends the last one, and that an upgrade keeps every stored token but account 1's.
 - Callers who race or retry. A request is raced against a release, a cancel, a bottle, a spill, a new test and new limits, in several hundred task orders in all.
 - That a bottle is enough if it arrives partway through a plan, that no test waits which could be run on what the plan leaves, and that a cancel neither wastes the sample nor leaves the other tests short.
+- That a client is asked for hardly more than the plan needs, whether the bottle comes at once or after its steps. Of 2,000 fixed samples under the starting limits, and 2,000 under others, none is over by more than 8 µL, and they're over by 167 µL in all. That isn't a bound on every sample, and NOTES.md has one that's over by 21.
 - That a plan is frugal, and a shortfall no larger than the search needs. The search isn't exhaustive, so it may use a little more product than the best plan would, or miss the way to an awkward fraction. It's compared with trying every choice, and with an analyst who shares no dilutions. Plans are also followed by an independent model, under generated limits.
 
 At the quotas in NOTES.md, the slowest request that was tried on one sample took under two seconds. `PUT /limits` plans again for every open request, which took about a second for 5,000 small samples, and as long for each of the largest. With too many large ones open, some 30 of the very largest, it runs out of time and gets 503. Nothing changes then, in the limits or in the requests.

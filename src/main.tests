@@ -642,6 +642,20 @@ test "the bottle is enough, though the planned tests were run while it was on it
   })
 }
 
+test "a bottle of 260 uL is enough before or after the plan's steps, and 6 uL less isn't" {
+  with_sample(1_260, 1_000, (asha, _) => {
+    for (volume, strength) in [(50, "1"), (100, "1/10"), (50, "1/2")] {
+      _ = add_test(asha, volume, strength)
+    }
+
+    expect ask(admin()).int_at("volume_ul") == 260
+    (sent_ul, is_late) = (each(260, 254), each(false, true))
+    if is_late { follow_plan(asha) }
+    _ = receive(asha, sent_ul)
+    expect (asha.get("{the_sample()}/plan").int_at("shortfall_ul") == 0) == (sent_ul == 260)
+  })
+}
+
 test "a bottle that was asked for is accepted even past the quota, and no other is" {
   set_time_limit(5m)
   with_sample(1_200, 1_000, (asha, acme) => {

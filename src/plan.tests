@@ -473,6 +473,16 @@ test "such work doesn't keep a canceled test's share of a dilution either" {
   expect plan.planned() == [3, 4] and Course { steps: plan.steps }.cost(bench).0 == 15
 }
 
+fn random_limits(edit rng: random.Rng) -> measures.Limits {
+  (min_draw, residue) = (1 + rng.below(12), rng.below(12))
+  measures.Limits {
+    min_draw_ul: min_draw,
+    tube_capacity_ul: residue + 2 * min_draw + rng.below(400),
+    tube_residue_ul: residue,
+    bottle_residue_ul: rng.below(12),
+  }
+}
+
 fn random_event(edit rng: random.Rng, edit bench: Bench, edit under_way: List<Step>, stock: Term) {
   match rng.below(11) {
     0..=4 => {
@@ -497,14 +507,7 @@ test "whatever happens during the work, a shortfall means a test is left out, an
   seed: u32,
 ) {
   var rng = random.new(seed)
-  (min_draw, residue, stock) = (1 + rng.below(12), rng.below(12), [1, 1_009][rng.below(2)])
-  limits = measures.Limits {
-    min_draw_ul: min_draw,
-    tube_capacity_ul: residue + 2 * min_draw + rng.below(400),
-    tube_residue_ul: residue,
-    bottle_residue_ul: rng.below(12),
-  }
-
+  (limits, stock) = (random_limits(edit rng), [1, 1_009][rng.below(2)])
   var tubes: List<Tube> = [bottle(rng.below(400))]
   for _ in 0..rng.below(4) {
     tubes.push(tube(1 + rng.below(100), stock * (1 + rng.below(4))))
@@ -515,4 +518,64 @@ test "whatever happens during the work, a shortfall means a test is left out, an
     random_event(edit rng, edit bench, edit under_way, stock)
     _ = check_is_enough(bench, under_way, rng.below(2) * rng.below(30))
   }
+}
+
+// ## Padded requests
+// One search sizes the bottle, but the plan searches again on what the first leaves, and now and
+// then gets by with less. No margin is known to hold for every sample. So these samples are fixed,
+// and each margin is the smallest that they pass.
+
+// How much can be taken off the bottle before the plan falls short, at once or after its steps.
+fn padding_ul(bench: Bench) -> Int {
+  plan = for_bench(bench)
+  arrivals = [bench, done_with(bench, plan)]
+  var enough_ul = plan.shortfall_ul
+  while arrivals.all(then => gets_by_with(then, enough_ul - 1)) { enough_ul -= 1 }
+  plan.shortfall_ul - enough_ul
+}
+
+fn gets_by_with(bench: Bench, bottle_ul: Int) -> Bool {
+  with_bottle(bench, bottle_ul) is some(supplied) and for_bench(supplied).shortfall_ul == 0
+}
+
+// The total catches a little padding on many requests, which the margin would let through.
+fn check_padding(margin_ul: Int, total_ul: Int, sample: fn(edit random.Rng) -> Bench) {
+  var padded_ul = 0
+  for seed in 0..2_000 {
+    var rng = random.new(u32(seed))
+    over_ul = padding_ul(sample(edit rng))
+    padded_ul += over_ul
+    expect over_ul <= margin_ul and padded_ul <= total_ul
+  }
+}
+
+test "a client is asked for hardly more than the plan needs, at once or after its steps" {
+  set_time_limit(120s)
+  check_padding(margin_ul: 8, total_ul: 51, rng => scarce_bench(edit rng))
+}
+
+fn random_strength(edit rng: random.Rng) -> Strength {
+  part = 1 + rng.below(12)
+  Strength(part, part + rng.below([1, 20, 400][rng.below(3)]))
+}
+
+fn small_bench(edit rng: random.Rng) -> Bench {
+  var tubes: List<Tube> = [bottle(rng.below(400))], tests = List<Test>()
+  for _ in 0..rng.below(4) { tubes.push(tube(1 + rng.below(400), 1 + rng.below(12))) }
+  for _ in 0..=rng.below(6) {
+    tests.push(Test { volume_ul: 1 + rng.below(400), strength: random_strength(edit rng) })
+  }
+
+  Bench(random_limits(edit rng), rng.below(100), tubes, tests)
+}
+
+test "and under other limits too" {
+  set_time_limit(120s)
+  check_padding(margin_ul: 8, total_ul: 116, rng => small_bench(edit rng))
+}
+
+// One search makes the 1/10 from the 1/4. It's cheaper to give the 1/10 all of the stock.
+test "a rare sample with a dilution in stock is padded more than those usual ones" {
+  bench = usual_bench(500, [bottle(718), tube(287, 2)], [needs(1_100, 10), needs(100, 4)])
+  expect shortfall_ul(bench) <= 241 and padding_ul(bench) <= 21
 }
