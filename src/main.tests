@@ -175,6 +175,22 @@ test "when several ask for one account's token at once, just one works, and a ri
   })
 }
 
+// The renewal is signed in before the admin's call, and its body arrives afterwards.
+test "whoever has taken a token can't renew it once the admin has replaced it" {
+  with_server(() => {
+    tara = add_person("tara", :supervisor)
+    (renewal, replaced) = tasks.all(
+      () => tara.http.with_slow_body(1s).post("/accounts/{tara.id}/token", `{   }`),
+      () => {
+        wait(500ms)
+        with_new_token("tara", admin(), tara.id)
+      },
+    )
+
+    expect renewal.status() == 401 and replaced.get("/samples").status() == 200
+  })
+}
+
 // Under these migrations, the admin's account could be given a token, and a name could be blank.
 const early_migrations = 30
 
