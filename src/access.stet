@@ -7,6 +7,7 @@ import json { Json }
 import keys
 import sql { Row }
 import server/auth
+import server/db { Tx }
 import server/http { SignedIn }
 import server/row_ids
 import server/tables
@@ -21,39 +22,46 @@ pub type Role = client | analyst | supervisor
 pub Role is Json
 pub Role is Row
 
+// Who signed in, and with which stored token. The admin's isn't one.
+pub type Login { account_id: Int, token_hash: [u8; 32]? }
+
+fn Login.name(self) -> Text { "{@account_id}" }
+
 // An analyst or a supervisor.
 pub check Staff { pub readonly id: Int }
 
-pub Staff is verbs.Caller<Text> {
+pub Staff is verbs.Caller<Login> {
   checks = ["staff"]
   role = Int(Role.analyst)
 
-  fn admit(take by: SignedIn<Text>, _given: (), edit _tx: verbs.NoDatabase) -> Staff {
-    claim if succeeds { by.role >= Int(Role.analyst) and by.id.to_int() == result.id }
+  fn admit(take by: SignedIn<Login>, _given: (), edit _tx: verbs.NoDatabase) -> Staff {
+    claim if succeeds {
+      by.role >= Int(Role.analyst) and by.id.account_id == result.id
+    }
 
     check_role(by, :analyst)
-    Staff { id: account_id(by) }
+    Staff { id: by.id.account_id }
   }
 }
 
-pub check Supervisor { pub readonly staff: Staff }
+pub check Supervisor { pub readonly staff: Staff, token_hash: [u8; 32]? }
 
-pub Supervisor is verbs.Caller<Text> {
+pub Supervisor is verbs.Caller<Login> {
   checks = ["staff", "supervisor"]
   role = Int(Role.supervisor)
 
-  fn admit(take by: SignedIn<Text>, _given: (), edit _tx: verbs.NoDatabase) -> Supervisor {
+  fn admit(take by: SignedIn<Login>, _given: (), edit _tx: verbs.NoDatabase) -> Supervisor {
     claim if succeeds {
-      by.role >= Int(Role.supervisor) and by.id.to_int() == result.staff.id
+      by.role >= Int(Role.supervisor) and by.id.account_id == result.staff.id
     }
 
     check_role(by, :supervisor)
-    Supervisor { staff: Staff { id: account_id(by) } }
+    Supervisor { staff: Staff { id: by.id.account_id }, token_hash: by.id.token_hash }
   }
 }
 
 // The library has refused a lower role already, but a proof can't see that.
-fn check_role(user: SignedIn<Text>, least: Role) {
+fn check_role(user: SignedIn<Login>, least: Role) {
   if user.role < Int(least) { fail error.forbidden() }
 }
 
@@ -63,23 +71,30 @@ pub const admin_id = 1
 data TokenOwner is Row { id: Int, role: Role }
 
 // The admin's token is a setting. Every other is stored, as its hash.
-pub fn sign_in(request: http.SignInRequest, admin_token: keys.Key) -> auth.SignIn<Text> {
+pub fn sign_in(request: http.SignInRequest, admin_token: keys.Key) -> auth.SignIn<Login> {
   proof = auth.verify_key("ADMIN_TOKEN", request.bearer(), admin_token) catch e {
     return auth.key_unavailable(e)
   }
 
   if proof is not none {
-    return auth.by_proof_lookup(proof, _ => :found("{admin_id}", Int(Role.supervisor)))
+    admin = Login { account_id: admin_id, token_hash: none }
+    return auth.by_proof_lookup_with_id(proof, _ => :found(admin, Int(Role.supervisor)), Login.name)
   }
 
-  auth.by_hash(request.bearer(), hash => {
-    owner = Accounts.whole().find_by_token<TokenOwner>("token_hash", hash) else return :unknown
-    :found("{owner.id}", Int(owner.role))
-  })
+  auth.by_hash_with_id(request.bearer(), hash => find_login(hash), Login.name)
 }
 
-fn account_id(user: SignedIn<Text>) -> Int {
-  user.id.to_int() else panic("sign_in only gives out the ids of accounts")
+fn find_login(hash: [u8; 32]) -> auth.LookupResult<Login> {
+  owner = Accounts.whole().find_by_token<TokenOwner>("token_hash", hash) else return :unknown
+  :found(Login { account_id: owner.id, token_hash: hash }, Int(owner.role))
+}
+
+// A caller is signed in before their transaction begins, so their token may have ended since.
+pub fn check_still_signed_in(edit tx: Tx, caller: Supervisor) {
+  hash = caller.token_hash else return
+  if tx.one<Int>("select id from {Accounts.rows()} where token_hash = {hash}") is none {
+    fail error.new(401, "sign in to do this")
+  }
 }
 
 // Work is recorded in the name of a token's account. A client records none.
@@ -125,23 +140,23 @@ pub Samples is row_ids.Table {
 
 pub fn samples(_: Staff) -> sql.Writable<Samples, sql.Everyone> { Samples.rows() }
 
-pub spec fn may_see(user: SignedIn<Text>, client_id: Int) -> Bool {
-  user.role >= Int(Role.analyst) or user.id.to_int() == client_id
+pub spec fn may_see(user: SignedIn<Login>, client_id: Int) -> Bool {
+  user.role >= Int(Role.analyst) or user.id.account_id == client_id
 }
 
 // A proof can't see which rows a statement returns, so each is checked before it's shown.
-pub fn check_may_see(user: SignedIn<Text>, client_id: Int) {
+pub fn check_may_see(user: SignedIn<Login>, client_id: Int) {
   claim may_see(user, client_id)
 
-  if user.role < Int(Role.analyst) and client_id != account_id(user) {
+  if user.role < Int(Role.analyst) and client_id != user.id.account_id {
     panic("a client's query found another's row")
   }
 }
 
 // Staff see every sample, and a client only their own.
-pub fn visible_samples(user: SignedIn<Text>) -> sql.Rows<Samples> {
+pub fn visible_samples(user: SignedIn<Login>) -> sql.Rows<Samples> {
   all = Samples.rows().read_only()
-  if user.role >= Int(Role.analyst) { all } else { all.where("client_id = {account_id(user)}") }
+  if user.role >= Int(Role.analyst) { all } else { all.where("client_id = {user.id.account_id}") }
 }
 
 pub type Entries {}
@@ -184,7 +199,7 @@ pub fn requests(_: Staff) -> sql.Rows<Requests> { Requests.rows().read_only() }
 
 pub fn requests_to_save(_: Staff) -> sql.Writable<Requests, sql.Everyone> { Requests.rows() }
 
-pub fn visible_requests(user: SignedIn<Text>) -> sql.Rows<Listed> {
+pub fn visible_requests(user: SignedIn<Login>) -> sql.Rows<Listed> {
   """
     select request.*, sample.client_id
     from {Requests.rows().read_only()} join {visible_samples(user)} on sample.id = request.sample_id

@@ -10,7 +10,7 @@ import server/row
 import server/verbs { Verbs }
 import ./access { Role, Staff, Supervisor }
 
-pub fn add_routes(edit router: http.Router<Text>) {
+pub fn add_routes(edit router: http.Router<access.Login>) {
   router.read("GET /accounts", list_accounts)
   router.change("POST /accounts", add_account)
 

@@ -11,7 +11,7 @@ import ./access { Staff }
 import ./ledger { Kind }
 import ./steps { Draw }
 
-pub fn add_routes(edit router: http.Router<Text>) {
+pub fn add_routes(edit router: http.Router<access.Login>) {
   router.query("GET /samples/:id/entries", list_entries)
 }
 

@@ -7,7 +7,7 @@ import ./access { Staff, Supervisor }
 import ./measures { Limits }
 import ./requests
 
-pub fn add_routes(edit router: http.Router<Text>) {
+pub fn add_routes(edit router: http.Router<access.Login>) {
   router.query("GET /limits", current_limits)
   router.change("PUT /limits", set_limits)
 }

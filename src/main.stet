@@ -34,6 +34,11 @@ claim before accounts.issue_token(_, caller, account) inside db.change {
     }
 }
 
+// A token that has ended can't be used to get another, even by a request that was already open.
+claim before accounts.issue_token(_, caller, _) inside db.change {
+  last access.check_still_signed_in(_, checked) returned _ and identical(checked, caller)
+}
+
 claim never uses access.accounts_to_manage except [accounts.add_account, accounts.issue_token]
 
 // Each entry that's saved is a change that the rules allowed, to the sample as that same
@@ -67,7 +72,7 @@ claim never uses access.requests_to_save except [requests.add, requests.set_volu
 // Those rules count on transactions behaving as if they ran one at a time.
 claim never uses db.all_read_committed
 
-fn add_routes(edit router: http.Router<Text>) {
+fn add_routes(edit router: http.Router<access.Login>) {
   // Every caller has to be signed in, apart from the readiness check's.
   claim before http.Router.adds(_, route, _) {
     route.entry is :credential or route.text == "GET /healthz"

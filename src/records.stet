@@ -8,7 +8,7 @@ import ./ledger { Recorded }
 import ./measures { Volume }
 import ./steps { Draw, Step }
 
-pub fn add_routes(edit router: http.Router<Text>) {
+pub fn add_routes(edit router: http.Router<access.Login>) {
   router.change("POST /samples/:id/steps", record_step)
   router.change("POST /samples/:id/spills", record_spill)
   router.change("POST /samples/:id/bottles", receive_bottle)

@@ -12,7 +12,7 @@ import ./access { Requests, Staff, Supervisor }
 import ./ledger
 import ./plan
 
-pub fn add_routes(edit router: http.Router<Text>) {
+pub fn add_routes(edit router: http.Router<access.Login>) {
   router.read("GET /requests", list_requests)
   router.change("POST /samples/:id/requests", ask_client)
 }
@@ -34,7 +34,11 @@ data Filter is http.Query { status: Status? = none }
 // A request, and the client that it's for.
 pub data Listed is Row { request: Request, client_id: Int }
 
-fn list_requests(user: SignedIn<Text>, filter: Filter, paging: owned.Wanted<100>) -> Page<Request> {
+fn list_requests(
+  user: SignedIn<access.Login>,
+  filter: Filter,
+  paging: owned.Wanted<100>,
+) -> Page<Request> {
   claim if succeeds {
     last db.page<Listed, sql.Rows<Listed>>(_, _, _) returned page
       and result.items == page.items.map(listed => listed.request)

@@ -17,7 +17,7 @@ import ./measures { BenchVolume, Container, Volume }
 import ./plan { Plan }
 import ./strength { Strength }
 
-pub fn add_routes(edit router: http.Router<Text>) {
+pub fn add_routes(edit router: http.Router<access.Login>) {
   router.read("GET /samples", list_samples)
   router.change("POST /samples", register)
   router.query("GET /samples/:id", show_sample)
@@ -27,7 +27,7 @@ pub fn add_routes(edit router: http.Router<Text>) {
 
 data Sample is Json, Row { id: Id<Samples>, client_id: Int, product: Text, registered_at: Moment }
 
-fn list_samples(user: SignedIn<Text>, paging: owned.Wanted<100>) -> Page<Sample> {
+fn list_samples(user: SignedIn<access.Login>, paging: owned.Wanted<100>) -> Page<Sample> {
   claim if succeeds {
     every sample in result.items { access.may_see(user, sample.client_id) }
   }
