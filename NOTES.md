@@ -62,6 +62,8 @@
   that a client's id says how many accounts came before, or that their list of requests takes about
   half a millisecond longer beside 5,000 of another's.
 - Adding a member of staff gives a supervisor no right to their token, not even the first.
+- A request for a token gets 401 if the caller's own has ended while it was open. Any other request
+  that was already signed in may finish.
 - A token that an earlier version handed out still works, unless it's for account 1.
 - No new name, product, note or reason may be blank. An account that already has a blank name is
   still listed, and can still sign in.

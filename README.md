@@ -15,6 +15,8 @@ That serves http://127.0.0.1:8080 on a development database. In production, run 
 
 `ADMIN_TOKEN` is the only way to sign in as the admin, a supervisor who has account 1. Whoever holds it is trusted with every account, since they can get a token for any other. To end it, restart every copy of the server with a new one.
 
+Earlier versions let any supervisor get anyone's token. An upgrade ends only account 1's, so if another may be in the wrong hands, the admin should replace it.
+
     lab() { path=$1; shift; curl -s "127.0.0.1:8080$path" -H "Authorization: Bearer $ADMIN_TOKEN" "$@"; echo; }
     lab /accounts --json '{"name": "Acme Pharma", "role": "client"}'
     id=$(lab /samples --json '{"client_id": 2, "product": "Cough syrup", "volume_ul": 1500, "reserve_ul": 1000}' | sed 's/{"id":\([0-9]*\).*/\1/')
@@ -90,7 +92,7 @@ A proof covers the calls that return. It can't see what a SQL statement does, so
 - An entry is saved only for a change to the sample that its own transaction loaded. It states just the volumes that moved, the reserve that was released and the test that ended, and only a spill is too small to measure, or takes from a residue or the reserve that's left.
 - The plan that's shown is the planner's, for that sample and its work under way.
 - A request is opened or resized only to that sample's shortfall, the same figure that the planner gives, and is closed only when there's none. That each change brings it up to date is only tested.
-- Only the admin is given a token for another member of staff, and nobody is given one for account 1. Reading the account's role, saving the token to that account alone, and that the other calls are accepted are only tested.
+- Only the admin is given a token for another member of staff, and nobody is given one for account 1. The same transaction first checks that the caller's own token hasn't ended. That check's query, reading the account's role, saving the token to that account alone, and that the other calls are accepted are only tested.
 - Every route but `/healthz` needs a signed-in caller. Only an analyst or a supervisor passes as staff, and only a supervisor as one. A client's two lists read the database once each, and every other way to a table, apart from signing in, takes a member of staff. Finding who a token belongs to is only tested.
 
 **Checked on every call.** That these checks can't be skipped is proved, and one that fails ends the request with 500:

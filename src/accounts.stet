@@ -40,6 +40,7 @@ fn add_account(supervisor: Supervisor, edit tx: Tx, new: NewAccount) -> Created<
 }
 
 fn replace_token(supervisor: Supervisor, edit tx: Tx, id: Int) -> http.Response {
+  access.check_still_signed_in(edit tx, supervisor)
   account = find_account(edit tx, supervisor.staff, id)
   access.check_may_get_token(supervisor, account.id, account.role)
   issue_token(edit tx, supervisor, account)
