@@ -1,6 +1,9 @@
 # Notes
 
 ## Open questions
+- **Does a supervisor still hold a colleague's token from an earlier version?** Those go on working,
+  and the database doesn't say who asked for one. So rule 7 only covers such an account once the
+  admin has replaced its token.
 - **Is it still fine if a rare request is over by more than 5 µL?** It's taken to be, so no shortfall
   has changed. Of some 51,000 short samples under the starting limits, 1% were over, and 7 by more
   than 10 µL. The most was 22 µL, and 39 under other limits. For example, take a bottle of 718 µL, a
