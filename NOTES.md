@@ -1,29 +1,27 @@
 # Notes
 
 ## Open questions
-- **Does a supervisor still hold a colleague's token from an earlier version?** Those go on working,
-  and the database doesn't say who asked for one. So rule 7 only covers such an account once the
-  admin has replaced its token.
-- **Is it still fine if a rare request is over by more than 5 µL?** It's taken to be, so no shortfall
-  has changed. Of some 51,000 short samples under the starting limits, 1% were over, and 7 by more
-  than 10 µL. The most was 22 µL, and 39 under other limits. For example, take a bottle of 718 µL, a
-  reserve of 500, 287 µL of 1/2 in stock, and tests of 1,100 µL at 1/10 and 100 µL at 1/4. The client
-  is asked for 241 µL, and 220 would do.
+- **May a run be corrected to a test that was added after it?** It may. Adding a test isn't an entry,
+  and the database doesn't say when one was added, so a test exists at every place in the order.
 
 ## Rules that must always hold
 1. Every microliter is accounted for: what was received, plus diluent, equals what remains, plus
    what was spilled or used in tests. No tube holds less than nothing.
-2. A tube's strength is the exact fraction that its dilutions give, and a test only gets liquid of
-   exactly its strength, and at least its volume.
+2. A tube's strength is the exact fraction that its dilutions give, and a test is done only while a
+   run gave it exactly its strength, and at least its volume.
 3. A plan never draws or adds less than a pipette can measure, overfills a tube, or counts on the
    residue at the bottom of one.
-4. Nobody draws on the retest reserve until a supervisor releases it.
+4. Nobody draws on the retest reserve until a supervisor releases it. A void or a correction leaves
+   no more of it missing, unless it's of a bottle or a spill.
 5. A client is asked for more only while the plan falls short, and what's asked for is enough,
    even if the lab follows its plan meanwhile.
 6. A client sees only their own samples and requests, learns nothing of another's, and changes
    nothing.
 7. Nobody but the admin can come by a token that records work in another person's name.
 8. Changing `ADMIN_TOKEN` ends every earlier way to sign in as the admin.
+9. A sample is always just what its entries give, each with its latest figures.
+10. Nothing recorded is ever altered or lost. Every figure stays visible, with who entered it and
+    when.
 
 ## Other rules
 - The reserve is a volume of undiluted product, which is stated when the sample is registered.
@@ -32,7 +30,21 @@
 - A spill may take the reserve. The plan then falls short, even if no test is pending.
 - The plan's limits bind what analysts record. A draw that's too small to measure, or that reaches
   into the residue or the reserve, is refused. Only a spill is exempt.
-- Records are final, even mistyped ones.
+- A supervisor can void or correct an entry, however old, by adding one that names it. The latest
+  counts, at the old entry's place in the order, and a correction brings back a void entry.
+- A void or a correction can't itself be put right. Entry 1 can't be voided, nor a cancel corrected.
+- A correction has all the figures of its entry's kind, and no others. That's checked once the entry
+  is known to exist and to be correctable.
+- A correction that fills a tube is listed with `filled_ul`, and with no `new_tube`.
+- Nothing is renumbered. A void entry's tube isn't listed and can't be used, but counts toward the
+  quotas.
+- A run is spoiled while a draw lacks its test's strength, or they total less than its volume. It
+  counts as spilled and ends no test. Only a correction can spoil a run, and a void one isn't spoiled.
+- A corrected step has to fit today's pipette and tubes. No other entry is judged against the limits
+  again, and no residue is checked.
+- A void or a correction is refused if some entry would then overdraw a tube, use a tube or a test
+  that doesn't exist, pool different strengths into a tube, make too fine a strength, release more
+  than is left or end a test twice, or if over 100 tests would be pending.
 - A step may pool tubes, but only of one strength. All of a sample's bottles count as one product.
 - A pipette can be used repeatedly, so a draw has no upper limit. Diluent is unlimited.
 - A test that needs less than a pipette measures is given the smallest draw. All that's drawn for a
@@ -47,7 +59,8 @@
 - Once a step is recorded, the rest of the plan stands while it still works, unless another runs the
   same tests, is better, and needs no larger a bottle. So work that's under way keeps its place
   ahead of earlier tests.
-- A plan that leaves no test waiting stands in the same way when a test is canceled.
+- A plan that leaves no test waiting stands in the same way when a test is canceled, and after a void
+  or a correction if it leaves none waiting then.
 - A bottle or other work in between only changes the numbers of the plan's new tubes, and a dilution
   that no pending test needs any more is dropped.
 - A test that fits on what the planned ones leave is planned too.
@@ -59,7 +72,11 @@
   If they use the last of the 500 tubes, or stock that can't be made again, a waiting test becomes
   `beyond_limits`.
 - A sample has at most one open request. Its volume follows the shortfall, and it closes when there
-  is none: as fulfilled if a bottle did that, and otherwise as withdrawn. It never reopens.
+  is none: as fulfilled if a bottle did that, and otherwise as withdrawn, even if a bottle was
+  corrected. It never reopens.
+- A rare request may be over by a few dozen microliters. For example, take a bottle of 718 µL, a
+  reserve of 500, 287 µL of 1/2 in stock, and tests of 1,100 µL at 1/10 and 100 µL at 1/4. The client
+  is asked for 241 µL, and 220 would do.
 - A request is only listed for the client. No mail is sent.
 - Samples and requests have random ids, and accounts are numbered in order. It doesn't break rule 6
   that a client's id says how many accounts came before, or that their list of requests takes about
@@ -67,7 +84,8 @@
 - Adding a member of staff gives a supervisor no right to their token, not even the first.
 - A request for a token gets 401 if the caller's own has ended while it was open. Any other request
   that was already signed in may finish.
-- A token that an earlier version handed out still works, unless it's for account 1.
+- A token that an earlier version handed out still works, unless it's for account 1. So rule 7 only
+  covers such an account once the admin has replaced its token.
 - No new name, product, note or reason may be blank. An account that already has a blank name is
   still listed, and can still sign in.
 - Quotas for a sample: 500 portions and dilutions, 100 bottles, and 1,000 tests, of which 100 may be
