@@ -12,7 +12,17 @@ const max_tubes = 500
 
 pub type Level = Int where 0 <= it <= max_volume
 
-pub data Tube is Row { container: Container, strength: Strength, volume_ul: Level }
+pub data Tube is Row {
+  container: Container,
+  strength: Strength,
+  volume_ul: Level,
+  // It was never filled, and only keeps its number and its place in a quota.
+  is_void: Bool = false,
+} where not is_void or volume_ul == 0
+
+pub fn void_tube(container: Container) -> Tube {
+  Tube { container, strength: neat, volume_ul: 0, is_void: true }
+}
 
 pub type TestStatus = pending | done | canceled
 pub TestStatus is Json
@@ -290,7 +300,7 @@ pub fn Bench.spill(edit self, tube: Int, volume_ul: Volume) {
 }
 
 fn position_of(tube: Int, tubes: [Tube]) -> Size {
-  if not (1 <= tube <= tubes.size) {
+  if not (1 <= tube <= tubes.size) or tubes[tube - 1].is_void {
     fail error.conflict("This sample has no tube {tube}.", code: "no_such_tube")
   }
 

@@ -114,3 +114,11 @@ test "a sample with its full quota of tubes can still be tested" {
   expect bench.refusal(portion(1, 10)) == "too_many_tubes"
     and bench.refusal(run(1, [(1, 100)])) == ""
 }
+
+test "a void tube can't be taken from, but keeps its number and counts toward the quota" {
+  var bench = usual_bench(0, [bottle(5_000), void_tube(:tube)])
+  expect bench.refusal(portion(2, 10)) == "no_such_tube"
+  expect bench.spill(2, 1) fails error.Error { code: "no_such_tube", .. }
+  bench.perform(portion(1, 100))
+  expect bench.tubes[2] == tube(100, 1) and bench.room_for_tubes() == max_tubes - 2
+}

@@ -31,7 +31,7 @@ pub fn load(edit tx: Tx, staff: Staff, sample_id: Int) -> Bench {
     from {access.samples(staff)} where id = {sample_id}
     """))
   tubes = tx.all<Tube>("""
-    select container, strength, (filled_ul - (
+    select container, strength, false as is_void, (filled_ul - (
       select coalesce(sum(draw.volume_ul), 0) from {access.draws(staff)}
       where draw.sample_id = tube.sample_id and draw.tube = tube.number
     ))::bigint as volume_ul

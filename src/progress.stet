@@ -38,6 +38,7 @@ fn made_so_far(planned: [Step], bench: Bench) -> Map<Int, Int> {
 
   (first_new, _) = to_make.first() else return numbers
   for tube in first_new..=bench.tubes.size {
+    if bench.tubes[tube - 1].is_void { continue }
     at = to_make.find_where(((_, strength)) => strength == bench.tubes[tube - 1].strength)
       else continue
     numbers[to_make.remove(at).0] = tube

@@ -53,3 +53,11 @@ test "what's left of a plan works, in any order and whatever is done in between"
     expect left.size == count and bench.is_covered_by(left, bench.pending_tests())
   }
 }
+
+test "a dilution that turns out to be void is still to do, in the next tube" {
+  tests: List<bench.Test> = [fixtures.needs(100, 10)]
+  planned = plan.for_bench(usual_bench(500, [fixtures.bottle(5_000)], tests)).steps
+  voided = usual_bench(500, [fixtures.bottle(5_000), bench.void_tube(:tube)], tests)
+  expect remaining(planned, voided).map(step => fixtures.describe(step))
+    == ["15 of #1 + 135 -> #3 at 1/10", "100 of #3 -> test 1"]
+}

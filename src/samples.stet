@@ -102,14 +102,16 @@ fn show_sample(staff: Staff, edit tx: Tx, id: Int) -> SampleView {
     reserve_ul: bench.reserve_ul,
     reserve_missing_ul: bench.reserve_missing(),
     balance: history.balance(edit tx, staff, id),
-    tubes: List.filled_by(bench.tubes.size, at => TubeView {
-      tube: at + 1,
-      container: bench.tubes[at].container,
-      strength: bench.tubes[at].strength,
-      volume_ul: bench.tubes[at].volume_ul,
-      reserved_ul: held[at],
-      free_ul: free[at],
-    }),
+    tubes: List
+      .filled_by(bench.tubes.size, at => TubeView {
+        tube: at + 1,
+        container: bench.tubes[at].container,
+        strength: bench.tubes[at].strength,
+        volume_ul: bench.tubes[at].volume_ul,
+        reserved_ul: held[at],
+        free_ul: free[at],
+      })
+      .filter(shown => not bench.tubes[shown.tube - 1].is_void),
     tests: List.filled_by(tests.size, at => TestView {
       test: at + 1,
       name: tests[at].name,
