@@ -109,7 +109,7 @@ spec fn only_gives_what_is_free(
 }
 
 // The tube's volume times its strength equals `drawn_ul` times the source's strength.
-spec fn is_diluted_from(tube: Tube, source: Strength, drawn_ul: Int) -> Bool {
+pub spec fn is_diluted_from(tube: Tube, source: Strength, drawn_ul: Int) -> Bool {
   tube.volume_ul * tube.strength.numerator * source.denominator
     == drawn_ul * source.numerator * tube.strength.denominator
 }
