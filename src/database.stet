@@ -251,5 +251,117 @@ pub Migrations is db.Schema {
         alter table account add constraint admin_has_no_token check (id <> 1 or token_hash is null)
         """,
     ),
+    // A void or a correction `corrects` an entry. It `replaces` the last one that did so, or else
+    // that entry itself, so the figures that count are those of the entries that nothing replaces.
+    // A tube's row stays as it was recorded, and `revised_strength` has what corrections have made
+    // of it. An older build would count both the old draws and the new.
+    db.step(
+      "add_corrections",
+      """
+        alter table entry
+          add corrects bigint,
+          add replaces bigint,
+          add filled_ul bigint check (filled_ul > 0),
+          add foreign key (sample_id, corrects) references entry,
+          add foreign key (sample_id, replaces) references entry,
+          drop constraint entry_fits_its_kind,
+          add constraint entry_fits_its_kind check (
+            (kind = 'correction'
+              or (kind in ('bottle', 'portion', 'dilution', 'spill', 'run', 'cancel', 'release', 'void')
+                and (kind = 'dilution') = (diluent_ul is not null)
+                and (kind = 'release') = (released_ul is not null)
+                and (kind in ('run', 'cancel')) = (test is not null)
+                and filled_ul is null))
+            and (kind in ('void', 'correction')) = (corrects is not null)
+            and (corrects is null) = (replaces is null)
+            and (corrects is null or (note is not null and replaces < number)));
+        create unique index entry_is_replaced_once on entry (sample_id, replaces)
+          where replaces is not null;
+        create index entry_by_corrected on entry (sample_id, corrects, number)
+          where corrects is not null;
+        create index entry_by_test on entry (sample_id, test) where test is not null;
+        create table revised_strength (
+          sample_id bigint not null,
+          tube bigint not null,
+          entry bigint not null,
+          strength text not null,
+          primary key (sample_id, tube),
+          foreign key (sample_id, tube) references tube,
+          foreign key (sample_id, entry) references entry,
+          constraint revised_tube_has_a_strength check (case
+            when strength ~ '^[1-9][0-9]*/[1-9][0-9]*$' then
+              split_part(strength, '/', 1)::numeric < split_part(strength, '/', 2)::numeric
+              and gcd(split_part(strength, '/', 1)::numeric, split_part(strength, '/', 2)::numeric) = 1
+            else strength = '1' end))
+        """,
+    ).block_rollback(),
+    db_rules.on_insert(
+      "correction_is_by_a_supervisor",
+      "entry",
+      """
+        new.corrects is null
+        or exists (select 1 from account where account.id = new.recorded_by and role = 'supervisor')
+        """,
+    ),
+    db_rules.always(
+      "correction_fits_its_entry",
+      "entry",
+      """
+        entry.corrects is null or exists (select 1 from entry original
+          join entry replaced on replaced.sample_id = entry.sample_id and replaced.number = entry.replaces
+          where original.sample_id = entry.sample_id and original.number = entry.corrects
+            and coalesce(replaced.corrects, replaced.number) = original.number
+            and case when entry.kind = 'void' then original.number > 1 and replaced.kind <> 'void'
+              else original.kind <> 'cancel'
+                and (original.kind = 'dilution') = (entry.diluent_ul is not null)
+                and (original.kind = 'release') = (entry.released_ul is not null)
+                and (original.kind = 'run') = (entry.test is not null)
+                and (original.kind in ('bottle', 'portion', 'dilution')) = (entry.filled_ul is not null)
+                and (original.kind in ('portion', 'dilution', 'spill', 'run')) = exists (select 1 from draw
+                  where draw.sample_id = entry.sample_id and draw.entry = entry.number)
+            end)
+        """,
+    ),
+    db_rules.always(
+      "correction_got_what_was_drawn",
+      "entry",
+      """
+        entry.filled_ul is null or (entry.filled_ul - coalesce(entry.diluent_ul, 0) =
+          (select sum(volume_ul) from draw
+            where draw.sample_id = entry.sample_id and draw.entry = entry.number)) is not false
+        """,
+    ),
+    db_rules.always(
+      "correction_draws_on_earlier_tubes",
+      "entry",
+      """
+        entry.corrects is null or not exists (select 1 from draw
+          join tube on tube.sample_id = draw.sample_id and tube.number = draw.tube
+          where draw.sample_id = entry.sample_id and draw.entry = entry.number
+            and tube.entry >= entry.corrects)
+        """,
+    ),
+    db_rules.always(
+      "only_a_correction_revises_a_tube",
+      "revised_strength",
+      """
+        exists (select 1 from tube
+          join entry on entry.sample_id = revised_strength.sample_id and entry.number = revised_strength.entry
+          where tube.sample_id = revised_strength.sample_id and tube.number = revised_strength.tube
+            and tube.container = 'tube' and entry.kind = 'correction' and entry.number > tube.entry)
+        """,
+    ),
+    db_rules.always(
+      "entry_has_its_draws_and_tube_now",
+      "entry",
+      """
+        (kind = 'correction' or (kind in ('portion', 'dilution', 'spill', 'run')) = exists (select 1 from draw
+          where draw.sample_id = entry.sample_id and draw.entry = entry.number))
+        and (case when kind = 'bottle' then 'bottle' when kind in ('portion', 'dilution') then 'tube' end)
+          is not distinct from (select container from tube
+            where tube.sample_id = entry.sample_id and tube.entry = entry.number)
+        """,
+    ),
+    db_rules.drop("entry_has_its_draws_and_tube"),
   ]
 }

@@ -2,6 +2,7 @@
 import fake_net
 import sql
 import server/db { Db, Schema }
+import server/row
 import server/test_db
 
 with fake_net.Network = test_db.network(),
@@ -43,21 +44,36 @@ data Entry {
   released_ul: Int? = none,
   test: Int? = none,
   makes: (Text, Text, Int)? = none,  // A container, a strength and a volume.
+  corrects: Int? = none,
+  replaces: Int? = none,
+  filled_ul: Int? = none,
+  note: Text? = none,
+  revises: List<(Int, Text)> = [],  // Each is a tube and its new strength.
 }
 
 // Returns why the database refuses this as the next entry, or "" if it's saved.
 fn refusal(entry: Entry) -> Text {
   db.transaction(tx => {
+    number = 1 + row.required(tx.one<Int>("select count(*) from entry"))
     tx.execute("""
-      insert into entry (sample_id, number, kind, diluent_ul, released_ul, test, recorded_by)
-      values (1, 4, {entry.kind}, {entry.diluent_ul}, {entry.released_ul}, {entry.test}, {entry.by})
+      insert into entry (sample_id, number, kind, diluent_ul, released_ul, test, recorded_by,
+        corrects, replaces, filled_ul, note)
+      values (1, {number}, {entry.kind}, {entry.diluent_ul}, {entry.released_ul}, {entry.test},
+        {entry.by}, {entry.corrects}, {entry.replaces}, {entry.filled_ul}, {entry.note})
       """)
     if entry.makes is some((container, strength, volume_ul)) {
-      tx.execute("insert into tube values (1, 3, 4, {container}, {strength}, {volume_ul})")
+      tx.execute("""
+        insert into tube select 1, count(*) + 1, {number}, {container}, {strength}, {volume_ul} from tube
+        """)
     }
 
     for position, (tube, volume_ul) in entry.draws {
-      tx.execute("insert into draw values (1, 4, {position}, {tube}, {volume_ul})")
+      tx.execute("insert into draw values (1, {number}, {position}, {tube}, {volume_ul})")
+    }
+
+    for (tube, strength) in entry.revises {
+      tx.execute("delete from revised_strength where tube = {tube}")
+      tx.execute("insert into revised_strength values (1, {tube}, {number}, {strength})")
     }
   }) catch e {
     return "{e.detail()}"
@@ -73,8 +89,9 @@ fn refusal_of(statement: sql.Statement) -> Text {
 }
 
 // Each of the bad entries has to break this very rule, and then the good one has to be saved.
-fn check_rule(rule: Str, bad: [Entry], good: Entry) {
+fn check_rule(rule: Str, bad: [Entry], good: Entry, after: [Entry] = []) {
   with_rows(database => with db.Pool = db.new_pool(), Db = database {
+    for entry in after { expect refusal(entry) == "" }
     for entry in bad { expect refusal(entry).contains(rule) }
     expect refusal(good) == ""
   })
@@ -187,4 +204,110 @@ test "the admin's account never has a token" {
       .contains("admin_has_no_token")
     expect refusal_of("update account set token_hash = 'x' where id = 2") == ""
   })
+}
+
+// ## Voids and corrections
+
+fn void(number: Int) -> Entry {
+  Entry { kind: "void", by: 1, corrects: number, replaces: number, note: "Mistyped" }
+}
+
+fn correction(number: Int) -> Entry { Entry { ..void(number), kind: "correction" } }
+
+fn true_release(volume_ul: Int) -> Entry { Entry { ..correction(3), released_ul: volume_ul } }
+
+// Corrects tube 2, which stays a 1/10.
+fn true_tenth(drawn_ul: Int) -> Entry {
+  Entry {
+    ..correction(2),
+    draws: [(1, drawn_ul)],
+    diluent_ul: 9 * drawn_ul,
+    filled_ul: 10 * drawn_ul,
+  }
+}
+
+test "only a supervisor voids or corrects" {
+  bad = [Entry { ..void(3), by: 2 }, Entry { ..true_release(1), by: 2 }]
+  check_rule("correction_is_by_a_supervisor", bad, void(3))
+}
+
+test "a void has a reason and no figures, and no other kind of entry replaces one" {
+  bad = [
+    Entry { ..void(3), note: none },
+    Entry { ..void(3), released_ul: 1 },
+    Entry { ..void(2), filled_ul: 1 },
+    Entry { ..void(3), corrects: none, replaces: none },
+    Entry { ..void(3), replaces: none },
+    Entry { ..void(3), replaces: 4 },
+    Entry { ..true_release(1), kind: "release" },
+    Entry { ..release(1), replaces: 3 },
+  ]
+
+  check_rule("entry_fits_its_kind", bad, void(3))
+}
+
+test "a void takes no liquid, and a correction makes no tube" {
+  more = Entry { ..correction(1), filled_ul: 700 }
+  bad = [Entry { ..void(3), draws: [(1, 5)] }, Entry { ..more, makes: ("bottle", "1", 700) }]
+  check_rule("entry_has_its_draws_and_tube", bad, more)
+}
+
+test "a correction has the figures of its entry's kind" {
+  bad = [
+    correction(1),
+    Entry { ..true_tenth(40), draws: [] },
+    Entry { ..true_tenth(40), test: 1 },
+    Entry { ..true_tenth(40), released_ul: 1 },
+    Entry { ..correction(1), filled_ul: 700, diluent_ul: 1 },
+  ]
+
+  check_rule("correction_fits_its_entry", bad, true_tenth(40))
+}
+
+test "a void or a correction names an entry that can be put right, and replaces that one's figures" {
+  bad = [
+    correction(4),
+    void(1),
+    void(5),
+    Entry { ..void(3), replaces: 5 },
+    Entry { ..true_tenth(40), replaces: 4 },
+  ]
+
+  after = [Entry { kind: "cancel", by: 1, test: 1 }, void(3)]
+  check_rule("correction_fits_its_entry", bad, Entry { ..true_release(1), replaces: 5 }, after)
+}
+
+test "an entry never has two sets of figures that count" {
+  good = Entry { ..true_release(2), replaces: 4 }
+  check_rule("entry_is_replaced_once", [true_release(2)], good, after: [true_release(1)])
+}
+
+test "a corrected tube holds what was drawn for it, and its diluent" {
+  bad = [Entry { ..true_tenth(40), draws: [(1, 39)] }, Entry { ..true_tenth(40), draws: [(1, 41)] }]
+  check_rule("correction_got_what_was_drawn", bad, true_tenth(40))
+}
+
+test "a correction draws on no tube that was made later" {
+  after = [Entry { kind: "spill", draws: [(1, 5)] }, bottle()]
+  (bad, good) =
+    (Entry { ..correction(4), draws: [(3, 5)] }, Entry { ..correction(4), draws: [(2, 5)] })
+  check_rule("correction_draws_on_earlier_tubes", [bad], good, after)
+}
+
+test "only a correction revises a strength, and never a bottle's" {
+  bad = [
+    Entry { ..release(1), revises: [(2, "1/10")] },
+    Entry { ..true_tenth(40), revises: [(3, "1/2")] },
+  ]
+
+  good = Entry { ..true_tenth(40), revises: [(2, "1/10")] }
+  check_rule("only_a_correction_revises_a_tube", bad, good, after: [bottle()])
+}
+
+test "a revised strength is a fraction in lowest terms" {
+  bad = ["2/20", "1/1", "10/1", "0/10", "0.1", ""].map(text => {
+    Entry { ..true_tenth(40), revises: [(2, text)] }
+  })
+
+  check_rule("revised_tube_has_a_strength", bad, true_tenth(40))
 }

@@ -32,8 +32,9 @@ data Entry is Json, Row {
 fn list_entries(staff: Staff, edit tx: Tx, id: Int, paging: owned.Wanted<100>) -> Page<Entry> {
   _ = error.found(tx.one<Int>("select id from {access.samples(staff)} where id = {id}"))
   entries: sql.Rows<Entry> = """
-    select entry.number as entry, kind, diluent_ul, tube.number as new_tube, filled_ul, released_ul,
-      test, note, recorded_by, recorded_at,
+    select entry.number as entry, kind, diluent_ul, tube.number as new_tube,
+      coalesce(tube.filled_ul, entry.filled_ul) as filled_ul, released_ul, test, note,
+      recorded_by, recorded_at,
       (select coalesce(jsonb_agg(
           jsonb_build_object('tube', draw.tube, 'volume_ul', draw.volume_ul) order by position), '[]')
         from {access.draws(staff)}
