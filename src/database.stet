@@ -363,5 +363,112 @@ pub Migrations is db.Schema {
         """,
     ),
     db_rules.drop("entry_has_its_draws_and_tube"),
+    // The rules that follow go by each entry's latest figures. A void tube holds nothing.
+    db_rules.always(
+      "tube_is_not_overdrawn_now",
+      "tube",
+      """
+        coalesce((select coalesce(entry.filled_ul, 0) from entry
+            where entry.sample_id = tube.sample_id and entry.corrects = tube.entry
+            order by entry.number desc limit 1), tube.filled_ul)
+        >= (select coalesce(sum(volume_ul), 0) from draw
+          where draw.sample_id = tube.sample_id and draw.tube = tube.number
+            and not exists (select 1 from entry later
+              where later.sample_id = draw.sample_id and later.replaces = draw.entry))
+        """,
+    ),
+    db_rules.drop("tube_is_not_overdrawn"),
+    db_rules.always(
+      "reserve_covers_releases_now",
+      "sample",
+      """
+        reserve_ul >= (select coalesce(sum(entry.released_ul), 0) from entry
+          where entry.sample_id = sample.id and entry.released_ul is not null
+            and not exists (select 1 from entry later
+              where later.sample_id = entry.sample_id and later.replaces = entry.number))
+        """,
+    ),
+    db_rules.drop("reserve_covers_releases"),
+    // The first is for a tube whose own entry stands, and the second for one that's been corrected.
+    // As one rule they couldn't be tied by `=`, and each new tube would check its whole sample.
+    db_rules.always(
+      "tube_strength_is_exact_now",
+      "draw",
+      """
+        exists (select 1 from entry later where later.sample_id = draw.sample_id and later.replaces = draw.entry)
+        or not exists (select 1 from entry
+          join tube made on made.sample_id = entry.sample_id and made.entry = entry.number
+          join tube source on source.sample_id = draw.sample_id and source.number = draw.tube
+          left join revised_strength made_now on made_now.sample_id = made.sample_id and made_now.tube = made.number
+          left join revised_strength source_now on source_now.sample_id = draw.sample_id and source_now.tube = draw.tube
+          where entry.sample_id = draw.sample_id and entry.number = draw.entry
+            and (source.entry >= made.entry
+              or made.filled_ul
+                * split_part(coalesce(made_now.strength, made.strength), '/', 1)::numeric
+                * split_part(coalesce(source_now.strength, source.strength) || '/1', '/', 2)::numeric
+              <> (made.filled_ul - coalesce(entry.diluent_ul, 0))
+                * split_part(coalesce(source_now.strength, source.strength), '/', 1)::numeric
+                * split_part(coalesce(made_now.strength, made.strength) || '/1', '/', 2)::numeric))
+        """,
+    ),
+    db_rules.always(
+      "corrected_tube_strength_is_exact",
+      "draw",
+      """
+        exists (select 1 from entry later where later.sample_id = draw.sample_id and later.replaces = draw.entry)
+        or not exists (select 1 from entry
+          join tube made on made.sample_id = entry.sample_id and made.entry = entry.corrects
+          join tube source on source.sample_id = draw.sample_id and source.number = draw.tube
+          left join revised_strength made_now on made_now.sample_id = made.sample_id and made_now.tube = made.number
+          left join revised_strength source_now on source_now.sample_id = draw.sample_id and source_now.tube = draw.tube
+          where entry.sample_id = draw.sample_id and entry.number = draw.entry
+            and (source.entry >= made.entry
+              or entry.filled_ul
+                * split_part(coalesce(made_now.strength, made.strength), '/', 1)::numeric
+                * split_part(coalesce(source_now.strength, source.strength) || '/1', '/', 2)::numeric
+              <> (entry.filled_ul - coalesce(entry.diluent_ul, 0))
+                * split_part(coalesce(source_now.strength, source.strength), '/', 1)::numeric
+                * split_part(coalesce(made_now.strength, made.strength) || '/1', '/', 2)::numeric))
+        """,
+    ),
+    db_rules.drop("tube_strength_is_exact"),
+    // So only a later correction can spoil a run.
+    db_rules.always(
+      "run_gets_what_its_test_needs_at_first",
+      "entry",
+      """
+        entry.kind <> 'run' or exists (select 1 from test
+          where test.sample_id = entry.sample_id and test.number = entry.test
+            and test.volume_ul <= (select coalesce(sum(draw.volume_ul), 0) from draw
+              where draw.sample_id = entry.sample_id and draw.entry = entry.number)
+            and not exists (select 1 from draw
+              join tube on tube.sample_id = draw.sample_id and tube.number = draw.tube
+              left join revised_strength revised on revised.sample_id = draw.sample_id and revised.tube = draw.tube
+              where draw.sample_id = entry.sample_id and draw.entry = entry.number
+                and coalesce(revised.entry, 0) < entry.number
+                and coalesce(revised.strength, tube.strength) <> test.strength))
+        """,
+    ),
+    db_rules.drop("run_gets_what_its_test_needs"),
+    // A spoiled run ends no test.
+    db_rules.always(
+      "test_ends_once",
+      "test",
+      """
+        1 >= (select count(*) from entry where entry.sample_id = test.sample_id and entry.test = test.number)
+        or 1 >= (select count(*) from entry
+          where entry.sample_id = test.sample_id and entry.test = test.number
+            and not exists (select 1 from entry later
+              where later.sample_id = entry.sample_id and later.replaces = entry.number)
+            and (entry.kind = 'cancel' or (
+              select sum(draw.volume_ul) >= test.volume_ul
+                and bool_and(coalesce(revised.strength, tube.strength) = test.strength)
+              from draw
+              join tube on tube.sample_id = draw.sample_id and tube.number = draw.tube
+              left join revised_strength revised on revised.sample_id = draw.sample_id and revised.tube = draw.tube
+              where draw.sample_id = entry.sample_id and draw.entry = entry.number)))
+        """,
+    ),
+    db.step("let_a_test_be_run_again", "alter table entry drop constraint test_ends_once"),
   ]
 }

@@ -273,7 +273,7 @@ test "a void or a correction names an entry that can be put right, and replaces 
     Entry { ..true_tenth(40), replaces: 4 },
   ]
 
-  after = [Entry { kind: "cancel", by: 1, test: 1 }, void(3)]
+  after = [cancel(), void(3)]
   check_rule("correction_fits_its_entry", bad, Entry { ..true_release(1), replaces: 5 }, after)
 }
 
@@ -288,7 +288,7 @@ test "a corrected tube holds what was drawn for it, and its diluent" {
 }
 
 test "a correction draws on no tube that was made later" {
-  after = [Entry { kind: "spill", draws: [(1, 5)] }, bottle()]
+  after = [spill(1, 5), bottle()]
   (bad, good) =
     (Entry { ..correction(4), draws: [(3, 5)] }, Entry { ..correction(4), draws: [(2, 5)] })
   check_rule("correction_draws_on_earlier_tubes", [bad], good, after)
@@ -310,4 +310,102 @@ test "a revised strength is a fraction in lowest terms" {
   })
 
   check_rule("revised_tube_has_a_strength", bad, true_tenth(40))
+}
+
+fn spill(tube: Int, volume_ul: Int) -> Entry { Entry { kind: "spill", draws: [(tube, volume_ul)] } }
+
+test "a correction overdraws no tube" {
+  bad = [
+    void(2),
+    true_tenth(39),
+    Entry { ..correction(1), filled_ul: 49 },
+    Entry { ..correction(4), draws: [(2, 501)] },
+  ]
+
+  check_rule("tube_is_not_overdrawn", bad, true_tenth(40), after: [spill(2, 400)])
+}
+
+test "a tube can give just what its latest figures leave, and a void one nothing" {
+  after = [
+    spill(2, 400),
+    Entry { ..correction(4), draws: [(2, 4)] },
+    true_tenth(90),
+    Entry { ..true_tenth(60), replaces: 6 },
+    bottle(),
+    void(8),
+  ]
+
+  check_rule(
+    "tube_is_not_overdrawn",
+    [spill(2, 597), spill(1, 4_941), spill(3, 1)],
+    spill(2, 596),
+    after,
+  )
+}
+
+test "releases are added up by their latest figures" {
+  bad = [release(901), Entry { ..true_release(1_001), replaces: 4 }]
+  check_rule("reserve_covers_releases", bad, release(900), after: [true_release(100)])
+}
+
+// Corrects tube 2 to a 1/5.
+fn true_fifth(revises: List<(Int, Text)> = [(2, "1/5")]) -> Entry {
+  Entry { ..correction(2), draws: [(1, 100)], diluent_ul: 400, filled_ul: 500, revises }
+}
+
+test "a correction gives its tube, and each one made from that, its exact strength" {
+  bad = [
+    true_fifth([]),
+    true_fifth([(2, "1/5")]),
+    true_fifth([(2, "1/4"), (3, "1/12")]),
+    true_fifth([(2, "1/5"), (3, "1/16")]),
+  ]
+
+  good = true_fifth([(2, "1/5"), (3, "1/15")])
+  check_rule("tube_strength_is_exact", bad, good, after: [dilution("1/30")])
+}
+
+test "a new tube goes by its source's revised strength" {
+  check_rule("tube_strength_is_exact", [dilution("1/30")], dilution("1/15"), after: [true_fifth()])
+}
+
+test "a revised strength can't be changed or dropped by itself" {
+  with_rows(database => with db.Pool = db.new_pool(), Db = database {
+    expect refusal(true_fifth()) == ""
+    rule = "tube_strength_is_exact"
+    expect refusal_of("update revised_strength set strength = '1/10'").contains(rule)
+    expect refusal_of("delete from revised_strength").contains(rule)
+  })
+}
+
+test "a new run goes by its tubes' revised strengths" {
+  tenth = Entry {
+    kind: "dilution",
+    draws: [(1, 20)],
+    diluent_ul: 180,
+    makes: ("tube", "1/10", 200),
+  }
+
+  after = [true_fifth(), tenth]
+  check_rule("run_gets_what_its_test_needs", [run([(2, 100)])], run([(3, 100)]), after)
+}
+
+fn cancel() -> Entry { Entry { kind: "cancel", by: 1, test: 1 } }
+
+test "a test ends once" {
+  check_rule("test_ends_once", [run([(2, 100)]), cancel()], void(4), [
+    each(run([(2, 100)]), cancel()),
+  ])
+}
+
+test "a spoiled or void run leaves its test to be ended, and then can't be made good again" {
+  true_run = Entry { ..correction(4), test: 1, draws: [(2, 100)], replaces: 5 }
+  (spoiling, undoing) = each(
+    (true_fifth(), Entry { ..true_tenth(50), replaces: 5, revises: [(2, "1/10")] }),
+    (Entry { ..true_run, draws: [(2, 99)], replaces: 4 }, true_run),
+    (Entry { ..true_run, draws: [(2, 100), (1, 1)], replaces: 4 }, true_run),
+    (void(4), true_run),
+  )
+
+  check_rule("test_ends_once", [undoing], void(6), after: [run([(2, 100)]), spoiling, cancel()])
 }
