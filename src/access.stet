@@ -173,6 +173,17 @@ pub fn tubes(_: Staff) -> sql.Rows<Tubes> { Tubes.rows().read_only() }
 
 pub fn tubes_to_add(_: Staff) -> sql.Writable<Tubes, sql.Everyone> { Tubes.rows() }
 
+pub type RevisedStrengths {}
+RevisedStrengths is tables.Shared { name = "revised_strength" }
+
+pub fn revised_strengths(_: Staff) -> sql.Rows<RevisedStrengths> {
+  RevisedStrengths.rows().read_only()
+}
+
+pub fn strengths_to_revise(_: Supervisor) -> sql.Writable<RevisedStrengths, sql.Everyone> {
+  RevisedStrengths.rows()
+}
+
 pub type Draws {}
 Draws is tables.Shared { name = "draw" }
 

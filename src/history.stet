@@ -8,6 +8,7 @@ import server/owned
 import server/row
 import server/verbs { Verbs }
 import ./access { Staff }
+import ./latest
 import ./ledger { Kind }
 import ./steps { Draw }
 
@@ -24,6 +25,8 @@ data Entry is Json, Row {
   filled_ul: Int?,
   released_ul: Int?,
   test: Int?,
+  corrects: Int?,
+  corrected_by: Int?,
   note: Text?,
   recorded_by: Int,
   recorded_at: Moment,
@@ -34,7 +37,9 @@ fn list_entries(staff: Staff, edit tx: Tx, id: Int, paging: owned.Wanted<100>) -
   entries: sql.Rows<Entry> = """
     select entry.number as entry, kind, diluent_ul, tube.number as new_tube,
       coalesce(tube.filled_ul, entry.filled_ul) as filled_ul, released_ul, test, note,
-      recorded_by, recorded_at,
+      recorded_by, recorded_at, corrects,
+      (select max(later.number) from {access.entries(staff)} later
+        where later.sample_id = entry.sample_id and later.corrects = entry.number) as corrected_by,
       (select coalesce(jsonb_agg(
           jsonb_build_object('tube', draw.tube, 'volume_ul', draw.volume_ul) order by position), '[]')
         from {access.draws(staff)}
@@ -50,16 +55,16 @@ fn list_entries(staff: Staff, edit tx: Tx, id: Int, paging: owned.Wanted<100>) -
 pub data Balance is Json, Row { received_ul: Int, diluent_ul: Int, spilled_ul: Int, tested_ul: Int }
 
 pub fn balance(edit tx: Tx, staff: Staff, sample_id: Int) -> Balance {
+  entries = latest.entries(staff, sample_id)
   row.required(tx.one<Balance>("""
     select
-      (select coalesce(sum(filled_ul), 0) from {access.tubes(staff)}
-        where sample_id = {sample_id} and container = 'bottle')::bigint as received_ul,
-      (select coalesce(sum(diluent_ul), 0) from {access.entries(staff)}
-        where sample_id = {sample_id})::bigint as diluent_ul,
+      (select coalesce(sum(filled_ul), 0) from {latest.tubes(staff, sample_id)} tube
+        where container = 'bottle')::bigint as received_ul,
+      (select coalesce(sum(diluent_ul), 0) from {entries} entry)::bigint as diluent_ul,
       coalesce(sum(volume_ul) filter (where kind = 'spill'), 0)::bigint as spilled_ul,
       coalesce(sum(volume_ul) filter (where kind = 'run'), 0)::bigint as tested_ul
     from {access.draws(staff)}
-    join {access.entries(staff)} on entry.sample_id = draw.sample_id and entry.number = draw.entry
+    join {entries} entry on entry.source = draw.entry
     where draw.sample_id = {sample_id}
     """))
 }

@@ -8,6 +8,7 @@ import server/row
 import ./access { Staff, Supervisor }
 import ./bench { Bench, Level, Test, Tube, drawn, drawn_from, is_pending, residue_of, retestable }
 import ./lab
+import ./latest
 import ./measures { BenchVolume, Volume }
 import ./plan
 import ./requests
@@ -16,9 +17,9 @@ import ./strength { Strength }
 
 const max_bottles = 100
 const max_tests = 1_000
-const max_pending_tests = 100
+pub const max_pending_tests = 100
 
-pub type Kind = bottle | portion | dilution | spill | run | cancel | release
+pub type Kind = bottle | portion | dilution | spill | run | cancel | release | void | correction
 pub Kind is Json
 pub Kind is Row
 
@@ -26,17 +27,11 @@ pub Kind is Row
 pub fn load(edit tx: Tx, staff: Staff, sample_id: Int) -> Bench {
   reserve_ul = error.found(tx.one<Level>("""
     select (reserve_ul - (
-      select coalesce(sum(released_ul), 0) from {access.entries(staff)} where sample_id = sample.id
+      select coalesce(sum(released_ul), 0) from {latest.entries(staff, sample_id)} entry
     ))::bigint
     from {access.samples(staff)} where id = {sample_id}
     """))
-  tubes = tx.all<Tube>("""
-    select container, strength, false as is_void, (filled_ul - (
-      select coalesce(sum(draw.volume_ul), 0) from {access.draws(staff)}
-      where draw.sample_id = tube.sample_id and draw.tube = tube.number
-    ))::bigint as volume_ul
-    from {access.tubes(staff)} where sample_id = {sample_id} order by number
-    """)
+  tubes = tx.all<Tube>("select * from {latest.tubes(staff, sample_id)} tube order by number")
   tests = named_tests(edit tx, staff, sample_id).map(named => named.test)
   Bench(lab.current_limits(staff, edit tx), reserve_ul, tubes, tests)
 }
@@ -63,7 +58,7 @@ pub fn named_tests(edit tx: Tx, staff: Staff, sample_id: Int) -> List<NamedTest>
     select test.name, test.volume_ul, test.strength,
       case entry.kind when 'run' then 'done' when 'cancel' then 'canceled' else 'pending' end as status
     from {access.tests(staff)}
-    left join {access.entries(staff)} on entry.sample_id = test.sample_id and entry.test = test.number
+    left join {latest.entries(staff, sample_id)} entry on entry.test = test.number
     where test.sample_id = {sample_id} order by test.number
     """)
 }
@@ -181,6 +176,7 @@ pub data NewEntry {
   kind: Kind,
   draws: List<Draw> = [],
   diluent_ul: Int? = none,
+  filled_ul: Int? = none,  // For a correction. Another entry's is saved with its new tube.
   released_ul: Int? = none,
   test: Int? = none,
   note: Str? = none,
@@ -216,28 +212,9 @@ pub spec fn NewEntry.leads(self, before: Bench, after: Bench) -> Bool {
     }
 }
 
-data DrawRow is Row { sample_id: Int, entry: Int, position: Int, tube: Int, volume_ul: Int }
-
 // `after` is the sample with the entry applied.
 fn append(edit tx: Tx, staff: Staff, sample_id: Int, new: NewEntry, after: Bench) -> Recorded {
-  entries = access.entries_to_add(staff)
-  entry = 1 + row.required(
-    tx.one<Int>("select coalesce(max(number), 0) from {entries} where sample_id = {sample_id}")
-  )
-  tx.execute("""
-    insert into {entries}
-      (sample_id, number, kind, diluent_ul, released_ul, test, note, recorded_by)
-    values ({sample_id}, {entry}, {new.kind}, {new.diluent_ul}, {new.released_ul}, {new.test},
-      {new.note}, {staff.id})
-    """)
-  _ = tx.insert_all(
-    access.draws_to_add(staff),
-    List.filled_by(new.draws.size, position => {
-      Draw { tube, volume_ul } = new.draws[position]
-      DrawRow { sample_id, entry, position, tube, volume_ul }
-    }),
-  )
-
+  entry = insert(edit tx, staff, sample_id, new)
   var new_tube: Int? = none
   if new.kind is :bottle | :portion | :dilution {
     number = after.tubes.size
@@ -256,4 +233,37 @@ fn append(edit tx: Tx, staff: Staff, sample_id: Int, new: NewEntry, after: Bench
     if new.kind == :bottle { :fulfilled } else { :withdrawn },
   )
   Recorded { entry, new_tube }
+}
+
+data DrawRow is Row { sample_id: Int, entry: Int, position: Int, tube: Int, volume_ul: Int }
+
+// Saves an entry and its draws, and returns its number.
+pub fn insert(
+  edit tx: Tx,
+  staff: Staff,
+  sample_id: Int,
+  new: NewEntry,
+  corrects: Int? = none,
+  replaces: Int? = none,
+) -> Int {
+  entries = access.entries_to_add(staff)
+  entry = 1 + row.required(
+    tx.one<Int>("select coalesce(max(number), 0) from {entries} where sample_id = {sample_id}")
+  )
+  tx.execute("""
+    insert into {entries}
+      (sample_id, number, kind, diluent_ul, released_ul, test, note, recorded_by,
+      filled_ul, corrects, replaces)
+    values ({sample_id}, {entry}, {new.kind}, {new.diluent_ul}, {new.released_ul}, {new.test},
+      {new.note}, {staff.id}, {new.filled_ul}, {corrects}, {replaces})
+    """)
+  _ = tx.insert_all(
+    access.draws_to_add(staff),
+    List.filled_by(new.draws.size, position => {
+      Draw { tube, volume_ul } = new.draws[position]
+      DrawRow { sample_id, entry, position, tube, volume_ul }
+    }),
+  )
+
+  entry
 }

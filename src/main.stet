@@ -11,8 +11,10 @@ import server/db { Db, Tx }
 import server/http
 import ./access
 import ./accounts
+import ./corrections
 import ./database
 import ./lab
+import ./latest
 import ./ledger
 import ./samples
 import ./records
@@ -49,8 +51,25 @@ claim before ledger.append(_, _, sample_id, entry, after) inside db.change {
     and entry.leads(before, after)
 }
 
-claim never uses access.entries_to_add except [ledger.append]
-claim never uses access.draws_to_add except [ledger.append]
+// So is each void or correction, with the history that the same transaction read.
+claim before corrections.save(_, _, sample_id, target, entry, before, after) inside db.change {
+  last ledger.load(_, _, loaded_id) returned loaded
+    and last latest.history(_, _, read_id) returned recorded
+    and last corrections.judge(bench, entries, judged_target, judged_entry) returned allowed
+    and loaded_id == sample_id
+    and read_id == sample_id
+    and bench == loaded
+    and entries == recorded
+    and judged_target == target
+    and judged_entry == entry
+    and before == loaded
+    and after == allowed
+}
+
+claim never uses ledger.insert except [ledger.append, corrections.save]
+claim never uses access.strengths_to_revise except [corrections.save]
+claim never uses access.entries_to_add except [ledger.insert]
+claim never uses access.draws_to_add except [ledger.insert]
 claim never uses access.tubes_to_add except [ledger.append]
 claim never uses access.tests_to_add except [ledger.add_test]
 

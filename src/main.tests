@@ -745,6 +745,97 @@ test "a request that races with a release or new limits isn't left open" (
   })
 }
 
+// ## Voids and corrections
+
+fn void(entry: Int, by: TestClient = admin()) -> Reply {
+  by.post("{the_sample()}/entries/{entry}/void", `{"reason":"It never happened"}`)
+}
+
+// One part of the sample, as JSON.
+fn part_of_sample(path: Str) -> Text { admin().get(the_sample()).json_at(path) }
+
+fn tubes() -> List<Text> {
+  sample = admin().get(the_sample())
+  List.filled_by(sample.int_at("tubes.size"), at => {
+    (number, volume) = (sample.int_at("tubes.{at}.tube"), sample.int_at("tubes.{at}.volume_ul"))
+    "#{number}: {volume} at {sample.text_at("tubes.{at}.strength")}"
+  })
+}
+
+fn statuses() -> List<Text> {
+  sample = admin().get(the_sample())
+  List.filled_by(sample.int_at("tests.size"), at => sample.text_at("tests.{at}.status"))
+}
+
+// The entry as it's listed, apart from its time.
+fn entry_json(entry: Int) -> Text {
+  whole = admin().get("{the_sample()}/entries").json_at("items.{entry - 1}")
+  whole.cut_text(`,"recorded_at"`).0 + "}"
+}
+
+// Returns the entry that the refusal names.
+fn broken_at(reply: Reply) -> Int? {
+  expect reply.status() == 409 and reply.text_at("code") == "breaks_history"
+  reply.text_at("error").words().filter_map(word => word.to_int()).first()
+}
+
+test "a void entry's tube is gone, and nothing is renumbered" {
+  with_sample(3_000, 1_000, (asha, _) => {
+    for (tube, diluent) in [(1, 900), (1, 900), (2, 400)] { _ = dilute(asha, tube, 100, diluent) }
+    expect broken_at(void(2)) == 4
+    voided = void(3)
+    expect voided.status() == 201 and voided.body == `{"entry":5,"reopened_tests":[]}`
+    expect tubes() == ["#1: 2900 at 1", "#2: 900 at 1/10", "#4: 500 at 1/50"]
+    expect part_of_sample("balance")
+      == `{"received_ul":3000,"diluent_ul":1300,"spilled_ul":0,"tested_ul":0}`
+    expect entry_json(3)
+      == `{"entry":3,"kind":"dilution","draws":[{"tube":1,"volume_ul":100}],"diluent_ul":900,"new_tube":3,"filled_ul":1000,"corrected_by":5,"recorded_by":2}`
+    expect entry_json(5)
+      == `{"entry":5,"kind":"void","draws":[],"corrects":3,"note":"It never happened","recorded_by":1}`
+
+    expect void(3).text_at("code") == "not_correctable"
+    expect spill(asha, 3, 1).text_at("code") == "no_such_tube"
+    expect portion(asha, 1, 100).int_at("new_tube") == 5
+  })
+}
+
+test "a void run or cancel reopens its test, which can then be ended again" {
+  with_sample(3_000, 1_000, (asha, _) => {
+    _ = add_test(asha, 100, "1")
+    _ = if each(true, false) { run(asha, 1, 1, 100) } else { cancel(admin(), 1) }
+    expect void(2).json_at("reopened_tests") == "[1]"
+    expect volumes() == [3_000] and outlooks() == ["planned"]
+    follow_plan(asha)
+    expect statuses() == ["done"] and part_of_sample("balance.tested_ul") == "100"
+  })
+}
+
+test "a void bottle may take the reserve with it, and still counts toward the quota" {
+  set_time_limit(5m)
+  with_sample(700, 1_000, (asha, _) => {
+    for bottle in 2..=100 {
+      _ = receive(asha, if bottle == 2 { 700 } else { 1 })
+    }
+
+    expect void(2).status() == 201
+    expect part_of_sample("reserve_missing_ul") == "500"
+      and part_of_sample("balance.received_ul") == "798"
+    expect receive(asha, 700).text_at("code") == "too_many_bottles"
+  })
+}
+
+test "no test is reopened while 100 are pending" {
+  set_time_limit(5m)
+  with_sample(3_000, 1_000, (asha, _) => {
+    _ = add_test(asha, 10, "1")
+    _ = cancel(admin(), 1)
+    for _ in 0..100 { _ = add_test(asha, 10, "1") }
+    expect void(2).text_at("code") == "too_many_tests"
+    _ = cancel(admin(), 2)
+    expect void(2).body == `{"entry":4,"reopened_tests":[1]}`
+  })
+}
+
 // ## Saving and loading
 // A Bench that stays in memory is the model, since its rules are proved and the SQL isn't. There
 // are two samples, so that a statement which mixes them up shows.
@@ -934,6 +1025,7 @@ fn set_up_client(name: Str) -> Customer {
     refused: [
       (analyst, "POST /accounts/*"),
       (analyst, "PUT /limits"),
+      (analyst, "POST /samples/:id/entries/*"),
       (analyst, "POST /samples/:id/releases /samples/:id/requests /samples/:id/tests/:test/cancel"),
     ],
   }

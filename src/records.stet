@@ -4,6 +4,7 @@ import server/db { Tx }
 import server/http { Created }
 import server/verbs { Verbs }
 import ./access { Staff, Supervisor }
+import ./corrections { Corrected }
 import ./ledger { Recorded }
 import ./measures { Volume }
 import ./steps { Draw, Step }
@@ -14,6 +15,7 @@ pub fn add_routes(edit router: http.Router<access.Login>) {
   router.change("POST /samples/:id/bottles", receive_bottle)
   router.change("POST /samples/:id/releases", release_reserve)
   router.change("POST /samples/:id/tests/:test/cancel", cancel_test)
+  router.change("POST /samples/:id/entries/:entry/void", void_entry)
 }
 
 type Note = Text
@@ -47,14 +49,24 @@ fn release_reserve(
   Created(ledger.release(edit tx, supervisor, id, release.volume_ul, release.reason))
 }
 
-data Cancellation is Json { reason: Note }
+data Reason is Json { reason: Note }
 
 fn cancel_test(
   supervisor: Supervisor,
   edit tx: Tx,
   id: Int,
   test: Int,
-  why: Cancellation,
+  why: Reason,
 ) -> Created<Recorded> {
   Created(ledger.cancel(edit tx, supervisor, id, test, why.reason))
+}
+
+fn void_entry(
+  supervisor: Supervisor,
+  edit tx: Tx,
+  id: Int,
+  entry: Int,
+  why: Reason,
+) -> Created<Corrected> {
+  Created(corrections.void(edit tx, supervisor, id, entry, why.reason))
 }

@@ -1,0 +1,166 @@
+// Puts a mistyped entry right, by adding another. The sample is first worked out again with the
+// true figures in the old entry's place, and nothing is saved unless the rules allow the outcome.
+import error
+import json { Json }
+import sql { Row }
+import server/db { Tx }
+import ./access { Staff, Supervisor }
+import ./bench { Bench, is_pending, is_rising, retestable }
+import ./latest { History }
+import ./ledger { Kind, NewEntry, max_pending_tests }
+import ./replay { Broken }
+import ./requests
+
+pub data Corrected is Json { entry: Int, reopened_tests: List<Int> }
+
+pub fn void(
+  edit tx: Tx,
+  supervisor: Supervisor,
+  sample_id: Int,
+  entry: Int,
+  reason: Str,
+) -> Corrected {
+  target = find_target(edit tx, supervisor.staff, sample_id, entry)
+  if entry == 1 or target.is_void {
+    fail error.conflict("Entry {entry} can't be voided.", code: "not_correctable")
+  }
+
+  put_right(edit tx, supervisor, sample_id, target, NewEntry { kind: :void, note: reason })
+}
+
+// The entry to put right. `source` is the one that has its figures until now.
+pub data Target is Row { number: Int, kind: Kind, source: Int, is_void: Bool }
+
+// Fails with 404 if there's no such sample.
+fn find_target(edit tx: Tx, staff: Staff, sample_id: Int, entry: Int) -> Target {
+  _ = error.found(tx.one<Int>("select id from {access.samples(staff)} where id = {sample_id}"))
+  _ = tx.one<Int>(
+    "select number from {access.entries(staff)} where sample_id = {sample_id} and number = {entry}"
+  ) else fail error.conflict("This sample has no entry {entry}.", code: "no_such_entry")
+  tx.one<Target>("""
+    select number, kind, source, is_void from {latest.entries(staff, sample_id)} entry where number = {entry}
+    """)
+    else fail error.conflict(
+      "Entry {entry} is itself a void or a correction.",
+      code: "not_correctable",
+    )
+}
+
+fn put_right(
+  edit tx: Tx,
+  supervisor: Supervisor,
+  sample_id: Int,
+  target: Target,
+  new: NewEntry,
+) -> Corrected {
+  staff = supervisor.staff
+  before = ledger.load(edit tx, staff, sample_id)
+  after = judge(before, latest.history(edit tx, staff, sample_id), target, new)
+  entry = save(edit tx, supervisor, sample_id, target, new, before, after)
+
+  // Every other route adds the sample up in SQL, which no proof can see.
+  if ledger.load(edit tx, staff, sample_id) != after {
+    panic("the saved sample isn't what its entries give")
+  }
+
+  requests.review(edit tx, staff, sample_id)
+  Corrected { entry, reopened_tests: reopened(before, after) }
+}
+
+// Returns the sample as it is once `new` has put the target right, or fails if that's refused.
+fn judge(before: Bench, history: History, target: Target, new: NewEntry) -> Bench {
+  claim if succeeds {
+    last replay.work_out(reserve_ul, tests, entries) returned books
+      and reserve_ul == history.reserve_ul
+      and tests == before.tests
+      and entries.size == history.entries.size
+      and every at in 0..entries.size {
+        entries[at].event
+          == if history.entries[at].number == target.number {
+            latest.event_of(target.kind, new)
+          } else {
+            history.entries[at].event
+          }
+      }
+      and result.reserve_ul == books.reserve_ul
+      and result.tubes == books.tubes
+      and result.tests == books.tests
+  }
+
+  // Only a bottle or a spill can leave a retest with less than it's owed, or with less still.
+  claim if succeeds and target.kind is not :bottle | :spill {
+    result.reserve_ul - retestable(result.tubes, before.limits)
+      <= max(before.reserve_ul - retestable(before.tubes, before.limits), 0)
+  }
+
+  claim if succeeds { result.pending_tests().size <= 100 }
+
+  event = latest.event_of(target.kind, new)
+  true_entries = history.entries.map(entry => {
+    if entry.number == target.number { replay.Entry { number: entry.number, event } } else { entry }
+  })
+
+  true_books = replay.work_out(history.reserve_ul, before.tests, true_entries) catch broken {
+    fail error.conflict(explain(broken), code: "breaks_history")
+  }
+
+  after = Bench(before.limits, true_books.reserve_ul, true_books.tubes, true_books.tests)
+  if target.kind is not :bottle | :spill and after.reserve_missing() > before.reserve_missing() {
+    fail error.conflict("More of the retest reserve would be missing.", code: "reserved")
+  }
+
+  if after.pending_tests().size > max_pending_tests {
+    fail error.conflict("Over {max_pending_tests} tests would be pending.", code: "too_many_tests")
+  }
+
+  after
+}
+
+fn explain(broken: Broken) -> error.Sentence {
+  entry = broken.entry
+  match broken.fault {
+    :overdrawn => "Then entry {entry} would overdraw a tube."
+    :no_such_tube => "Then entry {entry} would use a tube that doesn't exist."
+    :no_such_test => "Then entry {entry} would use a test that doesn't exist."
+    :mixed_strengths => "Then entry {entry} would pool different strengths."
+    :too_fine => "Then entry {entry} would make a strength that's too fine to keep."
+    :over_reserve => "Then entry {entry} would release more than is left of the reserve."
+    :ended_twice => "Then entry {entry} would end a test that has already ended."
+  }
+}
+
+fn reopened(before: Bench, after: Bench) -> List<Int> {
+  claim is_rising(result) and every test: Int {
+    result.has(test) == (is_pending(test, after.tests) and not is_pending(test, before.tests))
+  }
+
+  were_pending = before.pending_tests()
+  after.pending_tests().filter(test => not were_pending.has(test))
+}
+
+// Returns the new entry's number.
+fn save(
+  edit tx: Tx,
+  supervisor: Supervisor,
+  sample_id: Int,
+  target: Target,
+  new: NewEntry,
+  before: Bench,
+  after: Bench,
+) -> Int {
+  entry = ledger.insert(edit tx, supervisor.staff, sample_id, new, target.number, target.source)
+  for at, tube in after.tubes {
+    was = before.tubes[at]
+    if tube.container == :tube
+        and not tube.is_void
+        and (was.is_void or was.strength != tube.strength) {
+      tx.execute("""
+        insert into {access.strengths_to_revise(supervisor)} (sample_id, tube, entry, strength)
+        values ({sample_id}, {at + 1}, {entry}, {tube.strength})
+        on conflict (sample_id, tube) do update set entry = excluded.entry, strength = excluded.strength
+        """)
+    }
+  }
+
+  entry
+}
