@@ -440,6 +440,19 @@ pub fn Bench.perform(edit self, step: Step) {
   @tubes = tubes
 }
 
+// For a step that has already been done, so it's only held to the pipette and the size of a tube.
+pub fn check_fits(step: Step, limits: Limits) {
+  claim succeeds
+    == (is_measurable(step, limits)
+      and (step is :run(_) or drawn(step.draws()) + step.diluent_ul() <= limits.tube_capacity_ul))
+
+  for draw in step.draws() { check_measurable(draw.volume_ul, limits) }
+  if step is :dilution(dilution) { check_measurable(dilution.diluent_ul, limits) }
+  if step is not :run(_) {
+    _ = fitting_a_tube(step.draws().sum(draw => Int(draw.volume_ul)) + step.diluent_ul(), limits)
+  }
+}
+
 // Whether the rules allow each of the steps in turn, and those run each of these tests.
 pub fn Bench.is_covered_by(self, steps: [Step], tests: [Int]) -> Bool {
   claim result == (@after(steps) is not none and every test in tests { runs(steps, test) })

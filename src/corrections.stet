@@ -5,11 +5,13 @@ import json { Json }
 import sql { Row }
 import server/db { Tx }
 import ./access { Staff, Supervisor }
-import ./bench { Bench, is_pending, is_rising, retestable }
+import ./bench { Bench, check_fits, drawn, is_measurable, is_pending, is_rising, retestable }
 import ./latest { History }
 import ./ledger { Kind, NewEntry, max_pending_tests }
+import ./measures { Volume }
 import ./replay { Broken }
 import ./requests
+import ./steps { Draw, Draws }
 
 pub data Corrected is Json { entry: Int, reopened_tests: List<Int> }
 
@@ -26,6 +28,66 @@ pub fn void(
   }
 
   put_right(edit tx, supervisor, sample_id, target, NewEntry { kind: :void, note: reason })
+}
+
+pub fn correct(
+  edit tx: Tx,
+  supervisor: Supervisor,
+  sample_id: Int,
+  entry: Int,
+  figures: Figures,
+  reason: Str,
+) -> Corrected {
+  target = find_target(edit tx, supervisor.staff, sample_id, entry)
+  put_right(edit tx, supervisor, sample_id, target, correction_of(target.kind, figures, reason))
+}
+
+// What really happened. Which of these it takes depends on the entry's kind.
+pub data Figures is Json {
+  volume_ul: Volume? = none,
+  tube: Int? = none,
+  draws: Draws? = none,
+  diluent_ul: Volume? = none,
+  test: Int? = none,
+}
+
+fn correction_of(kind: Kind, figures: Figures, reason: Str) -> NewEntry {
+  var unused = copy figures, new = NewEntry { kind: :correction, note: reason }
+  match kind {
+    :bottle => new.filled_ul = needed("volume_ul", edit unused.volume_ul)
+    :release => new.released_ul = needed("volume_ul", edit unused.volume_ul)
+    :spill => new.draws = [
+      Draw {
+        tube: needed("tube", edit unused.tube),
+        volume_ul: needed("volume_ul", edit unused.volume_ul),
+      },
+    ]
+    :portion | :dilution => {
+      new.draws = needed("draws", edit unused.draws)
+      if kind == :dilution {
+        new.diluent_ul = needed("diluent_ul", edit unused.diluent_ul)
+      }
+
+      new.filled_ul = new.draws.sum(draw => Int(draw.volume_ul)) + (new.diluent_ul else 0)
+    }
+    :run => {
+      new.draws = needed("draws", edit unused.draws)
+      new.test = needed("test", edit unused.test)
+    }
+    :cancel | :void | :correction =>
+      fail error.conflict("A {kind} has no figures to correct.", code: "not_correctable")
+  }
+
+  if unused != (Figures {}) {
+    fail error.bad_request("A {kind} doesn't have all of those figures.")
+  }
+
+  new
+}
+
+// Takes the figure out, or fails with 400 if it wasn't given.
+fn needed<T>(field: Str, edit figure: T?) -> T {
+  error.check_field(field, figure.take(), "is needed for this kind of entry")
 }
 
 // The entry to put right. `source` is the one that has its figures until now.
@@ -87,6 +149,12 @@ fn judge(before: Bench, history: History, target: Target, new: NewEntry) -> Benc
       and result.tests == books.tests
   }
 
+  claim if succeeds and latest.event_of(target.kind, new) is :step(step) {
+    is_measurable(step, before.limits)
+      and (step is :run(_)
+        or drawn(step.draws()) + step.diluent_ul() <= before.limits.tube_capacity_ul)
+  }
+
   // Only a bottle or a spill can leave a retest with less than it's owed, or with less still.
   claim if succeeds and target.kind is not :bottle | :spill {
     result.reserve_ul - retestable(result.tubes, before.limits)
@@ -96,6 +164,8 @@ fn judge(before: Bench, history: History, target: Target, new: NewEntry) -> Benc
   claim if succeeds { result.pending_tests().size <= 100 }
 
   event = latest.event_of(target.kind, new)
+  if event is :step(step) { check_fits(step, before.limits) }
+
   true_entries = history.entries.map(entry => {
     if entry.number == target.number { replay.Entry { number: entry.number, event } } else { entry }
   })

@@ -25,6 +25,7 @@ data Entry is Json, Row {
   filled_ul: Int?,
   released_ul: Int?,
   test: Int?,
+  spoiled: Bool?,  // It's left out unless it's true.
   corrects: Int?,
   corrected_by: Int?,
   note: Text?,
@@ -40,6 +41,9 @@ fn list_entries(staff: Staff, edit tx: Tx, id: Int, paging: owned.Wanted<100>) -
       recorded_by, recorded_at, corrects,
       (select max(later.number) from {access.entries(staff)} later
         where later.sample_id = entry.sample_id and later.corrects = entry.number) as corrected_by,
+      case when entry.number in (
+        select run.number from {latest.entries(staff, id)} run where run.test is not null and run.is_spoiled
+      ) then true end as spoiled,
       (select coalesce(jsonb_agg(
           jsonb_build_object('tube', draw.tube, 'volume_ul', draw.volume_ul) order by position), '[]')
         from {access.draws(staff)}
@@ -61,10 +65,14 @@ pub fn balance(edit tx: Tx, staff: Staff, sample_id: Int) -> Balance {
       (select coalesce(sum(filled_ul), 0) from {latest.tubes(staff, sample_id)} tube
         where container = 'bottle')::bigint as received_ul,
       (select coalesce(sum(diluent_ul), 0) from {entries} entry)::bigint as diluent_ul,
-      coalesce(sum(volume_ul) filter (where kind = 'spill'), 0)::bigint as spilled_ul,
-      coalesce(sum(volume_ul) filter (where kind = 'run'), 0)::bigint as tested_ul
-    from {access.draws(staff)}
-    join {entries} entry on entry.source = draw.entry
-    where draw.sample_id = {sample_id}
+      coalesce(sum(volume_ul) filter (where kind = 'spill' or is_spoiled), 0)::bigint as spilled_ul,
+      coalesce(sum(volume_ul) filter (where kind = 'run' and not is_spoiled), 0)::bigint as tested_ul
+    from (
+      select entry.kind, entry.is_spoiled, (
+        select sum(draw.volume_ul) from {access.draws(staff)}
+        where draw.sample_id = {sample_id} and draw.entry = entry.source
+      ) as volume_ul
+      from {entries} entry
+    ) drawn
     """))
 }

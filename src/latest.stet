@@ -15,12 +15,14 @@ pub data EntryRow is Row {
   kind: Kind,
   source: Int,  // The entry that has its figures: its last void or correction, or else itself.
   is_void: Bool,
+  is_spoiled: Bool,
   diluent_ul: Int?,
   released_ul: Int?,
   test: Int?,
 }
 
-// One for each entry that isn't itself a void or a correction.
+// One for each entry that isn't itself a void or a correction. A run was right when it was
+// recorded, so its draws are only looked at if it has been corrected, or some strength has changed.
 pub fn entries(staff: Staff, sample_id: Int) -> sql.Rows<EntryRow> {
   """
     select coalesce(entry.corrects, entry.number) as number,
@@ -29,6 +31,17 @@ pub fn entries(staff: Staff, sample_id: Int) -> sql.Rows<EntryRow> {
         where original.sample_id = entry.sample_id and original.number = entry.corrects
       ) end as kind,
       entry.number as source, entry.kind = 'void' as is_void,
+      case when entry.kind = 'correction' or (entry.kind = 'run' and exists (
+        select 1 from {access.revised_strengths(staff)} revised where revised.sample_id = {sample_id}
+      )) then exists (
+        select 1 from {access.tests(staff)}
+        where test.sample_id = entry.sample_id and test.number = entry.test and (
+          select sum(draw.volume_ul) < test.volume_ul or bool_or(test.strength <> (
+            select tube.strength from {tubes(staff, sample_id)} tube where tube.number = draw.tube
+          ))
+          from {access.draws(staff)} where draw.sample_id = entry.sample_id and draw.entry = entry.number
+        )
+      ) else false end as is_spoiled,
       entry.diluent_ul, entry.released_ul, entry.test
     from {access.entries(staff)}
     where entry.sample_id = {sample_id} and entry.number not in (select * from {replaced(staff, sample_id)} replaced)

@@ -52,13 +52,13 @@ fn keep_plan(edit tx: Tx, staff: Staff, sample_id: Int, take steps: List<Step>) 
 
 pub data NamedTest is Row { name: Text, test: Test }
 
-// A test is pending until an entry runs or cancels it.
+// A test is pending until an entry runs or cancels it. A spoiled run doesn't count.
 pub fn named_tests(edit tx: Tx, staff: Staff, sample_id: Int) -> List<NamedTest> {
   tx.all<NamedTest>("""
     select test.name, test.volume_ul, test.strength,
       case entry.kind when 'run' then 'done' when 'cancel' then 'canceled' else 'pending' end as status
     from {access.tests(staff)}
-    left join {latest.entries(staff, sample_id)} entry on entry.test = test.number
+    left join {latest.entries(staff, sample_id)} entry on entry.test = test.number and not entry.is_spoiled
     where test.sample_id = {sample_id} order by test.number
     """)
 }

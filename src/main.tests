@@ -751,6 +751,23 @@ fn void(entry: Int, by: TestClient = admin()) -> Reply {
   by.post("{the_sample()}/entries/{entry}/void", `{"reason":"It never happened"}`)
 }
 
+// `figures` has the members of a JSON object.
+fn correct(entry: Int, figures: Str, by: TestClient = admin()) -> Reply {
+  by.post("{the_sample()}/entries/{entry}/correct", `{"reason":"Mistyped",` + figures + "}")
+}
+
+fn drawing(tube: Int, volume: Int) -> Text {
+  `"draws":[{"tube":` + "{tube}" + `,"volume_ul":` + "{volume}}]"
+}
+
+fn correct_dilution(entry: Int, tube: Int, volume: Int, diluent: Int) -> Reply {
+  correct(entry, drawing(tube, volume) + `,"diluent_ul":` + "{diluent}")
+}
+
+fn correct_run(entry: Int, test: Int, tube: Int, volume: Int) -> Reply {
+  correct(entry, drawing(tube, volume) + `,"test":` + "{test}")
+}
+
 // One part of the sample, as JSON.
 fn part_of_sample(path: Str) -> Text { admin().get(the_sample()).json_at(path) }
 
@@ -779,7 +796,7 @@ fn broken_at(reply: Reply) -> Int? {
   reply.text_at("error").words().filter_map(word => word.to_int()).first()
 }
 
-test "a void entry's tube is gone, and nothing is renumbered" {
+test "a void entry's tube is gone until it's corrected, and nothing is renumbered" {
   with_sample(3_000, 1_000, (asha, _) => {
     for (tube, diluent) in [(1, 900), (1, 900), (2, 400)] { _ = dilute(asha, tube, 100, diluent) }
     expect broken_at(void(2)) == 4
@@ -796,6 +813,10 @@ test "a void entry's tube is gone, and nothing is renumbered" {
     expect void(3).text_at("code") == "not_correctable"
     expect spill(asha, 3, 1).text_at("code") == "no_such_tube"
     expect portion(asha, 1, 100).int_at("new_tube") == 5
+
+    expect correct_dilution(3, 1, 50, 50).status() == 201
+    expect tubes()
+      == ["#1: 2750 at 1", "#2: 900 at 1/10", "#3: 100 at 1/2", "#4: 500 at 1/50", "#5: 100 at 1"]
   })
 }
 
@@ -833,6 +854,167 @@ test "no test is reopened while 100 are pending" {
     expect void(2).text_at("code") == "too_many_tests"
     _ = cancel(admin(), 2)
     expect void(2).body == `{"entry":4,"reopened_tests":[1]}`
+  })
+}
+
+test "a corrected spill gives back what wasn't lost, and both figures stay listed" {
+  with_sample(6_000, 1_000, (asha, acme) => {
+    _ = add_test(asha, 500, "1")
+    _ = spill(asha, 1, 5_000)
+    expect ask(admin()).int_at("volume_ul") == 900
+    corrected = correct(2, `"tube":1,"volume_ul":50`, add_person("sita", :supervisor).http)
+    expect corrected.status() == 201 and corrected.body == `{"entry":3,"reopened_tests":[]}`
+    expect volumes() == [5_950] and part_of_sample("balance.spilled_ul") == "50"
+    expect outlooks() == ["planned"] and requests_seen(acme) == ["withdrawn 900"]
+    expect entry_json(2)
+      == `{"entry":2,"kind":"spill","draws":[{"tube":1,"volume_ul":5000}],"corrected_by":3,"recorded_by":2}`
+    expect entry_json(3)
+      == `{"entry":3,"kind":"correction","draws":[{"tube":1,"volume_ul":50}],"corrects":2,"note":"Mistyped","recorded_by":4}`
+
+    _ = correct(2, `"tube":1,"volume_ul":5000`)
+    expect entry_json(2).contains(`"corrected_by":4`) and not entry_json(3).contains("corrected_by")
+    expect outlooks() == ["short"] and requests_seen(acme) == ["withdrawn 900"]
+  })
+}
+
+// Entry 4 ran a test on a 1/50, which turns out to have been a 1/45.
+fn with_spoiled_run(scene: fn(TestClient)) {
+  with_sample(3_000, 1_000, (asha, _) => {
+    _ = add_test(asha, 400, "1/50")
+    _ = dilute(asha, 1, 100, 900)
+    _ = dilute(asha, 2, 100, 400)
+    _ = run(asha, 1, 3, 400)
+    expect correct_dilution(2, 1, 100, 800).body == `{"entry":5,"reopened_tests":[1]}`
+    scene(asha)
+  })
+}
+
+test "a run is spoiled for as long as a correction leaves its tube at another strength" {
+  with_spoiled_run(_ => {
+    expect tubes() == ["#1: 2900 at 1", "#2: 800 at 1/9", "#3: 100 at 1/45"]
+    expect entry_json(4).contains(`"spoiled":true`) and statuses() == ["pending"]
+    expect part_of_sample("balance")
+      == `{"received_ul":3000,"diluent_ul":1200,"spilled_ul":400,"tested_ul":0}`
+
+    expect correct_dilution(2, 1, 100, 900).body == `{"entry":6,"reopened_tests":[]}`
+    expect not entry_json(4).contains("spoiled") and statuses() == ["done"]
+    expect part_of_sample("balance")
+      == `{"received_ul":3000,"diluent_ul":1300,"spilled_ul":0,"tested_ul":400}`
+  })
+}
+
+test "a spoiled run can't be made good once its test has been run again" {
+  with_spoiled_run(asha => {
+    expect dilute(asha, 1, 10, 490).int_at("entry") == 6
+    expect run(asha, 1, 4, 400).int_at("entry") == 7
+    expect broken_at(correct_dilution(2, 1, 100, 900)) == 7
+    expect statuses() == ["done"] and part_of_sample("tubes.1.strength") == `"1/9"`
+  })
+}
+
+test "a corrected bottle has to cover what was drawn from it, but not the reserve" {
+  with_sample(15_000, 1_000, (asha, acme) => {
+    _ = add_test(asha, 500, "1")
+    _ = run(asha, 1, 1, 500)
+    expect broken_at(correct(1, `"volume_ul":499`)) == 2
+    expect correct(1, `"volume_ul":1500`).int_at("entry") == 3
+    expect volumes() == [1_000] and statuses() == ["done"]
+    expect part_of_sample("reserve_missing_ul") == "200" and ask(admin()).int_at("volume_ul") == 400
+    expect entry_json(1).contains(`"filled_ul":15000,`)
+      and entry_json(3).contains(`"filled_ul":1500,`)
+    for refused in [void(1), void(3), correct(3, `"volume_ul":1`)] {
+      expect refused.text_at("code") == "not_correctable"
+    }
+
+    for refused in [void(99), void(0), correct(99, `"volume_ul":1`)] {
+      expect refused.status() == 409 and refused.text_at("code") == "no_such_entry"
+    }
+
+    _ = correct(1, `"volume_ul":1600`)
+    expect requests_seen(acme) == ["open 300"]
+    _ = correct(1, `"volume_ul":1700`)
+    expect requests_seen(acme) == ["withdrawn 300"]
+  })
+}
+
+test "a corrected step gets no more of the reserve than was released" {
+  with_sample(1_500, 1_000, (asha, _) => {
+    _ = add_test(asha, 200, "1")
+    _ = run(asha, 1, 1, 200)
+    expect correct_run(2, 1, 1, 400).text_at("code") == "reserved"
+    expect release(admin(), 100).int_at("entry") == 3
+    expect correct_run(2, 1, 1, 400).status() == 201 and volumes() == [1_100]
+    expect void(3).text_at("code") == "reserved"
+    expect broken_at(correct(3, `"volume_ul":1001`)) == 3
+    expect correct(3, `"volume_ul":1000`).status() == 201 and part_of_sample("reserve_ul") == "0"
+  })
+}
+
+test "a run can be moved to another test, unless that one ends anyway" {
+  with_sample(3_000, 1_000, (asha, _) => {
+    for _ in 0..3 { _ = add_test(asha, 100, "1") }
+    _ = run(asha, 1, 1, 100)
+    _ = cancel(admin(), 3)
+    expect broken_at(correct_run(2, 3, 1, 100)) == 3 and broken_at(correct_run(2, 4, 1, 100)) == 2
+    expect correct_run(2, 2, 1, 100).json_at("reopened_tests") == "[1]"
+    expect statuses() == ["pending", "done", "canceled"]
+    expect correct(3, `"test":1`).text_at("code") == "not_correctable"
+    expect void(3).json_at("reopened_tests") == "[3]" and outlooks() == ["planned", "planned"]
+  })
+}
+
+test "only a step's new figures are judged by today's limits, and before its history" {
+  with_sample(3_000, 1_000, (asha, _) => {
+    _ = spill(asha, 1, 30)
+    _ = dilute(asha, 1, 10, 90)
+    _ = set_limits(admin(), 20)
+    expect correct(2, `"tube":1,"volume_ul":3`).status() == 201 and volumes() == [2_987, 100]
+    for (volume, diluent) in [(15, 90), (20, 19), (19, 10_000)] {
+      expect correct_dilution(3, 1, volume, diluent).text_at("code") == "too_small"
+    }
+
+    expect correct_dilution(3, 9, 20, 9_981).text_at("code") == "overfull"
+    expect correct_dilution(3, 1, 20, 9_980).status() == 201
+  })
+}
+
+test "only a supervisor puts an entry right, with a reason and just its kind's figures" {
+  with_sample(3_000, 1_000, (asha, acme) => {
+    _ = add_test(asha, 10, "1")
+    _ = [
+      spill(asha, 1, 30),
+      dilute(asha, 1, 10, 90),
+      portion(asha, 1, 10),
+      run(asha, 1, 1, 10),
+      release(admin(), 1),
+    ]
+    figures: List<Text> = [
+      `"volume_ul":900`,
+      `"tube":1`,
+      drawing(1, 10),
+      `"diluent_ul":90`,
+      `"test":1`,
+    ]
+
+    // Each bit stands for one of those, from the lowest.
+    for (entry, wanted) in [(2, 0b00011), (3, 0b01100), (4, 0b00100), (5, 0b10100), (6, 0b00001)] {
+      for given in 1..32 {
+        members = [0, 1, 2, 3, 4].filter(at => ((given >> at) & 1) == 1).map(at => figures[at])
+        expect correct(entry, members.join(",")).status() == if given == wanted { 201 } else { 400 }
+      }
+    }
+
+    expect correct(1, `"volume_ul":3000,"tube":1`).status() == 400
+    expect correct(3, drawing(1, 10)).text_at("field") == "diluent_ul"
+    expect correct(4, `"draws":[]`).status() == 400 and correct(1, `"volume_ul":0`).status() == 400
+    expect correct(1, `"volume_ul":3000,"note":"x"`).status() == 400
+    for by in [asha, acme] {
+      expect void(2, by).status() == 403 and correct(1, `"volume_ul":3000`, by).status() == 403
+    }
+
+    for route in ["void", "correct"] {
+      expect admin().post("/samples/2/entries/1/{route}", `{"reason":"x"}`).status() == 404
+    }
   })
 }
 
@@ -986,6 +1168,8 @@ test "no name, note or reason can be blank" {
       ("{sample}/bottles", "note", `{"note":TEXT,"volume_ul":1}`),
       ("{sample}/releases", "reason", `{"reason":TEXT,"volume_ul":1}`),
       ("{sample}/tests/1/cancel", "reason", `{"reason":TEXT}`),
+      ("{sample}/entries/2/void", "reason", `{"reason":TEXT}`),
+      ("{sample}/entries/1/correct", "reason", `{"reason":TEXT,"volume_ul":1}`),
     ]
 
     for (path, field, body) in texts {

@@ -1,10 +1,11 @@
 // The routes that record what happens to a sample.
+import format
 import json { Json }
 import server/db { Tx }
 import server/http { Created }
 import server/verbs { Verbs }
 import ./access { Staff, Supervisor }
-import ./corrections { Corrected }
+import ./corrections { Corrected, Figures }
 import ./ledger { Recorded }
 import ./measures { Volume }
 import ./steps { Draw, Step }
@@ -16,6 +17,7 @@ pub fn add_routes(edit router: http.Router<access.Login>) {
   router.change("POST /samples/:id/releases", release_reserve)
   router.change("POST /samples/:id/tests/:test/cancel", cancel_test)
   router.change("POST /samples/:id/entries/:entry/void", void_entry)
+  router.change("POST /samples/:id/entries/:entry/correct", correct_entry)
 }
 
 type Note = Text
@@ -69,4 +71,17 @@ fn void_entry(
   why: Reason,
 ) -> Created<Corrected> {
   Created(corrections.void(edit tx, supervisor, id, entry, why.reason))
+}
+
+data Correction is Json { reason: Note, figures: format.Flat<Figures> }
+
+fn correct_entry(
+  supervisor: Supervisor,
+  edit tx: Tx,
+  id: Int,
+  entry: Int,
+  correction: Correction,
+) -> Created<Corrected> {
+  Correction { reason, figures } = correction
+  Created(corrections.correct(edit tx, supervisor, id, entry, figures.value, reason))
 }
