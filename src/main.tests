@@ -1195,6 +1195,16 @@ fn set_up_client(name: Str) -> Customer {
     _ = analyst.post("{sample}/steps", analyst.get("{sample}/plan").json_at("steps.0"))
     _ = analyst.post("{sample}/spills", `{"tube":1,"volume_ul":5}`)
     _ = admin().post("{sample}/releases", `{"volume_ul":5,"reason":"Retest"}`)
+    _ = analyst.post("{sample}/steps", analyst.get("{sample}/plan").json_at("steps.0"))
+    for (route, body) in [
+      ("2/correct", `{"reason":"Mistyped","draws":[{"tube":1,"volume_ul":210}],"diluent_ul":1890}`),
+      ("3/correct", `{"reason":"Mistyped","tube":1,"volume_ul":6}`),
+      ("4/void", `{"reason":"Mistyped"}`),
+      ("5/correct", `{"reason":"Mistyped","draws":[{"tube":2,"volume_ul":1999}],"test":1}`),
+    ] {
+      expect admin().post("{sample}/entries/{route}", body).status() == 201
+    }
+
     expect admin().post("{sample}/requests", "").status() == 201
   }
 
