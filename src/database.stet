@@ -363,29 +363,45 @@ pub Migrations is db.Schema {
         """,
     ),
     db_rules.drop("entry_has_its_draws_and_tube"),
-    // The rules that follow go by each entry's latest figures. A void tube holds nothing.
-    db_rules.always(
-      "tube_is_not_overdrawn_now",
-      "tube",
+    // The rules that follow go by each entry's latest figures. Entries and draws are only ever
+    // added, so some are checked as that happens. With `always`, a step's draws would all be read
+    // again for each one of them.
+    db_rules.on_insert(
+      "tube_is_not_overdrawn_by_a_draw",
+      "draw",
       """
-        coalesce((select coalesce(entry.filled_ul, 0) from entry
+        (select coalesce((select coalesce(entry.filled_ul, 0) from entry
             where entry.sample_id = tube.sample_id and entry.corrects = tube.entry
             order by entry.number desc limit 1), tube.filled_ul)
-        >= (select coalesce(sum(volume_ul), 0) from draw
-          where draw.sample_id = tube.sample_id and draw.tube = tube.number
-            and not exists (select 1 from entry later
-              where later.sample_id = draw.sample_id and later.replaces = draw.entry))
+          from tube where tube.sample_id = new.sample_id and tube.number = new.tube)
+        >= (select coalesce(sum(draw.volume_ul), 0) from draw
+          where draw.sample_id = new.sample_id and draw.tube = new.tube
+            and draw.entry not in (select entry.replaces from entry
+              where entry.sample_id = new.sample_id and entry.replaces is not null))
+        """,
+    ),
+    db_rules.on_insert(
+      "tube_is_not_overdrawn_by_a_correction",
+      "entry",
+      """
+        new.corrects is null or coalesce(new.filled_ul, 0) >= (select coalesce(sum(draw.volume_ul), 0) from draw
+          where draw.sample_id = new.sample_id
+            and draw.tube = (select tube.number from tube
+              where tube.sample_id = new.sample_id and tube.entry = new.corrects)
+            and draw.entry not in (select entry.replaces from entry
+              where entry.sample_id = new.sample_id and entry.replaces is not null))
         """,
     ),
     db_rules.drop("tube_is_not_overdrawn"),
-    db_rules.always(
+    db_rules.on_insert(
       "reserve_covers_releases_now",
-      "sample",
+      "entry",
       """
-        reserve_ul >= (select coalesce(sum(entry.released_ul), 0) from entry
-          where entry.sample_id = sample.id and entry.released_ul is not null
-            and not exists (select 1 from entry later
-              where later.sample_id = entry.sample_id and later.replaces = entry.number))
+        new.released_ul is null or (select sample.reserve_ul from sample where sample.id = new.sample_id)
+          >= (select coalesce(sum(entry.released_ul), 0) from entry
+            where entry.sample_id = new.sample_id
+              and entry.number not in (select later.replaces from entry later
+                where later.sample_id = new.sample_id and later.replaces is not null))
         """,
     ),
     db_rules.drop("reserve_covers_releases"),
@@ -432,41 +448,59 @@ pub Migrations is db.Schema {
         """,
     ),
     db_rules.drop("tube_strength_is_exact"),
-    // So only a later correction can spoil a run.
-    db_rules.always(
+    // A run is right when it's recorded, so only a later correction can spoil it.
+    db_rules.on_insert(
       "run_gets_what_its_test_needs_at_first",
-      "entry",
+      "draw",
       """
-        entry.kind <> 'run' or exists (select 1 from test
-          where test.sample_id = entry.sample_id and test.number = entry.test
-            and test.volume_ul <= (select coalesce(sum(draw.volume_ul), 0) from draw
-              where draw.sample_id = entry.sample_id and draw.entry = entry.number)
-            and not exists (select 1 from draw
-              join tube on tube.sample_id = draw.sample_id and tube.number = draw.tube
-              left join revised_strength revised on revised.sample_id = draw.sample_id and revised.tube = draw.tube
-              where draw.sample_id = entry.sample_id and draw.entry = entry.number
-                and coalesce(revised.entry, 0) < entry.number
-                and coalesce(revised.strength, tube.strength) <> test.strength))
+        not exists (select 1 from entry
+          join test on test.sample_id = entry.sample_id and test.number = entry.test
+          where entry.sample_id = new.sample_id and entry.number = new.entry and entry.kind = 'run' and not (
+            select sum(draw.volume_ul) >= test.volume_ul and bool_and(test.strength = coalesce(
+              (select revised.strength from revised_strength revised
+                where revised.sample_id = draw.sample_id and revised.tube = draw.tube),
+              (select tube.strength from tube where tube.sample_id = draw.sample_id and tube.number = draw.tube)))
+            from draw where draw.sample_id = entry.sample_id and draw.entry = entry.number))
         """,
     ),
     db_rules.drop("run_gets_what_its_test_needs"),
-    // A spoiled run ends no test.
-    db_rules.always(
-      "test_ends_once",
-      "test",
+    // A spoiled run ends no test. A correction may make any of them good again, and so may a draw
+    // that's added to one.
+    db_rules.on_insert(
+      "test_ends_once_by_an_entry",
+      "entry",
       """
-        1 >= (select count(*) from entry where entry.sample_id = test.sample_id and entry.test = test.number)
-        or 1 >= (select count(*) from entry
-          where entry.sample_id = test.sample_id and entry.test = test.number
-            and not exists (select 1 from entry later
-              where later.sample_id = entry.sample_id and later.replaces = entry.number)
-            and (entry.kind = 'cancel' or (
-              select sum(draw.volume_ul) >= test.volume_ul
-                and bool_and(coalesce(revised.strength, tube.strength) = test.strength)
-              from draw
-              join tube on tube.sample_id = draw.sample_id and tube.number = draw.tube
-              left join revised_strength revised on revised.sample_id = draw.sample_id and revised.tube = draw.tube
-              where draw.sample_id = entry.sample_id and draw.entry = entry.number)))
+        (new.test is null and new.kind <> 'correction') or not exists (select 1 from test
+          where test.sample_id = new.sample_id and (test.number = new.test or new.kind = 'correction')
+            and 1 < (select count(*) from entry
+              where entry.sample_id = test.sample_id and entry.test = test.number
+                and entry.number not in (select later.replaces from entry later
+                  where later.sample_id = new.sample_id and later.replaces is not null)
+                and (entry.kind = 'cancel' or (
+                  select sum(draw.volume_ul) >= test.volume_ul and bool_and(test.strength = coalesce(
+                    (select revised.strength from revised_strength revised
+                      where revised.sample_id = draw.sample_id and revised.tube = draw.tube),
+                    (select tube.strength from tube where tube.sample_id = draw.sample_id and tube.number = draw.tube)))
+                  from draw where draw.sample_id = entry.sample_id and draw.entry = entry.number))))
+        """,
+    ),
+    db_rules.on_insert(
+      "test_ends_once_by_a_draw",
+      "draw",
+      """
+        not exists (select 1 from test
+          where test.sample_id = new.sample_id and test.number = (select drawing.test from entry drawing
+              where drawing.sample_id = new.sample_id and drawing.number = new.entry and drawing.kind = 'correction')
+            and 1 < (select count(*) from entry
+              where entry.sample_id = test.sample_id and entry.test = test.number
+                and entry.number not in (select later.replaces from entry later
+                  where later.sample_id = new.sample_id and later.replaces is not null)
+                and (entry.kind = 'cancel' or (
+                  select sum(draw.volume_ul) >= test.volume_ul and bool_and(test.strength = coalesce(
+                    (select revised.strength from revised_strength revised
+                      where revised.sample_id = draw.sample_id and revised.tube = draw.tube),
+                    (select tube.strength from tube where tube.sample_id = draw.sample_id and tube.number = draw.tube)))
+                  from draw where draw.sample_id = entry.sample_id and draw.entry = entry.number))))
         """,
     ),
     db.step("let_a_test_be_run_again", "alter table entry drop constraint test_ends_once"),

@@ -409,3 +409,21 @@ test "a spoiled or void run leaves its test to be ended, and then can't be made 
 
   check_rule("test_ends_once", [undoing], void(6), after: [run([(2, 100)]), spoiling, cancel()])
 }
+
+test "a draw that's added to an old entry is checked too" {
+  with_rows(database => with db.Pool = db.new_pool(), Db = database {
+    for entry in [
+      run([(2, 100)]),
+      Entry { ..correction(4), test: 1, draws: [(2, 99)] },
+      run([(2, 100)]),
+    ] {
+      expect refusal(entry) == ""
+    }
+
+    expect refusal_of("insert into draw values (1, 5, 1, 2, 1)").contains("test_ends_once")
+    expect refusal_of("insert into draw values (1, 5, 1, 1, 4951)")
+      .contains("tube_is_not_overdrawn")
+    expect refusal_of("insert into draw values (1, 6, 1, 1, 1)")
+      .contains("run_gets_what_its_test_needs")
+  })
+}

@@ -41,9 +41,8 @@ fn list_entries(staff: Staff, edit tx: Tx, id: Int, paging: owned.Wanted<100>) -
       recorded_by, recorded_at, corrects,
       (select max(later.number) from {access.entries(staff)} later
         where later.sample_id = entry.sample_id and later.corrects = entry.number) as corrected_by,
-      case when entry.number in (
-        select run.number from {latest.entries(staff, id)} run where run.test is not null and run.is_spoiled
-      ) then true end as spoiled,
+      case when entry.number in (select run.number from {latest.spoiled_runs(staff, id)} run)
+        then true end as spoiled,
       (select coalesce(jsonb_agg(
           jsonb_build_object('tube', draw.tube, 'volume_ul', draw.volume_ul) order by position), '[]')
         from {access.draws(staff)}
@@ -65,14 +64,14 @@ pub fn balance(edit tx: Tx, staff: Staff, sample_id: Int) -> Balance {
       (select coalesce(sum(filled_ul), 0) from {latest.tubes(staff, sample_id)} tube
         where container = 'bottle')::bigint as received_ul,
       (select coalesce(sum(diluent_ul), 0) from {entries} entry)::bigint as diluent_ul,
-      coalesce(sum(volume_ul) filter (where kind = 'spill' or is_spoiled), 0)::bigint as spilled_ul,
-      coalesce(sum(volume_ul) filter (where kind = 'run' and not is_spoiled), 0)::bigint as tested_ul
+      coalesce(sum(volume_ul) filter (where is_spill or is_spoiled), 0)::bigint as spilled_ul,
+      coalesce(sum(volume_ul) filter (where is_run and not is_spoiled), 0)::bigint as tested_ul
     from (
-      select entry.kind, entry.is_spoiled, (
-        select sum(draw.volume_ul) from {access.draws(staff)}
-        where draw.sample_id = {sample_id} and draw.entry = entry.source
-      ) as volume_ul
-      from {entries} entry
+      select draw.volume_ul,
+        draw.entry in (select entry.source from {entries} entry where entry.kind = 'spill') as is_spill,
+        draw.entry in (select entry.source from {entries} entry where entry.kind = 'run') as is_run,
+        draw.entry in (select run.source from {latest.spoiled_runs(staff, sample_id)} run) as is_spoiled
+      from {access.draws(staff)} where draw.sample_id = {sample_id}
     ) drawn
     """))
 }

@@ -15,36 +15,25 @@ pub data EntryRow is Row {
   kind: Kind,
   source: Int,  // The entry that has its figures: its last void or correction, or else itself.
   is_void: Bool,
-  is_spoiled: Bool,
   diluent_ul: Int?,
   released_ul: Int?,
   test: Int?,
 }
 
-// One for each entry that isn't itself a void or a correction. A run was right when it was
-// recorded, so its draws are only looked at if it has been corrected, or some strength has changed.
+// One for each entry that isn't itself a void or a correction.
 pub fn entries(staff: Staff, sample_id: Int) -> sql.Rows<EntryRow> {
   """
-    select coalesce(entry.corrects, entry.number) as number,
-      case when entry.corrects is null then entry.kind else (
-        select original.kind from {access.entries(staff)} original
-        where original.sample_id = entry.sample_id and original.number = entry.corrects
-      ) end as kind,
-      entry.number as source, entry.kind = 'void' as is_void,
-      case when entry.kind = 'correction' or (entry.kind = 'run' and exists (
-        select 1 from {access.revised_strengths(staff)} revised where revised.sample_id = {sample_id}
-      )) then exists (
-        select 1 from {access.tests(staff)}
-        where test.sample_id = entry.sample_id and test.number = entry.test and (
-          select sum(draw.volume_ul) < test.volume_ul or bool_or(test.strength <> (
-            select tube.strength from {tubes(staff, sample_id)} tube where tube.number = draw.tube
-          ))
-          from {access.draws(staff)} where draw.sample_id = entry.sample_id and draw.entry = entry.number
-        )
-      ) else false end as is_spoiled,
-      entry.diluent_ul, entry.released_ul, entry.test
-    from {access.entries(staff)}
-    where entry.sample_id = {sample_id} and entry.number not in (select * from {replaced(staff, sample_id)} replaced)
+    select * from (
+      select number, kind, number as source, false as is_void, diluent_ul, released_ul, test
+      from {access.entries(staff)} where sample_id = {sample_id} and corrects is null
+      union all
+      select entry.corrects, (
+          select original.kind from {access.entries(staff)} original
+          where original.sample_id = entry.sample_id and original.number = entry.corrects
+        ), entry.number, entry.kind = 'void', entry.diluent_ul, entry.released_ul, entry.test
+      from {access.entries(staff)} where entry.sample_id = {sample_id} and entry.corrects is not null
+    ) figures
+    where source not in (select * from {replaced(staff, sample_id)} replaced)
     """
 }
 
@@ -52,6 +41,30 @@ data Replaced is Row { replaces: Int? }
 
 fn replaced(staff: Staff, sample_id: Int) -> sql.Rows<Replaced> {
   "select replaces from {access.entries(staff)} where sample_id = {sample_id} and replaces is not null"
+}
+
+pub data SpoiledRun is Row { number: Int, source: Int }
+
+// A run was right when it was recorded, so its draws are only looked at if it has been corrected,
+// or some strength has changed.
+pub fn spoiled_runs(staff: Staff, sample_id: Int) -> sql.Rows<SpoiledRun> {
+  revised = access.revised_strengths(staff)
+  """
+    select coalesce(entry.corrects, entry.number) as number, entry.number as source
+    from {access.entries(staff)}
+    where entry.sample_id = {sample_id} and entry.test is not null and case
+      when entry.number in (select * from {replaced(staff, sample_id)} replaced) then false
+      when entry.kind = 'correction' or exists (select 1 from {revised} revised where revised.sample_id = {sample_id}) then (
+        select sum(draw.volume_ul) < min(test.volume_ul) or bool_or(test.strength <> coalesce(
+          (select revised.strength from {revised} revised
+            where revised.sample_id = draw.sample_id and revised.tube = draw.tube),
+          (select tube.strength from {access.tubes(staff)}
+            where tube.sample_id = draw.sample_id and tube.number = draw.tube)))
+        from {access.tests(staff)}, {access.draws(staff)}
+        where test.sample_id = entry.sample_id and test.number = entry.test
+          and draw.sample_id = entry.sample_id and draw.entry = entry.number
+      ) end
+    """
 }
 
 pub data TubeRow is Row { number: Int, entry: Int, filled_ul: Int, tube: Tube }

@@ -58,7 +58,8 @@ pub fn named_tests(edit tx: Tx, staff: Staff, sample_id: Int) -> List<NamedTest>
     select test.name, test.volume_ul, test.strength,
       case entry.kind when 'run' then 'done' when 'cancel' then 'canceled' else 'pending' end as status
     from {access.tests(staff)}
-    left join {latest.entries(staff, sample_id)} entry on entry.test = test.number and not entry.is_spoiled
+    left join {latest.entries(staff, sample_id)} entry on entry.test = test.number
+      and entry.source not in (select run.source from {latest.spoiled_runs(staff, sample_id)} run)
     where test.sample_id = {sample_id} order by test.number
     """)
 }

@@ -1183,31 +1183,39 @@ test "no name, note or reason can be blank" {
   })
 }
 
-// A client with two samples, the first of which has something of every kind.
+// The tests that follow try each route with this as an example. Where they have none, they spend
+// minutes on starting new servers, to find a request that works.
+const busy_history: List<(Text, Text)> = [
+  ("tests", `{"name":"Assay","volume_ul":20,"strength":"1/10"}`),
+  ("tests", `{"name":"Assay","volume_ul":20,"strength":"1/10"}`),
+  ("tests", `{"name":"Assay","volume_ul":2000,"strength":"1"}`),
+  (
+    "steps",
+    `{"kind":"dilution","draws":[{"tube":1,"volume_ul":20}],"diluent_ul":180,"new_tube":2,"strength":"1/10"}`,
+  ),
+  ("spills", `{"tube":1,"volume_ul":5,"note":"Dropped"}`),
+  ("releases", `{"volume_ul":5,"reason":"Retest"}`),
+  ("steps", `{"kind":"run","draws":[{"tube":2,"volume_ul":20}],"test":1}`),
+  ("tests/2/cancel", `{"reason":"Withdrawn"}`),
+  ("entries/2/correct", `{"reason":"Typo","draws":[{"tube":1,"volume_ul":21}],"diluent_ul":189}`),
+  ("entries/3/correct", `{"reason":"Typo","tube":1,"volume_ul":6}`),
+  ("entries/5/correct", `{"reason":"Typo","draws":[{"tube":2,"volume_ul":19}],"test":1}`),
+  ("entries/6/void", `{"reason":"Typo"}`),
+  ("requests", ""),
+]
+
+fn add_busy_sample(name: Str, client: Person, analyst: TestClient) {
+  sample = "/samples/{register(analyst, client.id, 1_500, 1_000, "{name}'s syrup").int_at("id")}"
+  for (route, body) in busy_history {
+    by = if route is "tests" | "steps" | "spills" | "bottles" { analyst } else { admin() }
+    expect by.post("{sample}/{route}", body).status() == 201
+  }
+}
+
+// A client with two samples.
 fn set_up_client(name: Str) -> Customer {
   (client, analyst) = (add_person(name, :client), add_person("{name}'s analyst", :analyst).http)
-  for _ in 0..2 {
-    sample = "/samples/{register(analyst, client.id, 1_500, 1_000, "{name}'s syrup").int_at("id")}"
-    for _ in 0..2 {
-      _ = analyst.post("{sample}/tests", `{"name":"Assay","volume_ul":2000,"strength":"1/10"}`)
-    }
-
-    _ = analyst.post("{sample}/steps", analyst.get("{sample}/plan").json_at("steps.0"))
-    _ = analyst.post("{sample}/spills", `{"tube":1,"volume_ul":5}`)
-    _ = admin().post("{sample}/releases", `{"volume_ul":5,"reason":"Retest"}`)
-    _ = analyst.post("{sample}/steps", analyst.get("{sample}/plan").json_at("steps.0"))
-    for (route, body) in [
-      ("2/correct", `{"reason":"Mistyped","draws":[{"tube":1,"volume_ul":210}],"diluent_ul":1890}`),
-      ("3/correct", `{"reason":"Mistyped","tube":1,"volume_ul":6}`),
-      ("4/void", `{"reason":"Mistyped"}`),
-      ("5/correct", `{"reason":"Mistyped","draws":[{"tube":2,"volume_ul":1999}],"test":1}`),
-    ] {
-      expect admin().post("{sample}/entries/{route}", body).status() == 201
-    }
-
-    expect admin().post("{sample}/requests", "").status() == 201
-  }
-
+  for _ in 0..2 { add_busy_sample(name, client, analyst) }
   for list in ["/samples", "/requests"] {
     _ = client.http.get("{list}?after={client.http.get("{list}?limit=1").text_at("next")}")
   }
@@ -1255,8 +1263,9 @@ test "a client can't tell that another has sent a sample, or been asked for more
 
 // The search sends its requests as a customer's people, and it's the lab's staff who can write.
 fn set_up_lab(name: Str) -> Customer {
-  client = set_up_client(name)
-  Customer { people: client.staff + client.people }
+  (client, analyst) = (add_person(name, :client), add_person("{name}'s analyst", :analyst).http)
+  add_busy_sample(name, client, analyst)
+  Customer { people: [admin(), analyst, client.http] }
 }
 
 // Each seed takes some seconds on Postgres, so this tries 8 and not all 128.
