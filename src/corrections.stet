@@ -9,6 +9,7 @@ import ./bench { Bench, check_fits, drawn, is_measurable, is_pending, is_rising,
 import ./latest { History }
 import ./ledger { Kind, NewEntry, max_pending_tests }
 import ./measures { Volume }
+import ./plan
 import ./replay { Broken }
 import ./requests
 import ./steps { Draw, Draws }
@@ -124,6 +125,10 @@ fn put_right(
   if ledger.load(edit tx, staff, sample_id) != after {
     panic("the saved sample isn't what its entries give")
   }
+
+  // Like a cancel, this may end a test whose dilution the others were to share.
+  standing = plan.steps_for(before, ledger.plan_under_way(edit tx, staff, sample_id))
+  ledger.keep_unless_tests_wait(edit tx, staff, sample_id, plan.for_bench(after, standing))
 
   requests.review(edit tx, staff, sample_id)
   Corrected { entry, reopened_tests: reopened(before, after) }

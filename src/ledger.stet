@@ -36,7 +36,8 @@ pub fn load(edit tx: Tx, staff: Staff, sample_id: Int) -> Bench {
   Bench(lab.current_limits(staff, edit tx), reserve_ul, tubes, tests)
 }
 
-// The plan that was kept at the last step or cancel. It's only a proposal, so it's no entry.
+// The plan that was kept at the last step, cancel or correction. It's only a proposal, so it's no
+// entry.
 pub fn plan_under_way(edit tx: Tx, staff: Staff, sample_id: Int) -> List<Step> {
   row.required(
     tx.one<json.AsText<List<Step>>>(
@@ -48,6 +49,13 @@ pub fn plan_under_way(edit tx: Tx, staff: Staff, sample_id: Int) -> List<Step> {
 fn keep_plan(edit tx: Tx, staff: Staff, sample_id: Int, take steps: List<Step>) {
   planned = json.AsText(steps)
   tx.execute("update {access.samples(staff)} set plan_under_way = {planned} where id = {sample_id}")
+}
+
+// If tests are waiting, they're free to take the place of the planned ones.
+pub fn keep_unless_tests_wait(edit tx: Tx, staff: Staff, sample_id: Int, standing: plan.Plan) {
+  if not standing.tests.any(shown => shown.outlook is :crowded_out | :short) {
+    keep_plan(edit tx, staff, sample_id, standing.steps)
+  }
 }
 
 pub data NamedTest is Row { name: Text, test: Test }
@@ -163,12 +171,9 @@ pub fn cancel(
   var bench = copy before
   bench.cancel(test)
 
-  // The search may do worse without this test's dilution. But if others are waiting, they're free
-  // to take its place.
+  // The search may do worse without this test's dilution.
   standing = plan.for_bench(before, plan_under_way(edit tx, staff, sample_id))
-  if not standing.tests.any(shown => shown.outlook is :crowded_out | :short) {
-    keep_plan(edit tx, staff, sample_id, standing.steps)
-  }
+  keep_unless_tests_wait(edit tx, staff, sample_id, standing)
 
   append(edit tx, staff, sample_id, NewEntry { kind: :cancel, test, note: reason }, bench)
 }

@@ -1018,6 +1018,33 @@ test "only a supervisor puts an entry right, with a reason and just its kind's f
   })
 }
 
+// As when it's canceled, the search finds nothing as good without the test at 1/75.
+test "a correction that ends a test doesn't leave the others short" {
+  with_sample(747, 500, (asha, _) => {
+    _ = add_test(asha, 700, "1/75")
+    _ = dilute(asha, 1, 10, 740)
+    _ = run(asha, 1, 2, 700)
+    _ = correct_run(3, 1, 2, 699)
+    _ = cancel(admin(), 1)
+    for (volume, factor) in [(20, 250), (50, 3), (100, 75)] {
+      _ = add_test(asha, volume, "1/{factor}")
+    }
+
+    expect outlooks() == ["planned", "planned", "planned"]
+    expect correct_run(3, 4, 2, 699).status() == 201
+    expect outlooks() == ["planned", "planned"]
+  })
+}
+
+test "a reopened test comes before later ones on which no work has begun" {
+  with_sample(1_300, 1_000, (asha, _) => {
+    for _ in 0..2 { _ = add_test(asha, 100, "1") }
+    _ = cancel(admin(), 1)
+    _ = void(2)
+    expect outlooks() == ["planned", "crowded_out"]
+  })
+}
+
 // ## Saving and loading
 // A Bench that stays in memory is the model, since its rules are proved and the SQL isn't. There
 // are two samples, so that a statement which mixes them up shows.

@@ -2,10 +2,10 @@
 //
 // The search only proposes. Each answer is rehearsed under the Bench's rules before it's returned.
 //
-// `under_way` is the plan that was kept at the last step or cancel. The search may not find the
-// rest of its own plan again once part of it is done, and with a bottle that's just large enough,
-// that would mean asking the client for more. So that plan stands for as long as it still works,
-// unless the search finds one that's plainly better.
+// `under_way` is the plan that was kept at the last step, cancel or correction. The search may not
+// find the rest of its own plan again once part of it is done, and with a bottle that's just large
+// enough, that would mean asking the client for more. So that plan stands for as long as it still
+// works, unless the search finds one that's plainly better.
 import json { Json }
 import ./bench { Bench, is_pending, is_rising, retestable, runs }
 import ./layout { Job, Layout, is_in_stock }
