@@ -127,8 +127,13 @@ fn put_right(
   }
 
   // Like a cancel, this may end a test whose dilution the others were to share.
-  standing = plan.steps_for(before, ledger.plan_under_way(edit tx, staff, sample_id))
-  ledger.keep_unless_tests_wait(edit tx, staff, sample_id, plan.for_bench(after, standing))
+  standing = plan.for_bench(before, ledger.plan_under_way(edit tx, staff, sample_id))
+  if not standing.leaves_a_test_waiting() {
+    carried_on = plan.for_bench(after, standing.steps)
+    if not carried_on.leaves_a_test_waiting() {
+      ledger.keep_plan(edit tx, staff, sample_id, carried_on.steps)
+    }
+  }
 
   requests.review(edit tx, staff, sample_id)
   Corrected { entry, reopened_tests: reopened(before, after) }

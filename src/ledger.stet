@@ -46,16 +46,9 @@ pub fn plan_under_way(edit tx: Tx, staff: Staff, sample_id: Int) -> List<Step> {
   ).value
 }
 
-fn keep_plan(edit tx: Tx, staff: Staff, sample_id: Int, take steps: List<Step>) {
+pub fn keep_plan(edit tx: Tx, staff: Staff, sample_id: Int, take steps: List<Step>) {
   planned = json.AsText(steps)
   tx.execute("update {access.samples(staff)} set plan_under_way = {planned} where id = {sample_id}")
-}
-
-// If tests are waiting, they're free to take the place of the planned ones.
-pub fn keep_unless_tests_wait(edit tx: Tx, staff: Staff, sample_id: Int, standing: plan.Plan) {
-  if not standing.tests.any(shown => shown.outlook is :crowded_out | :short) {
-    keep_plan(edit tx, staff, sample_id, standing.steps)
-  }
 }
 
 pub data NamedTest is Row { name: Text, test: Test }
@@ -171,9 +164,10 @@ pub fn cancel(
   var bench = copy before
   bench.cancel(test)
 
-  // The search may do worse without this test's dilution.
+  // The search may do worse without this test's dilution. But if others are waiting, they're free
+  // to take its place.
   standing = plan.for_bench(before, plan_under_way(edit tx, staff, sample_id))
-  keep_unless_tests_wait(edit tx, staff, sample_id, standing)
+  if not standing.leaves_a_test_waiting() { keep_plan(edit tx, staff, sample_id, standing.steps) }
 
   append(edit tx, staff, sample_id, NewEntry { kind: :cancel, test, note: reason }, bench)
 }

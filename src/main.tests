@@ -3,6 +3,7 @@ import error
 import json
 import keys { FakeKeys }
 import random
+import sql
 import tasks
 import server/access_test { Customer }
 import server/db { Schema }
@@ -1042,6 +1043,57 @@ test "a reopened test comes before later ones on which no work has begun" {
     _ = cancel(admin(), 1)
     _ = void(2)
     expect outlooks() == ["planned", "crowded_out"]
+  })
+}
+
+test "supervisors and an analyst who act on one tube at once end as if they took turns" (
+  _order: History,
+) {
+  set_time_limit(5m)
+  with_sample(3_000, 1_000, (asha, _) => {
+    _ = dilute(asha, 1, 100, 900)
+    (voided, corrected, diluted) = simulate(
+      only: [],
+      () => tasks.all(
+        () => void(2).status(),
+        () => correct_dilution(2, 1, 100, 800).status(),
+        () => dilute(asha, 2, 100, 400).status(),
+      ),
+    )
+
+    expect corrected == 201
+    expect (voided, diluted, tubes()) is (201, 409, ["#1: 3000 at 1"])
+      | (201, 409, ["#1: 2900 at 1", "#2: 900 at 1/9"])
+      | (201 | 409, 201, ["#1: 2900 at 1", "#2: 800 at 1/9", "#3: 500 at 1/45"])
+  })
+}
+
+test "a retry corrects once, and is told of the same reopened tests" {
+  with_sample(3_000, 1_000, (asha, _) => {
+    _ = add_test(asha, 100, "1")
+    _ = run(asha, 1, 1, 100)
+    keyed = admin().with_header("idempotency-key", "k")
+    for _ in 0..2 {
+      expect correct(2, drawing(1, 99) + `,"test":1`, keyed).body
+        == `{"entry":3,"reopened_tests":[1]}`
+    }
+  })
+}
+
+test "an entry from before the upgrade can be corrected" {
+  rows: sql.Sql = """
+    with syrup as (insert into sample values (1, 1, 'Syrup', 1000)),
+      assay as (insert into test values (1, 1, 'Assay', 100, '1/10', 1)),
+      entries as (insert into entry (sample_id, number, kind, diluent_ul, test, recorded_by) values
+        (1, 1, 'bottle', null, null, 1), (1, 2, 'dilution', 450, null, 1), (1, 3, 'run', null, 1, 1)),
+      tubes as (insert into tube values (1, 1, 1, 'bottle', '1', 5000), (1, 2, 2, 'tube', '1/10', 500))
+    insert into draw values (1, 2, 0, 1, 50), (1, 3, 0, 2, 100)
+    """
+  test_db.run(main, database.Migrations.steps[..early_migrations], inserts: [rows], () => {
+    expect tubes() == ["#1: 4950 at 1", "#2: 400 at 1/10"] and statuses() == ["done"]
+    expect correct_dilution(2, 1, 50, 400).json_at("reopened_tests") == "[1]"
+    follow_plan(admin())
+    expect statuses() == ["done"] and part_of_sample("balance.spilled_ul") == "100"
   })
 }
 

@@ -29,6 +29,10 @@ pub data Plan is Json {
   steps: List<Step>,
 }
 
+pub fn Plan.leaves_a_test_waiting(self) -> Bool {
+  @tests.any(shown => shown.outlook is :crowded_out | :short)
+}
+
 // ## Terms for the claims
 
 spec fn has_whole_reserve(bench: Bench) -> Bool {

@@ -5,6 +5,7 @@ import sim
 import tasks
 import server/db { Schema }
 import server/test_db
+import ./corrections
 import ./database { Migrations }
 import ./steps { Draw }
 import ./strength { neat }
@@ -33,7 +34,7 @@ fn ask() -> Text {
   ""
 }
 
-type Change = release | cancel | bottle | spill | new_test
+type Change = release | cancel | bottle | spill | new_test | correction
 
 fn make(change: Change) {
   boss = access.first_supervisor()
@@ -43,6 +44,8 @@ fn make(change: Change) {
     :bottle => _ = ledger.receive(edit tx, boss.staff, 1, 300, note: none)
     :spill => _ = ledger.spill(edit tx, boss.staff, 1, Draw { tube: 1, volume_ul: 50 }, note: none)
     :new_test => _ = ledger.add_test(edit tx, boss.staff, 1, "pH", 25, neat)
+    :correction =>
+      _ = corrections.correct(edit tx, boss, 1, 1, corrections.Figures { volume_ul: 1_300 }, "Typo")
   })
 }
 
@@ -68,7 +71,8 @@ test "a request that races with any other change ends as if they took turns" (
   set_time_limit(5m)
   outcome = race_with(change)
   match change {
-    :release | :cancel => expect outcome is ("not_short", []) | ("", ["withdrawn 300"])
+    :release | :cancel | :correction =>
+      expect outcome is ("not_short", []) | ("", ["withdrawn 300"])
     :bottle => expect outcome is ("not_short", []) | ("", ["fulfilled 300"])
     :spill => expect outcome is ("", ["open 350"])
     :new_test => expect outcome is ("", ["open 325"])
