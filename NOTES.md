@@ -60,7 +60,7 @@
   same tests, is better, and needs no larger a bottle. So work that's under way keeps its place
   ahead of earlier tests.
 - A plan that leaves no test waiting stands in the same way when a test is canceled, and after a void
-  or a correction if it leaves none waiting then.
+  or a correction if it still leaves none waiting.
 - A bottle or other work in between only changes the numbers of the plan's new tubes, and a dilution
   that no pending test needs any more is dropped.
 - A test that fits on what the planned ones leave is planned too.
