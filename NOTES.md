@@ -1,8 +1,9 @@
 # Notes
 
 ## Open questions
-- **May a run be corrected to a test that was added after it?** It may. Adding a test isn't an entry,
-  and the database doesn't say when one was added, so a test exists at every place in the order.
+- **What becomes of a request that's open when its sample is moved?** It's withdrawn, and stays in the
+  old client's list. Left open, it would either follow another client's sample, against rule 6, or go
+  stale, against rule 5. The new client isn't asked until a supervisor asks them. Should a move do that?
 
 ## Rules that must always hold
 1. Every microliter is accounted for: what was received, plus diluent, equals what remains, plus
@@ -22,6 +23,8 @@
 9. A sample is always just what its entries give, each with its latest figures.
 10. Nothing recorded is ever altered or lost. Every figure stays visible, with who entered it and
     when.
+11. A move changes no volume, strength, test or plan.
+12. Every client that a sample has had stays on record, with who moved it, when and why.
 
 ## Other rules
 - The reserve is a volume of undiluted product, which is stated when the sample is registered.
@@ -32,7 +35,8 @@
   into the residue or the reserve, is refused. Only a spill is exempt.
 - A supervisor can void or correct an entry, however old, by adding one that names it. The latest
   counts, at the old entry's place in the order, and a correction brings back a void entry.
-- A void or a correction can't itself be put right. Entry 1 can't be voided, nor a cancel corrected.
+- A void, a correction or a move can't be put right. Entry 1 can't be voided, nor a cancel corrected.
+- A run may be corrected to a test that was added after it.
 - A correction has all the figures of its entry's kind, and no others. That's checked once the entry
   is known to exist and to be correctable.
 - A correction that fills a tube is listed with `filled_ul`, and with no `new_tube`.
@@ -45,6 +49,8 @@
 - A void or a correction is refused if some entry would then overdraw a tube, use a tube or a test
   that doesn't exist, pool different strengths into a tube, make too fine a strength, release more
   than is left or end a test twice, or if over 100 tests would be pending.
+- A supervisor can move a sample to another client, any number of times, by an entry that names both
+  clients. It's listed for the new one alone, in its place by `registered_at`.
 - A step may pool tubes, but only of one strength. All of a sample's bottles count as one product.
 - A pipette can be used repeatedly, so a draw has no upper limit. Diluent is unlimited.
 - A test that needs less than a pipette measures is given the smallest draw. All that's drawn for a
@@ -73,7 +79,8 @@
   `beyond_limits`.
 - A sample has at most one open request. Its volume follows the shortfall, and it closes when there
   is none: as fulfilled if a bottle did that, and otherwise as withdrawn, even if a bottle was
-  corrected. It never reopens.
+  corrected. A move withdraws it too, whatever the shortfall. It never reopens.
+- A request goes to the sample's client at the time, and stays in that client's list alone.
 - A rare request may be over by a few dozen microliters. For example, take a bottle of 718 µL, a
   reserve of 500, 287 µL of 1/2 in stock, and tests of 1,100 µL at 1/10 and 100 µL at 1/4. The client
   is asked for 241 µL, and 220 would do.
