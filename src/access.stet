@@ -12,7 +12,6 @@ import server/http { SignedIn }
 import server/row_ids
 import server/tables
 import server/verbs
-import ./requests { Listed }
 
 // ## Callers
 
@@ -210,9 +209,8 @@ pub fn requests(_: Staff) -> sql.Rows<Requests> { Requests.rows().read_only() }
 
 pub fn requests_to_save(_: Staff) -> sql.Writable<Requests, sql.Everyone> { Requests.rows() }
 
-pub fn visible_requests(user: SignedIn<Login>) -> sql.Rows<Listed> {
-  """
-    select request.*, sample.client_id
-    from {Requests.rows().read_only()} join {visible_samples(user)} on sample.id = request.sample_id
-    """
+// A client sees what they were asked for, whoever has the sample now.
+pub fn visible_requests(user: SignedIn<Login>) -> sql.Rows<Requests> {
+  all = Requests.rows().read_only()
+  if user.role >= Int(Role.analyst) { all } else { all.where("client_id = {user.id.account_id}") }
 }

@@ -504,5 +504,31 @@ pub Migrations is db.Schema {
         """,
     ),
     db.step("let_a_test_be_run_again", "alter table entry drop constraint test_ends_once"),
+    // No sample has changed its client until now, so that's who was asked. The rule would keep a
+    // closed request from being filled in. An older build would list a request by its sample.
+    db_rules.drop("request_changes_only_while_open"),
+    db.step(
+      "add_request_client",
+      """
+        alter table request add client_id bigint references account;
+        update request set client_id = (select client_id from sample where sample.id = request.sample_id);
+        alter table request alter client_id set not null;
+        create index request_by_client_and_time on request (client_id, asked_at, id)
+        """,
+    ).block_rollback(),
+    db_rules.on_update(
+      "request_changes_only_while_open_now",
+      "request",
+      "old.status = 'open' and new.sample_id = old.sample_id and new.client_id = old.client_id",
+    ),
+    // An open request follows its sample, so it would tell any other client about that.
+    db_rules.always(
+      "open_request_is_to_samples_client",
+      "request",
+      """
+        request.status <> 'open'
+        or request.client_id = (select sample.client_id from sample where sample.id = request.sample_id)
+        """,
+    ),
   ]
 }

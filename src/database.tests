@@ -183,11 +183,25 @@ test "a test is never edited or removed" {
   })
 }
 
+fn refusal_to_ask(client_id: Int) -> Text {
+  refusal_of(
+    "insert into request (sample_id, client_id, volume_ul, asked_by) values (1, {client_id}, 300, 1)"
+  )
+}
+
+test "only a sample's client is asked for more, and the request stays theirs" {
+  with_rows(database => with db.Pool = db.new_pool(), Db = database {
+    expect refusal_to_ask(2).contains("open_request_is_to_samples_client")
+    expect refusal_to_ask(3) == ""
+    expect refusal_of("update request set status = 'withdrawn', client_id = 2")
+      .contains("request_changes_only_while_open")
+  })
+}
+
 test "a sample stays its client's, and a closed request stays as it ended" {
   with_rows(database => with db.Pool = db.new_pool(), Db = database {
     expect refusal_of("update sample set client_id = 2").contains("sample_keeps_its_client")
-    expect refusal_of("insert into request (sample_id, volume_ul, asked_by) values (1, 300, 1)")
-      == ""
+    expect refusal_to_ask(3) == ""
     expect refusal_of("insert into sample (client_id, product, reserve_ul) values (2, 'Tea', 1)")
       == ""
     rule = "request_changes_only_while_open"

@@ -22,7 +22,7 @@ import ./history
 import ./requests
 
 // Every other way to a table takes a Staff, so these two lists are all that a client can reach.
-claim never uses access.visible_samples except [samples.list_samples, requests.list_requests]
+claim never uses access.visible_samples except [samples.list_samples]
 claim never uses access.visible_requests except [requests.list_requests]
 
 // Only the admin is given a token that passes as another member of staff, and nobody is given one

@@ -720,6 +720,55 @@ test "a request is withdrawn once a release, a canceled test or a finer pipette 
   })
 }
 
+// The `client_id` of each item in a list.
+fn clients_in(list: Str, by: TestClient) -> List<Int> {
+  page = by.get(list)
+  List.filled_by(page.int_at("items.size"), at => page.int_at("items.{at}.client_id"))
+}
+
+test "a request shows the client who was asked" {
+  with_server(() => {
+    (acme, bolt) = (add_person("acme", :client), add_person("bolt", :client))
+    for client in [acme, bolt] {
+      expect register_and_ask(client).int_at("client_id") == client.id
+      expect clients_in("/requests", client.http) == [client.id]
+    }
+
+    expect clients_in("/requests", admin()) == [acme.id, bolt.id]
+  })
+}
+
+// Under these migrations, a request had no client of its own.
+const migrations_before_moves = 52
+
+// The first client's sample 1 has a fulfilled request, and the second's sample 2 an open one.
+fn with_old_requests(scene: fn(Person, Person)) {
+  rows: sql.Sql = """
+    with clients as (insert into account (name, role, token_hash) values
+        ('acme', 'client', sha256('a-token-for-account-2')), ('bolt', 'client', sha256('a-token-for-account-3'))),
+      samples as (insert into sample values (1, 2, 'Syrup', 1000), (2, 3, 'Tea', 1000)),
+      entries as (insert into entry (sample_id, number, kind, recorded_by) values
+        (1, 1, 'bottle', 1), (1, 2, 'bottle', 1), (2, 1, 'bottle', 1)),
+      tubes as (insert into tube values
+        (1, 1, 1, 'bottle', '1', 1000), (1, 2, 2, 'bottle', '1', 400), (2, 1, 1, 'bottle', '1', 700))
+    insert into request values (1, 1, 400, 'fulfilled', 1), (2, 2, 700, 'open', 1)
+    """
+  test_db.run(main, database.Migrations.steps[..migrations_before_moves], inserts: [rows], () => {
+    scene(
+      Person { id: 2, http: with_token("acme", "a-token-for-account-2") },
+      Person { id: 3, http: with_token("bolt", "a-token-for-account-3") },
+    )
+  })
+}
+
+test "a request from before the upgrade is for its sample's client" {
+  with_old_requests((acme, bolt) => {
+    expect clients_in("/requests", admin()) == [acme.id, bolt.id]
+    expect requests_seen(acme.http) == ["fulfilled 400"]
+      and requests_seen(bolt.http) == ["open 700"]
+  })
+}
+
 // Each input is run in another order of the server's tasks. requests.tests has more such races.
 test "a request that races with a release or new limits isn't left open" (
   is_release: Bool,

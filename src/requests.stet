@@ -24,6 +24,7 @@ Status is Row
 pub data Request is Json, Row {
   id: Id<Requests>,
   sample_id: Int,
+  client_id: Int,  // Who was asked.
   volume_ul: Int,
   status: Status,
   asked_at: Moment,
@@ -31,19 +32,19 @@ pub data Request is Json, Row {
 
 data Filter is http.Query { status: Status? = none }
 
-// A request, and the client that it's for.
-pub data Listed is Row { request: Request, client_id: Int }
-
 fn list_requests(
   user: SignedIn<access.Login>,
   filter: Filter,
   paging: owned.Wanted<100>,
 ) -> Page<Request> {
   claim if succeeds {
-    last db.page<Listed, sql.Rows<Listed>>(_, _, _) returned page
-      and result.items == page.items.map(listed => listed.request)
+    every request in result.items { access.may_see(user, request.client_id) }
+  }
+
+  claim if succeeds {
+    last db.page<Request, sql.Rows<Requests>>(_, _, _) returned page
+      and result.items == page.items
       and result.next == page.next
-      and every listed in page.items { access.may_see(user, listed.client_id) }
   }
 
   // Nothing else is read, so there's nothing else that the reply could give away.
@@ -53,9 +54,9 @@ fn list_requests(
 
   var rows = access.visible_requests(user)
   if filter.status is some(status) { rows = rows.where("status = {status}") }
-  page = db.page<Listed>(rows, "asked_at, id", paging.page())
-  for listed in page.items { access.check_may_see(user, listed.client_id) }
-  Page { items: page.items.map(listed => listed.request), next: page.next }
+  page = db.page<Request>(rows, "asked_at, id", paging.page())
+  for request in page.items { access.check_may_see(user, request.client_id) }
+  page
 }
 
 fn ask_client(supervisor: Supervisor, edit tx: Tx, id: Int) -> Created<Request> {
@@ -70,8 +71,9 @@ fn ask_client(supervisor: Supervisor, edit tx: Tx, id: Int) -> Created<Request> 
 
 fn add(edit tx: Tx, staff: Staff, sample_id: Int, volume_ul: Int) -> Request {
   tx.execute_one<Request>("""
-    insert into {access.requests_to_save(staff)} (id, sample_id, volume_ul, asked_by)
-    values ({access.new_id()}, {sample_id}, {volume_ul}, {staff.id})
+    insert into {access.requests_to_save(staff)} (id, sample_id, volume_ul, asked_by, client_id)
+    values ({access.new_id()}, {sample_id}, {volume_ul}, {staff.id},
+      (select sample.client_id from {access.samples(staff)} where sample.id = {sample_id}))
     on conflict (sample_id) where status = 'open' do nothing returning *
     """)
     else fail error.conflict("The client has been asked already.", code: "already_asked")
