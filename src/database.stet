@@ -530,5 +530,57 @@ pub Migrations is db.Schema {
         or request.client_id = (select sample.client_id from sample where sample.id = request.sample_id)
         """,
     ),
+    // A move is an entry, and a sample's `last_move` is the one that gave it its client. That pairs
+    // each change of client with an entry of its own. An older build can't read one.
+    db.step(
+      "add_moves",
+      """
+        alter table sample add last_move bigint, add foreign key (id, last_move) references entry;
+        alter table entry
+          add from_client_id bigint references account,
+          add to_client_id bigint references account,
+          drop constraint entry_fits_its_kind,
+          add constraint entry_fits_its_kind check (
+            (kind = 'correction'
+              or (kind in ('bottle', 'portion', 'dilution', 'spill', 'run', 'cancel', 'release', 'void', 'move')
+                and (kind = 'dilution') = (diluent_ul is not null)
+                and (kind = 'release') = (released_ul is not null)
+                and (kind in ('run', 'cancel')) = (test is not null)
+                and filled_ul is null))
+            and (kind in ('void', 'correction')) = (corrects is not null)
+            and (corrects is null) = (replaces is null)
+            and (corrects is null or (note is not null and replaces < number))
+            and (kind = 'move') = (from_client_id is not null)
+            and (kind = 'move') = (to_client_id is not null)
+            and (kind <> 'move' or (note is not null and from_client_id <> to_client_id)))
+        """,
+    ).block_rollback(),
+    db_rules.on_update(
+      "sample_changes_client_by_a_move",
+      "sample",
+      """
+        (new.client_id = old.client_id and new.last_move is not distinct from old.last_move)
+        or exists (select 1 from entry
+          where entry.sample_id = new.id and entry.number = new.last_move
+            and entry.number > coalesce(old.last_move, 0)
+            and entry.from_client_id = old.client_id and entry.to_client_id = new.client_id)
+        """,
+    ),
+    // A move is carried out, by a supervisor and to a client, and is never put right. Each rule on
+    // entries slows every write, so those are one.
+    db_rules.on_insert(
+      "move_is_allowed_and_stands",
+      "entry",
+      """
+        case when new.kind = 'move' then
+          exists (select 1 from sample where sample.id = new.sample_id and sample.last_move = new.number)
+          and exists (select 1 from account where account.id = new.recorded_by and role = 'supervisor')
+          and exists (select 1 from account where account.id = new.to_client_id and role = 'client')
+        else not exists (select 1 from entry
+          where entry.sample_id = new.sample_id and entry.number = new.corrects and entry.kind = 'move')
+        end
+        """,
+    ),
+    db_rules.drop("sample_keeps_its_client"),
   ]
 }

@@ -16,7 +16,7 @@ fn with_rows(scene: fn(take db.Database)) {
     with db.Pool = db.new_pool(), Db = database {
       db.transaction(tx => {
         tx.execute(
-          "insert into account (name, role) values ('asha', 'analyst'), ('acme', 'client')"
+          "insert into account (name, role) values ('asha', 'analyst'), ('acme', 'client'), ('bolt', 'client'), ('crest', 'client')"
         )
         tx.execute("insert into sample (client_id, product, reserve_ul) values (3, 'Syrup', 1000)")
         tx.execute("insert into test values (1, 1, 'Assay', 100, '1/10', 2)")
@@ -49,6 +49,9 @@ data Entry {
   filled_ul: Int? = none,
   note: Text? = none,
   revises: List<(Int, Text)> = [],  // Each is a tube and its new strength.
+  from_client_id: Int? = none,
+  to_client_id: Int? = none,
+  gives_to: Int? = none,  // The client that the sample's row is given.
 }
 
 // Returns why the database refuses this as the next entry, or "" if it's saved.
@@ -57,10 +60,15 @@ fn refusal(entry: Entry) -> Text {
     number = 1 + row.required(tx.one<Int>("select count(*) from entry"))
     tx.execute("""
       insert into entry (sample_id, number, kind, diluent_ul, released_ul, test, recorded_by,
-        corrects, replaces, filled_ul, note)
+        corrects, replaces, filled_ul, note, from_client_id, to_client_id)
       values (1, {number}, {entry.kind}, {entry.diluent_ul}, {entry.released_ul}, {entry.test},
-        {entry.by}, {entry.corrects}, {entry.replaces}, {entry.filled_ul}, {entry.note})
+        {entry.by}, {entry.corrects}, {entry.replaces}, {entry.filled_ul}, {entry.note},
+        {entry.from_client_id}, {entry.to_client_id})
       """)
+    if entry.gives_to is some(client_id) {
+      tx.execute("update sample set client_id = {client_id}, last_move = {number}")
+    }
+
     if entry.makes is some((container, strength, volume_ul)) {
       tx.execute("""
         insert into tube select 1, count(*) + 1, {number}, {container}, {strength}, {volume_ul} from tube
@@ -200,7 +208,7 @@ test "only a sample's client is asked for more, and the request stays theirs" {
 
 test "a sample stays its client's, and a closed request stays as it ended" {
   with_rows(database => with db.Pool = db.new_pool(), Db = database {
-    expect refusal_of("update sample set client_id = 2").contains("sample_keeps_its_client")
+    expect refusal_of("update sample set client_id = 2").contains("sample_changes_client_by_a_move")
     expect refusal_to_ask(3) == ""
     expect refusal_of("insert into sample (client_id, product, reserve_ul) values (2, 'Tea', 1)")
       == ""
@@ -439,5 +447,85 @@ test "a draw that's added to an old entry is checked too" {
       .contains("tube_is_not_overdrawn")
     expect refusal_of("insert into draw values (1, 6, 1, 1, 1)")
       .contains("run_gets_what_its_test_needs")
+  })
+}
+
+// ## Moves
+
+// Accounts 3 to 5 are clients', and the sample starts with the first.
+fn move(from: Int, to: Int) -> Entry {
+  Entry {
+    kind: "move",
+    by: 1,
+    note: "Wrong client",
+    from_client_id: from,
+    to_client_id: to,
+    gives_to: to,
+  }
+}
+
+test "a sample's client only changes with an entry that names both clients" {
+  bad = [
+    Entry { ..release(1), gives_to: 4 },
+    move(5, 4),
+    Entry { ..move(3, 4), gives_to: 5 },
+    move(4, 3),
+  ]
+  check_rule("sample_changes_client_by_a_move", bad, move(3, 4))
+}
+
+test "a move's entry can't be used twice" {
+  with_rows(database => with db.Pool = db.new_pool(), Db = database {
+    expect refusal(move(3, 4)) == "" and refusal(move(4, 3)) == ""
+    rule = "sample_changes_client_by_a_move"
+    expect refusal_of("update sample set client_id = 4").contains(rule)
+    expect refusal_of("update sample set client_id = 4, last_move = 4").contains(rule)
+    expect refusal_of("update sample set last_move = null").contains(rule)
+  })
+}
+
+test "no move is recorded that didn't happen" {
+  bad = [move(3, 4), move(4, 3)].map(entry => Entry { ..entry, gives_to: none })
+  check_rule("move_is_allowed_and_stands", bad, move(3, 4))
+}
+
+test "only a supervisor moves a sample, and only to a client" {
+  bad = [Entry { ..move(3, 4), by: 2 }, move(3, 1), move(3, 2)]
+  check_rule("move_is_allowed_and_stands", bad, move(3, 4))
+}
+
+test "a move has two clients, a reason and no figures, and no other kind of entry has a client" {
+  bad = [
+    move(3, 3),
+    Entry { ..move(3, 4), from_client_id: none },
+    Entry { ..move(3, 4), to_client_id: none },
+    Entry { ..move(3, 4), note: none },
+    Entry { ..move(3, 4), released_ul: 1 },
+    Entry { ..move(3, 4), test: 1 },
+    Entry { ..release(1), from_client_id: 3 },
+    Entry { ..true_release(1), to_client_id: 4 },
+  ]
+
+  check_rule("entry_fits_its_kind", bad, move(3, 4))
+}
+
+test "a move takes no liquid, and brings none" {
+  bad = [
+    Entry { ..move(3, 4), draws: [(1, 5)] },
+    Entry { ..move(3, 4), makes: ("bottle", "1", 700) },
+  ]
+  check_rule("entry_has_its_draws_and_tube", bad, move(3, 4))
+}
+
+test "a move isn't voided or corrected" {
+  check_rule("move_is_allowed_and_stands", [void(4), correction(4)], void(3), after: [move(3, 4)])
+}
+
+test "a move leaves no request open to the old client" {
+  with_rows(database => with db.Pool = db.new_pool(), Db = database {
+    expect refusal_to_ask(3) == ""
+    expect refusal(move(3, 4)).contains("open_request_is_to_samples_client")
+    expect refusal_of("update request set status = 'withdrawn'") == ""
+    expect refusal(move(3, 4)) == ""
   })
 }
