@@ -51,6 +51,12 @@ fn find_account(edit tx: Tx, staff: Staff, id: Int) -> Account {
   error.found(tx.find<Account>(access.accounts(staff), id))
 }
 
+pub fn check_is_client(edit tx: Tx, staff: Staff, id: Int) {
+  if tx.one<Role>("select role from {access.accounts(staff)} where id = {id}") != :client {
+    fail error.conflict("That isn't a client's account.", code: "no_such_client")
+  }
+}
+
 // The account's last token stops working.
 fn issue_token(edit tx: Tx, supervisor: Supervisor, account: Account) -> http.Response {
   token = auth.new_token()

@@ -75,7 +75,7 @@ fn correction_of(kind: Kind, figures: Figures, reason: Str) -> NewEntry {
       new.draws = needed("draws", edit unused.draws)
       new.test = needed("test", edit unused.test)
     }
-    :cancel | :void | :correction =>
+    :cancel | :void | :correction | :move =>
       fail error.conflict("A {kind} has no figures to correct.", code: "not_correctable")
   }
 
@@ -97,9 +97,13 @@ pub data Target is Row { number: Int, kind: Kind, source: Int, is_void: Bool }
 // Fails with 404 if there's no such sample.
 fn find_target(edit tx: Tx, staff: Staff, sample_id: Int, entry: Int) -> Target {
   _ = error.found(tx.one<Int>("select id from {access.samples(staff)} where id = {sample_id}"))
-  _ = tx.one<Int>(
-    "select number from {access.entries(staff)} where sample_id = {sample_id} and number = {entry}"
+  kind = tx.one<Kind>(
+    "select kind from {access.entries(staff)} where sample_id = {sample_id} and number = {entry}"
   ) else fail error.conflict("This sample has no entry {entry}.", code: "no_such_entry")
+  if kind == :move {
+    fail error.conflict("Entry {entry} is a move. Move the sample again.", code: "not_correctable")
+  }
+
   tx.one<Target>("""
     select number, kind, source, is_void from {latest.entries(staff, sample_id)} entry where number = {entry}
     """)

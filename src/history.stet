@@ -25,6 +25,8 @@ data Entry is Json, Row {
   filled_ul: Int?,
   released_ul: Int?,
   test: Int?,
+  from_client_id: Int?,
+  to_client_id: Int?,
   spoiled: Bool?,  // It's left out unless it's true.
   corrects: Int?,
   corrected_by: Int?,
@@ -38,7 +40,7 @@ fn list_entries(staff: Staff, edit tx: Tx, id: Int, paging: owned.Wanted<100>) -
   entries: sql.Rows<Entry> = """
     select entry.number as entry, kind, diluent_ul, tube.number as new_tube,
       coalesce(tube.filled_ul, entry.filled_ul) as filled_ul, released_ul, test, note,
-      recorded_by, recorded_at, corrects,
+      recorded_by, recorded_at, corrects, from_client_id, to_client_id,
       (select max(later.number) from {access.entries(staff)} later
         where later.sample_id = entry.sample_id and later.corrects = entry.number) as corrected_by,
       case when entry.number in (select run.number from {latest.spoiled_runs(staff, id)} run)

@@ -20,12 +20,12 @@ pub data EntryRow is Row {
   test: Int?,
 }
 
-// One for each entry that isn't itself a void or a correction.
+// One for each entry that isn't a void, a correction or a move.
 pub fn entries(staff: Staff, sample_id: Int) -> sql.Rows<EntryRow> {
   """
     select * from (
       select number, kind, number as source, false as is_void, diluent_ul, released_ul, test
-      from {access.entries(staff)} where sample_id = {sample_id} and corrects is null
+      from {access.entries(staff)} where sample_id = {sample_id} and corrects is null and kind <> 'move'
       union all
       select entry.corrects, (
           select original.kind from {access.entries(staff)} original
@@ -145,7 +145,7 @@ pub fn event_of(kind: Kind, source: NewEntry) -> Event {
     :spill => :spill(draws)
     :cancel => :cancel(stated(source.test))
     :release => :release(stated(source.released_ul))
-    :void | :correction => panic("a void or a correction has no place of its own")
+    :void | :correction | :move => panic("a void, a correction or a move has no place of its own")
   }
 }
 

@@ -6,6 +6,7 @@ import sql { Row }
 import server/db { Tx }
 import server/row
 import ./access { Staff, Supervisor }
+import ./accounts
 import ./bench { Bench, Level, Test, Tube, drawn, drawn_from, is_pending, residue_of, retestable }
 import ./lab
 import ./latest
@@ -19,7 +20,18 @@ const max_bottles = 100
 const max_tests = 1_000
 pub const max_pending_tests = 100
 
-pub type Kind = bottle | portion | dilution | spill | run | cancel | release | void | correction
+pub type Kind =
+  | bottle
+  | portion
+  | dilution
+  | spill
+  | run
+  | cancel
+  | release
+  | void
+  | correction
+  | move
+
 pub Kind is Json
 pub Kind is Row
 
@@ -172,6 +184,37 @@ pub fn cancel(
   append(edit tx, staff, sample_id, NewEntry { kind: :cancel, test, note: reason }, bench)
 }
 
+pub fn move(
+  edit tx: Tx,
+  supervisor: Supervisor,
+  sample_id: Int,
+  to_client_id: Int,
+  reason: Str,
+) -> Recorded {
+  staff = supervisor.staff
+  bench = load(edit tx, staff, sample_id)
+  accounts.check_is_client(edit tx, staff, to_client_id)
+
+  // A step writes the sample's row before its entry. Taking them in that order avoids a deadlock.
+  samples = access.samples(staff)
+  from_client_id = row.required(
+    tx.one<Int>("select client_id from {samples} where id = {sample_id} for no key update")
+  )
+  if from_client_id == to_client_id {
+    fail error.conflict("The sample is already that client's.", code: "same_client")
+  }
+
+  // An open request follows the sample, which the old client may no longer learn about.
+  requests.close(edit tx, staff, sample_id, :withdrawn)
+
+  entry = NewEntry { kind: :move, from_client_id, to_client_id, note: reason }
+  recorded = append(edit tx, staff, sample_id, entry, bench)
+  tx.execute("""
+    update {samples} set client_id = {to_client_id}, last_move = {recorded.entry} where id = {sample_id}
+    """)
+  recorded
+}
+
 pub data NewEntry {
   kind: Kind,
   draws: List<Draw> = [],
@@ -179,6 +222,8 @@ pub data NewEntry {
   filled_ul: Int? = none,  // For a correction. Another entry's is saved with its new tube.
   released_ul: Int? = none,
   test: Int? = none,
+  from_client_id: Int? = none,
+  to_client_id: Int? = none,
   note: Str? = none,
 }
 
@@ -253,9 +298,10 @@ pub fn insert(
   tx.execute("""
     insert into {entries}
       (sample_id, number, kind, diluent_ul, released_ul, test, note, recorded_by,
-      filled_ul, corrects, replaces)
+      filled_ul, corrects, replaces, from_client_id, to_client_id)
     values ({sample_id}, {entry}, {new.kind}, {new.diluent_ul}, {new.released_ul}, {new.test},
-      {new.note}, {staff.id}, {new.filled_ul}, {corrects}, {replaces})
+      {new.note}, {staff.id}, {new.filled_ul}, {corrects}, {replaces},
+      {new.from_client_id}, {new.to_client_id})
     """)
   _ = tx.insert_all(
     access.draws_to_add(staff),

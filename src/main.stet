@@ -73,7 +73,8 @@ claim never uses access.draws_to_add except [ledger.insert]
 claim never uses access.tubes_to_add except [ledger.append]
 claim never uses access.tests_to_add except [ledger.add_test]
 
-// A request is only ever for the shortfall that its transaction found, and only closes at none.
+// A request is only ever for the shortfall that its transaction found. It only closes at none,
+// unless a move withdraws it.
 claim before requests.add(_, _, sample_id, volume_ul) inside db.change {
   volume_ul > 0 and requests.is_shortfall(sample_id, volume_ul)
 }
@@ -82,8 +83,9 @@ claim before requests.set_volume(_, _, sample_id, volume_ul) inside db.change {
   volume_ul > 0 and requests.is_shortfall(sample_id, volume_ul)
 }
 
-claim before requests.close(_, _, sample_id, _) inside db.change {
+claim before requests.close(_, _, sample_id, ending) inside db.change {
   requests.is_shortfall(sample_id, 0)
+    or (ending == :withdrawn and ledger.move(_, _, sample_id, _, _) called)
 }
 
 claim never uses access.requests_to_save except [requests.add, requests.set_volume, requests.close]

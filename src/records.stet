@@ -18,6 +18,7 @@ pub fn add_routes(edit router: http.Router<access.Login>) {
   router.change("POST /samples/:id/tests/:test/cancel", cancel_test)
   router.change("POST /samples/:id/entries/:entry/void", void_entry)
   router.change("POST /samples/:id/entries/:entry/correct", correct_entry)
+  router.change("POST /samples/:id/move", move_sample)
 }
 
 type Note = Text
@@ -84,4 +85,10 @@ fn correct_entry(
 ) -> Created<Corrected> {
   Correction { reason, figures } = correction
   Created(corrections.correct(edit tx, supervisor, id, entry, figures.value, reason))
+}
+
+data Move is Json { client_id: Int, reason: Note }
+
+fn move_sample(supervisor: Supervisor, edit tx: Tx, id: Int, move: Move) -> Created<Recorded> {
+  Created(ledger.move(edit tx, supervisor, id, move.client_id, move.reason))
 }

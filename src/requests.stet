@@ -1,5 +1,5 @@
 // Requests to a client for more material. A supervisor opens one, and from then on it follows the
-// plan's shortfall, until there's none.
+// plan's shortfall, until there's none or the sample is moved to another client.
 import error
 import json { Json }
 import sql { Row }
@@ -86,7 +86,7 @@ fn set_volume(edit tx: Tx, staff: Staff, sample_id: Int, volume_ul: Int) {
     """)
 }
 
-fn close(edit tx: Tx, staff: Staff, sample_id: Int, ending: Status) {
+pub fn close(edit tx: Tx, staff: Staff, sample_id: Int, ending: Status) {
   tx.execute("""
     update {access.requests_to_save(staff)} set status = {ending}
     where sample_id = {sample_id} and status = 'open'

@@ -9,7 +9,8 @@ import server/owned
 import server/row
 import server/row_ids { Id }
 import server/verbs { Verbs }
-import ./access { Role, Samples, Staff }
+import ./access { Samples, Staff }
+import ./accounts
 import ./bench { TestStatus }
 import ./history
 import ./ledger
@@ -51,11 +52,7 @@ type Name = Text where not it.is_blank() and it.char_count() <= 200, "must be 1 
 data NewSample is Json { client_id: Int, product: Name, volume_ul: Volume, reserve_ul: BenchVolume }
 
 fn register(staff: Staff, edit tx: Tx, new: NewSample) -> Created<Sample> {
-  role = tx.one<Role>("select role from {access.accounts(staff)} where id = {new.client_id}")
-  if role != :client {
-    fail error.conflict("That isn't a client's account.", code: "no_such_client")
-  }
-
+  accounts.check_is_client(edit tx, staff, new.client_id)
   sample = row.required(tx.execute_one<Sample>("""
     insert into {access.samples(staff)} (id, client_id, product, reserve_ul)
     values ({access.new_id()}, {new.client_id}, {new.product}, {new.reserve_ul}) returning *
