@@ -191,6 +191,29 @@ pub fn move(
   to_client_id: Int,
   reason: Str,
 ) -> Recorded {
+  // Its one entry has the supervisor, the new client and the reason, and no figures.
+  claim before insert(_, by, id, new, corrects, _) {
+    by.id == supervisor.staff.id
+      and id == sample_id
+      and corrects is none
+      and new == (NewEntry {
+        kind: :move,
+        from_client_id: new.from_client_id,
+        to_client_id,
+        note: reason,
+      })
+  }
+
+  claim if succeeds { insert.calls.size == 1 and requests.withdraw returned _ }
+
+  claim before requests.withdraw(_, _, id) { id == sample_id }
+
+  // Nor does it save a tube, a strength, a test or a plan.
+  claim access.tubes_to_add never called
+  claim never uses access.strengths_to_revise
+  claim never uses access.tests_to_add
+  claim never uses keep_plan
+
   staff = supervisor.staff
   bench = load(edit tx, staff, sample_id)
   accounts.check_is_client(edit tx, staff, to_client_id)
@@ -205,7 +228,7 @@ pub fn move(
   }
 
   // An open request follows the sample, which the old client may no longer learn about.
-  requests.close(edit tx, staff, sample_id, :withdrawn)
+  requests.withdraw(edit tx, staff, sample_id)
 
   entry = NewEntry { kind: :move, from_client_id, to_client_id, note: reason }
   recorded = append(edit tx, staff, sample_id, entry, bench)

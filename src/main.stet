@@ -83,12 +83,18 @@ claim before requests.set_volume(_, _, sample_id, volume_ul) inside db.change {
   volume_ul > 0 and requests.is_shortfall(sample_id, volume_ul)
 }
 
-claim before requests.close(_, _, sample_id, ending) inside db.change {
+claim before requests.close(_, _, sample_id, _) inside db.change {
   requests.is_shortfall(sample_id, 0)
-    or (ending == :withdrawn and ledger.move(_, _, sample_id, _, _) called)
 }
 
-claim never uses access.requests_to_save except [requests.add, requests.set_volume, requests.close]
+claim never uses requests.withdraw except [ledger.move]
+
+claim never uses access.requests_to_save except [
+  requests.add,
+  requests.set_volume,
+  requests.close,
+  requests.withdraw,
+]
 
 // Those rules count on transactions behaving as if they ran one at a time.
 claim never uses db.all_read_committed

@@ -86,9 +86,17 @@ fn set_volume(edit tx: Tx, staff: Staff, sample_id: Int, volume_ul: Int) {
     """)
 }
 
-pub fn close(edit tx: Tx, staff: Staff, sample_id: Int, ending: Status) {
+fn close(edit tx: Tx, staff: Staff, sample_id: Int, ending: Status) {
   tx.execute("""
     update {access.requests_to_save(staff)} set status = {ending}
+    where sample_id = {sample_id} and status = 'open'
+    """)
+}
+
+// For a move. Unlike `close`, this may be done while the plan falls short.
+pub fn withdraw(edit tx: Tx, staff: Staff, sample_id: Int) {
+  tx.execute("""
+    update {access.requests_to_save(staff)} set status = 'withdrawn'
     where sample_id = {sample_id} and status = 'open'
     """)
 }
