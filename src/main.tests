@@ -1275,6 +1275,35 @@ test "a move needs a supervisor, another client and a reason, and a refused one 
   })
 }
 
+test "two moves, a request and a step that come at once end as if they took turns" (
+  _order: History,
+) {
+  set_time_limit(5m)
+  with_two_clients(1_500, (asha, acme, bolt) => {
+    _ = add_test(asha, 500, "1")
+    answers = simulate(only: [], () => tasks.map_index(4, at => match at {
+      0 => ask(admin()).status()
+      1 => portion(asha, 1, 100).status()
+      else => move(bolt.id).status()
+    }))
+
+    expect answers is [201, 201, 201, 409] | [201, 201, 409, 201]
+    expect samples_seen(bolt) == [sample_id()] and volumes() == [1_400, 100]
+    expect (requests_seen(acme.http), requests_seen(bolt.http)) is (
+      ["withdrawn 400" | "withdrawn 450"],
+      [],
+    ) | ([], ["open 450"])
+  })
+}
+
+test "a retry moves nothing, even if the sample has since been moved back" {
+  with_two_clients(3_000, (_, acme, bolt) => {
+    keyed = admin().with_header("idempotency-key", "k")
+    expect move(bolt.id, keyed).int_at("entry") == 2 and move(acme.id).int_at("entry") == 3
+    expect move(bolt.id, keyed).int_at("entry") == 2 and samples_seen(acme) == [sample_id()]
+  })
+}
+
 test "a sample from before the upgrade can be moved, and its requests stay behind" {
   with_old_requests((acme, bolt) => {
     expect move(bolt.id, sample: "/samples/1").int_at("entry") == 3
@@ -1472,12 +1501,17 @@ const busy_history: List<(Text, Text)> = [
   ("requests", ""),
 ]
 
+// It's registered to the wrong client at first.
 fn add_busy_sample(name: Str, client: Person, analyst: TestClient) {
-  sample = "/samples/{register(analyst, client.id, 1_500, 1_000, "{name}'s syrup").int_at("id")}"
+  wrong_id = add_account(admin(), "Another company", :client).int_at("id")
+  sample = "/samples/{register(analyst, wrong_id, 1_500, 1_000, "{name}'s syrup").int_at("id")}"
   for (route, body) in busy_history {
     by = if route is "tests" | "steps" | "spills" | "bottles" { analyst } else { admin() }
     expect by.post("{sample}/{route}", body).status() == 201
   }
+
+  expect move(client.id, sample: sample).status() == 201
+  expect admin().post("{sample}/requests", "").status() == 201
 }
 
 // A client with two samples.
@@ -1526,6 +1560,20 @@ test "a client can't tell that another has sent a sample, or been asked for more
     )
     expect register_and_ask(rival).status() == 201
     worlds.also_get(["/samples?limit=1", "/requests?limit=1", "/requests?status=open&limit=1"])
+  })
+}
+
+test "a client can't tell what becomes of a sample once it's been moved away" {
+  set_time_limit(5m)
+  two_worlds.run(with_server, worlds => {
+    (acme, bolt) = (add_person("acme", :client), add_person("bolt", :client))
+    expect register_and_ask(acme).status() == 201 and move(bolt.id).status() == 201
+    _ = worlds.secretly(owner: bolt.http, outsiders: [acme.http], () => {
+      _ = add_test(admin(), 500, "1")
+      receive(admin(), ask(admin()).int_at("volume_ul"))
+    })
+
+    worlds.also_get(["/requests?status=open", "/requests?status=fulfilled"])
   })
 }
 
