@@ -133,6 +133,9 @@ fn main() {
   // Transactions behave as if they ran one at a time, across all copies of the server. So what a
   // handler has checked is still true when it commits.
   var opened = db.open_from_settings(db.all_serializable())
+
+  // A transaction is idle while it plans, and the usual 3 s isn't enough on a busy machine.
+  opened.idle_transaction_timeout = http_config.cpu
   opened.migrate<database.Migrations>()
 
   // Up to four cores serve requests. They share what's created above, and the database's
