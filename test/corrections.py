@@ -1,6 +1,6 @@
 #!/usr/bin/env python3
 # Corrects a sample that's as large as its quotas allow, on the built server.
-from largest import add_test, call, check_books, register, report, send, set_limits, with_server
+from largest import add_client, add_test, call, check_books, move, register, report, send, set_limits, with_server
 
 
 # Each of 500 tubes is made from the first, and 1,000 tests are run on them. The last 10 runs have as
@@ -27,11 +27,12 @@ def correct_busy_sample(client):
     call("POST", f"{sample}/entries/2/correct", first | why)
     assert call("POST", f"{sample}/entries/1501/void", why)["reopened_tests"] == [1000]
     assert check_books(sample)["balance"]["spilled_ul"] == 0
+    move(sample, add_client())
 
 
 def main():
     set_limits(1, 1_000_000)
-    correct_busy_sample(call("POST", "/accounts", {"name": "Acme", "role": "client"})["id"])
+    correct_busy_sample(add_client())
     report("corrections")
 
 

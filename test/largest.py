@@ -8,9 +8,9 @@ TOKEN = "the-admin-token-for-this-script"
 slowest = {}
 
 
-def send(method, path, body=None):
+def send(method, path, body=None, token=TOKEN):
     data = None if body is None else json.dumps(body).encode()
-    headers = {"authorization": f"Bearer {TOKEN}", "content-type": "application/json"}
+    headers = {"authorization": f"Bearer {token}", "content-type": "application/json"}
     request = urllib.request.Request(os.environ["URL"] + path, data, headers, method=method)
     began = time.monotonic()
     try:
@@ -23,8 +23,8 @@ def send(method, path, body=None):
     return status, answer
 
 
-def call(method, path, body=None):
-    status, answer = send(method, path, body)
+def call(method, path, body=None, token=TOKEN):
+    status, answer = send(method, path, body, token)
     assert status < 300, (method, path, status, answer)
     return answer
 
@@ -34,6 +34,10 @@ def set_limits(min_draw, capacity):
     call("PUT", "/limits", limits | {"tube_residue_ul": 50, "bottle_residue_ul": 200})
 
 
+def add_client():
+    return call("POST", "/accounts", {"name": "Acme", "role": "client"})["id"]
+
+
 def register(client, volume):
     new = {"client_id": client, "product": "Syrup", "volume_ul": volume, "reserve_ul": 1000}
     return f"/samples/{call('POST', '/samples', new)['id']}"
@@ -41,6 +45,14 @@ def register(client, volume):
 
 def add_test(sample, volume, strength):
     return send("POST", f"{sample}/tests", {"name": "Assay", "volume_ul": volume, "strength": str(strength)})
+
+
+# Checks that the sample is then as it was, but for its client.
+def move(sample, client):
+    shown = call("GET", sample)
+    entry = call("POST", f"{sample}/move", {"client_id": client, "reason": "Wrong client"})["entry"]
+    assert call("GET", sample) == shown | {"client_id": client}
+    return entry
 
 
 def check_books(sample):
@@ -88,6 +100,8 @@ def short_sample(client, stock, strengths, most_volume):
     short = call("GET", f"{sample}/plan")
     asked = call("POST", f"{sample}/requests")["volume_ul"]
     assert asked == short["shortfall_ul"] > 0
+    move(sample, add_client())
+    assert call("POST", f"{sample}/requests")["volume_ul"] == asked
     for step in short["steps"][:1]:
         call("POST", f"{sample}/steps", step)
     call("PUT", "/limits", call("GET", "/limits"))
@@ -107,7 +121,7 @@ def report(what):
 
 
 def main():
-    client = call("POST", "/accounts", {"name": "Acme", "role": "client"})["id"]
+    client = add_client()
     analysts_race(client)
     requests_race_with_releases(client)
     report("race")

@@ -1,12 +1,12 @@
 #!/usr/bin/env python3
-# Voids and corrects random histories on the built server, and compares each answer with a plain model
-# that shares no code with it.
+# Voids, corrects and moves random histories on the built server, and compares each answer with a plain
+# model that shares no code with it.
 import random
 from collections import Counter
 from fractions import Fraction
 from types import SimpleNamespace
 
-from largest import add_test, call, register, send, with_server
+from largest import add_client, add_test, call, move, register, send, with_server
 
 outcomes = Counter()
 
@@ -66,9 +66,11 @@ def work_out(entries, tests):
 
 
 class Sample:
-    def __init__(self, client):
+    # `tokens` has each client's, by their id.
+    def __init__(self, tokens):
         volume = random.choice([1500, 2500])
-        self.path = register(client, volume)
+        self.tokens, self.clients, self.asked_of, self.left_behind = tokens, [min(tokens)], {}, []
+        self.path = register(self.clients[0], volume)
         self.entries, self.tests = {1: ("bottle", {"volume_ul": volume})}, {}
         self.first_listed, self.corrected_by = {}, {}
 
@@ -141,8 +143,32 @@ class Sample:
         self.entries[number], self.corrected_by[number] = (kind, figures), answer["entry"]
         outcomes[f"{route} {kind}"] += 1
 
+    def move(self):
+        client = random.choice([1, *self.tokens])
+        if client in (1, self.clients[-1]):
+            code = "no_such_client" if client == 1 else "same_client"
+            status, answer = send("POST", f"{self.path}/move", {"client_id": client, "reason": "Wrong client"})
+            assert (status, answer["code"]) == (409, code), answer
+            outcomes[code] += 1
+            return
+        self.left_behind = [ask | {"status": ask["status"].replace("open", "withdrawn")} for ask in self.requests().values()]
+        plan = call("GET", f"{self.path}/plan")
+        assert move(self.path, client) == len(self.first_listed) + 1
+        assert call("GET", f"{self.path}/plan") == plan
+        self.clients.append(client)
+        outcomes["move"] += 1
+
+    # The sample's requests as the clients list them, by id.
+    def requests(self):
+        found = {}
+        for client, token in self.tokens.items():
+            listed = call("GET", "/requests", token=token)["items"]
+            assert all(ask["client_id"] == client for ask in listed)
+            found |= {ask["id"]: ask for ask in listed if f"/samples/{ask['sample_id']}" == self.path}
+        return found
+
     def act(self):
-        choice = random.randrange(10)
+        choice = random.randrange(11)
         if choice < 1:
             test = SimpleNamespace(volume=random.choice([50, 100]), strength=Fraction(1, random.choice([1, 2, 10, 100])))
             self.tests[add_test(self.path, test.volume, test.strength)[1]["test"]] = test
@@ -152,8 +178,10 @@ class Sample:
         elif choice < 6:
             kind = random.choice(["bottle", "release", "spill", "portion", "dilution", "run", "cancel"])
             self.record(kind, self.made_up(kind))
-        else:
+        elif choice < 10:
             self.put_right()
+        else:
+            self.move()
 
     def check(self):
         books, shown = work_out(self.entries, self.tests), call("GET", self.path)
@@ -172,7 +200,18 @@ class Sample:
             assert self.first_listed.setdefault(number, entry) == entry
         outcomes["spoiled"] += bool(books.spoiled)
 
-        send("POST", f"{self.path}/requests")
+        moves = [(entry["from_client_id"], entry["to_client_id"]) for entry in listed if entry["kind"] == "move"]
+        assert moves == list(zip(self.clients, self.clients[1:]))
+        for client, token in self.tokens.items():
+            ids = [sample["id"] for sample in call("GET", "/samples", token=token)["items"]]
+            assert (shown["id"] in ids) == (client == self.clients[-1])
+
+        status, answer = send("POST", f"{self.path}/requests")
+        if status == 201:
+            self.asked_of[answer["id"]] = self.clients[-1]
+        requests = self.requests()
+        assert {id: ask["client_id"] for id, ask in requests.items()} == self.asked_of
+        assert all(requests[ask["id"]] == ask for ask in self.left_behind)
         asked = [ask["volume_ul"] for ask in call("GET", "/requests?status=open")["items"] if ask["sample_id"] == shown["id"]]
         assert sum(asked) == call("GET", f"{self.path}/plan")["shortfall_ul"]
 
@@ -183,15 +222,15 @@ def figures_of(step):
 
 def main(pairs=10):
     random.seed(1)
-    client = call("POST", "/accounts", {"name": "Acme", "role": "client"})["id"]
     for _ in range(pairs):
-        for sample in [Sample(client), Sample(client)] * 70:
+        tokens = {client: call("POST", f"/accounts/{client}/token")["token"] for client in [add_client() for _ in range(3)]}
+        for sample in [Sample(tokens), Sample(tokens)] * 77:
             sample.check()
             sample.act()
 
-    # Each of the six kinds was corrected, all seven were voided, each of six refusals was met, and
-    # some run was spoiled.
-    assert len(+outcomes) == 20, outcomes
+    # Each of the six kinds was corrected, all seven were voided, each of eight refusals was met, some
+    # run was spoiled and some sample moved.
+    assert len(+outcomes) == 23, outcomes
     print(dict(outcomes))
 
 
