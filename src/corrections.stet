@@ -94,9 +94,12 @@ fn needed<T>(field: Str, edit figure: T?) -> T {
 // The entry to put right. `source` is the one that has its figures until now.
 pub data Target is Row { number: Int, kind: Kind, source: Int, is_void: Bool }
 
-// Fails with 404 if there's no such sample.
+// Fails with 404 if there's no such sample. Its row is locked first, as in a step or a move, so
+// that they don't deadlock.
 fn find_target(edit tx: Tx, staff: Staff, sample_id: Int, entry: Int) -> Target {
-  _ = error.found(tx.one<Int>("select id from {access.samples(staff)} where id = {sample_id}"))
+  _ = error.found(
+    tx.one<Int>("select id from {access.samples(staff)} where id = {sample_id} for no key update")
+  )
   kind = tx.one<Kind>(
     "select kind from {access.entries(staff)} where sample_id = {sample_id} and number = {entry}"
   ) else fail error.conflict("This sample has no entry {entry}.", code: "no_such_entry")

@@ -218,7 +218,7 @@ pub fn move(
   bench = load(edit tx, staff, sample_id)
   accounts.check_is_client(edit tx, staff, to_client_id)
 
-  // A step writes the sample's row before its entry. Taking them in that order avoids a deadlock.
+  // To avoid a deadlock, this takes the sample, its next entry and its request in a step's order.
   samples = access.samples(staff)
   from_client_id = row.required(
     tx.one<Int>("select client_id from {samples} where id = {sample_id} for no key update")
@@ -227,14 +227,14 @@ pub fn move(
     fail error.conflict("The sample is already that client's.", code: "same_client")
   }
 
-  // An open request follows the sample, which the old client may no longer learn about.
-  requests.withdraw(edit tx, staff, sample_id)
-
   entry = NewEntry { kind: :move, from_client_id, to_client_id, note: reason }
   recorded = append(edit tx, staff, sample_id, entry, bench)
   tx.execute("""
     update {samples} set client_id = {to_client_id}, last_move = {recorded.entry} where id = {sample_id}
     """)
+
+  // An open request follows the sample, which the old client may no longer learn about.
+  requests.withdraw(edit tx, staff, sample_id)
   recorded
 }
 

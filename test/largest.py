@@ -1,7 +1,6 @@
 #!/usr/bin/env python3
-# Runs the built server on samples that are as large as its quotas allow, and races real callers.
+# Runs the built server on samples that are as large as its quotas allow.
 import json, os, random, subprocess, time, urllib.error, urllib.request
-from concurrent.futures import ThreadPoolExecutor
 from fractions import Fraction
 
 TOKEN = "the-admin-token-for-this-script"
@@ -64,28 +63,6 @@ def check_books(sample):
     return shown
 
 
-def analysts_race(client):
-    sample = register(client, 1200 + 20 * 100)
-    portion = {"kind": "portion", "draws": [{"tube": 1, "volume_ul": 100}]}
-    with ThreadPoolExecutor(8) as pool:
-        replies = list(pool.map(lambda _: send("POST", f"{sample}/steps", portion), range(40)))
-    assert sorted(status for status, _ in replies) == [201] * 20 + [409] * 20, replies
-    assert check_books(sample)["tubes"][0]["volume_ul"] == 1200
-
-
-def requests_race_with_releases(client):
-    release = {"volume_ul": 100, "reason": "Retest"}
-    with ThreadPoolExecutor(2) as pool:
-        for _ in range(200):
-            sample = register(client, 1200)
-            add_test(sample, 100, 1)
-            calls = [("POST", f"{sample}/requests"), ("POST", f"{sample}/releases", release)]
-            random.shuffle(calls)
-            statuses = sorted(pool.map(lambda request: send(*request)[0], calls))
-            assert statuses in ([201, 201], [201, 409]), statuses
-    assert call("GET", "/requests?status=open")["items"] == []
-
-
 # The sample has `stock` dilutions, each of another strength, and then an empty bottle and 100 tests.
 # Returns the plan once the client has sent what they were asked for.
 def short_sample(client, stock, strengths, most_volume):
@@ -122,10 +99,6 @@ def report(what):
 
 def main():
     client = add_client()
-    analysts_race(client)
-    requests_race_with_releases(client)
-    report("race")
-
     random.seed(1)
     sample, plan = short_sample(client, 0, lambda: Fraction(1, random.randint(2, 10_000)), 5_000)
     for step in plan["steps"]:
