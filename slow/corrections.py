@@ -1,5 +1,6 @@
 #!/usr/bin/env python3
-# Corrects a sample that's as large as its quotas allow, on the built server.
+# Corrects and moves a sample that's as large as its quotas allow. Run it after `stet build`:
+#   DATA=$(mktemp -d) PROGRAM=tmp/main URL=http://127.0.0.1:8080 PYTHONPATH=test kit/bin/with-database slow/corrections.py
 from largest import add_client, add_test, call, check_books, move, register, report, send, set_limits, with_server
 
 
