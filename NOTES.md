@@ -86,7 +86,7 @@
   is asked for 241 µL, and 220 would do.
 - A request is only listed for the client. No mail is sent.
 - Samples and requests have random ids, and accounts are numbered in order. It doesn't break rule 6
-  that a client's id says how many accounts came before, or that their list of requests takes about
+  that a client's id says how many accounts came before, or that their list of requests takes up to
   half a millisecond longer beside 5,000 of another's.
 - Adding a member of staff gives a supervisor no right to their token, not even the first.
 - A request for a token gets 401 if the caller's own has ended while it was open. Any other request

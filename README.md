@@ -17,7 +17,7 @@ That serves http://127.0.0.1:8080 on a development database. In production, run 
 
 Earlier versions let any supervisor get anyone's token. An upgrade ends only account 1's, so if another may be in the wrong hands, the admin should replace it.
 
-A version from before corrections would count a corrected entry twice. It won't start on an upgraded database, but stop any that's still running before the first correction.
+Stop every copy of an older version before an upgrade. It won't start on an upgraded database, but one that's still running can't open a request, would show a moved sample's requests to the wrong client, and may count a corrected entry twice.
 
     lab() { path=$1; shift; curl -s "127.0.0.1:8080$path" -H "Authorization: Bearer $ADMIN_TOKEN" "$@"; echo; }
     lab /accounts --json '{"name": "Acme Pharma", "role": "client"}'
@@ -50,7 +50,7 @@ A supervisor can do all that an analyst can. Tubes, tests and entries are number
 | Route | Who | Body, or what it shows |
 |-|-|-|
 | `GET /samples` | anyone signed in | Samples. A client sees their own |
-| `GET /requests?status=` | anyone signed in | Requests for material, which are `open`, `fulfilled` or `withdrawn`. A client sees their own |
+| `GET /requests?status=` | anyone signed in | Requests for material, which are `open`, `fulfilled` or `withdrawn`, with the `client_id` of who was asked. A client sees their own |
 | `POST /samples` | analyst | `client_id`, `product`, `volume_ul`, `reserve_ul` |
 | `GET /samples/:id` | analyst | Each tube's volume, strength, reserved and free parts; the tests; the balance |
 | `GET /samples/:id/entries` | analyst | All that was recorded, by whom and when, and which entries are `corrected_by` another or `spoiled` |
@@ -64,6 +64,7 @@ A supervisor can do all that an analyst can. Tubes, tests and entries are number
 | `POST /samples/:id/tests/:test/cancel` | supervisor | `reason` |
 | `POST /samples/:id/entries/:entry/void` | supervisor | `reason`. The entry never happened |
 | `POST /samples/:id/entries/:entry/correct` | supervisor | `reason`, and all the true figures: `volume_ul` for a bottle or a release; `tube` and `volume_ul` for a spill; `draws` for a step, with a dilution's `diluent_ul` or a run's `test` |
+| `POST /samples/:id/move` | supervisor | `client_id`, `reason`. Gives the sample to that client |
 | `POST /samples/:id/requests` | supervisor | No body. Asks the client for the shortfall |
 | `PUT /limits` | supervisor | `min_draw_ul` (10 at first), `tube_capacity_ul` (10,000), `tube_residue_ul` (50), `bottle_residue_ul` (200) |
 | `POST /accounts` | supervisor | `name`, and `role`: `client`, `analyst` or `supervisor` |
@@ -72,6 +73,8 @@ A supervisor can do all that an analyst can. Tubes, tests and entries are number
 A test's outlook is `planned`; `crowded_out`, if there's enough for it but not beside the planned ones; `short`, if there isn't enough for it alone; or `beyond_limits`, if no exact way to make it was found within the limits and the quota of tubes, so that more material wouldn't help. The shortfall allows for the plan's steps being done while the bottle is on its way.
 
 A void or a correction is a new entry that `corrects` an old one, which stays listed as it was. The sample is worked out again with the latest figures in the old entry's place, and the reply gives the `entry` and the `reopened_tests`. A run that then lacks its test's strength or volume is `spoiled`: it counts as spilled, and doesn't end the test. The refusals, in order, are `no_such_entry`, `not_correctable`, `too_small` or `overfull`, `breaks_history`, `reserved` and `too_many_tests`. NOTES.md has their rules.
+
+A move changes the sample's client and nothing else about it. The reply gives its `entry`, which is a `move` with `from_client_id`, `to_client_id` and the reason as its `note`. It can't be voided or corrected, but the sample can be moved again. Requests stay with the client who was asked, and an open one is withdrawn, so ask the new client if the plan still falls short. The refusals are `no_such_client` and `same_client`.
 
 Lists come in pages: pass a reply's `next` as `?after=`. Send an `idempotency-key` header to make a retry safe. What the lab's rules refuse gets a 409 with an `error` and a `code`, such as `reserved` or `too_small`. `GET /healthz` is for readiness checks.
 
@@ -100,10 +103,14 @@ A proof covers the calls that return. It can't see what a SQL statement does, so
 - A test is done just if a run gave it exactly its strength, and at least its volume. None ends twice, and at most 100 are pending.
 - A step's new figures fit today's pipette and tubes. No more of the reserve is missing than before, unless the entry is a bottle or a spill.
 
+**Proved, of a move** (src/ledger.stet):
+- One that's accepted saves just one entry, which has the supervisor, the new client and the reason, and no figures. It also calls for the sample's open request to be withdrawn.
+- It calls nothing that saves a tube, a strength, a test or a plan. What its own statements do, in finding the old client, setting the new one and withdrawing the request, is only tested and checked by the database.
+
 **Proved, of every route** (src/main.stet, src/access.stet):
 - Apart from a void or a correction, an entry is saved only for a change to the sample that its own transaction loaded. It states just the volumes that moved, the reserve that was released and the test that ended, and only a spill is too small to measure, or takes from a residue or the reserve that's left.
 - The plan that's shown is the planner's, for that sample and its work under way.
-- A request is opened or resized only to that sample's shortfall, the same figure that the planner gives, and is closed only when there's none. That each change brings it up to date is only tested.
+- A request is opened or resized only to that sample's shortfall, the same figure that the planner gives, and is closed only when there's none, or by a move. That each change brings it up to date is only tested.
 - Only the admin is given a token for another member of staff, and nobody is given one for account 1. The same transaction first checks that the caller's own token hasn't ended. That check's query, reading the account's role, saving the token to that account alone, and that the other calls are accepted are only tested.
 - Every route but `/healthz` needs a signed-in caller. Only an analyst or a supervisor passes as staff, and only a supervisor as one. A client's two lists read the database once each, and every other way to a table, apart from signing in, takes a member of staff. Finding who a token belongs to is only tested.
 
@@ -118,20 +125,22 @@ After a void or a correction, the saved sample is also read back, and has to be 
 - No tube is overdrawn. Each has the volume and the exact strength that its draws give, a bottle is undiluted, and each entry has the draws and the tube that its kind calls for.
 - A run has its test's volume and strength when it's recorded. A test is ended at most once, by a cancel or by a run that isn't spoiled.
 - An entry has one set of figures that counts. A correction has those of its entry's kind, and draws on no tube that was made later. Nothing draws on a void tube.
-- Only a release shrinks the reserve, and never by more than is left. A new release, cancel, void or correction is in a supervisor's name, and no new entry is in a client's.
-- Entries, tubes, draws and tests aren't edited or removed. A strength that a correction changes is kept beside its tube. A sample keeps its client, and a closed request isn't edited.
+- Only a release shrinks the reserve, and never by more than is left. A new release, cancel, void, correction or move is in a supervisor's name, and no new entry is in a client's.
+- Entries, tubes, draws and tests aren't edited or removed. A strength that a correction changes is kept beside its tube.
+- Each change of a sample's client has a move of its own, which names both clients and has a note. Each move is such a change, to a client's account, and isn't voided or corrected.
+- A request keeps its client, an open one is to its sample's present client, and a closed one isn't edited.
 - Account 1 has no stored token.
 
 The database doesn't check a draw against the pipette, the residue or the reserve. Only the server does.
 
 **Only tested:**
 - Saving and loading. Random histories of two samples are compared with the proved rules, and their requests with their plans.
-- Which voids and corrections are refused, and why, and what the other routes then show. Random histories are compared with an independent model in test/model.py, including their reopened tests, spoiled runs and balance, and that no listed figure changes.
-- Which role each route asks for, and that a client learns nothing of another's samples or requests from ids, order, pages or refusals. The same scene is run with and without another client's, and the replies have to match. How long a reply takes isn't compared.
-- That a new `ADMIN_TOKEN` ends the last one, and that an upgrade keeps every stored token but account 1's.
-- Callers who race or retry. A request is raced against a release, a cancel, a bottle, a spill, a new test, a correction and new limits, in several hundred task orders in all. A void, a correction and a step also race for one tube.
+- Which voids, corrections and moves are refused, and why, and what the other routes then show. Random histories are compared with an independent model in test/model.py, including their reopened tests, spoiled runs, balance and each client's lists, and that no listed figure changes.
+- Which role each route asks for, and that a client learns nothing of another's samples or requests from ids, order, pages or refusals. The same scene is run with and without another client's, and the replies have to match. That includes work on a sample that was moved away. How long a reply takes isn't compared.
+- That a new `ADMIN_TOKEN` ends the last one, and that an upgrade keeps every stored token but account 1's, and gives each old request its sample's client.
+- Callers who race or retry. A request is raced against a release, a cancel, a bottle, a spill, a new test, a correction and new limits, in several hundred task orders in all. A void, a correction and a step also race for one tube, and a move races with another, a request, a step, a spill and a correction.
 - That a bottle is enough if it arrives partway through a plan, that no test waits which could be run on what the plan leaves, and that a cancel neither wastes the sample nor leaves the other tests short.
 - That a client is asked for hardly more than the plan needs, whether the bottle comes at once or after its steps. Of 2,000 fixed samples under the starting limits, and 2,000 under others, none is over by more than 8 µL, and they're over by 167 µL in all. That isn't a bound on every sample, and NOTES.md has one that's over by 21.
 - That a plan is frugal, and a shortfall no larger than the search needs. The search isn't exhaustive, so it may use a little more product than the best plan would, or miss the way to an awkward fraction. It's compared with trying every choice, and with an analyst who shares no dilutions. Plans are also followed by an independent model, under generated limits.
 
-At the quotas in NOTES.md, the slowest request that was tried on one sample was a correction, at about four seconds, and the others took up to two. `PUT /limits` plans again for every open request, which took about a second for 5,000 small samples, and as long for each of the largest. With too many large ones open, some 30 of the very largest, it runs out of time and gets 503. Nothing changes then, in the limits or in the requests.
+At the quotas in NOTES.md, the slowest requests that were tried on one sample were a correction and showing the sample, at about five seconds. A step or a void took about three, and the others, including a move, up to two. `PUT /limits` plans again for every open request, which took about a second for 5,000 small samples, and as long for each of the largest. With too many large ones open, some 30 of the very largest, it runs out of time and gets 503. Nothing changes then, in the limits or in the requests.
