@@ -80,43 +80,47 @@ Lists come in pages: pass a reply's `next` as `?after=`. Send an `idempotency-ke
 
 ## How far it's checked
 
-A proof covers the calls that return. It can't see what a SQL statement does, so the database has rules of its own.
+A proof covers the calls that return. It can't see what a SQL statement does, so saving and loading are only tested, and the database has rules of its own.
 
-**Proved, of the bench's rules** (src/bench.stet), which each recorded or planned step goes through:
+**Proved, of the bench's rules** (src/bench.stet), which judge each step that's recorded or planned:
 - Volumes balance. In a step or a spill, each tube loses just what was taken from it, and keeps its strength. A refused one changes nothing.
 - A bottle that's received is one new, undiluted bottle of that volume, and no other tube changes.
 - A new tube holds exactly what was drawn plus its diluent, at exactly the strength that gives, in lowest terms, and isn't overfull.
 - A run is of a pending test, and draws at least its volume at exactly its strength. A run or a cancel changes no other test, and no other step changes any.
 - No step draws or adds less than the pipette measures, or draws a tube down into its residue.
-- No step takes the undiluted product that a pipette can reach below the reserve, or lower still after a spill. Nothing but a release changes the size of the reserve, and never by more than is left.
-- A tube's `free_ul` can be measured, and has none of its residue or its `reserved_ul` in it.
+- A step leaves the whole reserve undiluted, where a pipette can reach it. If some is missing already, it leaves all that's there. Only a release shrinks the reserve, and never by more than is left.
+- A tube's `free_ul` is 0 or enough to measure, and includes none of its residue or its `reserved_ul`.
 - A step is accepted if it keeps to these rules and the quota on tubes, and leaves each tube its `reserved_ul`. For a dilution, that's proved while its new volume times its source's denominator is at most 10^18.
 
 **Proved, of the plan** (src/plan.stet):
 - It lists each pending test once. It has a shortfall just when the reserve isn't whole, or a test is `short` or `crowded_out`.
-- A test isn't called `short` while one tube of its strength can spare what it needs, above its residue and the whole reserve. If each pending test has such a tube that could supply them all, then all are planned. That the planner finds dilutions is only tested.
-- While the remaining steps of a plan under way still work, their tests stay planned. Working out which steps remain is only tested.
+- A test isn't called `short` while one tube of its strength can spare what it needs, above its residue and the whole reserve. All the tests are planned if each has one such tube that could spare their total volume.
+- A test in a plan that's under way stays planned, as long as the steps that the server thinks are left still work. It can be wrong about those, if tubes of one strength are made out of order (REVIEWS.md, bug 1).
+
+Beyond that, it isn't proved that a test which could be run is planned. Finding dilutions, sharing out the tubes and choosing a waiting test's outlook are only tested. So there may be a shortfall although the lab has enough.
 
 **Proved, of a void or a correction that's accepted** (src/replay.stet, src/corrections.stet):
-- The sample is worked out from the entries that its own transaction read, with just that one changed. Reading those, and turning a request or a row into an entry's figures, are only tested.
+- The sample is worked out again from its entries, with just that one changed. Reading the figures, from the database or from the caller, is only tested.
 - Volumes balance. At each entry a tube loses just what was taken from it, and a new one has exactly the volume and the strength that its draws and diluent give. Only releases shrink the reserve.
 - A test is done just if a run gave it exactly its strength, and at least its volume. None ends twice, and at most 100 are pending.
 - A step's new figures fit today's pipette and tubes. No more of the reserve is missing than before, unless the entry is a bottle or a spill.
 
 **Proved, of a move** (src/ledger.stet):
 - One that's accepted saves just one entry, which has the supervisor, the new client and the reason, and no figures. It also calls for the sample's open request to be withdrawn.
-- It calls nothing that saves a tube, a strength, a test or a plan. What its own statements do, in finding the old client, setting the new one and withdrawing the request, is only tested and checked by the database.
+- It calls nothing that saves a tube, a strength, a test or a plan. That its own SQL finds the old client, sets the new one, withdraws the request and does nothing else is only tested.
 
 **Proved, of every route** (src/main.stet, src/access.stet):
-- Apart from a void or a correction, an entry is saved only for a change to the sample that its own transaction loaded. It states just the volumes that moved, the reserve that was released and the test that ended, and only a spill is too small to measure, or takes from a residue or the reserve that's left.
+- Each new entry, other than a void or a correction, states just what changed in the sample: the volumes that moved, the reserve that was released and the test that ended. That it has the figures that the caller sent is only tested.
+- Of those entries, only a spill can be too small to measure, or take from a residue or the reserve. That a recorded step also goes through the bench's other rules, such as those on strengths and a tube's capacity, is only tested.
 - The plan that's shown is the planner's, for that sample and its work under way.
-- A request is opened or resized only to that sample's shortfall, the same figure that the planner gives, and is closed only when there's none, or by a move. That each change brings it up to date is only tested.
-- Only the admin is given a token for another member of staff, and nobody is given one for account 1. The same transaction first checks that the caller's own token hasn't ended. That check's query, reading the account's role, saving the token to that account alone, and that the other calls are accepted are only tested.
-- Every route but `/healthz` needs a signed-in caller. Only an analyst or a supervisor passes as staff, and only a supervisor as one. A client's two lists read the database once each, and every other way to a table, apart from signing in, takes a member of staff. Finding who a token belongs to is only tested.
+- A request is only ever opened or resized to the plan's shortfall. It's closed only when there's none, or by a move. That each change brings it up to date is only tested.
+- Only the admin is given a token for another member of staff, and nobody is given one for account 1. The caller's own token is checked again first, in case it has just ended. That check's query, reading the account's role, saving the token to that account alone and accepting the other calls are only tested.
+- Every route but `/healthz` needs a signed-in caller. A route for staff admits only analysts and supervisors, and a route for supervisors admits only them. Which routes those are, and who a token belongs to, are only tested.
+- Each of a client's two lists reads the database just once. In src/access.stet, every other way to a table needs a member of staff, apart from signing in.
 
 **Checked on every call.** That these checks can't be skipped is proved, and one that fails ends the request with 500:
 - A plan is rehearsed under the bench's rules, and runs each test that it calls planned.
-- A shortfall is tried out. With a bottle of that size the reserve is whole, and the rules allow steps that run every test that isn't `beyond_limits`. It's also tried after the plan's own steps, for the tests that can still be made then. That the next plan finds those steps is only tested.
+- A shortfall is tried out. If a bottle of that size came now, the reserve would be whole, and there'd be a way to run every test that isn't `beyond_limits`. It's also tried after all of the plan's steps, for the tests that can still be made then. It isn't tried partway through, and the next plan may not find that way. So a client is sometimes asked again (REVIEWS.md, bugs 1 and 2).
 - Each sample or request that's sent to a client is theirs.
 
 After a void or a correction, the saved sample is also read back, and has to be the one that was worked out.
@@ -139,7 +143,7 @@ The database doesn't check a draw against the pipette, the residue or the reserv
 - Which role each route asks for, and that a client learns nothing of another's samples or requests from ids, order, pages or refusals. The same scene is run with and without another client's, and the replies have to match. That includes work on a sample that was moved away. How long a reply takes isn't compared.
 - That a new `ADMIN_TOKEN` ends the last one, and that an upgrade keeps every stored token but account 1's, and gives each old request its sample's client.
 - Callers who race or retry. A request is raced against a release, a cancel, a bottle, a spill, a new test, a correction and new limits, in several hundred task orders in all. A void, a correction and a step also race for one tube, and a move races with another, a request, a step, a spill and a correction.
-- That a bottle is enough if it arrives partway through a plan, that no test waits which could be run on what the plan leaves, and that a cancel neither wastes the sample nor leaves the other tests short.
+- That a bottle is enough if it arrives partway through a plan, which REVIEWS.md shows isn't always so. That no test waits which could be run on what the plan leaves, and that a cancel neither wastes the sample nor leaves the other tests short.
 - That a client is asked for hardly more than the plan needs, whether the bottle comes at once or after its steps. Of 2,000 fixed samples under the starting limits, and 2,000 under others, none is over by more than 8 µL, and they're over by 167 µL in all. That isn't a bound on every sample, and NOTES.md has one that's over by 21.
 - That a plan is frugal, and a shortfall no larger than the search needs. The search isn't exhaustive, so it may use a little more product than the best plan would, or miss the way to an awkward fraction. It's compared with trying every choice, and with an analyst who shares no dilutions. Plans are also followed by an independent model, under generated limits.
 
