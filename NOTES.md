@@ -1,9 +1,7 @@
 # Notes
 
 ## Open questions
-- **What becomes of a request that's open when its sample is moved?** It's withdrawn, and stays in the
-  old client's list. Left open, it would either follow another client's sample, against rule 6, or go
-  stale, against rule 5. The new client isn't asked until a supervisor asks them. Should a move do that?
+None.
 
 ## Rules that must always hold
 1. Every microliter is accounted for: what was received, plus diluent, equals what remains, plus
@@ -81,6 +79,7 @@
   is none: as fulfilled if a bottle did that, and otherwise as withdrawn, even if a bottle was
   corrected. A move withdraws it too, whatever the shortfall. It never reopens.
 - A request goes to the sample's client at the time, and stays in that client's list alone.
+- A move doesn't ask the new client, since asking is a supervisor's own act.
 - A rare request may be over by a few dozen microliters. For example, take a bottle of 718 µL, a
   reserve of 500, 287 µL of 1/2 in stock, and tests of 1,100 µL at 1/10 and 100 µL at 1/4. The client
   is asked for 241 µL, and 220 would do.
