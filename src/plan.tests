@@ -579,3 +579,45 @@ test "a rare sample with a dilution in stock is padded more than those usual one
   bench = usual_bench(500, [bottle(718), tube(287, 2)], [needs(1_100, 10), needs(100, 4)])
   expect shortfall_ul(bench) <= 241 and padding_ul(bench) <= 21
 }
+
+// ## Awkward strengths
+
+fn limits_of(min_draw: Int, capacity: Int, in_tube: Int, in_bottle: Int) -> measures.Limits {
+  measures.Limits {
+    min_draw_ul: min_draw,
+    tube_capacity_ul: capacity,
+    tube_residue_ul: in_tube,
+    bottle_residue_ul: in_bottle,
+  }
+}
+
+// Each test is a volume, and the two parts of its strength.
+fn new_sample(
+  bottle_ul: Int,
+  wanted: [(Int, Int, Int)],
+  limits: measures.Limits = fixtures.usual_limits,
+) -> Bench {
+  tests =
+    wanted.map(((volume_ul, part, whole)) => Test { volume_ul, strength: Strength(part, whole) })
+  Bench(limits, 1_000, [bottle(bottle_ul)], tests)
+}
+
+// Returns how much undiluted product the plan takes.
+fn check_all_planned(bench: Bench) -> Int {
+  plan = for_bench(bench)
+  expect plan.planned() == bench.pending_tests() and plan.shortfall_ul == 0
+  _ = follow_by_hand(bench, plan)
+  Course { steps: plan.steps }.cost(bench).0
+}
+
+test "a strength of three or four digits doesn't waste the bottle" {
+  expect check_all_planned(new_sample(10_000, [(100, 6_667, 10_000), (3_000, 1, 1)])) < 3_354
+  expect check_all_planned(new_sample(3_000, [(100, 6_667, 10_000)])) < 354
+  expect check_all_planned(new_sample(1_400, [(100, 333, 1_000)])) < 144
+}
+
+test "a tube that can only give one draw still serves a test" {
+  plan = for_bench(new_sample(3_000, [(5, 1, 2)], limits_of(50, 105, 5, 200)))
+  expect plan.steps.map(step => describe(step))
+    == ["50 of #1 + 50 -> #2 at 1/2", "50 of #2 -> test 1"]
+}
