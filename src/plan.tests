@@ -621,3 +621,68 @@ test "a tube that can only give one draw still serves a test" {
   expect plan.steps.map(step => describe(step))
     == ["50 of #1 + 50 -> #2 at 1/2", "50 of #2 -> test 1"]
 }
+
+// The least of a source that one tube needs, to give `given` at `part`/`whole` of it.
+fn drawn_for_one_tube(given: Int, part: Int, whole: Int, limits: measures.Limits) -> Int? {
+  unit = whole / part.gcd(whole)
+  for total in (given + limits.tube_residue_ul).round_up(unit)..=limits.tube_capacity_ul by unit {
+    drawn = total * part / whole
+    if min(drawn, total - drawn) >= limits.min_draw_ul { return drawn }
+  }
+
+  none
+}
+
+// Tries every first tube that takes up to `most_ul` of the product, under the starting limits.
+fn two_tubes_would_do(given: Int, part: Int, whole: Int, most_ul: Int) -> Bool {
+  limits = fixtures.usual_limits
+  for drawn in max(10, given * part / whole)..=most_ul {
+    for total in drawn + 10..=min(10_000, drawn * whole / part) {
+      passed_on = if drawn * whole == total * part {
+        given
+      } else {
+        drawn_for_one_tube(given, part * total, whole * drawn, limits) else continue
+      }
+
+      if passed_on + 50 <= total { return true }
+    }
+  }
+
+  // The two may also stand side by side.
+  for first in 10..=min(given - 10, 9_950) {
+    one = drawn_for_one_tube(first, part, whole, limits) else break
+    if drawn_for_one_tube(given - first, part, whole, limits) is some(other)
+        and one + other <= most_ul {
+      return true
+    }
+  }
+
+  false
+}
+
+test "a lone test takes under twice the product of the best way through one or two tubes" (
+  seed: u32,
+) {
+  var rng = random.new(seed)
+  whole = [100, 1_000, 10_000, 10_000][rng.below(4)]
+  (volume, part) = (1 + rng.below([200, 2_000, 20_000][rng.below(3)]), 1 + rng.below(whole - 1))
+  bench = new_sample(100_000, [(volume, part, whole)])
+  half_ul = if for_bench(bench).steps.is_empty() { 20_000 } else { check_all_planned(bench) / 2 }
+  expect not two_tubes_would_do(max(volume, 10), part, whole, half_ul)
+}
+
+test "under any limits, a lone test is planned if one tube from the bottle can serve it" (
+  min_draw: Some,
+  extras: (Few, Some, Few),
+  residue: Some,
+  volume: Some,
+) {
+  drawn = min_draw + extras.0 - 1
+  total = drawn + min_draw + extras.1 - 1
+  capacity = total + extras.2 - 1
+  residue_ul = (residue - 1) % (min(capacity - 2 * min_draw, total - min_draw) + 1)
+  limits = limits_of(min_draw, capacity, residue_ul, 200)
+  _ = check_all_planned(
+    new_sample(100_000, [(min(volume, total - residue_ul), drawn, total)], limits)
+  )
+}
