@@ -1,4 +1,5 @@
 // The strengths that a plan may pass through, and which of them can be made from which.
+import ./bench { Test }
 import ./ladder
 import ./measures { Limits }
 import ./strength { Strength, neat }
@@ -27,8 +28,8 @@ pub fn Chart.neat_stage(self) -> Size { @stages.size - 1 }
 const max_sources = 20
 const max_stocks_to_climb_to = 3
 
-// `wanted` has the tests' strengths, and `stocked` those of the dilutions that are already made.
-pub fn Chart.new(wanted: [Strength], stocked: [Strength], limits: Limits) -> Chart {
+// `stocked` has the strengths of the dilutions that are already made.
+pub fn Chart.new(wanted: [Test], stocked: [Strength], limits: Limits) -> Chart {
   strengths = in_order(useful_strengths(wanted, in_order(stocked), limits))
   var chart = Chart {
     stages: strengths.map(strength => Stage { strength }),
@@ -48,9 +49,14 @@ fn in_order(strengths: [Strength]) -> List<Strength> {
 
 // For each test: its own strength, the stock that's stronger, the tubes that lead to it from the
 // bottle and from the nearest stock, and the powers of ten, which many tests can share.
-fn useful_strengths(wanted: [Strength], stocked: [Strength], limits: Limits) -> List<Strength> {
+fn useful_strengths(wanted: [Test], stocked: [Strength], limits: Limits) -> List<Strength> {
   var found: List<Strength> = [neat]
-  for target in Set.of(wanted) {
+  for test in wanted {
+    volume_ul = max(test.volume_ul, limits.min_draw_ul)
+    if ladder.first_of_two(test.strength, volume_ul, limits) is some(first) { found.push(first) }
+  }
+
+  for target in Set.of(wanted.map(test => test.strength)) {
     stronger = stocked[stocked.partition_point(stock => not target.is_weaker_than(stock))..]
     found.push(target)
     found.extend(stronger)
@@ -98,15 +104,17 @@ fn Chart.connect(edit self, stage: Size, limits: Limits) {
 }
 
 // What it takes to get the smallest draw this way, if nothing is shared: the neat product, then the
-// number of tubes, and then their volume.
-fn Chart.cost_of_a_draw(self, first: Source, limits: Limits) -> (Int, Int, Int) {
+// number of tubes, and then their volume. A way that can't give every volume counts as the dearest.
+fn Chart.cost_of_a_draw(self, first: Source, limits: Limits) -> (Bool, Int, Int, Int) {
+  var is_cramped = false
   var source = first, drawn: Int = limits.min_draw_ul, tubes = 0, volume = 0
   loop {
     multiple = source.multiple_for(drawn, limits)
     drawn = multiple * source.factor.numerator
+    if not ladder.is_roomy(source.factor, limits) { is_cramped = true }
     tubes += 1
     volume += multiple * source.factor.denominator
     stage = @stages[source.stage]
-    source = stage.sources[stage.to_neat else return (drawn, tubes, volume)]
+    source = stage.sources[stage.to_neat else return (is_cramped, drawn, tubes, volume)]
   }
 }

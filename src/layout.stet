@@ -90,7 +90,7 @@ pub fn Job.new(take bench: Bench) -> Job {
     if free[at] >= bench.limits.min_draw_ul { stocked.push(tube.strength) }
   }
 
-  wanted = bench.tests.filter(test => test.status == :pending).map(test => test.strength)
+  wanted = bench.tests.filter(test => test.status == :pending)
   chart = Chart(wanted, stocked, bench.limits)
   var supplies = List.filled(chart.stages.size, List<Supply>())
   for at, tube in bench.tubes {
@@ -167,7 +167,7 @@ pub fn Job.lay_out(self, tests: [Int], choices: [Size]) -> Layout {
     layout.to_make.push(stage)
     if @chart.stages[stage].sources.get(choices[stage]) is some(source) {
       while not needs.is_empty() and layout.batches.size < @room {
-        waiting[source.stage].push(@add_batch(edit layout, edit needs, stage, source))
+        waiting[source.stage].push(@add_batch(edit layout, edit needs, stage, source) else break)
       }
     }
 
@@ -200,18 +200,21 @@ fn largest_first(take needs: List<Need>) -> List<Need> {
 
 fn volume_of(needs: [Need]) -> Int { needs.sum(need => need.volume_ul) }
 
-// Adds the smallest tube that meets the needs, or else a full one. Returns what it has to draw.
+// Adds the smallest tube that meets the needs, or else a full one. Returns what it has to draw, or
+// none if such a tube is too small for any need, or for a part that leaves enough to measure.
 fn Job.add_batch(
   self,
   edit layout: Layout,
   edit needs: List<Need>,
   stage: Size,
   source: Source,
-) -> Need {
+) -> Need? {
   (limits, factor, batch) = (@bench.limits, source.factor, layout.batches.size)
   most = ladder.most_from_a_tube(factor, limits)
-  multiple =
-    source.multiple_for(layout.serve(edit needs, :batch(batch), most, limits.min_draw_ul), limits)
+  given_ul = layout.serve(edit needs, :batch(batch), most, limits.min_draw_ul)
+  if given_ul == 0 { return none }
+
+  multiple = source.multiple_for(given_ul, limits)
   diluent_ul = multiple * (factor.denominator - factor.numerator)
   layout.batches.push(Batch { stage, strength: @chart.stages[stage].strength, diluent_ul })
   Need { taker: :batch(batch), volume_ul: multiple * factor.numerator }

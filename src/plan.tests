@@ -637,6 +637,7 @@ fn drawn_for_one_tube(given: Int, part: Int, whole: Int, limits: measures.Limits
 fn two_tubes_would_do(given: Int, part: Int, whole: Int, most_ul: Int) -> Bool {
   limits = fixtures.usual_limits
   for drawn in max(10, given * part / whole)..=most_ul {
+    if given > 9_950 { break }
     for total in drawn + 10..=min(10_000, drawn * whole / part) {
       passed_on = if drawn * whole == total * part {
         given
