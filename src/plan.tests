@@ -687,3 +687,22 @@ test "under any limits, a lone test is planned if one tube from the bottle can s
     new_sample(100_000, [(min(volume, total - residue_ul), drawn, total)], limits)
   )
 }
+
+// ## Tubes that are on the bench
+
+fn draw_off(edit bench: Bench, volume_ul: Int, diluent_ul: Int = 0) {
+  draws: List<steps.Draw> = [steps.Draw { tube: 1, volume_ul }]
+  if diluent_ul == 0 {
+    bench.perform(:portion(steps.Portion { draws }))
+  } else {
+    bench.perform(:dilution(steps.Dilution { draws, diluent_ul }))
+  }
+}
+
+test "two portions that are each just enough for one test cover both" {
+  var bench = new_sample(1_695, [(200, 1, 1), (195, 1, 1)])
+  for volume_ul in [245, 250] { draw_off(edit bench, volume_ul) }
+  _ = check_all_planned(bench)
+  expect for_bench(bench).steps.map(step => describe(step))
+    == ["200 of #3 -> test 1", "195 of #2 -> test 2"]
+}
