@@ -706,3 +706,24 @@ test "two portions that are each just enough for one test cover both" {
   expect for_bench(bench).steps.map(step => describe(step))
     == ["200 of #3 -> test 1", "195 of #2 -> test 2"]
 }
+
+test "tests are all planned if each has a tube of its own, however close the fit" (seed: u32) {
+  var rng = random.new(seed)
+  (limits, reserve_ul) = (random_limits(edit rng), 12 + rng.below(100))
+  var tubes = List<Tube>(), tests = List<Test>()
+  for _ in 0..=rng.below(12) {
+    (volume_ul, factor) = (1 + rng.below(60), [1, 2, old_stock][rng.below(3)])
+    free_ul = max(volume_ul, limits.min_draw_ul) + rng.below(2) * rng.below(5)
+    tubes.push(tube(free_ul + limits.tube_residue_ul, factor))
+    if rng.below(8) > 0 { tests.push(needs(volume_ul, factor)) }
+  }
+
+  rng.shuffle(edit tubes)
+  tubes.insert(0, bottle(reserve_ul + limits.bottle_residue_ul))
+  bench = Bench(limits, reserve_ul, tubes, tests)
+  _ = check_all_planned(bench)
+
+  // That's so even if the later tests came once a plan for the others was under way.
+  earlier = Bench(limits, reserve_ul, tubes, copy tests[..rng.below(tests.size + 1)])
+  expect for_bench(bench, for_bench(earlier).steps).planned() == bench.pending_tests()
+}
