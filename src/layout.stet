@@ -220,11 +220,16 @@ fn Job.add_batch(
   Need { taker: :batch(batch), volume_ul: multiple * factor.numerator }
 }
 
+// Empties the tubes in turn. Splitting a need between two can strand a few microliters, so if that
+// leaves any unmet, it also tries keeping them whole. The largest need has to come first.
 fn Layout.serve_from_stock(edit self, edit needs: List<Need>, supplies: [Supply], min_draw: Int) {
   require min_draw >= 1
   claim @unmakeable_ul == old @unmakeable_ul
   claim if are_met_by(old needs, supplies, min_draw) { needs.is_empty() }
 
+  if supplies.is_empty() { return }
+
+  (all_needs, poured) = (copy needs, @pours.size)
   for at, supply in supplies {
     invariant if are_met_by(old needs, supplies, min_draw) {
       are_met_by(needs, supplies[at..], min_draw)
@@ -232,6 +237,31 @@ fn Layout.serve_from_stock(edit self, edit needs: List<Need>, supplies: [Supply]
 
     _ = @serve(edit needs, :tube(supply.tube), supply.free_ul, min_draw)
   }
+
+  if needs.is_empty() { return }
+
+  (pours, unmet) = unsplit(all_needs, supplies)
+  if volume_of(unmet) < volume_of(needs) {
+    @pours.truncate(poured)
+    @pours.extend(pours)
+    needs = unmet
+  }
+}
+
+// Meets each need from the first tube that can give all of it, and also returns those that none
+// can. With the largest need first, all are met if each could have a tube of its own.
+fn unsplit(needs: [Need], supplies: [Supply]) -> (List<Pour>, List<Need>) {
+  var left = copy supplies, pours = List<Pour>(), unmet = List<Need>()
+  for need in needs {
+    if edit left.first_where(supply => supply.free_ul >= need.volume_ul) is some(supply) {
+      supply.free_ul -= need.volume_ul
+      pours.push(Pour { giver: :tube(supply.tube), need })
+    } else {
+      unmet.push(need)
+    }
+  }
+
+  (pours, unmet)
 }
 
 // Meets what it can of the needs from one tube, and returns how much that takes. A need is only

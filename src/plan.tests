@@ -26,9 +26,8 @@ test "earlier tests come first, and a later one that fits isn't held up" {
   plan = for_bench(usual_bench(1_000, [bottle(1_700)], tests))
   expect plan.outlooks() == [:planned, :crowded_out, :short, :beyond_limits, :planned]
 
-  // The tests need 1,301 uL. Of the 500 that are free, 9 are stranded by a split that has to leave
-  // a measurable part. The new bottle keeps its own residue.
-  expect plan.shortfall_ul == 1_301 - (500 - 9) + 200
+  // The tests need 1,301 uL, and 500 are free. The new bottle keeps its own residue.
+  expect plan.shortfall_ul == 1_301 - 500 + 200
 }
 
 // One search gives each strength one source, and this takes 1/200 from two.
