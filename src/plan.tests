@@ -726,3 +726,14 @@ test "tests are all planned if each has a tube of its own, however close the fit
   earlier = Bench(limits, reserve_ul, tubes, copy tests[..rng.below(tests.size + 1)])
   expect for_bench(bench, for_bench(earlier).steps).planned() == bench.pending_tests()
 }
+
+test "a strength is made from a second stock when the first runs out" {
+  var large = new_sample(1_350, [(14_100, 1, 100)])
+  draw_off(edit large, 100, diluent_ul: 900)
+  draw_off(edit large, 50, diluent_ul: 950)
+  _ = check_all_planned(large)
+
+  var small = new_sample(1_220, [(440, 1, 100), (680, 1, 100)])
+  for diluent_ul in [90, 190] { draw_off(edit small, 10, diluent_ul) }
+  _ = check_all_planned(small)
+}
