@@ -737,3 +737,21 @@ test "a strength is made from a second stock when the first runs out" {
   for diluent_ul in [90, 190] { draw_off(edit small, 10, diluent_ul) }
   _ = check_all_planned(small)
 }
+
+// An analyst would make one tube from each stock, and pool them for the run.
+test "a test is planned if the stronger stocks together make enough for it" (seed: u32) {
+  var rng = random.new(seed)
+  var factors: List<Term> = [10, 12, 15, 20, 24, 30, 40, 60], tubes: List<Tube> = [bottle(1_200)]
+  var made_ul = 0, tests = List<Test>()
+  rng.shuffle(edit factors)
+  for factor in factors[..2 + rng.below(4)] {
+    (spare_ul, own_test_ul) = (100 + rng.below(700), rng.below(2) * (10 + rng.below(500)))
+    tubes.push(tube(spare_ul + own_test_ul + 50, factor))
+    if own_test_ul > 0 { tests.push(needs(own_test_ul, factor)) }
+    made_ul += spare_ul * 120 / factor - 50
+  }
+
+  tests.push(needs(made_ul - rng.below(2) * rng.below(200), 120))
+  rng.shuffle(edit tests)
+  _ = check_all_planned(usual_bench(1_000, tubes, tests))
+}
