@@ -21,7 +21,7 @@ pub fn is_roomy(factor: Strength, limits: Limits) -> Bool {
 }
 
 // What can be drawn from a tube that's filled with as much of this dilution as fits.
-pub fn most_from_a_tube(factor: Strength, limits: Limits) -> Int {
+fn most_from_a_tube(factor: Strength, limits: Limits) -> Int {
   limits.tube_capacity_ul / factor.denominator * factor.denominator - limits.tube_residue_ul
 }
 

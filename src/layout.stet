@@ -150,8 +150,9 @@ fn Job.needs_of(self, tests: [Int]) -> List<List<Need>> {
   waiting
 }
 
-// `choices` has a position in each stage's sources. The tests have to be pending.
-pub fn Job.lay_out(self, tests: [Int], choices: [Size]) -> Layout {
+// `choices` has a position in each stage's sources. With `uses_up_stock`, that source only makes
+// what the stronger stocks can't. The tests have to be pending.
+pub fn Job.lay_out(self, tests: [Int], choices: [Size], uses_up_stock: Bool = false) -> Layout {
   claim if is_in_stock(tests, @bench) { @can_finish(result) }
 
   min_draw = @bench.limits.min_draw_ul
@@ -165,10 +166,17 @@ pub fn Job.lay_out(self, tests: [Int], choices: [Size]) -> Layout {
     if needs.is_empty() { continue }
 
     layout.to_make.push(stage)
-    if @chart.stages[stage].sources.get(choices[stage]) is some(source) {
-      while not needs.is_empty() and layout.batches.size < @room {
-        waiting[source.stage].push(@add_batch(edit layout, edit needs, stage, source) else break)
+    sources = @chart.stages[stage].sources
+    if uses_up_stock {
+      for source in sources {
+        edit drawn = waiting[source.stage]
+        spare_ul = @supplies[source.stage].sum(supply => supply.free_ul) - volume_of(drawn)
+        @add_batches(edit layout, edit needs, stage, source, edit drawn, spare_ul)
       }
+    }
+
+    if sources.get(choices[stage]) is some(source) {
+      @add_batches(edit layout, edit needs, stage, source, edit waiting[source.stage])
     }
 
     layout.unmakeable_ul += volume_of(needs)
@@ -200,24 +208,34 @@ fn largest_first(take needs: List<Need>) -> List<Need> {
 
 fn volume_of(needs: [Need]) -> Int { needs.sum(need => need.volume_ul) }
 
-// Adds the smallest tube that meets the needs, or else a full one. Returns what it has to draw, or
-// none if such a tube is too small for any need, or for a part that leaves enough to measure.
-fn Job.add_batch(
+// Adds full tubes, and then the smallest that meets the needs, and adds what each draws to `drawn`.
+// It stops early if the quota or `spare_ul` of the source runs out, or no such tube can give a part
+// of a need that leaves enough to measure.
+fn Job.add_batches(
   self,
   edit layout: Layout,
   edit needs: List<Need>,
   stage: Size,
   source: Source,
-) -> Need? {
-  (limits, factor, batch) = (@bench.limits, source.factor, layout.batches.size)
-  most = ladder.most_from_a_tube(factor, limits)
-  given_ul = layout.serve(edit needs, :batch(batch), most, limits.min_draw_ul)
-  if given_ul == 0 { return none }
+  edit drawn: List<Need>,
+  spare_ul: Int = Int.max_value(),
+) {
+  (limits, factor) = (@bench.limits, source.factor)
+  var left_ul = spare_ul
+  while not needs.is_empty() and layout.batches.size < @room
+      and left_ul >= source.least_multiple * factor.numerator {
+    fullest = min(limits.tube_capacity_ul / factor.denominator, left_ul / factor.numerator)
+    most_ul = fullest * factor.denominator - limits.tube_residue_ul
+    batch = layout.batches.size
+    given_ul = layout.serve(edit needs, :batch(batch), most_ul, limits.min_draw_ul)
+    if given_ul == 0 { return }
 
-  multiple = source.multiple_for(given_ul, limits)
-  diluent_ul = multiple * (factor.denominator - factor.numerator)
-  layout.batches.push(Batch { stage, strength: @chart.stages[stage].strength, diluent_ul })
-  Need { taker: :batch(batch), volume_ul: multiple * factor.numerator }
+    multiple = source.multiple_for(given_ul, limits)
+    diluent_ul = multiple * (factor.denominator - factor.numerator)
+    layout.batches.push(Batch { stage, strength: @chart.stages[stage].strength, diluent_ul })
+    drawn.push(Need { taker: :batch(batch), volume_ul: multiple * factor.numerator })
+    left_ul -= multiple * factor.numerator
+  }
 }
 
 // Empties the tubes in turn. Splitting a need between two can strand a few microliters, so if that

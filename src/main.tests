@@ -577,7 +577,7 @@ test "which tests can still be run follows spills, releases and the lab's limits
 // Planned afresh after its second step, this sample would seem to be short.
 test "a plan that's under way outlasts a restart" {
   with_sample(700, 500, (asha, _) => {
-    for (volume, factor) in [(5_000, 75), (12_000, 50), (5_000, 25)] {
+    for (volume, factor) in [(20, 2), (20_000, 250), (100, 3)] {
       _ = add_test(asha, volume, "1/{factor}")
     }
 

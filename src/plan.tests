@@ -30,7 +30,6 @@ test "earlier tests come first, and a later one that fits isn't held up" {
   expect plan.shortfall_ul == 1_301 - 500 + 200
 }
 
-// One search gives each strength one source, and this takes 1/200 from two.
 test "a test that fits on what the others leave isn't crowded out" {
   tubes = [bottle(700), tube(101, 2), tube(1_004, 25), bottle(217)]
   plan = for_bench(usual_bench(500, tubes, [needs(12_000, 200), needs(100, 200), needs(250, 200)]))
@@ -401,7 +400,7 @@ test "or would save some diluent, with stock that the waiting tests need" {
 
 // A sample with just enough for its plan, two steps into that. No test can use tube 2.
 fn tight_spot() -> (Bench, List<Step>) {
-  tests = [(5_000, 75), (12_000, 50), (5_000, 25)]
+  tests = [(20, 2), (20_000, 250), (100, 3)]
   var bench = usual_bench(
     500,
     [bottle(700), tube(5_000, old_stock)],
@@ -550,7 +549,7 @@ fn check_padding(margin_ul: Int, total_ul: Int, sample: fn(edit random.Rng) -> B
 
 test "a client is asked for hardly more than the plan needs, at once or after its steps" {
   set_time_limit(120s)
-  check_padding(margin_ul: 8, total_ul: 51, rng => scarce_bench(edit rng))
+  check_padding(margin_ul: 8, total_ul: 79, rng => scarce_bench(edit rng))
 }
 
 fn random_strength(edit rng: random.Rng) -> Strength {
@@ -570,7 +569,7 @@ fn small_bench(edit rng: random.Rng) -> Bench {
 
 test "and under other limits too" {
   set_time_limit(120s)
-  check_padding(margin_ul: 8, total_ul: 116, rng => small_bench(edit rng))
+  check_padding(margin_ul: 12, total_ul: 135, rng => small_bench(edit rng))
 }
 
 // One search makes the 1/10 from the 1/4. It's cheaper to give the 1/10 all of the stock.

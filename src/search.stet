@@ -18,7 +18,21 @@ pub fn best_layout(job: Job, tests: [Int]) -> Layout {
   // Sharing can be a trap that no one change gets out of, so it has to beat the plainest design.
   plain = job.lay_out(tests, direct(job))
   if cost(plain) < cost(best) { best = plain }
+
+  // One stock may not be enough for a strength, where several are.
+  if (best.unmakeable_ul > 0 or best.neat_ul > 0) and has_stock_for(job, best.to_make) {
+    from_stock = improve(job, tests, serial(job, tests), uses_up_stock: true)
+    if cost(from_stock) < cost(best) { best = from_stock }
+  }
+
   job.draw_neat(best)
+}
+
+// Whether any of these stages can be made from a dilution that's in stock.
+fn has_stock_for(job: Job, stages: [Size]) -> Bool {
+  stages.any(stage => {
+    job.chart.stages[stage].sources.any(source => not job.supplies[source.stage].is_empty())
+  })
 }
 
 fn cost(layout: Layout) -> (Int, Int, Int, Int) {
@@ -49,10 +63,10 @@ fn serial(job: Job, tests: [Int]) -> List<Size> {
 }
 
 // The strongest stages are tried first, since they're the ones that draw the most product.
-fn improve(job: Job, tests: [Int], take start: List<Size>) -> Layout {
+fn improve(job: Job, tests: [Int], take start: List<Size>, uses_up_stock: Bool = false) -> Layout {
   claim if is_in_stock(tests, job.bench) { job.can_finish(result) }
 
-  var choices = start, best = job.lay_out(tests, choices), work = 0
+  var choices = start, best = job.lay_out(tests, choices, uses_up_stock), work = 0
   loop {
     before = cost(best)
     for stage in best.to_make.reversed() {
@@ -61,7 +75,7 @@ fn improve(job: Job, tests: [Int], take start: List<Size>) -> Layout {
         if choice == choices[stage] { continue }
 
         previous = replace(edit choices[stage], choice)
-        tried = job.lay_out(tests, choices)
+        tried = job.lay_out(tests, choices, uses_up_stock)
         work += choices.size + tried.pours.size + tried.lacking.size
         if cost(tried) < cost(best) { best = tried } else { choices[stage] = previous }
       }

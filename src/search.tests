@@ -7,8 +7,8 @@ fn numbers(bench: Bench) -> List<Int> { List.filled_by(bench.tests.size, at => a
 fn neat_ul(bench: Bench) -> Int { best_layout(Job(bench), numbers(bench)).neat_ul }
 
 // Tries every choice of source for the stages from `stage` on.
-fn least_neat_ul(job: Job, edit choices: List<Size>, stage: Size) -> Int {
-  layout = job.lay_out(numbers(job.bench), choices)
+fn least_neat_ul(job: Job, edit choices: List<Size>, stage: Size, uses_up_stock: Bool) -> Int {
+  layout = job.lay_out(numbers(job.bench), choices, uses_up_stock)
   next = layout.to_make.first_where(to_make => to_make >= stage) else {
     return if layout.unmakeable_ul == 0 { layout.neat_ul } else { Int.max_value() }
   }
@@ -16,7 +16,7 @@ fn least_neat_ul(job: Job, edit choices: List<Size>, stage: Size) -> Int {
   var least = Int.max_value()
   for choice in 0..job.chart.stages[next].sources.size {
     choices[next] = choice
-    least = min(least, least_neat_ul(job, edit choices, next + 1))
+    least = min(least, least_neat_ul(job, edit choices, next + 1, uses_up_stock))
   }
 
   choices[next] = 0
@@ -30,7 +30,8 @@ test "on usual samples, the search is within 5% of trying every choice" {
     bench = fixtures.random_bench(edit rng, most_tests: 5)
     job = Job(bench)
     var choices = List.filled(job.chart.stages.size, Size(0))
-    least = least_neat_ul(job, edit choices, 0)
+    from_one_source = least_neat_ul(job, edit choices, 0, false)
+    least = min(from_one_source, least_neat_ul(job, edit choices, 0, true))
     expect least <= neat_ul(bench) <= least * 105 / 100
   }
 }
