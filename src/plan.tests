@@ -754,3 +754,67 @@ test "a test is planned if the stronger stocks together make enough for it" (see
   rng.shuffle(edit tests)
   _ = check_all_planned(usual_bench(1_000, tubes, tests))
 }
+
+// ## Working from a printed plan
+
+// A sample and its plan under way, as the server keeps them.
+data Lab { bench: Bench, under_way: List<Step> = [] }
+
+fn Lab.plan(self) -> Plan { for_bench(@bench, @under_way) }
+
+fn Lab.record(edit self, step: Step) {
+  @under_way = steps_for(@bench, @under_way)
+  @bench.perform(step)
+}
+
+fn Lab.receive(edit self, volume_ul: Int) { @bench.receive(volume_ul) }
+
+// Records the plan's steps at these positions, and then the bottle that it asked for.
+fn check_is_fulfilled_after(bench: Bench, positions: [Int]) {
+  var lab = Lab { bench }
+  printed = lab.plan()
+  for at in positions {
+    step = printed.steps[at]
+    lab.record(step.renumbered(Map.of_pairs([(step.new_tube() else 0, lab.bench.tubes.size + 1)])))
+  }
+
+  if printed.shortfall_ul > 0 { lab.receive(printed.shortfall_ul) }
+  expect lab.plan().planned() == lab.bench.pending_tests() and lab.plan().shortfall_ul == 0
+  expect done_with(lab.bench, lab.plan()).pending_tests() == []
+}
+
+test "the bottle is enough after four steps of a printed plan" {
+  tests = [
+    (100, 1, 4),
+    (500, 2, 3),
+    (10_000, 1, 5_000),
+    (2_000, 1, 100),
+    (10_000, 7, 200),
+    (1_000, 1, 50),
+  ]
+  check_is_fulfilled_after(new_sample(1_570, tests, limits_of(100, 2_000, 0, 0)), [0, 1, 2, 3])
+}
+
+test "and after two steps of a printed plan, in small tubes" {
+  tests = [
+    (50, 1, 2),
+    (400, 1, 100),
+    (400, 1, 4),
+    (400, 1, 250),
+    (400, 1, 50),
+    (400, 1, 10),
+    (50, 1, 2),
+    (400, 1, 50),
+    (250, 1, 50),
+    (400, 1, 250),
+  ]
+  check_is_fulfilled_after(new_sample(1_160, tests, limits_of(10, 200, 20, 100)), [0, 1])
+}
+
+test "and after one step of a printed plan, where a test takes a series of five tubes" {
+  tests = [(50, 1, 250), (400, 1, 2), (50, 1, 4)]
+  var bench = new_sample(1_315, tests, limits_of(50, 200, 100, 300))
+  bench.receive(461)
+  check_is_fulfilled_after(bench, [0])
+  expect not for_bench(bench).outlooks().has(:beyond_limits)
+}
