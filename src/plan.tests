@@ -818,3 +818,71 @@ test "and after one step of a printed plan, where a test takes a series of five 
   check_is_fulfilled_after(bench, [0])
   expect not for_bench(bench).outlooks().has(:beyond_limits)
 }
+
+// The lab's plan has to run what the printed one does, and ask for no more.
+fn Lab.check_keeps_to(self, printed: Plan, has_bottle: Bool) {
+  (now, pending) = (@plan(), @bench.pending_tests())
+  for shown in printed.tests {
+    is_due = shown.outlook == :planned or (has_bottle and shown.outlook != :beyond_limits)
+    if is_due and pending.has(shown.test) { expect now.planned().has(shown.test) }
+  }
+
+  if not has_bottle {
+    expect now.shortfall_ul <= printed.shortfall_ul
+    expect (now.shortfall_ul > 0) == (printed.shortfall_ul > 0)
+  } else if not printed.outlooks().has(:beyond_limits) {
+    expect now.shortfall_ul == 0
+  }
+}
+
+// Gets the plan once, and records all of its steps. The bottle comes at any point.
+fn check_printed_plan(bench: Bench, edit rng: random.Rng) {
+  var lab = Lab { bench }, numbers = Map<Int, Int>(), has_bottle = false
+  printed = lab.plan()
+  var to_do = copy printed.steps
+  left_at_arrival = rng.below(to_do.size + 1)
+  loop {
+    if to_do.size == left_at_arrival and printed.shortfall_ul > 0 {
+      lab.receive(printed.shortfall_ul)
+      has_bottle = true
+      lab.check_keeps_to(printed, has_bottle)
+    }
+
+    if to_do.is_empty() { return }
+
+    step = to_do.remove(0)
+    if step.new_tube() is some(number) { numbers[number] = lab.bench.tubes.size + 1 }
+    lab.record(step.renumbered(numbers))
+    lab.check_keeps_to(printed, has_bottle)
+  }
+}
+
+// Its tests often take several tubes of one strength, and it has just enough for them, or less.
+fn tight_sample(edit rng: random.Rng) -> Bench {
+  limits = [
+    fixtures.usual_limits,
+    limits_of(100, 2_000, 0, 0),
+    limits_of(10, 200, 20, 100),
+    limits_of(50, 200, 100, 300),
+    random_limits(edit rng),
+  ][rng.below(5)]
+  tests = List.filled_by(2 + rng.below(6), _ => {
+    whole = [2, 3, 4, 5, 10, 20, 25, 50, 100, 250][rng.below(10)]
+    (1 + rng.below(2 * limits.tube_capacity_ul), 1 + rng.below(min(whole, 3)), whole)
+  })
+
+  var bench = new_sample(1_000 + limits.bottle_residue_ul, tests, limits)
+  needed_ul = shortfall_ul(bench) - limits.bottle_residue_ul
+  if needed_ul > 0 {
+    lacking_ul = rng.below([1, min(needed_ul, 20), needed_ul][rng.below(3)])
+    bench.receive(limits.bottle_residue_ul + needed_ul - lacking_ul)
+  }
+
+  bench
+}
+
+test "a printed plan loses no test, and its bottle is enough whenever it comes" (seed: u32) {
+  var rng = random.new(seed)
+  for _ in 0..10 { check_printed_plan(tight_sample(edit rng), edit rng) }
+  check_printed_plan(scarce_bench(edit rng), edit rng)
+}
