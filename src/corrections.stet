@@ -136,7 +136,8 @@ fn put_right(
   // Like a cancel, this may end a test whose dilution the others were to share.
   standing = plan.for_bench(before, ledger.plan_under_way(edit tx, staff, sample_id))
   if not standing.leaves_a_test_waiting() {
-    carried_on = plan.for_bench(after, standing.steps)
+    steps = plan.replacement(after, standing.steps, :more_tests_or_less_cost) else standing.steps
+    carried_on = plan.for_bench(after, steps)
     if not carried_on.leaves_a_test_waiting() {
       ledger.keep_plan(edit tx, staff, sample_id, carried_on.steps)
     }

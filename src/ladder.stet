@@ -105,7 +105,8 @@ pub fn rungs(factor: Strength, limits: Limits) -> List<Strength>? {
 }
 
 fn Search.allows(self, factor: Strength) -> Bool {
-  least_multiple(factor, @limits) is not none and (not @needs_roomy_tubes or is_roomy(factor, @limits))
+  least_multiple(factor, @limits) is not none
+    and (not @needs_roomy_tubes or is_roomy(factor, @limits))
 }
 
 // allow(may-not-terminate): each call uses up one of the tries, which also bounds the depth.

@@ -222,7 +222,8 @@ fn Job.add_batches(
 ) {
   (limits, factor) = (@bench.limits, source.factor)
   var left_ul = spare_ul
-  while not needs.is_empty() and layout.batches.size < @room
+  while not needs.is_empty()
+      and layout.batches.size < @room
       and left_ul >= source.least_multiple * factor.numerator {
     fullest = min(limits.tube_capacity_ul / factor.denominator, left_ul / factor.numerator)
     most_ul = fullest * factor.denominator - limits.tube_residue_ul

@@ -48,8 +48,7 @@ pub fn load(edit tx: Tx, staff: Staff, sample_id: Int) -> Bench {
   Bench(lab.current_limits(staff, edit tx), reserve_ul, tubes, tests)
 }
 
-// The plan that was kept at the last step, cancel or correction. It's only a proposal, so it's no
-// entry.
+// The plan that was last kept. It's only a proposal, so it's no entry.
 pub fn plan_under_way(edit tx: Tx, staff: Staff, sample_id: Int) -> List<Step> {
   row.required(
     tx.one<json.AsText<List<Step>>>(
@@ -96,6 +95,11 @@ pub fn add_test(
     )
   }
 
+  under_way = plan_under_way(edit tx, staff, sample_id)
+  if plan.replacement(bench, under_way, :more_tests) is some(steps) {
+    keep_plan(edit tx, staff, sample_id, steps)
+  }
+
   tx.execute("""
     insert into {access.tests_to_add(staff)} (sample_id, number, name, volume_ul, strength, added_by)
     values ({sample_id}, {number}, {name}, {volume_ul}, {strength}, {staff.id})
@@ -118,6 +122,11 @@ pub fn receive(
       and not (requests.asked_ul(edit tx, staff, sample_id) is some(asked_ul)
         and asked_ul <= volume_ul) {
     fail error.conflict("A sample can have {max_bottles} bottles.", code: "too_many_bottles")
+  }
+
+  under_way = plan_under_way(edit tx, staff, sample_id)
+  if plan.kept_for_bottle(bench, under_way, volume_ul) is some(steps) {
+    keep_plan(edit tx, staff, sample_id, steps)
   }
 
   bench.receive(volume_ul)
@@ -178,8 +187,12 @@ pub fn cancel(
 
   // The search may do worse without this test's dilution. But if others are waiting, they're free
   // to take its place.
-  standing = plan.for_bench(before, plan_under_way(edit tx, staff, sample_id))
-  if not standing.leaves_a_test_waiting() { keep_plan(edit tx, staff, sample_id, standing.steps) }
+  var under_way = plan_under_way(edit tx, staff, sample_id)
+  standing = plan.for_bench(before, under_way)
+  if not standing.leaves_a_test_waiting() { under_way = standing.steps }
+
+  steps = plan.replacement(bench, under_way, :more_tests_or_less_cost) else under_way
+  keep_plan(edit tx, staff, sample_id, steps)
 
   append(edit tx, staff, sample_id, NewEntry { kind: :cancel, test, note: reason }, bench)
 }

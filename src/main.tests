@@ -659,6 +659,29 @@ test "the bottle is enough, though the planned tests were run while it was on it
   })
 }
 
+test "a printed plan stands when the bottle comes before its first step" {
+  with_sample(1_260, 1_000, (asha, acme) => {
+    for _ in 0..2 { _ = add_test(asha, 500, "1/10") }
+    printed = asha.get("{the_sample()}/plan")
+    _ = receive(asha, ask(admin()).int_at("volume_ul"))
+    expect requests_seen(acme) == ["fulfilled 255"] and outlooks() == ["planned", "planned"]
+    expect asha.get("{the_sample()}/plan").json_at("steps.0.draws")
+      == printed.json_at("steps.0.draws")
+  })
+}
+
+test "a new test changes a plan that's under way only if it would otherwise wait" {
+  (bottle_ul, drawn_ul) = each((1_320, 55), (1_315, 105))
+  with_sample(bottle_ul, 1_000, (asha, _) => {
+    _ = add_test(asha, 10, "1")
+    _ = add_test(asha, 500, "1/10")
+    _ = run(asha, 1, 1, 10)
+    _ = add_test(asha, 500, "1/10")
+    expect outlooks() == ["planned", "planned"]
+    expect asha.get("{the_sample()}/plan").int_at("steps.0.draws.0.volume_ul") == drawn_ul
+  })
+}
+
 test "a bottle of 260 uL is enough before or after the plan's steps, and 6 uL less isn't" {
   with_sample(1_260, 1_000, (asha, _) => {
     for (volume, strength) in [(50, "1"), (100, "1/10"), (50, "1/2")] {

@@ -2,17 +2,17 @@
 //
 // The search only proposes. Each answer is rehearsed under the Bench's rules before it's returned.
 //
-// `under_way` is the plan that was kept at the last step, cancel or correction. The search may not
-// find the rest of its own plan again once part of it is done, and with a bottle that's just large
-// enough, that would mean asking the client for more. So that plan stands for as long as it still
-// works, unless the search finds one that's plainly better.
+// `under_way` is the plan that was last kept, as it is at each step. An analyst may be working from
+// a printout of it, and the search may not find the rest of its own plan again once part is done.
+// So it stands for as long as it still works, and other tests are planned on what it leaves.
 import json { Json }
-import ./bench { Bench, is_pending, is_rising, retestable, runs }
-import ./layout { Job, Layout, is_in_stock }
+import ./bench { Bench, is_pending, is_rising, retestable, runs, spare_in }
+import ./layout { Job, Layout, is_in_stock, needed_for }
 import ./measures { Volume }
 import ./progress
 import ./search
 import ./steps { Step }
+import ./strength { Strength }
 
 pub type Outlook =
   | planned        // The plan's steps run it.
@@ -92,11 +92,11 @@ pub fn for_bench(bench: Bench, under_way: [Step] = []) -> Plan {
 
   job = Job(bench)
   outset = Outset(job, under_way)
-  covered = choose(bench, outset)
+  ending = choose(bench, outset)
   tests = bench.pending_tests().map(test => {
-    outlook: Outlook = if covered.tests.has(test) {
+    outlook: Outlook = if ending.settled.tests.has(test) {
       :planned
-    } else if not outset.makeable.tests.has(test) {
+    } else if not ending.makeable.tests.has(test) {
       :beyond_limits
     } else if search.best_layout(job, [test]).is_complete() {
       :crowded_out
@@ -107,23 +107,22 @@ pub fn for_bench(bench: Bench, under_way: [Step] = []) -> Plan {
     TestOutlook { test, outlook }
   })
 
-  // A test waits for material just when it could be made, and the course leaves it out.
+  // A test waits for material just when it could still be made after the plan's steps.
   prove every shown in tests {
-    (shown.outlook is :crowded_out | :short)
-      == (outset.makeable.tests.has(shown.test) and not covered.tests.has(shown.test))
+    (shown.outlook is :crowded_out | :short) == ending.makeable.tests.has(shown.test)
   }
 
-  prove every test in outset.makeable.tests {
+  prove every test in ending.makeable.tests {
     any shown in tests { shown.test == test }
   }
 
-  Plan { tests, shortfall_ul: bottle_for(bench, outset, covered), steps: covered.steps }
+  Plan { tests, shortfall_ul: bottle_for(bench, outset, ending), steps: ending.settled.steps }
 }
 
 // These two return parts of the plan, without the work of the rest.
 
 pub fn steps_for(bench: Bench, under_way: [Step]) -> List<Step> {
-  choose(bench, Outset(Job(bench), under_way)).steps
+  choose(bench, Outset(Job(bench), under_way)).settled.steps
 }
 
 pub fn shortfall_ul(bench: Bench, under_way: [Step] = []) -> Int {
@@ -132,6 +131,38 @@ pub fn shortfall_ul(bench: Bench, under_way: [Step] = []) -> Int {
   outset = Outset(Job(bench), under_way)
   bottle_for(bench, outset, choose(bench, outset))
 }
+
+// ## When the plan under way changes
+// Each of these returns the steps to keep in its place, or none if it stays as it is.
+
+// A bottle that makes up the shortfall was sized for the plan's steps, which may have been printed.
+pub fn kept_for_bottle(before: Bench, under_way: [Step], volume_ul: Int) -> List<Step>? {
+  outset = Outset(Job(before), under_way)
+  ending = choose(before, outset)
+  if 0 < bottle_for(before, outset, ending) <= volume_ul { ending.settled.steps } else { none }
+}
+
+// What another plan has to offer, once the list of pending tests has changed.
+pub type Gain = more_tests | more_tests_or_less_cost
+
+// It also has to run the same tests, and call for no larger a bottle.
+pub fn replacement(bench: Bench, under_way: [Step], gain: Gain) -> List<Step>? {
+  rest = try rest_of(under_way, bench)
+  kept = choose(bench, Outset.after(rest, bench))
+  if gain == :more_tests and kept.settled.runs_all(bench.pending_tests()) { return none }
+
+  afresh = Outset.afresh(Job(bench))
+  var other = choose(bench, afresh)
+  if not other.settled.runs_all(kept.settled.tests) {
+    other = topped_up(bench, afresh, or_cheaper(kept.settled, afresh.job))
+  }
+
+  is_better = not kept.settled.runs_all(other.settled.tests)
+    or (gain == :more_tests_or_less_cost and other.settled.cost(bench) < kept.settled.cost(bench))
+  if is_better and other.lacking_ul() <= kept.lacking_ul() { other.settled.steps } else { none }
+}
+
+// ## Choosing the steps
 
 // Some steps, and the tests that they run.
 data Course { steps: List<Step> = [], tests: List<Int> = [] }
@@ -159,56 +190,105 @@ fn Course.cost(self, bench: Bench) -> (Int, Int, Int) {
   (neat_ul, @steps.size, @steps.sum(step => step.diluent_ul()))
 }
 
-// What the search starts from.
+// What a search starts from.
 type Outset {
   settled: Course,      // The plan begins with this, whatever the search finds.
   job: Job,             // The sample as that leaves it.
   makeable: Selection,  // The other tests that are worth planning, or asking for.
-  rest: Course?,        // Work under way, which the search may better.
 }
   claim is_rising(@makeable.tests)
   claim every test in @makeable.tests { not @settled.tests.has(test) }
-  claim if @rest is some(kept) {
-    @settled.tests.is_empty() and every test in kept.tests { @makeable.tests.has(test) }
-  }
 
 fn Outset.reaches(self, test: Int) -> Bool { @settled.tests.has(test) or @makeable.tests.has(test) }
 
+fn Outset.has_enough_for(self, tests: [Int]) -> Bool {
+  @makeable.layout.is_complete() and tests.all(test => @reaches(test))
+}
+
 fn Outset.lacking_ul(self) -> Int { @makeable.layout.lacking_ul() }
 
-// If the work under way runs a test that the search would leave out, however much product there
-// was, then no fresh plan can replace it. So the other tests are planned on what it leaves.
+// Work under way only gives way if it leaves a test out, though there's a tube ready for each.
 fn Outset.new(job: Job, under_way: [Step]) -> Outset {
   claim every test in result.makeable.tests { is_pending(test, job.bench.tests) }
   claim if rest_of(under_way, job.bench) is some(kept) {
-    result.rest == kept or (result.settled.tests == kept.tests and result.rest is none)
+    result.settled == kept or result.has_enough_for(job.bench.pending_tests())
   }
 
   claim if is_in_stock(job.bench.pending_tests(), job.bench) {
-    result.makeable.layout.is_complete() and result.makeable.tests == job.bench.pending_tests()
+    result.has_enough_for(job.bench.pending_tests())
   }
 
   pending = job.bench.pending_tests()
-  makeable = makeable_among(job, pending)
-  rest = rest_of(under_way, job.bench)
-  if rest is some(kept) and not kept.tests.all(test => makeable.tests.has(test)) {
-    other = or_cheaper(kept, job)
-    settled = if other.should_replace(kept, job, pending) { other } else { kept }
-    return Outset.after(settled, job.bench, pending)
+  rest = rest_of(under_way, job.bench) else return Outset.afresh(job)
+  carrying_on = Outset.after(rest, job.bench)
+  if not carrying_on.has_enough_for(pending)
+      and (have_own_tubes(pending, job.bench) or have_ample_tubes(pending, job.bench)) {
+    afresh = Outset.afresh(job)
+    if afresh.has_enough_for(pending) { return afresh }
   }
 
-  Outset { settled: Course {}, job, makeable, rest }
+  carrying_on
 }
 
-// For those of the wanted tests that `settled` doesn't run.
-fn Outset.after(settled: Course, bench: Bench, wanted: [Int]) -> Outset {
-  proved require is_rising(wanted)
-  claim result.settled == settled and result.rest is none
-  claim every test in result.makeable.tests { wanted.has(test) }
+fn Outset.afresh(job: Job) -> Outset {
+  claim every test in result.makeable.tests { is_pending(test, job.bench.tests) }
+  claim if is_in_stock(job.bench.pending_tests(), job.bench) {
+    result.has_enough_for(job.bench.pending_tests())
+  }
+
+  Outset { settled: Course {}, job, makeable: makeable_among(job, job.bench.pending_tests()) }
+}
+
+fn Outset.after(settled: Course, bench: Bench) -> Outset {
+  claim result.settled == settled
+  claim every test in result.makeable.tests { is_pending(test, bench.tests) }
 
   job = Job(settled.done_on(bench))
-  makeable = makeable_among(job, wanted.filter(test => not settled.tests.has(test)))
-  Outset { settled, job, makeable, rest: none }
+  others = bench.pending_tests().filter(test => not settled.tests.has(test))
+  Outset { settled, job, makeable: makeable_among(job, others) }
+}
+
+// Whether each test can be given a tube of its own. That's so if the tubes that could serve it are
+// as many as the tests that need at least as much of that strength.
+fn have_own_tubes(tests: [Int], bench: Bench) -> Bool {
+  (free, wanted) = (bench.free(), tests.map(test => bench.tests[test - 1]))
+  tubes = List.filled_by(free.size, at => (bench.tubes[at].strength, free[at]))
+  wanted.all(test => {
+    tubes.count(((strength, free_ul)) => strength == test.strength and free_ul >= test.volume_ul)
+      >= wanted.count(
+        rival => rival.strength == test.strength and rival.volume_ul >= test.volume_ul
+      )
+  })
+}
+
+// Whether each test has a tube that could give as much as they all need.
+fn have_ample_tubes(tests: [Int], bench: Bench) -> Bool {
+  claim if is_in_stock(tests, bench) { result }
+
+  var total_ul = 0
+  for at, test in tests {
+    invariant total_ul == needed_for(tests[..at], bench)
+    invariant total_ul >= if at > 0 { bench.limits.min_draw_ul } else { 0 }
+
+    total_ul += max(bench.tests[test - 1].volume_ul, bench.limits.min_draw_ul)
+  }
+
+  tests.all(test => has_free(bench, bench.tests[test - 1].strength, total_ul))
+}
+
+fn has_free(bench: Bench, strength: Strength, volume_ul: Int) -> Bool {
+  claim every tube in bench.tubes {
+    if tube.strength == strength
+        and spare_in(tube, bench) >= volume_ul >= bench.limits.min_draw_ul {
+      result
+    }
+  }
+
+  for at, free_ul in bench.free() {
+    if bench.tubes[at].strength == strength and free_ul >= volume_ul { return true }
+  }
+
+  false
 }
 
 // Returns the steps that are still to do, or none if there are none, or they no longer work.
@@ -222,43 +302,44 @@ fn rest_of(under_way: [Step], bench: Bench) -> Course? {
   if bench.is_covered_by(steps, tests) { Course { steps, tests } } else { none }
 }
 
-fn choose(bench: Bench, outset: Outset) -> Course {
-  claim bench.is_covered_by(result.steps, result.tests)
-  claim every test in result.tests {
-    outset.settled.tests.has(test) or outset.makeable.tests.has(test)
+// Returns where the plan ends: its steps are settled, and the makeable tests wait for material.
+fn choose(bench: Bench, outset: Outset) -> Outset {
+  proved require every test in outset.makeable.tests { is_pending(test, bench.tests) }
+  claim bench.is_covered_by(result.settled.steps, result.settled.tests)
+  claim every test in result.makeable.tests { is_pending(test, bench.tests) }
+  claim result.settled.runs_all(outset.settled.tests)
+  claim if outset.makeable.layout.is_complete() { result.settled.runs_all(outset.makeable.tests) }
+
+  ending = topped_up(bench, outset, what_fits(outset.job, outset.makeable))
+  if not bench.is_covered_by(ending.settled.steps, ending.settled.tests) {
+    panic("the plan breaks a rule")
   }
 
-  claim result.runs_all(outset.settled.tests)
-  claim if outset.rest is some(begun) { result.runs_all(begun.tests) }
-  claim if outset.makeable.layout.is_complete() { result.runs_all(outset.makeable.tests) }
-
-  Outset { settled, job, makeable, rest } = outset
-  var best = topped_up(what_fits(job, makeable), job, makeable.tests)
-  if rest is some(begun) {
-    if not best.runs_all(begun.tests) {
-      best = topped_up(or_cheaper(begun, job), job, makeable.tests)
-    }
-
-    kept = topped_up(begun, job, makeable.tests)
-    if not best.should_replace(kept, job, makeable.tests) { best = kept }
-  }
-
-  var whole = copy settled
-  whole.add(best)
-  if not bench.is_covered_by(whole.steps, whole.tests) { panic("the plan breaks a rule") }
-  whole
+  ending
 }
 
-// It has to be better, and not call for a larger bottle than the one that may be on its way.
-fn Course.should_replace(self, kept: Course, job: Job, wanted: [Int]) -> Bool {
-  proved require is_rising(wanted)
-  claim if @runs_all(wanted) and not kept.runs_all(wanted) { result }
+// Settles `start`, and then each test that can be run on what's left. The search that finds no more
+// is the very one that's made again after each of the plan's steps, so the plan doesn't change.
+fn topped_up(bench: Bench, outset: Outset, start: Course) -> Outset {
+  proved require every test in outset.makeable.tests { is_pending(test, bench.tests) }
+  claim every test in result.makeable.tests { is_pending(test, bench.tests) }
+  claim result.settled.runs_all(outset.settled.tests) and result.settled.runs_all(start.tests)
 
-  is_better =
-    not kept.runs_all(@tests) or (@runs_all(kept.tests) and @cost(job.bench) < kept.cost(job.bench))
-  if not is_better or @runs_all(wanted) { return is_better }
-  Outset.after(self, job.bench, wanted).lacking_ul()
-    <= Outset.after(kept, job.bench, wanted).lacking_ul()
+  if start.tests.is_empty() { return outset }
+
+  var course = copy start
+  loop {
+    invariant course.runs_all(start.tests)
+
+    var whole = copy outset.settled
+    whole.add(course)
+    ending = Outset.after(whole, bench)
+    more = what_fits(ending.job, ending.makeable)
+    if more.tests.is_empty() { return ending }
+
+    course.add(more)
+    course = or_cheaper(course, outset.job)
+  }
 }
 
 // Runs all of the tests if there's enough for them, and otherwise the earliest that fit.
@@ -274,25 +355,6 @@ fn what_fits(job: Job, wanted: Selection) -> Course {
   }
 
   Course { steps: found.layout.steps(found.tests, job.bench.tubes.size + 1), tests: found.tests }
-}
-
-// Adds each of the wanted tests that can be run on what the course leaves.
-fn topped_up(start: Course, job: Job, wanted: [Int]) -> Course {
-  proved require is_rising(wanted)
-  claim result.runs_all(start.tests)
-  claim every test in result.tests { start.tests.has(test) or wanted.has(test) }
-
-  var course = copy start
-  while not course.runs_all(wanted) {
-    later = Job(course.done_on(job.bench))
-    tests = wanted.filter(test => not course.tests.has(test))
-    more = what_fits(later, Selection { layout: search.best_layout(later, tests), tests })
-    if more.tests.is_empty() { break }
-    course.add(more)
-    course = or_cheaper(course, job)
-  }
-
-  course
 }
 
 // Plans the same tests afresh, if that's better. A dilution may have been sized for a test that has
@@ -349,53 +411,41 @@ fn earliest_that_fit(job: Job, tests: [Int], fits: fn(Layout) -> Bool) -> Select
 }
 
 // Older tubes are drawn on first, and hold the reserve first. So a new bottle has to hold just what
-// they leave unmet, above its own residue. That's often more once the course has been done, since
-// the tests that waited can no longer share its dilutions.
-fn bottle_for(bench: Bench, outset: Outset, course: Course) -> Int {
+// they leave unmet, above its own residue. That's often more once the plan's steps have been done,
+// since the tests that waited can no longer share its dilutions.
+fn bottle_for(bench: Bench, outset: Outset, ending: Outset) -> Int {
   claim result >= 0
-    and (result == 0) == (has_whole_reserve(bench) and course.runs_all(outset.makeable.tests))
+    and (result == 0) == (has_whole_reserve(bench) and ending.makeable.tests.is_empty())
   claim if result > 0 {
     with_bottle(bench, result) is some(supplied)
       and has_whole_reserve(supplied)
       and any steps: [Step] {
         supplied.after(steps) is not none
-          and every test in outset.settled.tests { runs(steps, test) }
-          and every test in outset.makeable.tests { runs(steps, test) }
+          and every test in ending.settled.tests { runs(steps, test) }
+          and every test in ending.makeable.tests { runs(steps, test) }
       }
   }
 
-  // It's also enough for each test that can still be made once the course has been done.
+  // It's enough with the plan's own steps done first.
   claim if result > 0 {
-    with_bottle(bench, result) is some(supplied)
-      and is_enough(supplied, Outset.after(course, bench, outset.makeable.tests))
+    with_bottle(bench, result) is some(supplied) and is_enough(supplied, ending)
   }
 
   missing = bench.reserve_missing()
-  if missing == 0 and course.runs_all(outset.makeable.tests) { return 0 }
+  if missing == 0 and ending.makeable.tests.is_empty() { return 0 }
 
-  (early, late) = (if_supplied_now(outset), Outset.after(course, bench, outset.makeable.tests))
-  for_tests = max(early.lacking_ul(), late.lacking_ul())
+  // It also covers planning them all at once, unless that would ask for a test beyond the limits.
+  var for_tests = ending.lacking_ul()
+  if outset.makeable.tests.all(test => ending.reaches(test)) {
+    for_tests = max(for_tests, outset.lacking_ul())
+  }
+
   for_reserve = if missing > 0 { max(missing, bench.limits.min_draw_ul) } else { 0 }
   volume_ul = for_tests + for_reserve + bench.limits.bottle_residue_ul
   supplied = with_bottle(bench, volume_ul) else panic("the shortfall isn't a bottle's volume")
-  if not (is_enough(supplied, early) and is_enough(supplied, late)) {
-    panic("the shortfall wouldn't be enough")
-  }
+  if not is_enough(supplied, ending) { panic("the shortfall wouldn't be enough") }
 
   volume_ul
-}
-
-// The tests can all be planned afresh, or after the work under way. This picks what lacks less.
-fn if_supplied_now(outset: Outset) -> Outset {
-  claim every test: Int {
-    if outset.reaches(test) { result.reaches(test) }
-  }
-
-  wanted = outset.makeable.tests
-  carrying_on = Outset.after(outset.rest else return outset, outset.job.bench, wanted)
-  is_better =
-    wanted.all(test => carrying_on.reaches(test)) and carrying_on.lacking_ul() < outset.lacking_ul()
-  if is_better { carrying_on } else { outset }
 }
 
 fn is_enough(supplied: Bench, outset: Outset) -> Bool {

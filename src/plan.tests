@@ -1,7 +1,7 @@
 import big
 import random
 import ./bench { Test, Tube }
-import ./strength { Strength, Term, neat }
+import ./strength { Term, neat }
 import ./measures
 import ./fixtures { bottle, describe, needs, tube, usual_bench }
 
@@ -126,11 +126,11 @@ fn check_is_enough(bench: Bench, under_way: [Step], extra_ul: Int) -> Int {
   expect (plan.shortfall_ul > 0) == is_short and shortfall_ul(bench, under_way) == plan.shortfall_ul
   if not is_short { return 0 }
 
-  var after = copy bench
-  after.receive(plan.shortfall_ul + extra_ul)
-  next = for_bench(after, under_way)
+  var lab = Lab { bench, under_way }
+  lab.receive(plan.shortfall_ul + extra_ul)
+  next = lab.plan()
   expect next.shortfall_ul == 0
-    and follow_by_hand(after, next, under_way.is_empty()) >= bench.reserve_ul
+    and follow_by_hand(lab.bench, next, under_way.is_empty()) >= bench.reserve_ul
   for at, outlook in next.outlooks() {
     expect outlook == if plan.outlooks()[at] == :beyond_limits { :beyond_limits } else { :planned }
   }
@@ -251,6 +251,13 @@ test "nor where sharing is a trap" {
 
 // ## A plan that's under way
 
+// The plan once the server has looked for a better one, as it does at a cancel.
+fn after_a_cancel(bench: Bench, under_way: [Step]) -> Plan {
+  better =
+    replacement(bench, under_way, :more_tests_or_less_cost) else return for_bench(bench, under_way)
+  for_bench(bench, better)
+}
+
 // Follows the plan a step at a time, and plans again after each, as the server does.
 fn work_through(edit bench: Bench) {
   var under_way = List<Step>()
@@ -280,8 +287,13 @@ test "a plan that's under way gives way when it no longer works, or wastes produ
   bench.perform(under_way[0])
   expect for_bench(bench, under_way).steps == under_way[1..]
 
-  if each(true, false) { bench.spill(2, 1) } else { bench.cancel(2) }
-  expect for_bench(bench, under_way) == for_bench(bench)
+  if each(true, false) {
+    bench.spill(2, 1)
+    expect for_bench(bench, under_way) == for_bench(bench)
+  } else {
+    bench.cancel(2)
+    expect after_a_cancel(bench, under_way) == for_bench(bench)
+  }
 }
 
 // Once test 1 is canceled, a fresh plan would run test 2 in place of test 3, so it isn't taken.
@@ -291,7 +303,8 @@ test "work under way doesn't go on to make a canceled test's dilution" {
   under_way = for_bench(bench).steps
   bench.perform(under_way[3])
   bench.cancel(1)
-  expect for_bench(bench, under_way).steps.map(step => describe(step)) == ["200 of #1 -> test 3"]
+  expect after_a_cancel(bench, under_way).steps.map(step => describe(step))
+    == ["200 of #1 -> test 3"]
 }
 
 // A usual sample, with anything from none to all of the product that its tests need.
@@ -310,7 +323,7 @@ fn check_each_cancel(seed: u32) {
   for test in bench.pending_tests() {
     var fewer = copy bench
     fewer.cancel(test)
-    plan = for_bench(fewer, under_way)
+    plan = after_a_cancel(fewer, under_way)
     _ = follow_by_hand(fewer, plan, runs_in_order: false)
 
     afresh = search.best_layout(Job(fewer), plan.planned())
@@ -467,7 +480,7 @@ test "such work doesn't keep a canceled test's share of a dilution either" {
   var bench = usual_bench(0, [bottle(1_000), tube(255, old_stock)], tests)
   under_way = for_bench(bench).steps
   for test in [1, 5] { bench.cancel(test) }
-  plan = for_bench(bench, under_way)
+  plan = after_a_cancel(bench, under_way)
   expect plan.planned() == [3, 4] and Course { steps: plan.steps }.cost(bench).0 == 15
 }
 
@@ -767,7 +780,10 @@ fn Lab.record(edit self, step: Step) {
   @bench.perform(step)
 }
 
-fn Lab.receive(edit self, volume_ul: Int) { @bench.receive(volume_ul) }
+fn Lab.receive(edit self, volume_ul: Int) {
+  if kept_for_bottle(@bench, @under_way, volume_ul) is some(kept) { @under_way = kept }
+  @bench.receive(volume_ul)
+}
 
 // Records the plan's steps at these positions, and then the bottle that it asked for.
 fn check_is_fulfilled_after(bench: Bench, positions: [Int]) {
