@@ -902,3 +902,13 @@ test "a printed plan loses no test, and its bottle is enough whenever it comes" 
   for _ in 0..10 { check_printed_plan(tight_sample(edit rng), edit rng) }
   check_printed_plan(scarce_bench(edit rng), edit rng)
 }
+
+test "two tubes of one strength can be made in the other order" {
+  tests = [(100, 3, 100), (10_000, 1, 2), (2_000, 1, 4), (1_000, 1, 3), (5_000, 3, 4)]
+  enough = new_sample(10_905, tests)
+  _ = check_all_planned(enough)
+  check_is_fulfilled_after(enough, [0, 2])
+  check_is_fulfilled_after(new_sample(2_100, [(12_000, 1, 25), (10_000, 1, 20), (200, 1, 5)]), [
+    0, 2,
+  ])
+}
