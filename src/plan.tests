@@ -851,7 +851,7 @@ fn Lab.check_keeps_to(self, printed: Plan, has_bottle: Bool) {
   }
 }
 
-// Gets the plan once, and records all of its steps. The bottle comes at any point.
+// Gets the plan once, and records all of its steps, in any order. The bottle comes at any point.
 fn check_printed_plan(bench: Bench, edit rng: random.Rng) {
   var lab = Lab { bench }, numbers = Map<Int, Int>(), has_bottle = false
   printed = lab.plan()
@@ -866,7 +866,12 @@ fn check_printed_plan(bench: Bench, edit rng: random.Rng) {
 
     if to_do.is_empty() { return }
 
-    step = to_do.remove(0)
+    rng.shuffle(edit to_do)
+    ready = to_do.find_where(next => {
+      next.draws().all(draw => draw.tube <= bench.tubes.size or numbers.has(draw.tube))
+    })
+
+    step = to_do.remove(ready else panic("the earliest step is always ready"))
     if step.new_tube() is some(number) { numbers[number] = lab.bench.tubes.size + 1 }
     lab.record(step.renumbered(numbers))
     lab.check_keeps_to(printed, has_bottle)
