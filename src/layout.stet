@@ -26,7 +26,7 @@ pub data Supply { tube: Int, free_ul: Int }
 pub type Job {
   pub readonly bench: Bench,
   pub readonly chart: Chart,
-  pub readonly supplies: List<List<Supply>>,  // The dilutions in stock at each stage, oldest first.
+  pub readonly supplies: List<List<Supply>>,  // The dilutions in stock at each stage.
   neat_supplies: List<Supply>,  // These are kept apart, so that they can't sway the search.
   room: Int,  // How many tubes may still be made.
 }
@@ -95,12 +95,29 @@ pub fn Job.new(take bench: Bench) -> Job {
   var supplies = List.filled(chart.stages.size, List<Supply>())
   for at, tube in bench.tubes {
     if free[at] >= bench.limits.min_draw_ul and chart.positions.get(tube.strength) is some(stage) {
-      supplies[stage].push(Supply { tube: at + 1, free_ul: free[at] })
+      shelve(
+        edit supplies[stage],
+        Supply { tube: at + 1, free_ul: free[at] },
+        tube.strength.is_neat(),
+      )
     }
   }
 
   neat_supplies = replace(edit supplies[chart.neat_stage()], [])
   Job { room: bench.room_for_tubes(), bench, chart, supplies, neat_supplies }
+}
+
+// Undiluted product goes oldest first. Dilutions go emptiest first, so that it doesn't matter in
+// which order a plan's tubes were made.
+fn shelve(edit supplies: List<Supply>, new: Supply, is_neat: Bool) {
+  claim every volume_ul: Int {
+    if can_give(old supplies, volume_ul) or volume_ul <= new.free_ul {
+      can_give(supplies, volume_ul)
+    }
+  }
+
+  supplies.push(new)
+  if not is_neat { supplies.sort_by(supply => supply.free_ul) }
 }
 
 pub fn Job.stage_of(self, test: Int) -> Size { @chart.positions[@bench.tests[test - 1].strength] }

@@ -12,6 +12,7 @@ import ./lab
 import ./latest
 import ./measures { BenchVolume, Volume }
 import ./plan
+import ./progress
 import ./requests
 import ./steps { Draw, Step }
 import ./strength { Strength }
@@ -138,8 +139,8 @@ pub fn perform(edit tx: Tx, staff: Staff, sample_id: Int, step: Step) -> Recorde
   var bench = copy before
   bench.perform(step)
 
-  under_way = plan_under_way(edit tx, staff, sample_id)
-  keep_plan(edit tx, staff, sample_id, plan.steps_for(before, under_way))
+  planned = plan.steps_for(before, plan_under_way(edit tx, staff, sample_id))
+  keep_plan(edit tx, staff, sample_id, progress.starting_with(step, planned, before))
 
   entry = match step {
     :portion(portion) => NewEntry { kind: :portion, draws: portion.draws }

@@ -670,6 +670,22 @@ test "a printed plan stands when the bottle comes before its first step" {
   })
 }
 
+test "the bottle is enough, though two tubes of one strength were made in the other order" {
+  with_sample(2_100, 1_000, (asha, acme) => {
+    for (volume, factor) in [(12_000, 25), (10_000, 20), (200, 5)] {
+      _ = add_test(asha, volume, "1/{factor}")
+    }
+
+    expect ask(admin()).int_at("volume_ul") == 344
+    _ = dilute(asha, 1, 534, 2_136)
+    _ = dilute(asha, 2, 420, 1_680)
+    _ = receive(asha, 344)
+    expect requests_seen(acme) == ["fulfilled 344"]
+    follow_plan(asha)
+    expect statuses() == ["done", "done", "done"]
+  })
+}
+
 test "a new test changes a plan that's under way only if it would otherwise wait" {
   (bottle_ul, drawn_ul) = each((1_320, 55), (1_315, 105))
   with_sample(bottle_ul, 1_000, (asha, _) => {

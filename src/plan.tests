@@ -776,7 +776,7 @@ data Lab { bench: Bench, under_way: List<Step> = [] }
 fn Lab.plan(self) -> Plan { for_bench(@bench, @under_way) }
 
 fn Lab.record(edit self, step: Step) {
-  @under_way = steps_for(@bench, @under_way)
+  @under_way = progress.starting_with(step, steps_for(@bench, @under_way), @bench)
   @bench.perform(step)
 }
 
@@ -916,4 +916,22 @@ test "two tubes of one strength can be made in the other order" {
   check_is_fulfilled_after(new_sample(2_100, [(12_000, 1, 25), (10_000, 1, 20), (200, 1, 5)]), [
     0, 2,
   ])
+}
+
+test "of two tubes that are made alike, either may be the one that was made first" {
+  var lab = Lab { bench: new_sample(11_200, [(9_950, 1, 2), (9_000, 1, 2), (950, 1, 2)]) }
+  printed = lab.plan()
+  swapped = Map.of_pairs([(2, 3), (3, 2)])
+  for at in [1, 3] { lab.record(printed.steps[at].renumbered(swapped)) }
+  expect rest_of(lab.under_way, lab.bench) is not none
+  expect lab.plan().steps.map(step => describe(step))
+    == ["5000 of #1 + 5000 -> #3 at 1/2", "9950 of #3 -> test 1", "950 of #2 -> test 3"]
+}
+
+// The last of these has 17 tubes of 1/12, and more than two of them have to swap their uses.
+test "and so may any of very many" {
+  var rng = random.new(4_119)
+  check_printed_plan(tight_sample(edit rng), edit rng)
+  check_printed_plan(scarce_bench(edit rng), edit rng)
+  check_printed_plan(small_bench(edit rng), edit rng)
 }

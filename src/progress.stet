@@ -1,13 +1,45 @@
 // Works out what's left of a plan, from the sample as it now stands. The caller has to rehearse the
 // result, since a spill or another step may have taken what it needs.
 import ./bench { Bench }
-import ./steps { Step }
+import ./steps { Draw, Step }
+import ./twins
+
+// If the step that's being recorded is one of the plan's dilutions, moves that one to the front,
+// and numbers the new tubes in their new order.
+pub fn starting_with(recorded: Step, take planned: List<Step>, before: Bench) -> List<Step> {
+  var reordered = planned
+  if not reordered.any(step => pours_the_same(step, recorded))
+      and twins.swapped_for(recorded, reordered, before) is some(swapped)
+      and before.after(numbered_for(before, swapped)) is not none {
+    reordered = swapped
+  }
+
+  if recorded is :dilution(_)
+      and reordered.find_where(step => pours_the_same(step, recorded)) is some(at) {
+    first = reordered.remove(at)
+    reordered.insert(0, first)
+  }
+
+  numbered_for(before, reordered)
+}
+
+// An analyst may list the draws in another order.
+fn pours_the_same(one: Step, other: Step) -> Bool {
+  one.diluent_ul() == other.diluent_ul()
+    and one.test() == other.test()
+    and sorted_draws(one) == sorted_draws(other)
+}
+
+fn sorted_draws(step: Step) -> List<Draw> {
+  step.draws().sorted_by(draw => (draw.tube, draw.volume_ul))
+}
 
 // Returns the runs of tests that are still pending, and the dilutions that those still need. New
 // tubes have the numbers that they'd get now.
 pub fn remaining(planned: [Step], bench: Bench) -> List<Step> {
   pending = bench.pending_tests()
-  var numbers = made_so_far(planned, bench), drawn_on = Set<Int>(), to_do = List<Step>()
+  numbers = made_so_far(planned, bench)
+  var drawn_on = Set<Int>(), to_do = List<Step>()
   for step in reverse planned {
     is_needed = if step is :run(run) {
       pending.has(run.test)
@@ -21,6 +53,12 @@ pub fn remaining(planned: [Step], bench: Bench) -> List<Step> {
   }
 
   to_do.reverse()
+  numbered_for(bench, to_do, numbers)
+}
+
+// `made` has the numbers of the plan's tubes that already exist.
+fn numbered_for(bench: Bench, to_do: [Step], take made: Map<Int, Int> = Map()) -> List<Step> {
+  var numbers = made
   for at, tube in to_do.filter_map(step => step.new_tube()) {
     numbers[tube] = bench.tubes.size + 1 + at
   }
@@ -29,7 +67,8 @@ pub fn remaining(planned: [Step], bench: Bench) -> List<Step> {
 }
 
 // For each of the plan's new tubes that has been made, gives the number that it got. They're known
-// by their strengths, since a bottle or other work may have taken a number in between.
+// by their strengths, since a bottle or other work may have taken a number in between. Of several
+// with one strength, `starting_with` has put the right one first.
 fn made_so_far(planned: [Step], bench: Bench) -> Map<Int, Int> {
   var numbers = Map<Int, Int>()
   var to_make = planned.filter_map(step => {

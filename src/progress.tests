@@ -15,7 +15,7 @@ fn interrupt(edit rng: random.Rng, edit bench: Bench) {
 }
 
 // Returns the steps that could be done now, without their tubes' numbers. Tubes of one strength
-// can only be told apart by their order.
+// stay in order, which is all that `remaining` knows of them. plan.tests tries the other orders.
 fn ready(steps: [Step], bench: Bench) -> List<Step> {
   var found = List<Step>(), strengths = Set<strength.Strength?>()
   for step in steps {

@@ -44,6 +44,22 @@ pub fn Step.new_tube(self) -> Int? {
   }
 }
 
+pub fn Step.test(self) -> Int? {
+  if self is :run(run) { run.test } else { none }
+}
+
+pub fn Step.drawn_from(self, tube: Int) -> Int {
+  @draws().sum(draw => if draw.tube == tube { draw.volume_ul } else { 0 })
+}
+
+pub fn Step.with_draws(self, take draws: Draws) -> Step {
+  match self {
+    :portion(portion) => :portion(Portion { ..portion, draws })
+    :dilution(dilution) => :dilution(Dilution { ..dilution, draws })
+    :run(run) => :run(Run { ..run, draws })
+  }
+}
+
 // A tube that isn't in `numbers` keeps its own.
 pub fn Step.renumbered(self, numbers: Map<Int, Int>) -> Step {
   draws = @draws().map(draw => Draw { ..draw, tube: numbers.get(draw.tube) else draw.tube })
