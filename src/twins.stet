@@ -106,6 +106,7 @@ fn pack(parts: [Int], rooms: [Int], edit work: Int) -> List<Size>? {
   if packing.place(largest_first, edit work) { packing.places } else { none }
 }
 
+// allow(may-not-terminate): each call has one part fewer to place.
 fn Packing.place(edit self, to_place: [Size], edit work: Int) -> Bool {
   part = to_place.first() else return true
   work += @rooms.size
