@@ -77,6 +77,10 @@ fn improve(job: Job, tests: [Int], take start: List<Size>, uses_up_stock: Bool =
         previous = replace(edit choices[stage], choice)
         tried = job.lay_out(tests, choices, uses_up_stock)
         work += choices.size + tried.pours.size + tried.lacking.size
+        if uses_up_stock {
+          work += tried.to_make.sum(made => job.chart.stages[made].sources.size)
+        }
+
         if cost(tried) < cost(best) { best = tried } else { choices[stage] = previous }
       }
     }
