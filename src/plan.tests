@@ -585,10 +585,10 @@ test "and under other limits too" {
   check_padding(margin_ul: 12, total_ul: 135, rng => small_bench(edit rng))
 }
 
-// One search makes the 1/10 from the 1/4. It's cheaper to give the 1/10 all of the stock.
-test "a rare sample with a dilution in stock is padded more than those usual ones" {
+// It's cheaper to give the 1/10 all of the stock than to make it from the 1/4.
+test "a request isn't padded where a stock is best used up on the weaker test" {
   bench = usual_bench(500, [bottle(718), tube(287, 2)], [needs(1_100, 10), needs(100, 4)])
-  expect shortfall_ul(bench) <= 241 and padding_ul(bench) <= 21
+  expect shortfall_ul(bench) == 220 and padding_ul(bench) == 0
 }
 
 // ## Awkward strengths
@@ -934,4 +934,23 @@ test "and so may any of very many" {
   check_printed_plan(tight_sample(edit rng), edit rng)
   check_printed_plan(scarce_bench(edit rng), edit rng)
   check_printed_plan(small_bench(edit rng), edit rng)
+}
+
+// A bottle would only help if it came before the first step, which takes the last of the 500 tubes.
+test "nothing is asked for a test that the plan's own steps would put beyond the limits" {
+  tubes = [bottle(1_260)] + List.filled(499, tube(0, 2))
+  plan = for_bench(usual_bench(1_000, tubes, [needs(500, 10), needs(500, 10)]))
+  expect plan.outlooks() == [:planned, :beyond_limits] and plan.shortfall_ul == 0
+}
+
+// This is what the last version saved at the first step. A fresh plan would take two tubes.
+test "a plan that was under way before the upgrade stands" {
+  saved = json.decode<List<Step>>(
+    `[{"kind":"dilution","draws":[{"tube":1,"volume_ul":333}],"diluent_ul":667,"new_tube":2,"strength":"333/1000"},`
+      + `{"kind":"run","draws":[{"tube":2,"volume_ul":100}],"test":1},`
+      + `{"kind":"run","draws":[{"tube":1,"volume_ul":50}],"test":2}]`
+  )
+  var bench = new_sample(3_000, [(100, 333, 1_000), (50, 1, 1)])
+  bench.perform(saved[2])
+  expect for_bench(bench, saved).steps == saved[..2]
 }
