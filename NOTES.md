@@ -1,7 +1,9 @@
 # Notes
 
 ## Open questions
-None.
+- **Which gives way when rules 13 and 15 clash?** Partway through a plan that leaves a test waiting,
+  each pending test may come to have a tube of its own. The plan then changes to use those, and the
+  request is withdrawn. An analyst who goes on with the printed one can leave a test short again.
 
 ## Rules that must always hold
 1. Every microliter is accounted for: what was received, plus diluent, equals what remains, plus
@@ -23,6 +25,11 @@ None.
     when.
 11. A move changes no volume, strength, test or plan.
 12. Every client that a sample has had stays on record, with who moved it, when and why.
+13. A lab that records a plan's own steps, in any order that works, loses no planned test.
+14. The bottle that was asked for is then enough for every test that it was asked for, whenever it
+    arrives.
+15. No client is asked for more while the reserve is whole and each pending test has a tube of its
+    own that can serve it.
 
 ## Other rules
 - The reserve is a volume of undiluted product, which is stated when the sample is registered.
@@ -57,32 +64,37 @@ None.
 - Open requests follow new limits at once, in the same transaction.
 - When there isn't enough for all the tests, those that were added first come first. A supervisor
   changes that by canceling a test, and adding it again.
-- The search may miss an awkward fraction, such as 8038/35751. Its test is then `beyond_limits`, and
-  nothing is asked for it. An analyst can still make and record it.
-- A plan spares the undiluted product first, then tubes, and then diluent.
-- Once a step is recorded, the rest of the plan stands while it still works, unless another runs the
-  same tests, is better, and needs no larger a bottle. So work that's under way keeps its place
-  ahead of earlier tests.
+- The search may miss an awkward fraction. Its test is then `beyond_limits`, and nothing is asked for
+  it. An analyst can still make and record it.
+- A lone test that one new tube from the bottle can serve is never `beyond_limits`.
+- Under the starting limits, a lone test on a new bottle, at a strength of up to four decimal places,
+  takes less than twice the product of the best way through one or two new tubes.
+- A plan spares the undiluted product first, then tubes, and then diluent. It may make one strength
+  from several stronger stocks.
+- Undiluted tubes are drawn on oldest first, and dilutions of one strength emptiest first.
+- A plan is under way once a step is recorded, or a bottle that makes up its shortfall. The rest of it
+  then stands while it still works, and keeps its place ahead of earlier tests.
+- When a test is added, another plan replaces it only if that runs the same tests and more. At a
+  cancel, or a void or a correction while no test waits, a cheaper one will do too. Neither may need
+  a larger bottle. Otherwise it only gives way if it leaves a test out, though each pending test has
+  a tube of its own, or one that could give as much as they all need.
 - A plan that leaves no test waiting stands in the same way when a test is canceled, and after a void
   or a correction if it still leaves none waiting.
 - A bottle or other work in between only changes the numbers of the plan's new tubes, and a dilution
   that no pending test needs any more is dropped.
 - A test that fits on what the planned ones leave is planned too.
-- If work under way runs a test that a fresh plan would leave out for lack of stock or tubes, the
-  other tests are planned, and asked for, on what that work leaves.
+- Other tests are planned, and asked for, on what the work under way leaves.
 - The shortfall is the size of one new bottle, including its residue. It leaves out tests that are
   beyond the limits.
 - The lab doesn't wait for a bottle, so the shortfall allows for the plan's steps being done first.
-  If they use the last of the 500 tubes, or stock that can't be made again, a waiting test becomes
-  `beyond_limits`.
+  A test that can't be made after them, as when they use the last of the 500 tubes, is
+  `beyond_limits` from the start.
 - A sample has at most one open request. Its volume follows the shortfall, and it closes when there
   is none: as fulfilled if a bottle did that, and otherwise as withdrawn, even if a bottle was
   corrected. A move withdraws it too, whatever the shortfall. It never reopens.
 - A request goes to the sample's client at the time, and stays in that client's list alone.
 - A move doesn't ask the new client, since asking is a supervisor's own act.
-- A rare request may be over by a few dozen microliters. For example, take a bottle of 718 µL, a
-  reserve of 500, 287 µL of 1/2 in stock, and tests of 1,100 µL at 1/10 and 100 µL at 1/4. The client
-  is asked for 241 µL, and 220 would do.
+- A rare request may be over by a few dozen microliters.
 - A request is only listed for the client. No mail is sent.
 - Samples and requests have random ids, and accounts are numbered in order. It doesn't break rule 6
   that a client's id says how many accounts came before, or that their list of requests takes up to

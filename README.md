@@ -19,6 +19,8 @@ Earlier versions let any supervisor get anyone's token. An upgrade ends only acc
 
 Stop every copy of an older version before an upgrade. It won't start on an upgraded database, but one that's still running can't open a request, would show a moved sample's requests to the wrong client, and may count a corrected entry twice.
 
+After an upgrade, the plan that was saved at a sample's last step stands. An older version could show a better one in its place without saving it, so print plans again. An open request keeps its volume until its sample next changes, and `PUT /limits` with the same limits brings them all up to date.
+
     lab() { path=$1; shift; curl -s "127.0.0.1:8080$path" -H "Authorization: Bearer $ADMIN_TOKEN" "$@"; echo; }
     lab /accounts --json '{"name": "Acme Pharma", "role": "client"}'
     id=$(lab /samples --json '{"client_id": 2, "product": "Cough syrup", "volume_ul": 1500, "reserve_ul": 1000}' | sed 's/{"id":\([0-9]*\).*/\1/')
@@ -70,13 +72,25 @@ A supervisor can do all that an analyst can. Tubes, tests and entries are number
 | `POST /accounts` | supervisor | `name`, and `role`: `client`, `analyst` or `supervisor` |
 | `POST /accounts/:id/token` | supervisor | No body. Returns the account's bearer token, and ends its last one. The admin gets one for any account but account 1, which is 409 `admin_account`. Any other supervisor gets a client's or their own, and 403 for other staff. A refused call ends no token |
 
-A test's outlook is `planned`; `crowded_out`, if there's enough for it but not beside the planned ones; `short`, if there isn't enough for it alone; or `beyond_limits`, if no exact way to make it was found within the limits and the quota of tubes, so that more material wouldn't help. The shortfall allows for the plan's steps being done while the bottle is on its way.
+A test's outlook is `planned`; `crowded_out`, if there's enough for it but not beside the planned ones; `short`, if there isn't enough for it alone; or `beyond_limits`, if no exact way to make it was found within the limits and the quota of tubes, so that more material wouldn't help. The outlooks and the shortfall allow for the plan's steps being done while the bottle is on its way.
+
+A printed plan stays good while its steps are recorded, in any order that the bench accepts, and whenever the bottle that it asked for comes. If tubes get other numbers than it shows, leave out `new_tube`, and draw on them by the numbers that they really got. Any other change, such as a spill, a smaller bottle, or a new or canceled test, may change the plan, so look at it again.
 
 A void or a correction is a new entry that `corrects` an old one, which stays listed as it was. The sample is worked out again with the latest figures in the old entry's place, and the reply gives the `entry` and the `reopened_tests`. A run that then lacks its test's strength or volume is `spoiled`: it counts as spilled, and doesn't end the test. The refusals, in order, are `no_such_entry`, `not_correctable`, `too_small` or `overfull`, `breaks_history`, `reserved` and `too_many_tests`. NOTES.md has their rules.
 
 A move changes the sample's client and nothing else about it. The reply gives its `entry`, which is a `move` with `from_client_id`, `to_client_id` and the reason as its `note`. It can't be voided or corrected, but the sample can be moved again. Requests stay with the client who was asked, and an open one is withdrawn, so ask the new client if the plan still falls short. The refusals are `no_such_client` and `same_client`.
 
 Lists come in pages: pass a reply's `next` as `?after=`. Send an `idempotency-key` header to make a retry safe. What the lab's rules refuse gets a 409 with an `error` and a `code`, such as `reserved` or `too_small`. `GET /healthz` is for readiness checks.
+
+## What the search can miss
+
+The search isn't exhaustive, so a plan may take more product than the best one would, or fall short although the lab has enough.
+- **Awkward strengths.** It tries one tube, the cheapest pair that it finds from the bottle, and a few longer series. The search for a pair is cut off, and isn't made from a stock, for several tests' joint volume or for a test that needs more than one tube gives. Those can take far more than the best way: 10,000 µL at 6667/10000 takes 13,334.
+- **Sharing out tubes.** It either empties a strength's tubes in turn, or gives each need whole to one tube, largest first. It can miss a way that mixes the two, or packs them better.
+- **Several stocks.** Either each strength is made from one source, or each first uses up the stronger stocks that one dilution reaches, among the 20 nearest strengths. The weakest chooses first, and starts with the nearest stock. It can miss another way to divide the stocks, and never pools two strengths.
+- **Work under way** stands, even where starting afresh would save product or run one more test.
+- **A second bottle.** Nothing is asked for a test that's `beyond_limits`. It can become possible later, by way of a dilution that was left over, another test's strength, new limits or an upgrade. The client may then be asked for more, and an open request stays open for it after the first bottle.
+- **Tubes that are made just alike.** The server only learns which was which when they're drawn on, and then searches for a way to swap their uses. That search is cut off, so a plan with dozens of them, made out of order, could still be given up.
 
 ## How far it's checked
 
@@ -95,7 +109,7 @@ A proof covers the calls that return. It can't see what a SQL statement does, so
 **Proved, of the plan** (src/plan.stet):
 - It lists each pending test once. It has a shortfall just when the reserve isn't whole, or a test is `short` or `crowded_out`.
 - A test isn't called `short` while one tube of its strength can spare what it needs, above its residue and the whole reserve. All the tests are planned if each has one such tube that could spare their total volume.
-- A test in a plan that's under way stays planned, as long as the steps that the server thinks are left still work. It can be wrong about those, if tubes of one strength are made out of order (REVIEWS.md, bug 1).
+- A test in a plan that's under way stays planned, as long as the steps that the server thinks are left still work. Working out which those are, and which plan to keep, is only tested.
 
 Beyond that, it isn't proved that a test which could be run is planned. Finding dilutions, sharing out the tubes and choosing a waiting test's outlook are only tested. So there may be a shortfall although the lab has enough.
 
@@ -120,7 +134,7 @@ Beyond that, it isn't proved that a test which could be run is planned. Finding 
 
 **Checked on every call.** That these checks can't be skipped is proved, and one that fails ends the request with 500:
 - A plan is rehearsed under the bench's rules, and runs each test that it calls planned.
-- A shortfall is tried out. If a bottle of that size came now, the reserve would be whole, and there'd be a way to run every test that isn't `beyond_limits`. It's also tried after all of the plan's steps, for the tests that can still be made then. It isn't tried partway through, and the next plan may not find that way. So a client is sometimes asked again (REVIEWS.md, bugs 1 and 2).
+- A shortfall is tried out. With a bottle of that size, the reserve would be whole, and the plan's steps and then some more would run every test that isn't `beyond_limits`. That later plans keep to that way is only tested.
 - Each sample or request that's sent to a client is theirs.
 
 After a void or a correction, the saved sample is also read back, and has to be the one that was worked out.
@@ -143,8 +157,9 @@ The database doesn't check a draw against the pipette, the residue or the reserv
 - Which role each route asks for, and that a client learns nothing of another's samples or requests from ids, order, pages or refusals. The same scene is run with and without another client's, and the replies have to match. That includes work on a sample that was moved away. How long a reply takes isn't compared.
 - That a new `ADMIN_TOKEN` ends the last one, and that an upgrade keeps every stored token but account 1's, and gives each old request its sample's client.
 - Callers who race or retry. A request is raced against a release, a cancel, a bottle, a spill, a new test, a correction and new limits, in several hundred task orders in all. A void, a correction and a step also race for one tube, and a move races with another, a request, a step, a spill and a correction.
-- That a bottle is enough if it arrives partway through a plan, which REVIEWS.md shows isn't always so. That no test waits which could be run on what the plan leaves, and that a cancel neither wastes the sample nor leaves the other tests short.
-- That a client is asked for hardly more than the plan needs, whether the bottle comes at once or after its steps. Of 2,000 fixed samples under the starting limits, and 2,000 under others, none is over by more than 8 µL, and they're over by 167 µL in all. That isn't a bound on every sample, and NOTES.md has one that's over by 21.
-- That a plan is frugal, and a shortfall no larger than the search needs. The search isn't exhaustive, so it may use a little more product than the best plan would, or miss the way to an awkward fraction. It's compared with trying every choice, and with an analyst who shares no dilutions. Plans are also followed by an independent model, under generated limits.
+- That a printed plan loses no test, and that its bottle is enough. Random samples under five kinds of limits have their steps recorded in a random order, with the bottle at any point.
+- That tests are all planned if each has a tube of its own, and that several stocks together can make one strength. That no test waits which could be run on what the plan leaves, and that a cancel neither wastes the sample nor leaves the other tests short.
+- That a client is asked for hardly more than the plan needs, whether the bottle comes at once or after its steps. Of 2,000 fixed samples under the starting limits, and 2,000 under others, none is over by more than 12 µL, and they're over by 214 µL in all. That isn't a bound on every sample.
+- That a plan is frugal, and a shortfall no larger than the search needs. It's compared with trying every choice of source, and with an analyst who shares no dilutions. A lone test is compared with every way through one or two tubes under the starting limits, and has to be planned under any limits if one tube can serve it. Plans are also followed by an independent model, under generated limits.
 
-At the quotas in NOTES.md, the slowest requests that were tried on one sample were a correction and showing the sample, at about five seconds. A step or a void took about three, and the others, including a move, up to two. `PUT /limits` plans again for every open request, which took about a second for 5,000 small samples, and as long for each of the largest. With too many large ones open, some 30 of the very largest, it runs out of time and gets 503. Nothing changes then, in the limits or in the requests.
+At the quotas in NOTES.md, the slowest requests that were tried on one sample were a cancel, a correction and showing the sample, at five or six seconds. A step, a new test, a bottle or a void took three or four, and the others, including a move, two or three. `PUT /limits` plans again for every open request, which took about a second for 5,000 small samples, and as long for each of the largest. With too many large ones open, some 30 of the very largest, it runs out of time and gets 503. Nothing changes then, in the limits or in the requests.

@@ -1,5 +1,7 @@
 # Reviews
 
+Bugs 1 to 3 have since been fixed, and so have the gaps about two plain draws and two stocks.
+
 ## 2027-01-08, at 4ad8f1d
 
 Tried on the running server: odd text, numbers and fractions; strangers, clients, retries, 16 callers
