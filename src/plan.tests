@@ -132,7 +132,13 @@ fn check_is_enough(bench: Bench, under_way: [Step], extra_ul: Int) -> Int {
   expect next.shortfall_ul == 0
     and follow_by_hand(lab.bench, next, under_way.is_empty()) >= bench.reserve_ul
   for at, outlook in next.outlooks() {
-    expect outlook == if plan.outlooks()[at] == :beyond_limits { :beyond_limits } else { :planned }
+    if plan.outlooks()[at] != :beyond_limits {
+      expect outlook == :planned
+    } else if outlook != :beyond_limits {
+      // The bottle alone doesn't make it possible, but what the other tests leave over can.
+      with_the_bottle = Outset(Job(lab.bench), lab.under_way)
+      expect outlook == :planned and not with_the_bottle.reaches(next.tests[at].test)
+    }
   }
 
   plan.shortfall_ul
@@ -953,4 +959,12 @@ test "a plan that was under way before the upgrade stands" {
   var bench = new_sample(3_000, [(100, 333, 1_000), (50, 1, 1)])
   bench.perform(saved[2])
   expect for_bench(bench, saved).steps == saved[..2]
+}
+
+test "a test that was beyond the limits may be planned on what another leaves over" {
+  bench = new_sample(1_000, [(1, 1, 3), (1, 1, 12)], limits_of(11, 32, 10, 0))
+  var lab = Lab { bench }
+  expect lab.plan().outlooks() == [:short, :beyond_limits]
+  lab.receive(check_is_enough(bench, [], 0))
+  expect lab.plan().outlooks() == [:planned, :planned]
 }
