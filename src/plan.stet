@@ -116,6 +116,14 @@ pub fn for_bench(bench: Bench, under_way: [Step] = []) -> Plan {
     any shown in tests { shown.test == test }
   }
 
+  prove if not ending.makeable.tests.is_empty() {
+    any shown in tests { shown.test == ending.makeable.tests[0] }
+  }
+
+  prove if not ending.makeable.tests.is_empty() {
+    any shown in tests { shown.outlook is :crowded_out | :short }
+  }
+
   Plan { tests, shortfall_ul: bottle_for(bench, outset, ending), steps: ending.settled.steps }
 }
 
