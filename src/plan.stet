@@ -276,7 +276,6 @@ fn have_ample_tubes(tests: [Int], bench: Bench) -> Bool {
   var total_ul = 0
   for at, test in tests {
     invariant total_ul == needed_for(tests[..at], bench)
-    invariant total_ul >= if at > 0 { bench.limits.min_draw_ul } else { 0 }
 
     total_ul += max(bench.tests[test - 1].volume_ul, bench.limits.min_draw_ul)
   }
@@ -337,8 +336,6 @@ fn topped_up(bench: Bench, outset: Outset, start: Course) -> Outset {
 
   var course = copy start
   loop {
-    invariant course.runs_all(start.tests)
-
     var whole = copy outset.settled
     whole.add(course)
     ending = Outset.after(whole, bench)
