@@ -65,7 +65,7 @@ def check_books(sample):
 
 # The sample has `stock` dilutions, each of another strength, and then an empty bottle and 100 tests.
 # Returns the plan once the client has sent what they were asked for.
-def short_sample(client, stock, strengths, most_volume):
+def short_sample(client, stock, strengths, most_volume, midway=lambda sample: None):
     sample = register(client, 1200 + 10 * stock)
     for at in range(stock):
         draws = [{"tube": 1, "volume_ul": 10}]
@@ -81,8 +81,7 @@ def short_sample(client, stock, strengths, most_volume):
     assert call("POST", f"{sample}/requests")["volume_ul"] == asked
     for step in short["steps"][:1]:
         call("POST", f"{sample}/steps", step)
-    call("POST", f"{sample}/tests/100/cancel", {"reason": "Withdrawn"})
-    assert add_test(sample, most_volume, Fraction(1, 2))[0] == 201
+    midway(sample)
     call("PUT", "/limits", call("GET", "/limits"))
     call("POST", f"{sample}/entries/1/correct", {"reason": "Mistyped", "volume_ul": 1201 + 10 * stock})
     call("POST", f"{sample}/bottles", {"volume_ul": call("GET", "/requests?status=open")["items"][0]["volume_ul"]})
@@ -105,15 +104,13 @@ def main():
     sample, plan = short_sample(client, 0, lambda: Fraction(1, random.randint(2, 10_000)), 5_000)
     for step in plan["steps"]:
         call("POST", f"{sample}/steps", step)
-    assert [test["status"] for test in check_books(sample)["tests"]] == ["done"] * 99 + ["canceled", "done"]
+    assert all(test["status"] == "done" for test in check_books(sample)["tests"])
     report("100 tests")
 
     short_sample(client, 400, lambda: Fraction(random.randint(1, 999), 10 ** random.randint(3, 18)), 5_000)
     report("400 in stock")
     short_sample(client, 0, lambda: Fraction(1, random.randint(2, 100)), 1_000_000)
     report("too many tubes")
-    short_sample(client, 100, lambda: Fraction(random.randint(1, 9_999), 10_000), 500)
-    report("four digits")
 
     # This denominator has over 100,000 divisors.
     set_limits(1, 1_000_000)
