@@ -1,10 +1,5 @@
 # Notes
 
-## Open questions
-- **Which gives way when rules 13 and 15 clash?** Partway through a plan that leaves a test waiting,
-  each pending test may come to have a tube of its own. The plan then changes to use those, and the
-  request is withdrawn. An analyst who goes on with the printed one can leave a test short again.
-
 ## Rules that must always hold
 1. Every microliter is accounted for: what was received, plus diluent, equals what remains, plus
    what was spilled or used in tests. No tube holds less than nothing.
@@ -22,14 +17,16 @@
 8. Changing `ADMIN_TOKEN` ends every earlier way to sign in as the admin.
 9. A sample is always just what its entries give, each with its latest figures.
 10. Nothing recorded is ever altered or lost. Every figure stays visible, with who entered it and
-    when.
+    when. This is about entries: no route shows who added a test, or the lab's earlier limits.
 11. A move changes no volume, strength, test or plan.
 12. Every client that a sample has had stays on record, with who moved it, when and why.
-13. A lab that records a plan's own steps, in any order that works, loses no planned test.
+13. A lab that records a plan's own steps, in any order that works, loses no planned test,
+    unless it goes on with a printed plan that rule 15 has replaced.
 14. The bottle that was asked for is then enough for every test that it was asked for, whenever it
     arrives.
 15. No client is asked for more while the reserve is whole and each pending test has a tube of its
-    own that can serve it.
+    own that can serve it. This outranks rule 13: when that comes about partway through a plan, the
+    plan changes to use those tubes, and the request is withdrawn.
 
 ## Other rules
 - The reserve is a volume of undiluted product, which is stated when the sample is registered.
