@@ -759,6 +759,76 @@ test "a request is withdrawn once a release, a canceled test or a finer pipette 
   })
 }
 
+fn shortfall() -> Int { admin().get("{the_sample()}/plan").int_at("shortfall_ul") }
+
+fn planned_steps() -> List<steps.Step> {
+  json.decode<plan.Plan>(admin().get("{the_sample()}/plan").body).steps
+}
+
+// The plan's first run leaves tests 2 and 3 a tube each. The scene gets the second as it's printed.
+fn with_own_tubes_midway(scene: fn(TestClient, TestClient, steps.Step)) {
+  with_sample(2_015, 1_000, (asha, acme) => {
+    for volume in [255, 255, 150, 155] { _ = portion(asha, 1, volume) }
+    for volume in [410, 105, 100] { _ = add_test(asha, volume, "1") }
+    printed = planned_steps()
+    expect outlooks() == ["planned", "planned", "crowded_out"]
+    expect printed.map(step => fixtures.describe(step))
+      == ["205 of #2, 205 of #3 -> test 1", "95 of #4, 10 of #5 -> test 2"]
+    expect ask(admin()).int_at("volume_ul") == 210
+    expect record(asha, printed[0]).status() == 201
+    scene(asha, acme, printed[1])
+  })
+}
+
+test "once each pending test has a tube of its own, the plan uses those and asks for nothing" {
+  with_own_tubes_midway((_, acme, _) => {
+    expect requests_seen(acme) == ["withdrawn 210"]
+    expect planned_steps().map(step => fixtures.describe(step))
+      == ["105 of #5 -> test 2", "100 of #4 -> test 3"]
+  })
+}
+
+test "going on with a printed plan that has given way leaves a test short, and nobody asked" {
+  with_own_tubes_midway((asha, acme, second_run) => {
+    expect record(asha, second_run).status() == 201
+    expect outlooks() == ["short"] and shortfall() == 210
+    expect requests_seen(acme) == ["withdrawn 210"]
+    _ = receive(asha, 210)
+    expect outlooks() == ["planned"]
+  })
+}
+
+test "once a bottle has taken a printed step's tube number, the step is only accepted without it" {
+  with_sample(1_260, 1_000, (asha, _) => {
+    for _ in 0..2 { _ = add_test(asha, 500, "1/10") }
+    printed = planned_steps()[0]
+    expect fixtures.describe(printed) == "55 of #1 + 495 -> #2 at 1/10" and shortfall() == 255
+    _ = receive(asha, 255)
+    refused = record(asha, printed)
+    expect refused.status() == 409 and refused.text_at("code") == "wrong_tube"
+    expect dilute(asha, 1, 55, 495).int_at("new_tube") == 3
+    expect run(asha, 1, 3, 500).status() == 201
+    expect outlooks() == ["planned"] and shortfall() == 0
+  })
+}
+
+test "a request that a mistyped limit or bottle closed stays closed" {
+  with_sample(1_500, 1_000, (asha, acme) => {
+    _ = add_test(asha, 400, "1")
+    expect ask(admin()).int_at("volume_ul") == 300
+    for bottle_residue_ul in [20, 200] {
+      limits = Limits { ..fixtures.usual_limits, bottle_residue_ul }
+      expect admin().put("/limits", json.encode(limits)).status() == 200
+    }
+
+    expect requests_seen(acme) == ["withdrawn 300"] and shortfall() == 300
+    expect ask(admin()).int_at("volume_ul") == 300
+    expect void(receive(asha, 300).int_at("entry")).status() == 201
+    expect requests_seen(acme) == ["withdrawn 300", "fulfilled 300"]
+    expect outlooks() == ["short"] and shortfall() == 300
+  })
+}
+
 // The `client_id` of each item in a list.
 fn clients_in(list: Str, by: TestClient) -> List<Int> {
   page = by.get(list)
@@ -1036,6 +1106,37 @@ test "a corrected step gets no more of the reserve than was released" {
     expect void(3).text_at("code") == "reserved"
     expect broken_at(correct(3, `"volume_ul":1001`)) == 3
     expect correct(3, `"volume_ul":1000`).status() == 201 and part_of_sample("reserve_ul") == "0"
+  })
+}
+
+test "a correction can't raise the reserve" {
+  with_sample(3_000, 1_000, (_, _) => {
+    refused = correct(1, `"volume_ul":3000,"reserve_ul":2000`)
+    expect refused.status() == 400 and refused.text_at("field") == "reserve_ul"
+    expect part_of_sample("reserve_ul") == "1000"
+  })
+}
+
+test "a correction may draw a tube dry" {
+  with_sample(3_000, 1_000, (asha, _) => {
+    _ = add_test(asha, 900, "1/10")
+    _ = dilute(asha, 1, 100, 900)
+    _ = run(asha, 1, 2, 900)
+    expect correct_run(3, 1, 2, 1_000).json_at("reopened_tests") == "[]"
+    expect volumes() == [2_900, 0] and part_of_sample("balance.tested_ul") == "1000"
+  })
+}
+
+test "a void can't be undone while its figures don't fit the limits" {
+  with_sample(3_000, 1_000, (asha, _) => {
+    _ = dilute(asha, 1, 10, 990)
+    _ = set_limits(admin(), 20)
+    expect void(2).status() == 201
+    refused = correct_dilution(2, 1, 10, 990)
+    expect refused.status() == 409 and refused.text_at("code") == "too_small"
+    _ = set_limits(admin(), 10)
+    expect correct_dilution(2, 1, 10, 990).status() == 201
+    expect tubes() == ["#1: 2990 at 1", "#2: 1000 at 1/100"]
   })
 }
 
