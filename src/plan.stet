@@ -94,9 +94,9 @@ pub fn for_bench(bench: Bench, under_way: [Step] = []) -> Plan {
   outset = Outset(job, under_way)
   ending = choose(bench, outset)
   tests = bench.pending_tests().map(test => {
-    outlook: Outlook = if ending.settled.tests.has(test) {
+    outlook: Outlook = if ending.course.tests.has(test) {
       :planned
-    } else if not ending.makeable.tests.has(test) {
+    } else if not ending.waiting.tests.has(test) {
       :beyond_limits
     } else if search.best_layout(job, [test]).is_complete() {
       :crowded_out
@@ -109,28 +109,28 @@ pub fn for_bench(bench: Bench, under_way: [Step] = []) -> Plan {
 
   // A test waits for material just when it could still be made after the plan's steps.
   prove every shown in tests {
-    (shown.outlook is :crowded_out | :short) == ending.makeable.tests.has(shown.test)
+    (shown.outlook is :crowded_out | :short) == ending.waiting.tests.has(shown.test)
   }
 
-  prove every test in ending.makeable.tests {
+  prove every test in ending.waiting.tests {
     any shown in tests { shown.test == test }
   }
 
-  prove if not ending.makeable.tests.is_empty() {
-    any shown in tests { shown.test == ending.makeable.tests[0] }
+  prove if not ending.waiting.tests.is_empty() {
+    any shown in tests { shown.test == ending.waiting.tests[0] }
   }
 
-  prove if not ending.makeable.tests.is_empty() {
+  prove if not ending.waiting.tests.is_empty() {
     any shown in tests { shown.outlook is :crowded_out | :short }
   }
 
-  Plan { tests, shortfall_ul: bottle_for(bench, outset, ending), steps: ending.settled.steps }
+  Plan { tests, shortfall_ul: bottle_for(bench, outset, ending), steps: ending.course.steps }
 }
 
 // These two return parts of the plan, without the work of the rest.
 
 pub fn steps_for(bench: Bench, under_way: [Step]) -> List<Step> {
-  choose(bench, Outset(Job(bench), under_way)).settled.steps
+  choose(bench, Outset(Job(bench), under_way)).course.steps
 }
 
 pub fn shortfall_ul(bench: Bench, under_way: [Step] = []) -> Int {
@@ -147,7 +147,7 @@ pub fn shortfall_ul(bench: Bench, under_way: [Step] = []) -> Int {
 pub fn kept_for_bottle(before: Bench, under_way: [Step], volume_ul: Int) -> List<Step>? {
   outset = Outset(Job(before), under_way)
   ending = choose(before, outset)
-  if 0 < bottle_for(before, outset, ending) <= volume_ul { ending.settled.steps } else { none }
+  if 0 < bottle_for(before, outset, ending) <= volume_ul { ending.course.steps } else { none }
 }
 
 // What another plan has to offer, once the list of pending tests has changed.
@@ -157,17 +157,17 @@ pub type Gain = more_tests | more_tests_or_less_cost
 pub fn replacement(bench: Bench, under_way: [Step], gain: Gain) -> List<Step>? {
   rest = try rest_of(under_way, bench)
   kept = choose(bench, Outset.after(rest, bench))
-  if gain == :more_tests and kept.settled.runs_all(bench.pending_tests()) { return none }
+  if gain == :more_tests and kept.course.runs_all(bench.pending_tests()) { return none }
 
   afresh = Outset.afresh(Job(bench))
   var other = choose(bench, afresh)
-  if not other.settled.runs_all(kept.settled.tests) {
-    other = topped_up(bench, afresh, or_cheaper(kept.settled, afresh.job))
+  if not other.course.runs_all(kept.course.tests) {
+    other = topped_up(bench, afresh, or_cheaper(kept.course, afresh.job))
   }
 
-  is_better = not kept.settled.runs_all(other.settled.tests)
-    or (gain == :more_tests_or_less_cost and other.settled.cost(bench) < kept.settled.cost(bench))
-  if is_better and other.lacking_ul() <= kept.lacking_ul() { other.settled.steps } else { none }
+  is_better = not kept.course.runs_all(other.course.tests)
+    or (gain == :more_tests_or_less_cost and other.course.cost(bench) < kept.course.cost(bench))
+  if is_better and other.lacking_ul() <= kept.lacking_ul() { other.course.steps } else { none }
 }
 
 // ## Choosing the steps
@@ -215,7 +215,27 @@ fn Outset.has_enough_for(self, tests: [Int]) -> Bool {
 
 fn Outset.lacking_ul(self) -> Int { @makeable.layout.lacking_ul() }
 
+// Where a plan ends.
+type Ending {
+  course: Course,      // All of its steps.
+  waiting: Selection,  // The tests that more material would make possible after those.
+}
+  claim is_rising(@waiting.tests)
+  claim every test in @waiting.tests { not @course.tests.has(test) }
+
+// For an outset from which no more tests can be run.
+fn Ending.at(outset: Outset) -> Ending {
+  Ending { course: outset.settled, waiting: outset.makeable }
+}
+
+fn Ending.reaches(self, test: Int) -> Bool { @course.tests.has(test) or @waiting.tests.has(test) }
+
+fn Ending.lacking_ul(self) -> Int { @waiting.layout.lacking_ul() }
+
 // Work under way only gives way if it leaves a test out, though there's a tube ready for each.
+// Neither way of being ready covers the other. Tubes of their own may each be just large enough,
+// and one ample tube may have to serve several tests. Rule 15 in NOTES.md asks for the first, and
+// the claim of `for_bench` about tests that are in stock asks for the second.
 fn Outset.new(job: Job, under_way: [Step]) -> Outset {
   claim every test in result.makeable.tests { is_pending(test, job.bench.tests) }
   claim if rest_of(under_way, job.bench) is some(kept) {
@@ -309,16 +329,15 @@ fn rest_of(under_way: [Step], bench: Bench) -> Course? {
   if bench.is_covered_by(steps, tests) { Course { steps, tests } } else { none }
 }
 
-// Returns where the plan ends: its steps are settled, and the makeable tests wait for material.
-fn choose(bench: Bench, outset: Outset) -> Outset {
+fn choose(bench: Bench, outset: Outset) -> Ending {
   proved require every test in outset.makeable.tests { is_pending(test, bench.tests) }
-  claim bench.is_covered_by(result.settled.steps, result.settled.tests)
-  claim every test in result.makeable.tests { is_pending(test, bench.tests) }
-  claim result.settled.runs_all(outset.settled.tests)
-  claim if outset.makeable.layout.is_complete() { result.settled.runs_all(outset.makeable.tests) }
+  claim bench.is_covered_by(result.course.steps, result.course.tests)
+  claim every test in result.waiting.tests { is_pending(test, bench.tests) }
+  claim result.course.runs_all(outset.settled.tests)
+  claim if outset.makeable.layout.is_complete() { result.course.runs_all(outset.makeable.tests) }
 
   ending = topped_up(bench, outset, what_fits(outset.job, outset.makeable))
-  if not bench.is_covered_by(ending.settled.steps, ending.settled.tests) {
+  if not bench.is_covered_by(ending.course.steps, ending.course.tests) {
     panic("the plan breaks a rule")
   }
 
@@ -327,20 +346,20 @@ fn choose(bench: Bench, outset: Outset) -> Outset {
 
 // Settles `start`, and then each test that can be run on what's left. The search that finds no more
 // is the very one that's made again after each of the plan's steps, so the plan doesn't change.
-fn topped_up(bench: Bench, outset: Outset, start: Course) -> Outset {
+fn topped_up(bench: Bench, outset: Outset, start: Course) -> Ending {
   proved require every test in outset.makeable.tests { is_pending(test, bench.tests) }
-  claim every test in result.makeable.tests { is_pending(test, bench.tests) }
-  claim result.settled.runs_all(outset.settled.tests) and result.settled.runs_all(start.tests)
+  claim every test in result.waiting.tests { is_pending(test, bench.tests) }
+  claim result.course.runs_all(outset.settled.tests) and result.course.runs_all(start.tests)
 
-  if start.tests.is_empty() { return outset }
+  if start.tests.is_empty() { return Ending.at(outset) }
 
   var course = copy start
   loop {
     var whole = copy outset.settled
     whole.add(course)
-    ending = Outset.after(whole, bench)
-    more = what_fits(ending.job, ending.makeable)
-    if more.tests.is_empty() { return ending }
+    left = Outset.after(whole, bench)
+    more = what_fits(left.job, left.makeable)
+    if more.tests.is_empty() { return Ending.at(left) }
 
     course.add(more)
     course = or_cheaper(course, outset.job)
@@ -418,16 +437,16 @@ fn earliest_that_fit(job: Job, tests: [Int], fits: fn(Layout) -> Bool) -> Select
 // Older tubes are drawn on first, and hold the reserve first. So a new bottle has to hold just what
 // they leave unmet, above its own residue. That's often more once the plan's steps have been done,
 // since the tests that waited can no longer share its dilutions.
-fn bottle_for(bench: Bench, outset: Outset, ending: Outset) -> Int {
+fn bottle_for(bench: Bench, outset: Outset, ending: Ending) -> Int {
   claim result >= 0
-    and (result == 0) == (has_whole_reserve(bench) and ending.makeable.tests.is_empty())
+    and (result == 0) == (has_whole_reserve(bench) and ending.waiting.tests.is_empty())
   claim if result > 0 {
     with_bottle(bench, result) is some(supplied)
       and has_whole_reserve(supplied)
       and any steps: [Step] {
         supplied.after(steps) is not none
-          and every test in ending.settled.tests { runs(steps, test) }
-          and every test in ending.makeable.tests { runs(steps, test) }
+          and every test in ending.course.tests { runs(steps, test) }
+          and every test in ending.waiting.tests { runs(steps, test) }
       }
   }
 
@@ -437,7 +456,7 @@ fn bottle_for(bench: Bench, outset: Outset, ending: Outset) -> Int {
   }
 
   missing = bench.reserve_missing()
-  if missing == 0 and ending.makeable.tests.is_empty() { return 0 }
+  if missing == 0 and ending.waiting.tests.is_empty() { return 0 }
 
   // It also covers planning them all at once, unless that would ask for a test beyond the limits.
   var for_tests = ending.lacking_ul()
@@ -453,15 +472,15 @@ fn bottle_for(bench: Bench, outset: Outset, ending: Outset) -> Int {
   volume_ul
 }
 
-fn is_enough(supplied: Bench, outset: Outset) -> Bool {
-  steps = steps_once_supplied(supplied, outset)
+fn is_enough(supplied: Bench, ending: Ending) -> Bool {
+  steps = steps_once_supplied(supplied, ending)
   supplied.reserve_missing() == 0
-    and supplied.is_covered_by(steps, outset.settled.tests + outset.makeable.tests)
+    and supplied.is_covered_by(steps, ending.course.tests + ending.waiting.tests)
 }
 
-fn steps_once_supplied(supplied: Bench, outset: Outset) -> List<Step> {
-  first = progress.remaining(outset.settled.steps, supplied)
+fn steps_once_supplied(supplied: Bench, ending: Ending) -> List<Step> {
+  first = progress.remaining(ending.course.steps, supplied)
   left = supplied.after(first) else panic("a new bottle spoils the work under way")
-  tests = outset.makeable.tests
+  tests = ending.waiting.tests
   first + search.best_layout(Job(left), tests).steps(tests, left.tubes.size + 1)
 }
