@@ -1,6 +1,7 @@
 import big
 import random
 import ./bench { Test, Tube }
+import ./course { makeable_among }
 import ./strength { Term, neat }
 import ./measures
 import ./fixtures { bottle, describe, needs, tube, usual_bench }
@@ -136,7 +137,7 @@ fn check_is_enough(bench: Bench, under_way: [Step], extra_ul: Int) -> Int {
       expect outlook == :planned
     } else if outlook != :beyond_limits {
       // The bottle alone doesn't make it possible, but what the other tests leave over can.
-      with_the_bottle = Outset(Job(lab.bench), lab.under_way)
+      with_the_bottle = outset_for(Job(lab.bench), lab.under_way)
       expect outlook == :planned and not with_the_bottle.reaches(next.tests[at].test)
     }
   }
