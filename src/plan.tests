@@ -130,18 +130,20 @@ fn check_is_enough(bench: Bench, under_way: [Step], extra_ul: Int) -> Int {
   var lab = Lab { bench, under_way }
   lab.receive(plan.shortfall_ul + extra_ul)
   next = lab.plan()
-  expect next.shortfall_ul == 0
-    and follow_by_hand(lab.bench, next, under_way.is_empty()) >= bench.reserve_ul
+  expect follow_by_hand(lab.bench, next, under_way.is_empty()) >= bench.reserve_ul
+  var needs_a_second_bottle = false
   for at, outlook in next.outlooks() {
     if plan.outlooks()[at] != :beyond_limits {
       expect outlook == :planned
     } else if outlook != :beyond_limits {
       // The bottle alone doesn't make it possible, but what the other tests leave over can.
       with_the_bottle = outset_for(Job(lab.bench), lab.under_way)
-      expect outlook == :planned and not with_the_bottle.reaches(next.tests[at].test)
+      expect not with_the_bottle.reaches(next.tests[at].test)
+      if outlook != :planned { needs_a_second_bottle = true }
     }
   }
 
+  expect (next.shortfall_ul > 0) == needs_a_second_bottle
   plan.shortfall_ul
 }
 
@@ -967,5 +969,15 @@ test "a test that was beyond the limits may be planned on what another leaves ov
   var lab = Lab { bench }
   expect lab.plan().outlooks() == [:short, :beyond_limits]
   lab.receive(check_is_enough(bench, [], 0))
+  expect lab.plan().outlooks() == [:planned, :planned]
+}
+
+test "a test that was beyond the limits may need a second bottle, beside what another leaves over" {
+  bench = new_sample(1_000, [(1, 5, 6), (1, 5, 16)], limits_of(2, 12, 8, 0))
+  var lab = Lab { bench }
+  expect lab.plan().outlooks() == [:short, :beyond_limits]
+  lab.receive(check_is_enough(bench, [], 0))
+  expect lab.plan().outlooks() == [:planned, :short] and lab.plan().shortfall_ul == 15
+  lab.receive(15)
   expect lab.plan().outlooks() == [:planned, :planned]
 }
