@@ -9,7 +9,6 @@ import ./bench { Bench, check_fits, drawn, is_measurable, is_pending, is_rising,
 import ./latest { History }
 import ./ledger { Kind, NewEntry, max_pending_tests }
 import ./measures { Volume }
-import ./plan
 import ./replay { Broken }
 import ./requests
 import ./steps { Draw, Draws }
@@ -133,16 +132,7 @@ fn put_right(
     panic("the saved sample isn't what its entries give")
   }
 
-  // Like a cancel, this may end a test whose dilution the others were to share.
-  standing = plan.for_bench(before, ledger.plan_under_way(edit tx, staff, sample_id))
-  if not standing.leaves_a_test_waiting() {
-    steps = plan.replacement(after, standing.steps, :more_tests_or_less_cost) else standing.steps
-    carried_on = plan.for_bench(after, steps)
-    if not carried_on.leaves_a_test_waiting() {
-      ledger.keep_plan(edit tx, staff, sample_id, carried_on.steps)
-    }
-  }
-
+  ledger.keep_plan(edit tx, staff, sample_id, :void_or_correction, before, after)
   requests.review(edit tx, staff, sample_id)
   Corrected { entry, reopened_tests: reopened(before, after) }
 }

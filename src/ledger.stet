@@ -11,11 +11,10 @@ import ./bench { Bench, Level, Test, Tube, drawn, drawn_from, is_pending, residu
 import ./lab
 import ./latest
 import ./measures { BenchVolume, Volume }
-import ./plan
-import ./progress
 import ./requests
 import ./steps { Draw, Step }
 import ./strength { Strength }
+import ./under_way { Change, kept_after }
 
 const max_bottles = 100
 const max_tests = 1_000
@@ -58,9 +57,18 @@ pub fn plan_under_way(edit tx: Tx, staff: Staff, sample_id: Int) -> List<Step> {
   ).value
 }
 
-pub fn keep_plan(edit tx: Tx, staff: Staff, sample_id: Int, take steps: List<Step>) {
-  planned = json.AsText(steps)
-  tx.execute("update {access.samples(staff)} set plan_under_way = {planned} where id = {sample_id}")
+// `change` took the sample from `before` to `after`.
+pub fn keep_plan(
+  edit tx: Tx,
+  staff: Staff,
+  sample_id: Int,
+  change: Change,
+  before: Bench,
+  after: Bench,
+) {
+  kept = plan_under_way(edit tx, staff, sample_id)
+  steps = json.AsText(kept_after(change, before, after, kept) else return)
+  tx.execute("update {access.samples(staff)} set plan_under_way = {steps} where id = {sample_id}")
 }
 
 pub data NamedTest is Row { name: Text, test: Test }
@@ -86,7 +94,8 @@ pub fn add_test(
   volume_ul: BenchVolume,
   strength: Strength,
 ) -> Int {
-  var bench = load(edit tx, staff, sample_id)
+  before = load(edit tx, staff, sample_id)
+  var bench = copy before
   bench.add_test(volume_ul, strength)
   number = bench.tests.size
   if number > max_tests or bench.pending_tests().size > max_pending_tests {
@@ -96,11 +105,7 @@ pub fn add_test(
     )
   }
 
-  under_way = plan_under_way(edit tx, staff, sample_id)
-  if plan.replacement(bench, under_way, :more_tests) is some(steps) {
-    keep_plan(edit tx, staff, sample_id, steps)
-  }
-
+  keep_plan(edit tx, staff, sample_id, :new_test, before, bench)
   tx.execute("""
     insert into {access.tests_to_add(staff)} (sample_id, number, name, volume_ul, strength, added_by)
     values ({sample_id}, {number}, {name}, {volume_ul}, {strength}, {staff.id})
@@ -118,19 +123,16 @@ pub fn receive(
   volume_ul: Volume,
   note: Str?,
 ) -> Recorded {
-  var bench = load(edit tx, staff, sample_id)
-  if bench.tubes.count(tube => tube.container == :bottle) >= max_bottles
+  before = load(edit tx, staff, sample_id)
+  if before.tubes.count(tube => tube.container == :bottle) >= max_bottles
       and not (requests.asked_ul(edit tx, staff, sample_id) is some(asked_ul)
         and asked_ul <= volume_ul) {
     fail error.conflict("A sample can have {max_bottles} bottles.", code: "too_many_bottles")
   }
 
-  under_way = plan_under_way(edit tx, staff, sample_id)
-  if plan.kept_for_bottle(bench, under_way, volume_ul) is some(steps) {
-    keep_plan(edit tx, staff, sample_id, steps)
-  }
-
+  var bench = copy before
   bench.receive(volume_ul)
+  keep_plan(edit tx, staff, sample_id, :bottle(volume_ul), before, bench)
   append(edit tx, staff, sample_id, NewEntry { kind: :bottle, note }, bench)
 }
 
@@ -138,9 +140,7 @@ pub fn perform(edit tx: Tx, staff: Staff, sample_id: Int, step: Step) -> Recorde
   before = load(edit tx, staff, sample_id)
   var bench = copy before
   bench.perform(step)
-
-  planned = plan.steps_for(before, plan_under_way(edit tx, staff, sample_id))
-  keep_plan(edit tx, staff, sample_id, progress.starting_with(step, planned, before))
+  keep_plan(edit tx, staff, sample_id, :step(step), before, bench)
 
   entry = match step {
     :portion(portion) => NewEntry { kind: :portion, draws: portion.draws }
@@ -185,16 +185,7 @@ pub fn cancel(
   before = load(edit tx, staff, sample_id)
   var bench = copy before
   bench.cancel(test)
-
-  // The search may do worse without this test's dilution. But if others are waiting, they're free
-  // to take its place.
-  var under_way = plan_under_way(edit tx, staff, sample_id)
-  standing = plan.for_bench(before, under_way)
-  if not standing.leaves_a_test_waiting() { under_way = standing.steps }
-
-  steps = plan.replacement(bench, under_way, :more_tests_or_less_cost) else under_way
-  keep_plan(edit tx, staff, sample_id, steps)
-
+  keep_plan(edit tx, staff, sample_id, :cancel, before, bench)
   append(edit tx, staff, sample_id, NewEntry { kind: :cancel, test, note: reason }, bench)
 }
 

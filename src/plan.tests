@@ -1,8 +1,11 @@
 import big
+import error
 import random
 import ./bench { Test, Tube }
-import ./course { makeable_among }
-import ./strength { Term, neat }
+import ./course { Course, makeable_among }
+import ./steps
+import ./strength { Strength, Term, neat }
+import ./under_way { Change, kept_after }
 import ./measures
 import ./fixtures { bottle, describe, needs, tube, usual_bench }
 
@@ -10,6 +13,36 @@ fn Plan.outlooks(self) -> List<Outlook> { @tests.map(test => test.outlook) }
 
 fn Plan.planned(self) -> List<Int> {
   @tests.filter(test => test.outlook == :planned).map(test => test.test)
+}
+
+// A sample and its plan under way, as the server keeps them.
+data Lab { bench: Bench, kept: List<Step> = [] }
+
+fn Lab.plan(self) -> Plan { for_bench(@bench, @kept) }
+
+fn Lab.make(edit self, change: Change, action: fn(edit Bench) fails error.Error) {
+  before = copy @bench
+  action(edit @bench)
+  if kept_after(change, before, @bench, @kept) is some(steps) { @kept = steps }
+}
+
+fn Lab.record(edit self, step: Step) { @make(:step(step), bench => bench.perform(step)) }
+
+fn Lab.receive(edit self, volume_ul: measures.Volume) {
+  @make(:bottle(volume_ul), bench => bench.receive(volume_ul))
+}
+
+fn Lab.add_test(edit self, volume_ul: measures.BenchVolume, strength: Strength) {
+  @make(:new_test, bench => bench.add_test(volume_ul, strength))
+}
+
+fn Lab.cancel(edit self, test: Int) { @make(:cancel, bench => bench.cancel(test)) }
+
+// Records the plan's first step, or returns false if it has none.
+fn Lab.take_a_step(edit self) -> Bool {
+  step = copy (@plan().steps.first() else return false)
+  @record(step)
+  true
 }
 
 test "with enough in the bottle, every pending test is planned" {
@@ -127,7 +160,7 @@ fn check_is_enough(bench: Bench, under_way: [Step], extra_ul: Int) -> Int {
   expect (plan.shortfall_ul > 0) == is_short and shortfall_ul(bench, under_way) == plan.shortfall_ul
   if not is_short { return 0 }
 
-  var lab = Lab { bench, under_way }
+  var lab = Lab { bench, kept: under_way }
   lab.receive(plan.shortfall_ul + extra_ul)
   next = lab.plan()
   expect follow_by_hand(lab.bench, next, under_way.is_empty()) >= bench.reserve_ul
@@ -137,7 +170,7 @@ fn check_is_enough(bench: Bench, under_way: [Step], extra_ul: Int) -> Int {
       expect outlook == :planned
     } else if outlook != :beyond_limits {
       // The bottle alone doesn't make it possible, but what the other tests leave over can.
-      with_the_bottle = outset_for(Job(lab.bench), lab.under_way)
+      with_the_bottle = outset_for(Job(lab.bench), lab.kept)
       expect not with_the_bottle.reaches(next.tests[at].test)
       if outlook != :planned { needs_a_second_bottle = true }
     }
@@ -260,23 +293,14 @@ test "nor where sharing is a trap" {
 
 // ## A plan that's under way
 
-// The plan once the server has looked for a better one, as it does at a cancel.
-fn after_a_cancel(bench: Bench, under_way: [Step]) -> Plan {
-  better =
-    replacement(bench, under_way, :more_tests_or_less_cost) else return for_bench(bench, under_way)
-  for_bench(bench, better)
-}
-
-// Follows the plan a step at a time, and plans again after each, as the server does.
-fn work_through(edit bench: Bench) {
-  var under_way = List<Step>()
+// Follows the plan a step at a time, and plans again after each.
+fn Lab.work_through(edit self) {
   loop {
-    plan = for_bench(bench, under_way)
-    expect plan.shortfall_ul == 0 and shortfall_ul(bench, under_way) == 0
-    expect plan.steps == steps_for(bench, under_way)
-    _ = follow_by_hand(bench, plan)
-    bench.perform(plan.steps.first() else return)
-    under_way = plan.steps
+    plan = @plan()
+    expect plan.shortfall_ul == 0 and shortfall_ul(@bench, @kept) == 0
+    _ = follow_by_hand(@bench, plan)
+    @record(plan.steps.first() else return)
+    expect @kept == plan.steps
   }
 }
 
@@ -285,35 +309,30 @@ test "a bottle that's just large enough lasts until every test is done" {
   for _ in 0..100 {
     var bench = fixtures.random_bench(edit rng, most_tests: 8)
     if measures.Volume.of(shortfall_ul(bench)) is some(volume_ul) { bench.receive(volume_ul) }
-    work_through(edit bench)
-    expect bench.pending_tests().is_empty()
+    var lab = Lab { bench }
+    lab.work_through()
+    expect lab.bench.pending_tests().is_empty()
   }
 }
 
 test "a plan that's under way gives way when it no longer works, or wastes product" {
-  var bench = usual_bench(0, [bottle(5_000)], [needs(300, 10), needs(9_000, 20), needs(900, 3)])
-  under_way = for_bench(bench).steps
-  bench.perform(under_way[0])
-  expect for_bench(bench, under_way).steps == under_way[1..]
+  tests = [needs(300, 10), needs(9_000, 20), needs(900, 3)]
+  var lab = Lab { bench: usual_bench(0, [bottle(5_000)], tests) }
+  printed = lab.plan()
+  lab.record(printed.steps[0])
+  expect lab.plan().steps == printed.steps[1..]
 
-  if each(true, false) {
-    bench.spill(2, 1)
-    expect for_bench(bench, under_way) == for_bench(bench)
-  } else {
-    bench.cancel(2)
-    expect after_a_cancel(bench, under_way) == for_bench(bench)
-  }
+  if each(true, false) { lab.bench.spill(2, 1) } else { lab.cancel(2) }
+  expect lab.plan() == for_bench(lab.bench)
 }
 
 // Once test 1 is canceled, a fresh plan would run test 2 in place of test 3, so it isn't taken.
 test "work under way doesn't go on to make a canceled test's dilution" {
   tests = [needs(5_950, 10), needs(900, 1), needs(200, 1), needs(10, 1)]
-  var bench = usual_bench(1_000, [bottle(2_200)], tests)
-  under_way = for_bench(bench).steps
-  bench.perform(under_way[3])
-  bench.cancel(1)
-  expect after_a_cancel(bench, under_way).steps.map(step => describe(step))
-    == ["200 of #1 -> test 3"]
+  var lab = Lab { bench: usual_bench(1_000, [bottle(2_200)], tests) }
+  lab.record(lab.plan().steps[3])
+  lab.cancel(1)
+  expect lab.plan().steps.map(step => describe(step)) == ["200 of #1 -> test 3"]
 }
 
 // A usual sample, with anything from none to all of the product that its tests need.
@@ -326,13 +345,13 @@ fn scarce_bench(edit rng: random.Rng) -> Bench {
 
 fn check_each_cancel(seed: u32) {
   var rng = random.new(seed)
-  var bench = scarce_bench(edit rng)
-  under_way = for_bench(bench).steps
-  bench.perform(under_way.first() else return)
-  for test in bench.pending_tests() {
-    var fewer = copy bench
-    fewer.cancel(test)
-    plan = after_a_cancel(fewer, under_way)
+  var begun = Lab { bench: scarce_bench(edit rng) }
+  if not begun.take_a_step() { return }
+
+  for test in begun.bench.pending_tests() {
+    var lab = copy begun
+    lab.cancel(test)
+    (fewer, plan) = (lab.bench, lab.plan())
     _ = follow_by_hand(fewer, plan, runs_in_order: false)
 
     afresh = search.best_layout(Job(fewer), plan.planned())
@@ -360,36 +379,37 @@ fn done_with(bench: Bench, plan: Plan) -> Bench {
 test "no test is left waiting that could be run once the plan is done" (seed: u32) {
   var rng = random.new(seed)
   for _ in 0..10 {
-    var bench = scarce_bench(edit rng), under_way = List<Step>()
+    var lab = Lab { bench: scarce_bench(edit rng) }
     for _ in 0..12 {
-      plan = for_bench(bench, under_way)
-      expect for_bench(done_with(bench, plan)).planned() == []
+      expect for_bench(done_with(lab.bench, lab.plan())).planned() == []
       match rng.below(4) {
-        0 => bench.cancel(rng.choice(bench.pending_tests()) else break)
-        1 => bench.receive(210 + rng.below(300))
-        2 => bench.add_test(1 + rng.below(50), bench.tubes[rng.below(bench.tubes.size)].strength)
-        else => {
-          bench.perform(plan.steps.first() else continue)
-          under_way = plan.steps
+        0 => lab.cancel(rng.choice(lab.bench.pending_tests()) else break)
+        1 => lab.receive(210 + rng.below(300))
+        2 => {
+          volume_ul = 1 + rng.below(50)
+          lab.add_test(volume_ul, lab.bench.tubes[rng.below(lab.bench.tubes.size)].strength)
         }
+        else => _ = lab.take_a_step()
       }
     }
   }
 }
 
-fn check_is_enough_at_each_step(start: Bench) {
-  var bench = copy start, under_way = List<Step>()
+fn check_is_enough_at_each_step(bench: Bench) {
+  var lab = Lab { bench }
   asked_ul = measures.Volume.of(shortfall_ul(bench)) else return
   loop {
-    expect shortfall_ul(bench, under_way) <= asked_ul
-    var supplied = copy bench
+    expect shortfall_ul(lab.bench, lab.kept) <= asked_ul
+    var supplied = copy lab
     supplied.receive(asked_ul)
-    next = for_bench(supplied, under_way)
-    expect next.shortfall_ul == 0 and next.planned() == bench.pending_tests()
-    _ = follow_by_hand(supplied, next)
 
-    under_way = steps_for(bench, under_way)
-    bench.perform(under_way.first() else return)
+    // It's enough even without the steps that are kept when it arrives.
+    for next in [supplied.plan(), for_bench(supplied.bench, lab.kept)] {
+      expect next.shortfall_ul == 0 and next.planned() == lab.bench.pending_tests()
+      _ = follow_by_hand(supplied.bench, next)
+    }
+
+    if not lab.take_a_step() { return }
   }
 }
 
@@ -421,7 +441,7 @@ test "or would save some diluent, with stock that the waiting tests need" {
 }
 
 // A sample with just enough for its plan, two steps into that. No test can use tube 2.
-fn tight_spot() -> (Bench, List<Step>) {
+fn tight_spot() -> Lab {
   tests = [(20, 2), (20_000, 250), (100, 3)]
   var bench = usual_bench(
     500,
@@ -429,14 +449,14 @@ fn tight_spot() -> (Bench, List<Step>) {
     tests.map(((volume, factor)) => needs(volume, factor)),
   )
   bench.receive(shortfall_ul(bench))
-  under_way = for_bench(bench).steps
-  for step in under_way[..2] { bench.perform(step) }
-  (bench, under_way)
+  var lab = Lab { bench }
+  for step in for_bench(bench).steps[..2] { lab.record(step) }
+  lab
 }
 
 test "a plan stands where a fresh search would ask for more" {
-  (bench, under_way) = tight_spot()
-  expect shortfall_ul(bench) > 0 and shortfall_ul(bench, under_way) == 0
+  lab = tight_spot()
+  expect shortfall_ul(lab.bench) > 0 and shortfall_ul(lab.bench, lab.kept) == 0
 }
 
 fn portion_of(from: Int) -> Step {
@@ -444,38 +464,37 @@ fn portion_of(from: Int) -> Step {
 }
 
 test "it still stands once a portion has been drawn from a tube that it doesn't use" {
-  (before, under_way) = tight_spot()
-  var bench = copy before
-  bench.perform(portion_of(2))
-  expect shortfall_ul(bench, steps_for(before, under_way)) == 0
+  var lab = tight_spot()
+  lab.record(portion_of(2))
+  expect shortfall_ul(lab.bench, lab.kept) == 0
 }
 
 test "and a new test is planned beside it, if a tube that it doesn't use has the liquid" {
-  (before, under_way) = tight_spot()
-  var bench = copy before
-  bench.add_test(100, Strength(1, old_stock))
-  plan = for_bench(bench, under_way)
-  expect plan.planned() == bench.pending_tests() and plan.shortfall_ul == 0
+  var lab = tight_spot()
+  lab.add_test(100, Strength(1, old_stock))
+  plan = lab.plan()
+  expect plan.planned() == lab.bench.pending_tests() and plan.shortfall_ul == 0
 }
 
 // A dilution that these limits can't make again, as if it dated from before they changed.
 const old_stock = 10_007
 
+fn with_plan_kept(bench: Bench) -> Lab { Lab { bench, kept: for_bench(bench).steps } }
+
 // There's stock for only two of the first three tests. Once test 1 is canceled, a fresh search
 // would give it to test 2, but test 3 is under way.
 test "a bottle is enough beside work under way that a fresh search would leave out" {
   tests = [needs(100, old_stock), needs(200, old_stock), needs(each(150, 9_950), 100 * old_stock)]
-  var bench = usual_bench(0, [bottle(200), tube(255, old_stock)], tests)
-  under_way = for_bench(bench).steps
-  bench.cancel(1)
-  bench.add_test(300, neat)
-  plan = for_bench(bench, under_way)
+  var lab = with_plan_kept(usual_bench(0, [bottle(200), tube(255, old_stock)], tests))
+  lab.cancel(1)
+  lab.add_test(300, neat)
+  plan = lab.plan()
   expect plan.outlooks() == [:beyond_limits, :planned, :short] and plan.shortfall_ul == 300 + 200
 
-  bench.receive(plan.shortfall_ul)
-  next = for_bench(bench, under_way)
+  lab.receive(plan.shortfall_ul)
+  next = lab.plan()
   expect next.outlooks() == [:beyond_limits, :planned, :planned] and next.shortfall_ul == 0
-  _ = follow_by_hand(bench, next)
+  _ = follow_by_hand(lab.bench, next)
 }
 
 test "such work doesn't keep a canceled test's share of a dilution either" {
@@ -486,11 +505,10 @@ test "such work doesn't keep a canceled test's share of a dilution either" {
     needs(100, 10),
     needs(5_000, 10),
   ]
-  var bench = usual_bench(0, [bottle(1_000), tube(255, old_stock)], tests)
-  under_way = for_bench(bench).steps
-  for test in [1, 5] { bench.cancel(test) }
-  plan = after_a_cancel(bench, under_way)
-  expect plan.planned() == [3, 4] and Course { steps: plan.steps }.cost(bench).0 == 15
+  var lab = with_plan_kept(usual_bench(0, [bottle(1_000), tube(255, old_stock)], tests))
+  for test in [1, 5] { lab.cancel(test) }
+  plan = lab.plan()
+  expect plan.planned() == [3, 4] and Course { steps: plan.steps }.cost(lab.bench).0 == 15
 }
 
 fn random_limits(edit rng: random.Rng) -> measures.Limits {
@@ -503,22 +521,18 @@ fn random_limits(edit rng: random.Rng) -> measures.Limits {
   }
 }
 
-fn random_event(edit rng: random.Rng, edit bench: Bench, edit under_way: List<Step>, stock: Term) {
+fn Lab.random_event(edit self, edit rng: random.Rng, stock: Term) {
   match rng.below(11) {
     0..=4 => {
       factor = [1, stock][rng.below(2)] * [1, 2, 3, 4, 5, 6, 8, 10, 12, 24, 60, 120][rng.below(12)]
-      bench.add_test(1 + rng.below(300), Strength(1, factor))
+      @add_test(1 + rng.below(300), Strength(1, factor))
     }
-    5..=7 => {
-      steps = steps_for(bench, under_way)
-      bench.perform(steps.first() else return)
-      under_way = steps
-    }
-    8 => bench.cancel(rng.choice(bench.pending_tests()) else return)
-    9 => bench.receive(1 + rng.below(100))
+    5..=7 => _ = @take_a_step()
+    8 => @cancel(rng.choice(@bench.pending_tests()) else return)
+    9 => @receive(1 + rng.below(100))
     else => {
-      at = rng.below(bench.tubes.size)
-      if bench.tubes[at].volume_ul >= 10 { bench.spill(at + 1, 1 + rng.below(10)) }
+      at = rng.below(@bench.tubes.size)
+      if @bench.tubes[at].volume_ul >= 10 { @bench.spill(at + 1, 1 + rng.below(10)) }
     }
   }
 }
@@ -533,10 +547,10 @@ test "whatever happens during the work, a shortfall means a test is left out, an
     tubes.push(tube(1 + rng.below(100), stock * (1 + rng.below(4))))
   }
 
-  var bench = Bench(limits, rng.below(100), tubes, []), under_way = List<Step>()
+  var lab = Lab { bench: Bench(limits, rng.below(100), tubes, []) }
   for _ in 0..25 {
-    random_event(edit rng, edit bench, edit under_way, stock)
-    _ = check_is_enough(bench, under_way, rng.below(2) * rng.below(30))
+    lab.random_event(edit rng, stock)
+    _ = check_is_enough(lab.bench, lab.kept, rng.below(2) * rng.below(30))
   }
 }
 
@@ -779,21 +793,6 @@ test "a test is planned if the stronger stocks together make enough for it" (see
 
 // ## Working from a printed plan
 
-// A sample and its plan under way, as the server keeps them.
-data Lab { bench: Bench, under_way: List<Step> = [] }
-
-fn Lab.plan(self) -> Plan { for_bench(@bench, @under_way) }
-
-fn Lab.record(edit self, step: Step) {
-  @under_way = progress.starting_with(step, steps_for(@bench, @under_way), @bench)
-  @bench.perform(step)
-}
-
-fn Lab.receive(edit self, volume_ul: Int) {
-  if kept_for_bottle(@bench, @under_way, volume_ul) is some(kept) { @under_way = kept }
-  @bench.receive(volume_ul)
-}
-
 // Records the plan's steps at these positions, and then the bottle that it asked for.
 fn check_is_fulfilled_after(bench: Bench, positions: [Int]) {
   var lab = Lab { bench }
@@ -932,7 +931,7 @@ test "of two tubes that are made alike, either may be the one that was made firs
   printed = lab.plan()
   swapped = Map.of_pairs([(2, 3), (3, 2)])
   for at in [1, 3] { lab.record(printed.steps[at].renumbered(swapped)) }
-  expect rest_of(lab.under_way, lab.bench) is not none
+  expect rest_of(lab.kept, lab.bench) is not none
   expect lab.plan().steps.map(step => describe(step))
     == ["5000 of #1 + 5000 -> #3 at 1/2", "9950 of #3 -> test 1", "950 of #2 -> test 3"]
 }

@@ -4,23 +4,31 @@ import ./bench { Bench }
 import ./steps { Draw, Step }
 import ./twins
 
-// If the step that's being recorded is one of the plan's dilutions, moves that one to the front,
-// and numbers the new tubes in their new order.
-pub fn starting_with(recorded: Step, take planned: List<Step>, before: Bench) -> List<Step> {
-  var reordered = planned
-  if not reordered.any(step => pours_the_same(step, recorded))
-      and twins.swapped_for(recorded, reordered, before) is some(swapped)
-      and before.after(numbered_for(before, swapped)) is not none {
-    reordered = swapped
-  }
+// Rewrites the plan so that it still works once `recorded` has been done on `before`. An analyst
+// may make its tubes in any order, and may mix up those that are made just alike.
+pub fn in_line_with(recorded: Step, take planned: List<Step>, before: Bench) -> List<Step> {
+  numbered_for(before, starting_with(recorded, with_twins_swapped(recorded, planned, before)))
+}
 
+// If `recorded` is one of the plan's steps but for which tubes it draws on, swaps those tubes'
+// uses, so long as the plan then still works.
+fn with_twins_swapped(recorded: Step, take planned: List<Step>, before: Bench) -> List<Step> {
+  if planned.any(step => pours_the_same(step, recorded)) { return planned }
+
+  swapped = twins.swapped_for(recorded, planned, before) else return planned
+  if before.after(numbered_for(before, swapped)) is none { planned } else { swapped }
+}
+
+// If `recorded` is one of the plan's dilutions, moves that one to the front.
+fn starting_with(recorded: Step, take planned: List<Step>) -> List<Step> {
+  var reordered = planned
   if recorded is :dilution(_)
       and reordered.find_where(step => pours_the_same(step, recorded)) is some(at) {
     first = reordered.remove(at)
     reordered.insert(0, first)
   }
 
-  numbered_for(before, reordered)
+  reordered
 }
 
 // An analyst may list the draws in another order.
