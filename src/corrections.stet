@@ -2,12 +2,12 @@
 // true figures in the old entry's place, and nothing is saved unless the rules allow the outcome.
 import error
 import json { Json }
-import sql { Row }
 import server/db { Tx }
 import ./access { Staff, Supervisor }
 import ./bench { Bench, check_fits, drawn, is_measurable, is_pending, is_rising, retestable }
+import ./entries { Figures, Kind, NewEntry, Target }
 import ./latest { History }
-import ./ledger { Kind, NewEntry, max_pending_tests }
+import ./ledger { max_pending_tests }
 import ./measures { Volume }
 import ./replay { Broken }
 import ./requests
@@ -35,15 +35,16 @@ pub fn correct(
   supervisor: Supervisor,
   sample_id: Int,
   entry: Int,
-  figures: Figures,
+  given: GivenFigures,
   reason: Str,
 ) -> Corrected {
   target = find_target(edit tx, supervisor.staff, sample_id, entry)
-  put_right(edit tx, supervisor, sample_id, target, correction_of(target.kind, figures, reason))
+  new = NewEntry { kind: :correction, figures: figures_for(target.kind, given), note: reason }
+  put_right(edit tx, supervisor, sample_id, target, new)
 }
 
 // What really happened. Which of these it takes depends on the entry's kind.
-pub data Figures is Json {
+pub data GivenFigures is Json {
   volume_ul: Volume? = none,
   tube: Int? = none,
   draws: Draws? = none,
@@ -51,47 +52,45 @@ pub data Figures is Json {
   test: Int? = none,
 }
 
-fn correction_of(kind: Kind, figures: Figures, reason: Str) -> NewEntry {
-  var unused = copy figures, new = NewEntry { kind: :correction, note: reason }
+fn figures_for(kind: Kind, given: GivenFigures) -> Figures {
+  var unused = copy given, figures = Figures {}
   match kind {
-    :bottle => new.filled_ul = needed("volume_ul", edit unused.volume_ul)
-    :release => new.released_ul = needed("volume_ul", edit unused.volume_ul)
-    :spill => new.draws = [
+    :bottle => figures.filled_ul = needed("volume_ul", edit unused.volume_ul)
+    :release => figures.released_ul = needed("volume_ul", edit unused.volume_ul)
+    :spill => figures.draws = [
       Draw {
         tube: needed("tube", edit unused.tube),
         volume_ul: needed("volume_ul", edit unused.volume_ul),
       },
     ]
     :portion | :dilution => {
-      new.draws = needed("draws", edit unused.draws)
+      figures.draws = needed("draws", edit unused.draws)
       if kind == :dilution {
-        new.diluent_ul = needed("diluent_ul", edit unused.diluent_ul)
+        figures.diluent_ul = needed("diluent_ul", edit unused.diluent_ul)
       }
 
-      new.filled_ul = new.draws.sum(draw => Int(draw.volume_ul)) + (new.diluent_ul else 0)
+      figures.filled_ul =
+        figures.draws.sum(draw => Int(draw.volume_ul)) + (figures.diluent_ul else 0)
     }
     :run => {
-      new.draws = needed("draws", edit unused.draws)
-      new.test = needed("test", edit unused.test)
+      figures.draws = needed("draws", edit unused.draws)
+      figures.test = needed("test", edit unused.test)
     }
-    :cancel | :void | :correction | :move =>
-      fail error.conflict("A {kind} has no figures to correct.", code: "not_correctable")
+    :cancel => fail error.conflict("A cancel has no figures to correct.", code: "not_correctable")
+    :void | :correction | :move => panic("a void, a correction or a move is never a target")
   }
 
-  if unused != (Figures {}) {
+  if unused != (GivenFigures {}) {
     fail error.bad_request("A {kind} doesn't have all of those figures.")
   }
 
-  new
+  figures
 }
 
 // Takes the figure out, or fails with 400 if it wasn't given.
 fn needed<T>(field: Str, edit figure: T?) -> T {
   error.check_field(field, figure.take(), "is needed for this kind of entry")
 }
-
-// The entry to put right. `source` is the one that has its figures until now.
-pub data Target is Row { number: Int, kind: Kind, source: Int, is_void: Bool }
 
 // Fails with 404 if there's no such sample. Its row is locked first, as in a step or a move, so
 // that they don't deadlock.
@@ -140,14 +139,14 @@ fn put_right(
 // Returns the sample as it is once `new` has put the target right, or fails if that's refused.
 fn judge(before: Bench, history: History, target: Target, new: NewEntry) -> Bench {
   claim if succeeds {
-    last replay.work_out(reserve_ul, tests, entries) returned books
+    last replay.work_out(reserve_ul, tests, replayed) returned books
       and reserve_ul == history.reserve_ul
       and tests == before.tests
-      and entries.size == history.entries.size
-      and every at in 0..entries.size {
-        entries[at].event
+      and replayed.size == history.entries.size
+      and every at in 0..replayed.size {
+        replayed[at].event
           == if history.entries[at].number == target.number {
-            latest.event_of(target.kind, new)
+            new.event_at(target)
           } else {
             history.entries[at].event
           }
@@ -157,7 +156,7 @@ fn judge(before: Bench, history: History, target: Target, new: NewEntry) -> Benc
       and result.tests == books.tests
   }
 
-  claim if succeeds and latest.event_of(target.kind, new) is :step(step) {
+  claim if succeeds and new.event_at(target) is :step(step) {
     is_measurable(step, before.limits)
       and (step is :run(_)
         or drawn(step.draws()) + step.diluent_ul() <= before.limits.tube_capacity_ul)
@@ -171,7 +170,7 @@ fn judge(before: Bench, history: History, target: Target, new: NewEntry) -> Benc
 
   claim if succeeds { result.pending_tests().size <= 100 }
 
-  event = latest.event_of(target.kind, new)
+  event = new.event_at(target)
   if event is :step(step) { check_fits(step, before.limits) }
 
   true_entries = history.entries.map(entry => {
@@ -226,7 +225,7 @@ fn save(
   before: Bench,
   after: Bench,
 ) -> Int {
-  entry = ledger.insert(edit tx, supervisor.staff, sample_id, new, target.number, target.source)
+  entry = ledger.insert(edit tx, supervisor.staff, sample_id, new, target)
   for at, tube in after.tubes {
     was = before.tubes[at]
     if tube.container == :tube

@@ -8,8 +8,8 @@ import server/owned
 import server/row
 import server/verbs { Verbs }
 import ./access { Staff }
+import ./entries { Kind }
 import ./latest
-import ./ledger { Kind }
 import ./steps { Draw }
 
 pub fn add_routes(edit router: http.Router<access.Login>) {

@@ -6,9 +6,9 @@ import server/db { Tx }
 import server/row
 import ./access { Staff }
 import ./bench { Level, Tube }
-import ./ledger { Kind, NewEntry }
-import ./replay { Event }
-import ./steps { Dilution, Draw, Portion, Run }
+import ./entries { Figures, Kind, void_event }
+import ./replay
+import ./steps { Draw }
 
 pub data EntryRow is Row {
   number: Int,
@@ -116,37 +116,6 @@ pub fn history(edit tx: Tx, staff: Staff, sample_id: Int) -> History {
 
 fn WholeEntry.replayed(self) -> replay.Entry {
   EntryRow { number, kind, is_void, diluent_ul, released_ul, test, .. } = @entry
-  figures = NewEntry {
-    kind: if is_void { :void } else { kind },
-    draws: @draws.value,
-    diluent_ul,
-    filled_ul: @filled_ul,
-    released_ul,
-    test,
-  }
-
-  replay.Entry { number, event: event_of(kind, figures) }
+  figures = Figures { draws: @draws.value, diluent_ul, filled_ul: @filled_ul, released_ul, test }
+  replay.Entry { number, event: if is_void { void_event(kind) } else { figures.event(kind) } }
 }
-
-// What happened at an entry of this kind, if `source` has its figures.
-pub fn event_of(kind: Kind, source: NewEntry) -> Event {
-  if source.kind == :void {
-    return :void(
-      if kind == :bottle { :bottle } else if kind is :portion | :dilution { :tube } else { none }
-    )
-  }
-
-  draws = source.draws
-  match kind {
-    :bottle => :bottle(stated(source.filled_ul))
-    :portion => :step(:portion(Portion { draws }))
-    :dilution => :step(:dilution(Dilution { draws, diluent_ul: stated(source.diluent_ul) }))
-    :run => :step(:run(Run { draws, test: stated(source.test) }))
-    :spill => :spill(draws)
-    :cancel => :cancel(stated(source.test))
-    :release => :release(stated(source.released_ul))
-    :void | :correction | :move => panic("a void, a correction or a move has no place of its own")
-  }
-}
-
-fn stated(figure: Int?) -> Int { figure else panic("an entry has the figures of its kind") }

@@ -7,7 +7,8 @@ import server/db { Tx }
 import server/row
 import ./access { Staff, Supervisor }
 import ./accounts
-import ./bench { Bench, Level, Test, Tube, drawn, drawn_from, is_pending, residue_of, retestable }
+import ./bench { Bench, Level, Test, Tube }
+import ./entries { Figures, NewEntry, Target }
 import ./lab
 import ./latest
 import ./measures { BenchVolume, Volume }
@@ -19,21 +20,6 @@ import ./under_way { Change, kept_after }
 const max_bottles = 100
 const max_tests = 1_000
 pub const max_pending_tests = 100
-
-pub type Kind =
-  | bottle
-  | portion
-  | dilution
-  | spill
-  | run
-  | cancel
-  | release
-  | void
-  | correction
-  | move
-
-pub Kind is Json
-pub Kind is Row
 
 // Fails with 404 if there's no such sample.
 pub fn load(edit tx: Tx, staff: Staff, sample_id: Int) -> Bench {
@@ -141,24 +127,14 @@ pub fn perform(edit tx: Tx, staff: Staff, sample_id: Int, step: Step) -> Recorde
   var bench = copy before
   bench.perform(step)
   keep_plan(edit tx, staff, sample_id, :step(step), before, bench)
-
-  entry = match step {
-    :portion(portion) => NewEntry { kind: :portion, draws: portion.draws }
-    :dilution(dilution) => NewEntry {
-      kind: :dilution,
-      draws: dilution.draws,
-      diluent_ul: dilution.diluent_ul,
-    }
-    :run(run) => NewEntry { kind: :run, draws: run.draws, test: run.test }
-  }
-
-  append(edit tx, staff, sample_id, entry, bench)
+  append(edit tx, staff, sample_id, NewEntry.for_step(step), bench)
 }
 
 pub fn spill(edit tx: Tx, staff: Staff, sample_id: Int, lost: Draw, note: Str?) -> Recorded {
   var bench = load(edit tx, staff, sample_id)
   bench.spill(lost.tube, lost.volume_ul)
-  append(edit tx, staff, sample_id, NewEntry { kind: :spill, draws: [lost], note }, bench)
+  entry = NewEntry { kind: :spill, figures: Figures { draws: [lost] }, note }
+  append(edit tx, staff, sample_id, entry, bench)
 }
 
 pub fn release(
@@ -170,7 +146,7 @@ pub fn release(
 ) -> Recorded {
   var bench = load(edit tx, supervisor.staff, sample_id)
   bench.release(volume_ul)
-  entry = NewEntry { kind: :release, released_ul: volume_ul, note: reason }
+  entry = NewEntry { kind: :release, figures: Figures { released_ul: volume_ul }, note: reason }
   append(edit tx, supervisor.staff, sample_id, entry, bench)
 }
 
@@ -186,7 +162,8 @@ pub fn cancel(
   var bench = copy before
   bench.cancel(test)
   keep_plan(edit tx, staff, sample_id, :cancel, before, bench)
-  append(edit tx, staff, sample_id, NewEntry { kind: :cancel, test, note: reason }, bench)
+  entry = NewEntry { kind: :cancel, figures: Figures { test }, note: reason }
+  append(edit tx, staff, sample_id, entry, bench)
 }
 
 pub fn move(
@@ -197,10 +174,10 @@ pub fn move(
   reason: Str,
 ) -> Recorded {
   // Its one entry has the supervisor, the new client and the reason, and no figures.
-  claim before insert(_, by, id, new, corrects, _) {
+  claim before insert(_, by, id, new, puts_right) {
     by.id == supervisor.staff.id
       and id == sample_id
-      and corrects is none
+      and puts_right is none
       and new == (NewEntry {
         kind: :move,
         from_client_id: new.from_client_id,
@@ -243,48 +220,6 @@ pub fn move(
   recorded
 }
 
-pub data NewEntry {
-  kind: Kind,
-  draws: List<Draw> = [],
-  diluent_ul: Int? = none,
-  filled_ul: Int? = none,  // For a correction. Another entry's is saved with its new tube.
-  released_ul: Int? = none,
-  test: Int? = none,
-  from_client_id: Int? = none,
-  to_client_id: Int? = none,
-  note: Str? = none,
-}
-
-// The entry says just what changed. Only a spill is too small to measure, or takes from a residue
-// or from the reserve that's left.
-pub spec fn NewEntry.leads(self, before: Bench, after: Bench) -> Bool {
-  count = before.tubes.size
-  after.reserve_ul == before.reserve_ul - (@released_ul else 0)
-    and after.tubes.size == count + if @kind is :bottle | :portion | :dilution { 1 } else { 0 }
-    and every at in 0..count {
-      after.tubes[at].volume_ul == before.tubes[at].volume_ul - drawn_from(at + 1, @draws)
-    }
-    and if @kind is :portion | :dilution {
-      after.tubes[count].volume_ul == drawn(@draws) + (@diluent_ul else 0)
-    }
-    and every test: Int {
-      is_pending(test, after.tests) == (is_pending(test, before.tests) and @test != test)
-    }
-    and if @test is some(test) {
-      after.tests.get(test - 1) is some(ended) and (ended.status == :done) == (@kind == :run)
-    }
-    and if @diluent_ul is some(added_ul) { added_ul >= before.limits.min_draw_ul }
-    and if @kind != :spill {
-      retestable(after.tubes, before.limits)
-          >= min(after.reserve_ul, retestable(before.tubes, before.limits))
-        and every draw in @draws { draw.volume_ul >= before.limits.min_draw_ul }
-        and every at in 0..count {
-          after.tubes[at].volume_ul
-            >= min(before.tubes[at].volume_ul, residue_of(before.tubes[at], before.limits))
-        }
-    }
-}
-
 // `after` is the sample with the entry applied.
 fn append(edit tx: Tx, staff: Staff, sample_id: Int, new: NewEntry, after: Bench) -> Recorded {
   entry = insert(edit tx, staff, sample_id, new)
@@ -310,15 +245,17 @@ fn append(edit tx: Tx, staff: Staff, sample_id: Int, new: NewEntry, after: Bench
 
 data DrawRow is Row { sample_id: Int, entry: Int, position: Int, tube: Int, volume_ul: Int }
 
-// Saves an entry and its draws, and returns its number.
+// Saves an entry and its draws, and returns its number. A void or a correction `puts_right`
+// another.
 pub fn insert(
   edit tx: Tx,
   staff: Staff,
   sample_id: Int,
   new: NewEntry,
-  corrects: Int? = none,
-  replaces: Int? = none,
+  puts_right: Target? = none,
 ) -> Int {
+  Figures { draws, diluent_ul, filled_ul, released_ul, test } = new.figures
+  (corrects, replaces) = (puts_right?.number, puts_right?.source)
   entries = access.entries_to_add(staff)
   entry = 1 + row.required(
     tx.one<Int>("select coalesce(max(number), 0) from {entries} where sample_id = {sample_id}")
@@ -327,14 +264,14 @@ pub fn insert(
     insert into {entries}
       (sample_id, number, kind, diluent_ul, released_ul, test, note, recorded_by,
       filled_ul, corrects, replaces, from_client_id, to_client_id)
-    values ({sample_id}, {entry}, {new.kind}, {new.diluent_ul}, {new.released_ul}, {new.test},
-      {new.note}, {staff.id}, {new.filled_ul}, {corrects}, {replaces},
+    values ({sample_id}, {entry}, {new.kind}, {diluent_ul}, {released_ul}, {test},
+      {new.note}, {staff.id}, {filled_ul}, {corrects}, {replaces},
       {new.from_client_id}, {new.to_client_id})
     """)
   _ = tx.insert_all(
     access.draws_to_add(staff),
-    List.filled_by(new.draws.size, position => {
-      Draw { tube, volume_ul } = new.draws[position]
+    List.filled_by(draws.size, position => {
+      Draw { tube, volume_ul } = draws[position]
       DrawRow { sample_id, entry, position, tube, volume_ul }
     }),
   )

@@ -5,7 +5,7 @@ import server/db { Tx }
 import server/http { Created }
 import server/verbs { Verbs }
 import ./access { Staff, Supervisor }
-import ./corrections { Corrected, Figures }
+import ./corrections { Corrected, GivenFigures }
 import ./ledger { Recorded }
 import ./measures { Volume }
 import ./steps { Draw, Step }
@@ -74,7 +74,7 @@ fn void_entry(
   Created(corrections.void(edit tx, supervisor, id, entry, why.reason))
 }
 
-data Correction is Json { reason: Note, figures: format.Flat<Figures> }
+data Correction is Json { reason: Note, figures: format.Flat<GivenFigures> }
 
 fn correct_entry(
   supervisor: Supervisor,

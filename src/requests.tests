@@ -44,8 +44,14 @@ fn make(change: Change) {
     :bottle => _ = ledger.receive(edit tx, boss.staff, 1, 300, note: none)
     :spill => _ = ledger.spill(edit tx, boss.staff, 1, Draw { tube: 1, volume_ul: 50 }, note: none)
     :new_test => _ = ledger.add_test(edit tx, boss.staff, 1, "pH", 25, neat)
-    :correction =>
-      _ = corrections.correct(edit tx, boss, 1, 1, corrections.Figures { volume_ul: 1_300 }, "Typo")
+    :correction => _ = corrections.correct(
+      edit tx,
+      boss,
+      1,
+      1,
+      corrections.GivenFigures { volume_ul: 1_300 },
+      "Typo",
+    )
   })
 }
 
