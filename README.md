@@ -119,7 +119,7 @@ Beyond that, it isn't proved that a test which could be run is planned. Finding 
 - A test is done just if a run gave it exactly its strength, and at least its volume. None ends twice, and at most 100 are pending.
 - A step's new figures fit today's pipette and tubes. No more of the reserve is missing than before, unless the entry is a bottle or a spill.
 
-**Proved, of a move** (src/ledger.stet):
+**Proved, of a move** (src/moves.stet):
 - One that's accepted saves just one entry, which has the supervisor, the new client and the reason, and no figures. It also calls for the sample's open request to be withdrawn.
 - It calls nothing that saves a tube, a strength, a test or a plan. That its own SQL finds the old client, sets the new one, withdraws the request and does nothing else is only tested.
 

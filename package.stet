@@ -7,5 +7,5 @@ limits src/main.stet
 
   // One file says which rows a statement can reach. Plain SQL can reach any (stet doc POSTGRES).
   only src/access may use server/tables
-  only src/ledger may use src/bench.Bench.release
+  only src/actions may use src/bench.Bench.release
   nobody may use db.unchecked

@@ -4,14 +4,16 @@ import error
 import json { Json }
 import server/db { Tx }
 import ./access { Staff, Supervisor }
+import ./actions { max_pending_tests }
 import ./bench { Bench, check_fits, drawn, is_measurable, is_pending, is_rising, retestable }
 import ./entries { Figures, Kind, NewEntry, Target }
 import ./latest { History }
-import ./ledger { max_pending_tests }
+import ./ledger
 import ./measures { Volume }
 import ./replay { Broken }
 import ./requests
 import ./steps { Draw, Draws }
+import ./stored
 
 pub data Corrected is Json { entry: Int, reopened_tests: List<Int> }
 
@@ -92,12 +94,9 @@ fn needed<T>(field: Str, edit figure: T?) -> T {
   error.check_field(field, figure.take(), "is needed for this kind of entry")
 }
 
-// Fails with 404 if there's no such sample. Its row is locked first, as in a step or a move, so
-// that they don't deadlock.
+// Fails with 404 if there's no such sample.
 fn find_target(edit tx: Tx, staff: Staff, sample_id: Int, entry: Int) -> Target {
-  _ = error.found(
-    tx.one<Int>("select id from {access.samples(staff)} where id = {sample_id} for no key update")
-  )
+  _ = ledger.lock_sample(edit tx, staff, sample_id)
   kind = tx.one<Kind>(
     "select kind from {access.entries(staff)} where sample_id = {sample_id} and number = {entry}"
   ) else fail error.conflict("This sample has no entry {entry}.", code: "no_such_entry")
@@ -122,12 +121,12 @@ fn put_right(
   new: NewEntry,
 ) -> Corrected {
   staff = supervisor.staff
-  before = ledger.load(edit tx, staff, sample_id)
+  before = stored.load(edit tx, staff, sample_id)
   after = judge(before, latest.history(edit tx, staff, sample_id), target, new)
   entry = save(edit tx, supervisor, sample_id, target, new, before, after)
 
   // Every other route adds the sample up in SQL, which no proof can see.
-  if ledger.load(edit tx, staff, sample_id) != after {
+  if stored.load(edit tx, staff, sample_id) != after {
     panic("the saved sample isn't what its entries give")
   }
 

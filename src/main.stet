@@ -11,15 +11,18 @@ import server/db { Db, Tx }
 import server/http
 import ./access
 import ./accounts
+import ./actions
 import ./corrections
 import ./database
+import ./history
 import ./lab
 import ./latest
 import ./ledger
-import ./samples
+import ./moves
 import ./records
-import ./history
 import ./requests
+import ./samples
+import ./stored
 
 // Every other way to a table takes a Staff, so these two lists are all that a client can reach.
 claim never uses access.visible_samples except [samples.list_samples]
@@ -46,14 +49,14 @@ claim never uses access.accounts_to_manage except [accounts.add_account, account
 // Each entry that's saved is a change that the rules allowed, to the sample as that same
 // transaction found it.
 claim before ledger.append(_, _, sample_id, entry, after) inside db.change {
-  last ledger.load(_, _, loaded_id) returned before
+  last stored.load(_, _, loaded_id) returned before
     and loaded_id == sample_id
     and entry.leads(before, after)
 }
 
 // So is each void or correction, with the history that the same transaction read.
 claim before corrections.save(_, _, sample_id, target, entry, before, after) inside db.change {
-  last ledger.load(_, _, loaded_id) returned loaded
+  last stored.load(_, _, loaded_id) returned loaded
     and last latest.history(_, _, read_id) returned recorded
     and last corrections.judge(bench, entries, judged_target, judged_entry) returned allowed
     and loaded_id == sample_id
@@ -71,7 +74,8 @@ claim never uses access.strengths_to_revise except [corrections.save]
 claim never uses access.entries_to_add except [ledger.insert]
 claim never uses access.draws_to_add except [ledger.insert]
 claim never uses access.tubes_to_add except [ledger.append]
-claim never uses access.tests_to_add except [ledger.add_test]
+claim never uses access.tests_to_add except [ledger.insert_test]
+claim never uses ledger.insert_test except [actions.add_test]
 
 // A request is only ever for the shortfall that its transaction found. It only closes at none,
 // unless a move withdraws it.
@@ -87,7 +91,7 @@ claim before requests.close(_, _, sample_id, _) inside db.change {
   requests.is_shortfall(sample_id, 0)
 }
 
-claim never uses requests.withdraw except [ledger.move]
+claim never uses requests.withdraw except [moves.move]
 
 claim never uses access.requests_to_save except [
   requests.add,

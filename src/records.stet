@@ -5,9 +5,11 @@ import server/db { Tx }
 import server/http { Created }
 import server/verbs { Verbs }
 import ./access { Staff, Supervisor }
+import ./actions
 import ./corrections { Corrected, GivenFigures }
 import ./ledger { Recorded }
 import ./measures { Volume }
+import ./moves
 import ./steps { Draw, Step }
 
 pub fn add_routes(edit router: http.Router<access.Login>) {
@@ -25,20 +27,20 @@ type Note = Text
   where not it.is_blank() and it.char_count() <= 1_000, "must be 1 to 1,000 characters"
 
 fn record_step(staff: Staff, edit tx: Tx, id: Int, step: Step) -> Created<Recorded> {
-  Created(ledger.perform(edit tx, staff, id, step))
+  Created(actions.perform(edit tx, staff, id, step))
 }
 
 data Spill is Json { tube: Int, volume_ul: Volume, note: Note? = none }
 
 fn record_spill(staff: Staff, edit tx: Tx, id: Int, spill: Spill) -> Created<Recorded> {
   lost = Draw { tube: spill.tube, volume_ul: spill.volume_ul }
-  Created(ledger.spill(edit tx, staff, id, lost, spill.note))
+  Created(actions.spill(edit tx, staff, id, lost, spill.note))
 }
 
 data Bottle is Json { volume_ul: Volume, note: Note? = none }
 
 fn receive_bottle(staff: Staff, edit tx: Tx, id: Int, bottle: Bottle) -> Created<Recorded> {
-  Created(ledger.receive(edit tx, staff, id, bottle.volume_ul, bottle.note))
+  Created(actions.receive(edit tx, staff, id, bottle.volume_ul, bottle.note))
 }
 
 data Release is Json { volume_ul: Volume, reason: Note }
@@ -49,7 +51,7 @@ fn release_reserve(
   id: Int,
   release: Release,
 ) -> Created<Recorded> {
-  Created(ledger.release(edit tx, supervisor, id, release.volume_ul, release.reason))
+  Created(actions.release(edit tx, supervisor, id, release.volume_ul, release.reason))
 }
 
 data Reason is Json { reason: Note }
@@ -61,7 +63,7 @@ fn cancel_test(
   test: Int,
   why: Reason,
 ) -> Created<Recorded> {
-  Created(ledger.cancel(edit tx, supervisor, id, test, why.reason))
+  Created(actions.cancel(edit tx, supervisor, id, test, why.reason))
 }
 
 fn void_entry(
@@ -90,5 +92,5 @@ fn correct_entry(
 data Move is Json { client_id: Int, reason: Note }
 
 fn move_sample(supervisor: Supervisor, edit tx: Tx, id: Int, move: Move) -> Created<Recorded> {
-  Created(ledger.move(edit tx, supervisor, id, move.client_id, move.reason))
+  Created(moves.move(edit tx, supervisor, id, move.client_id, move.reason))
 }

@@ -9,8 +9,8 @@ import server/owned
 import server/row_ids { Id }
 import server/verbs { Verbs }
 import ./access { Requests, Staff, Supervisor }
-import ./ledger
 import ./plan
+import ./stored
 
 pub fn add_routes(edit router: http.Router<access.Login>) {
   router.read("GET /requests", list_requests)
@@ -103,16 +103,16 @@ pub fn withdraw(edit tx: Tx, staff: Staff, sample_id: Int) {
 
 // This is the shortfall of the sample as it was last loaded, with its plan that's under way.
 pub spec fn is_shortfall(sample_id: Int, volume_ul: Int) -> Bool {
-  last ledger.load(_, _, loaded_id) returned bench
-    and last ledger.plan_under_way(_, _, planned_id) returned under_way
+  last stored.load(_, _, loaded_id) returned bench
+    and last stored.plan_under_way(_, _, planned_id) returned under_way
     and loaded_id == sample_id
     and planned_id == sample_id
     and plan.shortfall_ul(bench, under_way) == volume_ul
 }
 
 fn shortfall_ul(edit tx: Tx, staff: Staff, sample_id: Int) -> Int {
-  bench = ledger.load(edit tx, staff, sample_id)
-  plan.shortfall_ul(bench, ledger.plan_under_way(edit tx, staff, sample_id))
+  bench = stored.load(edit tx, staff, sample_id)
+  plan.shortfall_ul(bench, stored.plan_under_way(edit tx, staff, sample_id))
 }
 
 // The volume of the sample's open request, if it has one.

@@ -5,6 +5,7 @@ import sim
 import tasks
 import server/db { Schema }
 import server/test_db
+import ./actions
 import ./corrections
 import ./database { Migrations }
 import ./steps { Draw }
@@ -39,11 +40,11 @@ type Change = release | cancel | bottle | spill | new_test | correction
 fn make(change: Change) {
   boss = access.first_supervisor()
   db.transaction(tx => match change {
-    :release => _ = ledger.release(edit tx, boss, 1, 100, "Retest")
-    :cancel => _ = ledger.cancel(edit tx, boss, 1, 1, "Withdrawn")
-    :bottle => _ = ledger.receive(edit tx, boss.staff, 1, 300, note: none)
-    :spill => _ = ledger.spill(edit tx, boss.staff, 1, Draw { tube: 1, volume_ul: 50 }, note: none)
-    :new_test => _ = ledger.add_test(edit tx, boss.staff, 1, "pH", 25, neat)
+    :release => _ = actions.release(edit tx, boss, 1, 100, "Retest")
+    :cancel => _ = actions.cancel(edit tx, boss, 1, 1, "Withdrawn")
+    :bottle => _ = actions.receive(edit tx, boss.staff, 1, 300, note: none)
+    :spill => _ = actions.spill(edit tx, boss.staff, 1, Draw { tube: 1, volume_ul: 50 }, note: none)
+    :new_test => _ = actions.add_test(edit tx, boss.staff, 1, "pH", 25, neat)
     :correction => _ = corrections.correct(
       edit tx,
       boss,

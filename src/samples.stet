@@ -11,11 +11,12 @@ import server/row_ids { Id }
 import server/verbs { Verbs }
 import ./access { Samples, Staff }
 import ./accounts
+import ./actions
 import ./bench { TestStatus }
 import ./history
-import ./ledger
 import ./measures { BenchVolume, Container, Volume }
 import ./plan { Plan }
+import ./stored
 import ./strength { Strength }
 
 pub fn add_routes(edit router: http.Router<access.Login>) {
@@ -57,7 +58,7 @@ fn register(staff: Staff, edit tx: Tx, new: NewSample) -> Created<Sample> {
     insert into {access.samples(staff)} (id, client_id, product, reserve_ul)
     values ({access.new_id()}, {new.client_id}, {new.product}, {new.reserve_ul}) returning *
     """))
-  _ = ledger.receive(edit tx, staff, sample.id.value, new.volume_ul, note: none)
+  _ = actions.receive(edit tx, staff, sample.id.value, new.volume_ul, note: none)
   Created(sample)
 }
 
@@ -65,7 +66,7 @@ data NewTest is Json { name: Name, volume_ul: BenchVolume, strength: Strength }
 data AddedTest is Json { test: Int }
 
 fn add_test(staff: Staff, edit tx: Tx, id: Int, new: NewTest) -> Created<AddedTest> {
-  test = ledger.add_test(edit tx, staff, id, new.name, new.volume_ul, new.strength)
+  test = actions.add_test(edit tx, staff, id, new.name, new.volume_ul, new.strength)
   Created(AddedTest { test })
 }
 
@@ -91,8 +92,8 @@ data SampleView is Json {
 
 fn show_sample(staff: Staff, edit tx: Tx, id: Int) -> SampleView {
   sample = error.found(tx.find<Sample>(access.samples(staff), id))
-  bench = ledger.load(edit tx, staff, id)
-  tests = ledger.named_tests(edit tx, staff, id)
+  bench = stored.load(edit tx, staff, id)
+  tests = stored.named_tests(edit tx, staff, id)
   (held, free) = (bench.held(), bench.free())
   SampleView {
     sample: format.Flat(sample),
@@ -126,8 +127,8 @@ fn show_plan(staff: Staff, request: http.Request, id: Int) -> Plan {
   }
 
   claim before plan.for_bench(given, begun) {
-    last ledger.load(_, _, loaded_id) returned loaded
-      and last ledger.plan_under_way(_, _, planned_id) returned kept
+    last stored.load(_, _, loaded_id) returned loaded
+      and last stored.plan_under_way(_, _, planned_id) returned kept
       and loaded_id == id
       and planned_id == id
       and given == loaded
@@ -135,7 +136,7 @@ fn show_plan(staff: Staff, request: http.Request, id: Int) -> Plan {
   }
 
   (bench, under_way) = db.snapshot(tx => {
-    (ledger.load(edit tx, staff, id), ledger.plan_under_way(edit tx, staff, id))
+    (stored.load(edit tx, staff, id), stored.plan_under_way(edit tx, staff, id))
   })
 
   request.compute(() => plan.for_bench(bench, under_way))
