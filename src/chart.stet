@@ -1,16 +1,12 @@
 // The strengths that a plan may pass through, and which of them can be made from which.
 import ./bench { Test }
-import ./ladder
+import ./ladder { Recipe }
 import ./measures { Limits }
+import ./pair
 import ./strength { Strength, neat }
 
 // A way to make a stage's liquid in one tube, from a stronger stage's.
-pub data Source { stage: Size, factor: Strength, least_multiple: Int }
-
-// Returns the smallest multiple of the dilution that can be measured, and can give `volume_ul`.
-pub fn Source.multiple_for(self, volume_ul: Int, limits: Limits) -> Int {
-  max(@least_multiple, (volume_ul + limits.tube_residue_ul).ceil_div(@factor.denominator))
-}
+pub data Source { stage: Size, recipe: Recipe }
 
 pub data Stage {
   strength: Strength,
@@ -47,13 +43,14 @@ fn in_order(strengths: [Strength]) -> List<Strength> {
   sorted
 }
 
-// For each test: its own strength, the stock that's stronger, the tubes that lead to it from the
-// bottle and from the nearest stock, and the powers of ten, which many tests can share.
+// For each test: the first of its cheapest pair of tubes, its own strength, the stock that's
+// stronger, the tubes that lead to it from the bottle and from the nearest stock, and the powers of
+// ten, which many tests can share.
 fn useful_strengths(wanted: [Test], stocked: [Strength], limits: Limits) -> List<Strength> {
   var found: List<Strength> = [neat]
   for test in wanted {
     volume_ul = max(test.volume_ul, limits.min_draw_ul)
-    if ladder.first_of_two(test.strength, volume_ul, limits) is some(first) { found.push(first) }
+    if pair.first_of_two(test.strength, volume_ul, limits) is some(first) { found.push(first) }
   }
 
   for target in Set.of(wanted.map(test => test.strength)) {
@@ -85,8 +82,8 @@ fn Chart.connect(edit self, stage: Size, limits: Limits) {
   var sources = List<Source>()
   for stronger in stage + 1..@stages.size {
     factor = @stages[stage].strength.over(@stages[stronger].strength) else continue
-    least_multiple = ladder.least_multiple(factor, limits) else continue
-    sources.push(Source { stage: stronger, factor, least_multiple })
+    recipe = ladder.recipe_for(factor, limits) else continue
+    sources.push(Source { stage: stronger, recipe })
   }
 
   cheapest = sources
@@ -109,11 +106,11 @@ fn Chart.cost_of_a_draw(self, first: Source, limits: Limits) -> (Bool, Int, Int,
   var is_cramped = false
   var source = first, drawn: Int = limits.min_draw_ul, tubes = 0, volume = 0
   loop {
-    multiple = source.multiple_for(drawn, limits)
-    drawn = multiple * source.factor.numerator
-    if not ladder.is_roomy(source.factor, limits) { is_cramped = true }
+    multiple = source.recipe.multiple_for(drawn, limits)
+    drawn = multiple * source.recipe.p
+    if not source.recipe.is_roomy(limits) { is_cramped = true }
     tubes += 1
-    volume += multiple * source.factor.denominator
+    volume += multiple * source.recipe.q
     stage = @stages[source.stage]
     source = stage.sources[stage.to_neat else return (is_cramped, drawn, tubes, volume)]
   }

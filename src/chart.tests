@@ -30,5 +30,5 @@ test "stronger stock is a source, and weaker stock is left out" {
   chart = chart_for(target, [weaker, stronger, stronger])
   expect chart.stages.map(stage => stage.strength) == [target, Strength(1, 10), stronger, neat]
   expect chart.stages[0].sources[1]
-    == Source { stage: 2, factor: Strength(1, 2), least_multiple: 10 }
+    == Source { stage: 2, recipe: Recipe { p: 1, q: 2, least_multiple: 10, most_multiple: 5_000 } }
 }

@@ -1,89 +1,52 @@
 // Which dilutions the lab can make exactly, in one tube or in a series of them.
-//
-// To dilute by p/q in whole microliters, a tube gets k * p of the source and k * (q - p) of
-// diluent, for some whole k. That's called the multiple.
 import ./measures { Limits }
 import ./strength { Strength }
 
-// Returns the smallest multiple at which both parts can be measured, or none if one tube can't make
-// this dilution and give a draw of it.
-pub fn least_multiple(factor: Strength, limits: Limits) -> Int? {
-  (p, q) = (factor.numerator, factor.denominator)
-  if p == q or most_from_a_tube(factor, limits) < limits.min_draw_ul { return none }
+// ## One tube
 
-  least = limits.min_draw_ul.ceil_div(min(p, q - p))
-  if least <= limits.tube_capacity_ul / q { least } else { none }
+// To dilute by p/q in whole microliters, a tube gets k * p of the source and k * (q - p) of
+// diluent, for some whole k. That's called the multiple.
+pub data Recipe {
+  p: Int,
+  q: Int,
+  least_multiple: Int,  // Below this, a pipette can't measure both parts.
+  most_multiple: Int,   // Above this, the tube overflows.
+}
+
+pub fn Recipe.new(p: Int, q: Int, limits: Limits) -> Recipe {
+  Recipe {
+    p,
+    q,
+    least_multiple: limits.min_draw_ul.ceil_div(min(p, q - p)),
+    most_multiple: limits.tube_capacity_ul / q,
+  }
+}
+
+// Returns none if one tube can't make this dilution and give a draw of it.
+pub fn recipe_for(factor: Strength, limits: Limits) -> Recipe? {
+  if factor.is_neat() or factor.denominator > limits.tube_capacity_ul { return none }
+
+  recipe = Recipe(factor.numerator, factor.denominator, limits)
+  if recipe.can_give(limits.min_draw_ul, limits) { recipe } else { none }
+}
+
+// Returns the smallest multiple that can be measured, and leaves `volume_ul` above the residue.
+pub fn Recipe.multiple_for(self, volume_ul: Int, limits: Limits) -> Int {
+  max(@least_multiple, (volume_ul + limits.tube_residue_ul).ceil_div(@q))
+}
+
+// Returns how much of the source one tube takes to give `volume_ul`, or none if it would overflow.
+pub fn Recipe.draw_for(self, volume_ul: Int, limits: Limits) -> Int? {
+  multiple = @multiple_for(volume_ul, limits)
+  if multiple <= @most_multiple { multiple * @p } else { none }
+}
+
+fn Recipe.can_give(self, volume_ul: Int, limits: Limits) -> Bool {
+  @draw_for(volume_ul, limits) is not none
 }
 
 // Whether a full tube can give two draws, so that any volume can be split among such tubes.
-pub fn is_roomy(factor: Strength, limits: Limits) -> Bool {
-  most_from_a_tube(factor, limits) >= 2 * limits.min_draw_ul
-}
-
-// What can be drawn from a tube that's filled with as much of this dilution as fits.
-fn most_from_a_tube(factor: Strength, limits: Limits) -> Int {
-  limits.tube_capacity_ul / factor.denominator * factor.denominator - limits.tube_residue_ul
-}
-
-// ## The cheapest pair of tubes
-
-// What a tube that dilutes by p/q has to draw, to give `volume_ul`. It's none if no tube can.
-fn draw_for(volume_ul: Int, p: Int, q: Int, limits: Limits) -> Int? {
-  multiple = max(
-    limits.min_draw_ul.ceil_div(min(p, q - p)),
-    (volume_ul + limits.tube_residue_ul).ceil_div(q),
-  )
-  if multiple <= limits.tube_capacity_ul / q { multiple * p } else { none }
-}
-
-// The search for a pair is cut off here.
-const max_pairs = 100_000
-
-// One tube needs at least p of the product to make p/q, however little of it is wanted. Two can
-// often do with far less. Returns the strength of the first, if a pair is found that's cheaper.
-//
-// Every pair dilutes by (p1 * x)/(q1 * y) and then by (p2 * y)/(q2 * x), for some whole x and y,
-// where p is p1 * p2 and q is q1 * q2. The first tube draws at least p1 * x, so x goes up from 1.
-pub fn first_of_two(target: Strength, volume_ul: Int, limits: Limits) -> Strength? {
-  (p, q, capacity) = (target.numerator, target.denominator, limits.tube_capacity_ul)
-  filled_ul = volume_ul + limits.tube_residue_ul
-  if p == q or q > capacity * capacity or filled_ul > capacity { return none }
-
-  // No way takes less than the last tube holds, and it isn't worth searching to save a tenth.
-  least_ul = max(limits.min_draw_ul, (filled_ul * p).ceil_div(q))
-  good_enough_ul = least_ul + least_ul / 10
-  var best_ul = draw_for(volume_ul, p, q, limits) else capacity
-  if best_ul <= good_enough_ul { return none }
-
-  (tops, bottoms) = (try divisors(p, capacity), try divisors(q, capacity))
-  var best: Strength? = none, tried = 0
-  for x in 1..capacity {
-    if x >= best_ul or best_ul <= good_enough_ul { break }
-    for q1 in bottoms {
-      last_q = q / q1 * x
-      if last_q > capacity or last_q * p >= best_ul * q { continue }
-      for p1 in tops {
-        if p1 * x >= best_ul { break }
-        for y in p1 * x / q1 + 1..=min(capacity / q1, (last_q - 1) / (p / p1)) {
-          tried += 1
-          passed_ul = draw_for(volume_ul, p / p1 * y, last_q, limits) else continue
-          if draw_for(passed_ul, p1 * x, q1 * y, limits) is some(drawn_ul) and drawn_ul < best_ul {
-            best_ul = drawn_ul
-            best = Strength(p1 * x, q1 * y)
-          }
-        }
-
-        tried += 1
-        if tried > max_pairs { return best }
-      }
-    }
-
-    tried += bottoms.size
-    if tried > max_pairs { break }
-  }
-
-  best
-}
+pub fn Recipe.is_roomy(self, limits: Limits) -> Bool { @can_give(2 * limits.min_draw_ul, limits) }
 
 // ## A series of tubes
 
@@ -105,8 +68,8 @@ pub fn rungs(factor: Strength, limits: Limits) -> List<Strength>? {
 }
 
 fn Search.allows(self, factor: Strength) -> Bool {
-  least_multiple(factor, @limits) is not none
-    and (not @needs_roomy_tubes or is_roomy(factor, @limits))
+  recipe_for(factor, @limits) is some(recipe)
+    and (not @needs_roomy_tubes or recipe.is_roomy(@limits))
 }
 
 // allow(may-not-terminate): each call uses up one of the tries, which also bounds the depth.
@@ -153,7 +116,7 @@ const max_trial_divisor = 20_000
 
 // Returns the divisors of `number` up to `most`, in order. Returns none if it has a prime factor
 // above that, since no series of tubes can then produce it.
-fn divisors(number: Int, most: Int) -> List<Int>? {
+pub fn divisors(number: Int, most: Int) -> List<Int>? {
   var found: List<Int> = [1], rest = number, trial = 2
   while rest > 1 {
     prime = if trial > max_trial_divisor or trial * trial > rest { rest } else { trial }

@@ -17,7 +17,7 @@ test "the least multiple agrees with trying every tube" {
   for q in 1..=45 {
     for p in 1..=q {
       factor = Strength(p, q)
-      volume = least_multiple(factor, limits).map(least => least * factor.denominator)
+      volume = recipe_for(factor, limits).map(recipe => recipe.least_multiple * factor.denominator)
       expect volume == smallest_tube(factor, limits)
     }
   }
@@ -27,7 +27,7 @@ test "the least multiple agrees with trying every tube" {
 fn finds_a_series(target: Strength) -> Bool {
   var weaker = target
   for rung in (rungs(target, usual_limits) else return false) + [neat] {
-    expect weaker.over(rung) is some(factor) and least_multiple(factor, usual_limits) is not none
+    expect weaker.over(rung) is some(factor) and recipe_for(factor, usual_limits) is not none
     weaker = rung
   }
 

@@ -5,7 +5,6 @@
 // is then a need at a stronger stage, and so on, until only needs for the neat product are left.
 import ./bench { Bench, spare_in }
 import ./chart { Chart, Source }
-import ./ladder
 import ./steps { Dilution, Draw, Run, Step }
 import ./strength { Strength }
 
@@ -226,8 +225,8 @@ fn largest_first(take needs: List<Need>) -> List<Need> {
 fn volume_of(needs: [Need]) -> Int { needs.sum(need => need.volume_ul) }
 
 // Adds full tubes, and then the smallest that meets the needs, and adds what each draws to `drawn`.
-// It stops early if the quota or `spare_ul` of the source runs out, or no such tube can give a part
-// of a need that leaves enough to measure.
+// It stops early if the quota runs out, or the source's `spare_ul` if that's given, or if no such
+// tube can give a part of a need that leaves enough to measure.
 fn Job.add_batches(
   self,
   edit layout: Layout,
@@ -235,24 +234,25 @@ fn Job.add_batches(
   stage: Size,
   source: Source,
   edit drawn: List<Need>,
-  spare_ul: Int = Int.max_value(),
+  spare_ul: Int? = none,
 ) {
-  (limits, factor) = (@bench.limits, source.factor)
-  var left_ul = spare_ul
-  while not needs.is_empty()
-      and layout.batches.size < @room
-      and left_ul >= source.least_multiple * factor.numerator {
-    fullest = min(limits.tube_capacity_ul / factor.denominator, left_ul / factor.numerator)
-    most_ul = fullest * factor.denominator - limits.tube_residue_ul
+  (limits, recipe) = (@bench.limits, source.recipe)
+  var taken_ul = 0
+  while not needs.is_empty() and layout.batches.size < @room {
+    var fullest = recipe.most_multiple
+    if spare_ul is some(limit_ul) { fullest = min(fullest, (limit_ul - taken_ul) / recipe.p) }
+    if fullest < recipe.least_multiple { return }
+
+    most_ul = fullest * recipe.q - limits.tube_residue_ul
     batch = layout.batches.size
     given_ul = layout.serve(edit needs, :batch(batch), most_ul, limits.min_draw_ul)
     if given_ul == 0 { return }
 
-    multiple = source.multiple_for(given_ul, limits)
-    diluent_ul = multiple * (factor.denominator - factor.numerator)
+    multiple = recipe.multiple_for(given_ul, limits)
+    diluent_ul = multiple * (recipe.q - recipe.p)
     layout.batches.push(Batch { stage, strength: @chart.stages[stage].strength, diluent_ul })
-    drawn.push(Need { taker: :batch(batch), volume_ul: multiple * factor.numerator })
-    left_ul -= multiple * factor.numerator
+    drawn.push(Need { taker: :batch(batch), volume_ul: multiple * recipe.p })
+    taken_ul += multiple * recipe.p
   }
 }
 
