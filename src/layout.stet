@@ -121,6 +121,13 @@ fn shelve(edit supplies: List<Supply>, new: Supply, is_neat: Bool) {
 
 pub fn Job.stage_of(self, test: Int) -> Size { @chart.positions[@bench.tests[test - 1].strength] }
 
+pub type Sourcing =
+  | one_source   // Each strength is made from its chosen source alone.
+  | stock_first  // That source only makes what the stronger stocks can't.
+
+// What the search decides. `choices` has a position in each stage's sources.
+pub data Design { choices: List<Size>, sourcing: Sourcing = :one_source }
+
 pub data Layout {
   batches: List<Batch> = [],
   pours: List<Pour> = [],
@@ -166,9 +173,8 @@ fn Job.needs_of(self, tests: [Int]) -> List<List<Need>> {
   waiting
 }
 
-// `choices` has a position in each stage's sources. With `uses_up_stock`, that source only makes
-// what the stronger stocks can't. The tests have to be pending.
-pub fn Job.lay_out(self, tests: [Int], choices: [Size], uses_up_stock: Bool = false) -> Layout {
+// The tests have to be pending.
+pub fn Job.lay_out(self, tests: [Int], design: Design) -> Layout {
   claim if is_in_stock(tests, @bench) { @can_finish(result) }
 
   min_draw = @bench.limits.min_draw_ul
@@ -183,7 +189,7 @@ pub fn Job.lay_out(self, tests: [Int], choices: [Size], uses_up_stock: Bool = fa
 
     layout.to_make.push(stage)
     sources = @chart.stages[stage].sources
-    if uses_up_stock {
+    if design.sourcing == :stock_first {
       for source in sources {
         edit drawn = waiting[source.stage]
         spare_ul = @supplies[source.stage].sum(supply => supply.free_ul) - volume_of(drawn)
@@ -191,7 +197,7 @@ pub fn Job.lay_out(self, tests: [Int], choices: [Size], uses_up_stock: Bool = fa
       }
     }
 
-    if sources.get(choices[stage]) is some(source) {
+    if sources.get(design.choices[stage]) is some(source) {
       @add_batches(edit layout, edit needs, stage, source, edit waiting[source.stage])
     }
 

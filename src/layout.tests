@@ -3,7 +3,9 @@ import ./fixtures { bottle, describe, needs, tube, usual_bench }
 // Lays out every test, with each stage made from the nearest stronger one.
 fn serial(bench: Bench) -> Layout {
   job = Job(bench)
-  job.draw_neat(job.lay_out(numbers(bench), List.filled(job.chart.stages.size, 0)))
+  job.draw_neat(job.lay_out(numbers(bench), Design {
+    choices: List.filled(job.chart.stages.size, 0),
+  }))
 }
 
 fn numbers(bench: Bench) -> List<Int> { List.filled_by(bench.tests.size, at => at + 1) }

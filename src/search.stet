@@ -1,6 +1,6 @@
 // Chooses each strength's source, to use as little of the neat product as it can find a way to.
 // It starts from a few plain designs, and changes one source at a time while that helps.
-import ./layout { Job, Layout, is_in_stock }
+import ./layout { Design, Job, Layout, is_in_stock }
 
 // How much work one start may be given, counted in the stages and needs of the layouts that it
 // tries. It isn't a time, so the same sample always gets the same plan.
@@ -21,7 +21,7 @@ pub fn best_layout(job: Job, tests: [Int]) -> Layout {
 
   // One stock may not be enough for a strength, where several are.
   if (best.unmakeable_ul > 0 or best.neat_ul > 0) and has_stock_for(job, best.to_make) {
-    from_stock = improve(job, tests, serial(job, tests), uses_up_stock: true)
+    from_stock = improve(job, tests, Design { ..serial(job, tests), sourcing: :stock_first })
     if cost(from_stock) < cost(best) { best = from_stock }
   }
 
@@ -41,47 +41,53 @@ fn cost(layout: Layout) -> (Int, Int, Int, Int) {
 }
 
 // Each strength is made straight from the bottle, if one tube can do that.
-fn direct(job: Job) -> List<Size> {
-  job.chart.stages.map(stage => {
+fn direct(job: Job) -> Design {
+  choices: List<Size> = job.chart.stages.map(stage => {
     stage.sources.find_where(source => source.stage == job.chart.neat_stage())
       else stage.to_neat
       else 0
   })
+
+  Design { choices }
 }
 
 // Each strength takes its own cheapest way from the bottle, or else the nearest source.
-fn separate(job: Job) -> List<Size> { job.chart.stages.map(stage => stage.to_neat else 0) }
+fn separate(job: Job) -> Design {
+  Design { choices: job.chart.stages.map(stage => stage.to_neat else 0) }
+}
 
 // Each strength is made from the nearest one that's in stock, or that a test needs anyway.
-fn serial(job: Job, tests: [Int]) -> List<Size> {
+fn serial(job: Job, tests: [Int]) -> Design {
   var is_at_hand = job.supplies.map(supplies => not supplies.is_empty())
   for test in tests { is_at_hand[job.stage_of(test)] = true }
 
-  job.chart.stages.map(stage => {
+  choices: List<Size> = job.chart.stages.map(stage => {
     stage.sources.find_where(source => is_at_hand[source.stage]) else stage.to_neat else 0
   })
+
+  Design { choices }
 }
 
 // The strongest stages are tried first, since they're the ones that draw the most product.
-fn improve(job: Job, tests: [Int], take start: List<Size>, uses_up_stock: Bool = false) -> Layout {
+fn improve(job: Job, tests: [Int], take start: Design) -> Layout {
   claim if is_in_stock(tests, job.bench) { job.can_finish(result) }
 
-  var choices = start, best = job.lay_out(tests, choices, uses_up_stock), work = 0
+  var design = start, best = job.lay_out(tests, design), work = 0
   loop {
     before = cost(best)
     for stage in best.to_make.reversed() {
       for choice in 0..job.chart.stages[stage].sources.size {
         if work > max_work { return best }
-        if choice == choices[stage] { continue }
+        if choice == design.choices[stage] { continue }
 
-        previous = replace(edit choices[stage], choice)
-        tried = job.lay_out(tests, choices, uses_up_stock)
-        work += choices.size + tried.pours.size + tried.lacking.size
-        if uses_up_stock {
+        previous = replace(edit design.choices[stage], choice)
+        tried = job.lay_out(tests, design)
+        work += design.choices.size + tried.pours.size + tried.lacking.size
+        if design.sourcing == :stock_first {
           work += tried.to_make.sum(made => job.chart.stages[made].sources.size)
         }
 
-        if cost(tried) < cost(best) { best = tried } else { choices[stage] = previous }
+        if cost(tried) < cost(best) { best = tried } else { design.choices[stage] = previous }
       }
     }
 

@@ -1,25 +1,26 @@
 import random
 import ./bench { Bench }
 import ./fixtures { bottle, needs, tube, usual_bench }
+import ./layout { Sourcing }
 
 fn numbers(bench: Bench) -> List<Int> { List.filled_by(bench.tests.size, at => at + 1) }
 
 fn neat_ul(bench: Bench) -> Int { best_layout(Job(bench), numbers(bench)).neat_ul }
 
 // Tries every choice of source for the stages from `stage` on.
-fn least_neat_ul(job: Job, edit choices: List<Size>, stage: Size, uses_up_stock: Bool) -> Int {
-  layout = job.lay_out(numbers(job.bench), choices, uses_up_stock)
+fn least_neat_ul(job: Job, edit design: Design, stage: Size) -> Int {
+  layout = job.lay_out(numbers(job.bench), design)
   next = layout.to_make.first_where(to_make => to_make >= stage) else {
     return if layout.unmakeable_ul == 0 { layout.neat_ul } else { Int.max_value() }
   }
 
   var least = Int.max_value()
   for choice in 0..job.chart.stages[next].sources.size {
-    choices[next] = choice
-    least = min(least, least_neat_ul(job, edit choices, next + 1, uses_up_stock))
+    design.choices[next] = choice
+    least = min(least, least_neat_ul(job, edit design, next + 1))
   }
 
-  choices[next] = 0
+  design.choices[next] = 0
   least
 }
 
@@ -29,9 +30,12 @@ test "on usual samples, the search is within 5% of trying every choice" {
   for _ in 0..150 {
     bench = fixtures.random_bench(edit rng, most_tests: 5)
     job = Job(bench)
-    var choices = List.filled(job.chart.stages.size, Size(0))
-    from_one_source = least_neat_ul(job, edit choices, 0, false)
-    least = min(from_one_source, least_neat_ul(job, edit choices, 0, true))
+    var least = Int.max_value()
+    for sourcing in Sourcing.all {
+      var design = Design { choices: List.filled(job.chart.stages.size, 0), sourcing }
+      least = min(least, least_neat_ul(job, edit design, 0))
+    }
+
     expect least <= neat_ul(bench) <= least * 105 / 100
   }
 }
