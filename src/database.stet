@@ -1,13 +1,21 @@
-// The tables. `stet test` checks every statement in the program against them.
+// The tables, and the database's own rules. `stet test` checks every statement in the program
+// against them.
+//
+// Every `db_rules` rule that's written out in this file is in force today. One that has been
+// dropped keeps its place in the list, but its text is in src/dropped_rules.stet, which says what
+// replaced it. Two constraints have been replaced as well, and the steps that have them say by
+// what.
 import server/db
 import server/db_rules
 import server/idempotency_sql
+import ./dropped_rules
 
 pub type Migrations {}
 
 // At startup the server runs any of these that it hasn't run before. To change a table, add a step
 // at the end, and never edit one that has run. For a rule that spans rows, such as a total, add a
-// step from server/db_rules (`stet doc SQL-RULES.checked`).
+// step from server/db_rules (`stet doc SQL-RULES.checked`). When you drop one, move its text to
+// src/dropped_rules.stet.
 pub Migrations is db.Schema {
   steps = [
     db.app_id("b849bd43ee12ef28"),
@@ -86,6 +94,8 @@ pub Migrations is db.Schema {
         create index draw_by_tube on draw (sample_id, tube)
         """,
     ),
+    // The constraint `test_ends_once` has since been dropped. It was replaced by the rules
+    // `test_ends_once_by_an_entry` and `test_ends_once_by_a_draw`.
     db.step(
       "create_test",
       """
@@ -103,15 +113,8 @@ pub Migrations is db.Schema {
           add constraint test_ends_once unique (sample_id, test)
         """,
     ),
+    dropped_rules.tube_is_not_overdrawn,
     // The Bench refuses these first. The database refuses them too, whoever writes the rows.
-    db_rules.always(
-      "tube_is_not_overdrawn",
-      "tube",
-      """
-        filled_ul >= (select coalesce(sum(volume_ul), 0) from draw
-          where draw.sample_id = tube.sample_id and draw.tube = tube.number)
-        """,
-    ),
     db_rules.always(
       "tube_got_what_was_drawn",
       "tube",
@@ -145,6 +148,7 @@ pub Migrations is db.Schema {
         create unique index one_open_request on request (sample_id) where status = 'open'
         """,
     ),
+    // This `entry_fits_its_kind` has since been replaced. The one in force is in `add_moves`.
     db.step(
       "check_entry_kind",
       """
@@ -155,11 +159,7 @@ pub Migrations is db.Schema {
           and (kind in ('run', 'cancel')) = (test is not null))
         """,
     ),
-    db_rules.always(
-      "reserve_covers_releases",
-      "sample",
-      "reserve_ul >= (select coalesce(sum(released_ul), 0) from entry where sample_id = sample.id)",
-    ),
+    dropped_rules.reserve_covers_releases,
     // It's the role at the time that counts, so this is only about new entries.
     db_rules.on_insert(
       "entry_is_by_someone_who_may",
@@ -181,51 +181,9 @@ pub Migrations is db.Schema {
           else false end)
         """,
     ),
-    // Its volume times its strength equals what was drawn for it, times the strength of each
-    // source.
-    db_rules.always(
-      "tube_strength_is_exact",
-      "tube",
-      """
-        not exists (select 1 from draw
-          join entry on entry.sample_id = draw.sample_id and entry.number = draw.entry
-          join tube source on source.sample_id = draw.sample_id and source.number = draw.tube
-          where draw.sample_id = tube.sample_id and draw.entry = tube.entry
-            and (source.entry >= tube.entry
-              or tube.filled_ul
-                * split_part(tube.strength, '/', 1)::numeric
-                * split_part(source.strength || '/1', '/', 2)::numeric
-              <> (tube.filled_ul - coalesce(entry.diluent_ul, 0))
-                * split_part(source.strength, '/', 1)::numeric
-                * split_part(tube.strength || '/1', '/', 2)::numeric))
-        """,
-    ),
-    // So liquid can't come from nowhere, or leave without being spilled or tested.
-    db_rules.always(
-      "entry_has_its_draws_and_tube",
-      "entry",
-      """
-        (kind in ('portion', 'dilution', 'spill', 'run')) = exists (select 1 from draw
-          where draw.sample_id = entry.sample_id and draw.entry = entry.number)
-        and (case when kind = 'bottle' then 'bottle' when kind in ('portion', 'dilution') then 'tube' end)
-          is not distinct from (select container from tube
-            where tube.sample_id = entry.sample_id and tube.entry = entry.number)
-        """,
-    ),
-    db_rules.always(
-      "run_gets_what_its_test_needs",
-      "entry",
-      """
-        entry.kind <> 'run' or exists (select 1 from test
-          where test.sample_id = entry.sample_id and test.number = entry.test
-            and test.volume_ul <= (select coalesce(sum(draw.volume_ul), 0) from draw
-              where draw.sample_id = entry.sample_id and draw.entry = entry.number)
-            and not exists (select 1 from draw
-              join tube on tube.sample_id = draw.sample_id and tube.number = draw.tube
-              where draw.sample_id = entry.sample_id and draw.entry = entry.number
-                and tube.strength <> test.strength))
-        """,
-    ),
+    dropped_rules.tube_strength_is_exact,
+    dropped_rules.entry_has_its_draws_and_tube,
+    dropped_rules.run_gets_what_its_test_needs,
     db_rules.on_update("test_is_final", "test", "false"),
     db_rules.on_delete("test_is_kept", "test", "false"),
     // New samples and requests have random ids, so their lists go by time.
@@ -237,12 +195,8 @@ pub Migrations is db.Schema {
         create index request_by_time on request (asked_at, id)
         """,
     ),
-    db_rules.on_update("sample_keeps_its_client", "sample", "new.client_id = old.client_id"),
-    db_rules.on_update(
-      "request_changes_only_while_open",
-      "request",
-      "old.status = 'open' and new.sample_id = old.sample_id",
-    ),
+    dropped_rules.sample_keeps_its_client,
+    dropped_rules.request_changes_only_while_open,
     // So whoever is signed in as account 1 holds ADMIN_TOKEN.
     db.step(
       "end_admins_stored_token",
@@ -255,6 +209,8 @@ pub Migrations is db.Schema {
     // that entry itself, so the figures that count are those of the entries that nothing replaces.
     // A tube's row stays as it was recorded, and `revised_strength` has what corrections have made
     // of it. An older build would count both the old draws and the new.
+    //
+    // This `entry_fits_its_kind` has since been replaced. The one in force is in `add_moves`.
     db.step(
       "add_corrections",
       """
@@ -351,6 +307,7 @@ pub Migrations is db.Schema {
             and tube.container = 'tube' and entry.kind = 'correction' and entry.number > tube.entry)
         """,
     ),
+    // So liquid can't come from nowhere, or leave without being spilled or tested.
     db_rules.always(
       "entry_has_its_draws_and_tube_now",
       "entry",
@@ -405,8 +362,10 @@ pub Migrations is db.Schema {
         """,
     ),
     db_rules.drop("reserve_covers_releases"),
-    // The first is for a tube whose own entry stands, and the second for one that's been corrected.
-    // As one rule they couldn't be tied by `=`, and each new tube would check its whole sample.
+    // A tube's volume times its strength equals what was drawn for it, times the strength of each
+    // source. The first rule is for a tube whose own entry stands, and the second for one that's
+    // been corrected. As one rule they couldn't be tied by `=`, and each new tube would check its
+    // whole sample.
     db_rules.always(
       "tube_strength_is_exact_now",
       "draw",
@@ -532,6 +491,8 @@ pub Migrations is db.Schema {
     ),
     // A move is an entry, and a sample's `last_move` is the one that gave it its client. That pairs
     // each change of client with an entry of its own. An older build can't read one.
+    //
+    // This has the `entry_fits_its_kind` that's in force.
     db.step(
       "add_moves",
       """

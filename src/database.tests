@@ -96,7 +96,8 @@ fn refusal_of(statement: sql.Statement) -> Text {
   ""
 }
 
-// Each of the bad entries has to break this very rule, and then the good one has to be saved.
+// Each of the bad entries has to break this very rule, and then the good one has to be saved. Where
+// a rule is in two parts, `rule` is what their names share.
 fn check_rule(rule: Str, bad: [Entry], good: Entry, after: [Entry] = []) {
   with_rows(database => with db.Pool = db.new_pool(), Db = database {
     for entry in after { expect refusal(entry) == "" }
@@ -110,7 +111,7 @@ fn release(volume_ul: Int, by: Int = 1) -> Entry {
 }
 
 test "no more of the reserve is released than is left" {
-  check_rule("reserve_covers_releases", [release(601)], release(600))
+  check_rule("reserve_covers_releases_now", [release(601)], release(600))
 }
 
 test "only a supervisor releases or cancels, and a client records nothing" {
@@ -151,7 +152,7 @@ test "a tube has exactly the strength that its draws give" {
     Entry { kind: "portion", draws: [(3, 100)], makes: ("tube", "1", 100) },  // From itself.
   ]
 
-  check_rule("tube_strength_is_exact", bad, dilution("1/30", [(2, 60), (2, 40)]))
+  check_rule("tube_strength_is_exact_now", bad, dilution("1/30", [(2, 60), (2, 40)]))
 }
 
 fn bottle(strength: Text = "1") -> Entry {
@@ -174,14 +175,14 @@ test "liquid neither comes from nowhere nor vanishes" {
   ]
 
   good = Entry { kind: "portion", draws: [(1, 100)], makes: ("tube", "1", 100) }
-  check_rule("entry_has_its_draws_and_tube", bad, good)
+  check_rule("entry_has_its_draws_and_tube_now", bad, good)
 }
 
 fn run(draws: List<(Int, Int)>) -> Entry { Entry { kind: "run", test: 1, draws } }
 
 test "a run has its test's whole volume, at its strength" {
   bad = [run([(2, 99)]), run([(1, 100)]), run([(2, 100), (1, 10)])]
-  check_rule("run_gets_what_its_test_needs", bad, run([(2, 60), (2, 40)]))
+  check_rule("run_gets_what_its_test_needs_at_first", bad, run([(2, 60), (2, 40)]))
 }
 
 test "a test is never edited or removed" {
@@ -202,7 +203,7 @@ test "only a sample's client is asked for more, and the request stays theirs" {
     expect refusal_to_ask(2).contains("open_request_is_to_samples_client")
     expect refusal_to_ask(3) == ""
     expect refusal_of("update request set status = 'withdrawn', client_id = 2")
-      .contains("request_changes_only_while_open")
+      .contains("request_changes_only_while_open_now")
   })
 }
 
@@ -212,7 +213,7 @@ test "a sample stays its client's, and a closed request stays as it ended" {
     expect refusal_to_ask(3) == ""
     expect refusal_of("insert into sample (client_id, product, reserve_ul) values (2, 'Tea', 1)")
       == ""
-    rule = "request_changes_only_while_open"
+    rule = "request_changes_only_while_open_now"
     expect refusal_of("update request set sample_id = 2").contains(rule)
     expect refusal_of("update request set status = 'withdrawn'") == ""
     expect refusal_of("update request set status = 'open'").contains(rule)
@@ -271,7 +272,7 @@ test "a void has a reason and no figures, and no other kind of entry replaces on
 test "a void takes no liquid, and a correction makes no tube" {
   more = Entry { ..correction(1), filled_ul: 700 }
   bad = [Entry { ..void(3), draws: [(1, 5)] }, Entry { ..more, makes: ("bottle", "1", 700) }]
-  check_rule("entry_has_its_draws_and_tube", bad, more)
+  check_rule("entry_has_its_draws_and_tube_now", bad, more)
 }
 
 test "a correction has the figures of its entry's kind" {
@@ -344,7 +345,7 @@ test "a correction overdraws no tube" {
     Entry { ..correction(4), draws: [(2, 501)] },
   ]
 
-  check_rule("tube_is_not_overdrawn", bad, true_tenth(40), after: [spill(2, 400)])
+  check_rule("tube_is_not_overdrawn_by", bad, true_tenth(40), after: [spill(2, 400)])
 }
 
 test "a tube can give just what its latest figures leave, and a void one nothing" {
@@ -358,7 +359,7 @@ test "a tube can give just what its latest figures leave, and a void one nothing
   ]
 
   check_rule(
-    "tube_is_not_overdrawn",
+    "tube_is_not_overdrawn_by",
     [spill(2, 597), spill(1, 4_941), spill(3, 1)],
     spill(2, 596),
     after,
@@ -367,7 +368,7 @@ test "a tube can give just what its latest figures leave, and a void one nothing
 
 test "releases are added up by their latest figures" {
   bad = [release(901), Entry { ..true_release(1_001), replaces: 4 }]
-  check_rule("reserve_covers_releases", bad, release(900), after: [true_release(100)])
+  check_rule("reserve_covers_releases_now", bad, release(900), after: [true_release(100)])
 }
 
 // Corrects tube 2 to a 1/5.
@@ -388,7 +389,9 @@ test "a correction gives its tube, and each one made from that, its exact streng
 }
 
 test "a new tube goes by its source's revised strength" {
-  check_rule("tube_strength_is_exact", [dilution("1/30")], dilution("1/15"), after: [true_fifth()])
+  check_rule("tube_strength_is_exact_now", [dilution("1/30")], dilution("1/15"), after: [
+    true_fifth(),
+  ])
 }
 
 test "a revised strength can't be changed or dropped by itself" {
@@ -409,13 +412,13 @@ test "a new run goes by its tubes' revised strengths" {
   }
 
   after = [true_fifth(), tenth]
-  check_rule("run_gets_what_its_test_needs", [run([(2, 100)])], run([(3, 100)]), after)
+  check_rule("run_gets_what_its_test_needs_at_first", [run([(2, 100)])], run([(3, 100)]), after)
 }
 
 fn cancel() -> Entry { Entry { kind: "cancel", by: 1, test: 1 } }
 
 test "a test ends once" {
-  check_rule("test_ends_once", [run([(2, 100)]), cancel()], void(4), [
+  check_rule("test_ends_once_by", [run([(2, 100)]), cancel()], void(4), [
     each(run([(2, 100)]), cancel()),
   ])
 }
@@ -429,7 +432,7 @@ test "a spoiled or void run leaves its test to be ended, and then can't be made 
     (void(4), true_run),
   )
 
-  check_rule("test_ends_once", [undoing], void(6), after: [run([(2, 100)]), spoiling, cancel()])
+  check_rule("test_ends_once_by", [undoing], void(6), after: [run([(2, 100)]), spoiling, cancel()])
 }
 
 test "a draw that's added to an old entry is checked too" {
@@ -442,11 +445,11 @@ test "a draw that's added to an old entry is checked too" {
       expect refusal(entry) == ""
     }
 
-    expect refusal_of("insert into draw values (1, 5, 1, 2, 1)").contains("test_ends_once")
+    expect refusal_of("insert into draw values (1, 5, 1, 2, 1)").contains("test_ends_once_by")
     expect refusal_of("insert into draw values (1, 5, 1, 1, 4951)")
-      .contains("tube_is_not_overdrawn")
+      .contains("tube_is_not_overdrawn_by")
     expect refusal_of("insert into draw values (1, 6, 1, 1, 1)")
-      .contains("run_gets_what_its_test_needs")
+      .contains("run_gets_what_its_test_needs_at_first")
   })
 }
 
@@ -514,7 +517,7 @@ test "a move takes no liquid, and brings none" {
     Entry { ..move(3, 4), draws: [(1, 5)] },
     Entry { ..move(3, 4), makes: ("bottle", "1", 700) },
   ]
-  check_rule("entry_has_its_draws_and_tube", bad, move(3, 4))
+  check_rule("entry_has_its_draws_and_tube_now", bad, move(3, 4))
 }
 
 test "a move isn't voided or corrected" {
