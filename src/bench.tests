@@ -1,5 +1,5 @@
-import ./fixtures { bottle, needs, tube, usual_bench }
-import ./steps { Dilution, Portion, Run }
+import ./testing/fixtures { bottle, dilution, needs, portion, run, tube, usual_bench }
+import ./steps { Dilution }
 
 test "the reserve and the residue aren't free" {
   bench = usual_bench(1_000, [bottle(5_000), tube(500, 1), tube(500, 10), tube(59, 10)])
@@ -39,18 +39,6 @@ test "a release frees that much of the reserve" {
   expect bench.release(1_001) fails error.Error { code: "over_reserve", .. }
   bench.release(400)
   expect bench.held() == [600] and bench.free() == [400]
-}
-
-fn portion(from: Int, volume_ul: Volume) -> Step {
-  :portion(Portion { draws: [Draw { tube: from, volume_ul }] })
-}
-
-fn dilution(from: Int, volume_ul: Volume, diluent_ul: Volume) -> Step {
-  :dilution(Dilution { draws: [Draw { tube: from, volume_ul }], diluent_ul })
-}
-
-fn run(test: Int, draws: [(Int, Volume)]) -> Step {
-  :run(Run { test, draws: draws.map(((from, volume_ul)) => Draw { tube: from, volume_ul }) })
 }
 
 // Returns the code that the step is refused with, or "" if it's allowed.

@@ -1,4 +1,4 @@
-import ./fixtures { usual_limits }
+import ./testing/fixtures { usual_limits }
 
 // Returns the strengths on the cheapest way from `target` back to the bottle.
 fn Chart.way_to_neat(self, target: Strength) -> Text {

@@ -1,4 +1,4 @@
-import ./fixtures { usual_limits }
+import ./testing/fixtures { usual_limits }
 import ./strength { neat }
 
 // Tries every draw and diluent that a tube could get.

@@ -1,4 +1,4 @@
-import ./fixtures { bottle, describe, needs, tube, usual_bench }
+import ./testing/fixtures { bottle, describe, needs, numbers, tube, usual_bench }
 
 // Lays out every test, with each stage made from the nearest stronger one.
 fn serial(bench: Bench) -> Layout {
@@ -7,8 +7,6 @@ fn serial(bench: Bench) -> Layout {
     choices: List.filled(job.chart.stages.size, 0),
   }))
 }
-
-fn numbers(bench: Bench) -> List<Int> { List.filled_by(bench.tests.size, at => at + 1) }
 
 fn serial_steps(bench: Bench) -> List<Text> {
   serial(bench).steps(numbers(bench), bench.tubes.size + 1).map(step => describe(step))

@@ -14,7 +14,7 @@ import server/scenarios {
 import server/test_db
 import server/two_worlds
 import ./bench { Bench }
-import ./fixtures
+import ./testing/fixtures
 import ./measures { Limits }
 import ./steps
 import ./strength { Strength }
@@ -354,18 +354,16 @@ test "samples and requests are listed in the order that they came, a page at a t
 
 // ## Records
 
-fn draws(tube: Int, volume: Int) -> List<steps.Draw> { [steps.Draw { tube, volume_ul: volume }] }
-
 fn record(by: TestClient, step: steps.Step) -> Reply {
   by.post("{the_sample()}/steps", json.encode(step))
 }
 
 fn portion(by: TestClient, tube: Int, volume: Int) -> Reply {
-  record(by, :portion(steps.Portion { draws: draws(tube, volume) }))
+  record(by, fixtures.portion(tube, volume))
 }
 
 fn dilute(by: TestClient, tube: Int, volume: Int, diluent: Int) -> Reply {
-  record(by, :dilution(steps.Dilution { draws: draws(tube, volume), diluent_ul: diluent }))
+  record(by, fixtures.dilution(tube, volume, diluent))
 }
 
 fn spill(by: TestClient, tube: Int, volume: Int) -> Reply {
@@ -443,7 +441,7 @@ fn add_test(by: TestClient, volume: Int, strength: Str, name: Str = "Assay") -> 
 }
 
 fn run(by: TestClient, test: Int, tube: Int, volume: Int) -> Reply {
-  record(by, :run(steps.Run { test, draws: draws(tube, volume) }))
+  record(by, fixtures.run(test, [(tube, volume)]))
 }
 
 fn cancel(by: TestClient, test: Int) -> Reply {
@@ -1492,8 +1490,8 @@ fn Modeled.act(edit self, edit rng: random.Rng) -> Str {
       @attempt("tests", test, bench => bench.add_test(volume, strength))
     }
     3..=5 => if json.decode<plan.Plan>(@plan().body).steps.first() is some(step) { @record(step) }
-    6 => @record(:portion(steps.Portion { draws: draws(tube, volume) + draws(1, 10) }))
-    7 => @record(:dilution(steps.Dilution { draws: draws(tube, volume), diluent_ul: 60 }))
+    6 => @record(fixtures.pooled_portion([(tube, volume), (1, 10)]))
+    7 => @record(fixtures.dilution(tube, volume, 60))
     8 => @attempt("spills", body.put("tube", tube).finish(), bench => bench.spill(tube, volume))
     9 => @attempt("releases", body.put("reason", "Retest").finish(), bench => bench.release(volume))
     10 => {

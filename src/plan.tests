@@ -7,7 +7,7 @@ import ./steps
 import ./strength { Strength, Term, neat }
 import ./under_way { Change, kept_after }
 import ./measures
-import ./fixtures { bottle, describe, needs, tube, usual_bench }
+import ./testing/fixtures { bottle, describe, dilution, needs, portion, tube, usual_bench }
 
 fn Plan.outlooks(self) -> List<Outlook> { @tests.map(test => test.outlook) }
 
@@ -459,13 +459,9 @@ test "a plan stands where a fresh search would ask for more" {
   expect shortfall_ul(lab.bench) > 0 and shortfall_ul(lab.bench, lab.kept) == 0
 }
 
-fn portion_of(from: Int) -> Step {
-  :portion(steps.Portion { draws: [steps.Draw { tube: from, volume_ul: 100 }] })
-}
-
 test "it still stands once a portion has been drawn from a tube that it doesn't use" {
   var lab = tight_spot()
-  lab.record(portion_of(2))
+  lab.record(portion(2, 100))
   expect shortfall_ul(lab.bench, lab.kept) == 0
 }
 
@@ -724,18 +720,9 @@ test "under any limits, a lone test is planned if one tube from the bottle can s
 
 // ## Tubes that are on the bench
 
-fn draw_off(edit bench: Bench, volume_ul: Int, diluent_ul: Int = 0) {
-  draws: List<steps.Draw> = [steps.Draw { tube: 1, volume_ul }]
-  if diluent_ul == 0 {
-    bench.perform(:portion(steps.Portion { draws }))
-  } else {
-    bench.perform(:dilution(steps.Dilution { draws, diluent_ul }))
-  }
-}
-
 test "two portions that are each just enough for one test cover both" {
   var bench = new_sample(1_695, [(200, 1, 1), (195, 1, 1)])
-  for volume_ul in [245, 250] { draw_off(edit bench, volume_ul) }
+  for volume_ul in [245, 250] { bench.perform(portion(1, volume_ul)) }
   _ = check_all_planned(bench)
   expect for_bench(bench).steps.map(step => describe(step))
     == ["200 of #3 -> test 1", "195 of #2 -> test 2"]
@@ -764,12 +751,12 @@ test "tests are all planned if each has a tube of its own, however close the fit
 
 test "a strength is made from a second stock when the first runs out" {
   var large = new_sample(1_350, [(14_100, 1, 100)])
-  draw_off(edit large, 100, diluent_ul: 900)
-  draw_off(edit large, 50, diluent_ul: 950)
+  large.perform(dilution(1, 100, 900))
+  large.perform(dilution(1, 50, 950))
   _ = check_all_planned(large)
 
   var small = new_sample(1_220, [(440, 1, 100), (680, 1, 100)])
-  for diluent_ul in [90, 190] { draw_off(edit small, 10, diluent_ul) }
+  for diluent_ul in [90, 190] { small.perform(dilution(1, 10, diluent_ul)) }
   _ = check_all_planned(small)
 }
 

@@ -1,16 +1,15 @@
 import random
-import ./fixtures { tube, usual_bench }
+import ./testing/fixtures { dilution, portion, tube, usual_bench }
 import ./plan
-import ./steps { Dilution, Draw, Portion }
+import ./steps { Dilution }
 import ./strength
 
 // Does something that takes a tube's number, and nothing that the plan needs.
 fn interrupt(edit rng: random.Rng, edit bench: Bench) {
-  draws: List<Draw> = [Draw { tube: 1, volume_ul: 10 }]
   match rng.below(3) {
     0 => bench.receive(1 + rng.below(500))
-    1 => bench.perform(:portion(Portion { draws }))
-    else => bench.perform(:dilution(Dilution { draws, diluent_ul: 90 }))
+    1 => bench.perform(portion(1, 10))
+    else => bench.perform(dilution(1, 10, 90))
   }
 }
 
@@ -19,12 +18,12 @@ fn interrupt(edit rng: random.Rng, edit bench: Bench) {
 fn ready(steps: [Step], bench: Bench) -> List<Step> {
   var found = List<Step>(), strengths = Set<strength.Strength?>()
   for step in steps {
-    if step is :dilution(dilution) {
-      if not strengths.has(dilution.strength) {
-        found.push(:dilution(Dilution { ..dilution, new_tube: none }))
+    if step is :dilution(made) {
+      if not strengths.has(made.strength) {
+        found.push(:dilution(Dilution { ..made, new_tube: none }))
       }
 
-      strengths.add(dilution.strength)
+      strengths.add(made.strength)
     } else {
       found.push(step)
     }

@@ -1,61 +1,46 @@
 import random
-import ./fixtures { bottle, needs, tube }
+import ./testing/fixtures { bottle, dilution, draws, needs, pooled_portion, portion, run, tube }
 import ./plan
-import ./steps { Dilution, Portion }
-
-fn draws(parts: [(Int, Volume)]) -> List<Draw> {
-  parts.map(((from, volume_ul)) => Draw { tube: from, volume_ul })
-}
-
-fn portion(parts: [(Int, Volume)]) -> Event { :step(:portion(Portion { draws: draws(parts) })) }
-
-fn dilution(from: Int, volume_ul: Volume, diluent_ul: Volume) -> Event {
-  :step(:dilution(Dilution { draws: draws([(from, volume_ul)]), diluent_ul }))
-}
-
-fn run(test: Int, parts: [(Int, Volume)]) -> Event {
-  :step(:run(Run { test, draws: draws(parts) }))
-}
 
 fn spill(from: Int, volume_ul: Volume) -> Event { :spill(draws([(from, volume_ul)])) }
 
 // Entry 1 is a bottle, and entry 2 makes 1,000 uL of 1/10. The only test needs 100 uL of that.
 fn after(later: List<Event>) -> Books {
-  first: List<Event> = [:bottle(3_000), dilution(1, 100, 900)]
+  first: List<Event> = [:bottle(3_000), :step(dilution(1, 100, 900))]
   events = first + later
   entries = List.filled_by(events.size, at => Entry { number: at + 1, event: events[at] })
   work_out(1_000, [needs(100, 10)], entries)
 }
 
 test "no limit, residue or reserve is judged again" {
-  books = after([dilution(2, 1, 19_999), portion([(1, 2_900)]), spill(2, 999)])
+  books = after([:step(dilution(2, 1, 19_999)), :step(portion(1, 2_900)), spill(2, 999)])
   expect books.tubes == [bottle(0), tube(0, 10), tube(20_000, 200_000), tube(2_900, 1)]
 }
 
 test "a void entry's tube keeps its number" {
-  books = after([:void(:bottle), :void(none), portion([(2, 100)]), spill(4, 1)])
+  books = after([:void(:bottle), :void(none), :step(portion(2, 100)), spill(4, 1)])
   expect books.tubes == [bottle(2_900), tube(900, 10), void_tube(:bottle), tube(99, 10)]
 }
 
 test "a spoiled run takes its liquid and ends no test, so it may come before or after a good one" {
-  spoiled = each(run(1, [(2, 99)]), run(1, [(1, 100)]), run(1, [(2, 100), (1, 1)]))
+  spoiled = Event.step(each(run(1, [(2, 99)]), run(1, [(1, 100)]), run(1, [(2, 100), (1, 1)])))
   expect after([spoiled]).tests[0].status == :pending
   expect after([spoiled]).tubes.sum(left => left.volume_ul) <= 3_900 - 99
-  expect after([spoiled, run(1, [(2, 60), (2, 40)]), spoiled]).tests[0].status == :done
+  expect after([spoiled, :step(run(1, [(2, 60), (2, 40)])), spoiled]).tests[0].status == :done
   expect after([spoiled, :cancel(1), spoiled]).tests[0].status == :canceled
 }
 
 test "the first entry that can't have happened is named" {
-  good = run(1, [(2, 100)])
+  good = Event.step(run(1, [(2, 100)]))
   histories: List<(Event, Event, Fault)> = [
-    (spill(2, 500), portion([(2, 250), (2, 251)]), :overdrawn),
+    (spill(2, 500), :step(pooled_portion([(2, 250), (2, 251)])), :overdrawn),
     (:void(:tube), spill(3, 1), :no_such_tube),
-    (good, portion([(3, 10)]), :no_such_tube),
+    (good, :step(portion(3, 10)), :no_such_tube),
     (good, spill(Int.min_value(), 1), :no_such_tube),
-    (good, run(2, [(2, 1)]), :no_such_test),
-    (good, run(Int.min_value(), [(2, 1)]), :no_such_test),
-    (good, portion([(1, 10), (2, 10)]), :mixed_strengths),
-    (dilution(2, 1, 999_999_999), dilution(3, 1, 100_000_000), :too_fine),
+    (good, :step(run(2, [(2, 1)])), :no_such_test),
+    (good, :step(run(Int.min_value(), [(2, 1)])), :no_such_test),
+    (good, :step(pooled_portion([(1, 10), (2, 10)])), :mixed_strengths),
+    (:step(dilution(2, 1, 999_999_999)), :step(dilution(3, 1, 100_000_000)), :too_fine),
     (:release(1_000), :release(1), :over_reserve),
     (good, good, :ended_twice),
     (good, :cancel(1), :ended_twice),

@@ -1,9 +1,7 @@
 import random
 import ./bench { Bench }
-import ./fixtures { bottle, needs, tube, usual_bench }
+import ./testing/fixtures { bottle, needs, numbers, tube, usual_bench }
 import ./layout { Sourcing }
-
-fn numbers(bench: Bench) -> List<Int> { List.filled_by(bench.tests.size, at => at + 1) }
 
 fn neat_ul(bench: Bench) -> Int { best_layout(Job(bench), numbers(bench)).neat_ul }
 

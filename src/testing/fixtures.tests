@@ -1,9 +1,9 @@
-// Helpers for the tests of the rules and the planner.
+// Builds the samples and steps that tests work with.
 import random
-import ./bench { Bench, Level, Test, Tube }
-import ./measures { BenchVolume, Limits }
-import ./steps { Step }
-import ./strength { Strength, Term, neat }
+import ../bench { Bench, Level, Test, Tube }
+import ../measures { BenchVolume, Limits, Volume }
+import ../steps { Dilution, Draw, Portion, Run, Step }
+import ../strength { Strength, Term, neat }
 
 pub const usual_limits = Limits {
   min_draw_ul: 10,
@@ -30,6 +30,24 @@ pub fn usual_bench(
 ) -> Bench {
   Bench(usual_limits, reserve_ul, tubes, tests)
 }
+
+// The tests' numbers, from 1.
+pub fn numbers(bench: Bench) -> List<Int> { List.filled_by(bench.tests.size, at => at + 1) }
+
+// Each part is a tube and a volume.
+pub fn draws(parts: [(Int, Volume)]) -> List<Draw> {
+  parts.map(((from, volume_ul)) => Draw { tube: from, volume_ul })
+}
+
+pub fn pooled_portion(parts: [(Int, Volume)]) -> Step { :portion(Portion { draws: draws(parts) }) }
+
+pub fn portion(from: Int, volume_ul: Volume) -> Step { pooled_portion([(from, volume_ul)]) }
+
+pub fn dilution(from: Int, volume_ul: Volume, diluent_ul: Volume) -> Step {
+  :dilution(Dilution { draws: draws([(from, volume_ul)]), diluent_ul })
+}
+
+pub fn run(test: Int, parts: [(Int, Volume)]) -> Step { :run(Run { test, draws: draws(parts) }) }
 
 pub fn describe(step: Step) -> Text {
   drawn = step.draws().map(draw => "{draw.volume_ul} of #{draw.tube}").join(", ")
