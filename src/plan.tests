@@ -568,20 +568,31 @@ fn gets_by_with(bench: Bench, bottle_ul: Int) -> Bool {
   with_bottle(bench, bottle_ul) is some(supplied) and for_bench(supplied).shortfall_ul == 0
 }
 
-// The total catches a little padding on many requests, which the margin would let through.
-fn check_padding(margin_ul: Int, total_ul: Int, sample: fn(edit random.Rng) -> Bench) {
-  var padded_ul = 0
+// The total catches a little padding on many requests, which the margin would let through. Padding
+// also grows when the plan gets by with less, so what's asked for in all is held too. If a better
+// search lowers that, lower it here.
+fn check_padding(
+  margin_ul: Int,
+  total_ul: Int,
+  asked_ul: Int,
+  sample: fn(edit random.Rng) -> Bench,
+) {
+  var padded_ul = 0, shortfalls_ul = 0
   for seed in 0..2_000 {
     var rng = random.new(u32(seed))
-    over_ul = padding_ul(sample(edit rng))
+    bench = sample(edit rng)
+    shortfalls_ul += shortfall_ul(bench)
+    over_ul = padding_ul(bench)
     padded_ul += over_ul
     expect over_ul <= margin_ul and padded_ul <= total_ul
   }
+
+  expect shortfalls_ul == asked_ul
 }
 
 test "a client is asked for hardly more than the plan needs, at once or after its steps" {
   set_time_limit(120s)
-  check_padding(margin_ul: 8, total_ul: 79, rng => scarce_bench(edit rng))
+  check_padding(margin_ul: 8, total_ul: 79, asked_ul: 1_547_256, rng => scarce_bench(edit rng))
 }
 
 fn random_strength(edit rng: random.Rng) -> Strength {
@@ -601,7 +612,7 @@ fn small_bench(edit rng: random.Rng) -> Bench {
 
 test "and under other limits too" {
   set_time_limit(120s)
-  check_padding(margin_ul: 12, total_ul: 135, rng => small_bench(edit rng))
+  check_padding(margin_ul: 12, total_ul: 135, asked_ul: 481_526, rng => small_bench(edit rng))
 }
 
 // It's cheaper to give the 1/10 all of the stock than to make it from the 1/4.
