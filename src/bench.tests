@@ -8,7 +8,7 @@ test "the reserve and the residue aren't free" {
   expect bench.reserve_missing() == 0
 }
 
-test "nor is what's left above the reserve, if a pipette can't measure it" {
+test "what's left above the reserve isn't free if a pipette can't measure it" {
   expect usual_bench(1_000, [bottle(1_209)]).free() == [0]
   expect usual_bench(1_000, [bottle(1_210)]).free() == [10]
 }

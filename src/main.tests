@@ -36,6 +36,9 @@ fn with_token(name: Str, token: Str) -> TestClient {
 
 fn admin() -> TestClient { with_token("admin", admin_token) }
 
+// For a test whose runs are too slow to try every seed.
+type SmallSeed = u8 where it < 32
+
 data Person { id: Int, http: TestClient }
 
 fn add_account(by: TestClient, name: Str, role: access.Role) -> Reply {
@@ -243,7 +246,7 @@ test "an account needs a name" {
   })
 }
 
-test "one that already has a blank name is listed, signs in, and can be given a new token" {
+test "an account that already has a blank name is listed, signs in, and can be given a new token" {
   with_upgraded_server(() => {
     listed = with_token("analyst", "a-token-for-account-2").get("/accounts")
     expect listed.json_at("items.1") == `{"id":2,"name":" ","role":"analyst"}`
@@ -1234,7 +1237,7 @@ test "a reopened test comes before later ones on which no work has begun" {
 }
 
 test "supervisors and an analyst who act on one tube at once end as if they took turns" (
-  _order: History,
+  _order: SmallSeed,
 ) {
   set_time_limit(5m)
   with_sample(3_000, 1_000, (asha, _) => {
@@ -1414,7 +1417,7 @@ test "a move needs a supervisor, another client and a reason, and a refused one 
 }
 
 test "two moves, a request and a step that come at once end as if they took turns" (
-  _order: History,
+  _order: SmallSeed,
 ) {
   set_time_limit(5m)
   with_two_clients(1_500, (asha, acme, bolt) => {
@@ -1550,9 +1553,9 @@ fn Modeled.check_requests(edit self, ending: Str) {
     == @requests
 }
 
-type History = u8 where it < 32
-
-test "the saved samples agree with the rules, and their requests with their plans" (seed: History) {
+test "the saved samples agree with the rules, and their requests with their plans" (
+  seed: SmallSeed,
+) {
   set_time_limit(5m)
   with_server(() => {
     var rng = random.new(seed)

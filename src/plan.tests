@@ -231,7 +231,7 @@ test "under any limits, a plan can be followed by hand, and its shortfall is jus
   check_plan_and_shortfall(Bench(limits, reserve - 1, tubes, tests), extra - 1)
 }
 
-test "so can the plans of usual samples, which never have a test beyond the limits" {
+test "a usual sample's plan can be followed by hand, and has no test beyond the limits" {
   var rng = random.new(2)
   for _ in 0..100 {
     var bench = fixtures.random_bench(edit rng, most_tests: 8)
@@ -278,7 +278,7 @@ test "nothing is asked for if an analyst who shared nothing would have enough" (
 }
 
 // The last two can share a 1/10, which takes 2 uL more, and moving either one alone doesn't help.
-test "nor where sharing is a trap" {
+test "nothing is asked for where sharing a dilution takes more than not sharing" {
   check_is_no_worse_than_not_sharing([
     (271, 7, 8),
     (4, 31, 75),
@@ -343,10 +343,10 @@ fn scarce_bench(edit rng: random.Rng) -> Bench {
   bench
 }
 
-fn check_each_cancel(seed: u32) {
-  var rng = random.new(seed)
-  var begun = Lab { bench: scarce_bench(edit rng) }
-  if not begun.take_a_step() { return }
+// Returns the tests whose cancel leaves a plan that takes more product than a fresh one would.
+fn check_each_cancel(bench: Bench) -> List<Int> {
+  var begun = Lab { bench }, costlier = List<Int>()
+  if not begun.take_a_step() { return [] }
 
   for test in begun.bench.pending_tests() {
     var lab = copy begun
@@ -359,17 +359,24 @@ fn check_each_cancel(seed: u32) {
       // The rest has to be of use to the tests that wait.
       frugal = Course { steps: afresh.steps(plan.planned(), fewer.tubes.size + 1) }
       expect shortfall_ul(done_with(fewer, plan)) < shortfall_ul(frugal.done_on(fewer))
+      costlier.push(test)
     }
   }
+
+  costlier
 }
 
 test "whichever test is canceled during the work, no more is spent on it" (seed: u32) {
-  check_each_cancel(seed)
+  var rng = random.new(seed)
+  _ = check_each_cancel(scarce_bench(edit rng))
 }
 
 // In this sample, test 6 waits for the 1/4 that test 8 would have used.
-test "its share of a dilution is only kept if that makes the bottle smaller" {
-  check_each_cancel(16_711_683)
+test "a canceled test's share of a dilution is only kept if that makes the bottle smaller" {
+  tests = [(250, 250), (20, 10), (250, 12), (5, 4), (5, 3), (2_000, 4), (20, 75), (5_000, 200)]
+  tubes = [bottle(0), bottle(700), bottle(756)]
+  bench = usual_bench(500, tubes, tests.map(((volume, factor)) => needs(volume, factor)))
+  expect check_each_cancel(bench) == [8]
 }
 
 fn done_with(bench: Bench, plan: Plan) -> Bench {
@@ -418,12 +425,12 @@ test "the bottle that's asked for is enough, at whichever step of the plan it ar
   check_is_enough_at_each_step(scarce_bench(edit rng))
 }
 
-test "even where a fresh search partway through would need more" {
+test "the bottle is enough where a fresh search partway through would need more" {
   tubes = [bottle(700), tube(122, 2), bottle(308)]
   check_is_enough_at_each_step(usual_bench(500, tubes, [needs(1_000, 20), needs(500, 8)]))
 }
 
-test "or would save some diluent, with stock that the waiting tests need" {
+test "the bottle is enough where a fresh search would save diluent on stock that others need" {
   tubes = [tube(646, 5), tube(595, 25), bottle(700), bottle(289)]
   tests = [
     (100, 5),
@@ -459,13 +466,13 @@ test "a plan stands where a fresh search would ask for more" {
   expect shortfall_ul(lab.bench) > 0 and shortfall_ul(lab.bench, lab.kept) == 0
 }
 
-test "it still stands once a portion has been drawn from a tube that it doesn't use" {
+test "a plan stands once a portion has been drawn from a tube that it doesn't use" {
   var lab = tight_spot()
   lab.record(portion(2, 100))
   expect shortfall_ul(lab.bench, lab.kept) == 0
 }
 
-test "and a new test is planned beside it, if a tube that it doesn't use has the liquid" {
+test "a new test is planned beside work under way, on a tube that the work doesn't use" {
   var lab = tight_spot()
   lab.add_test(100, Strength(1, old_stock))
   plan = lab.plan()
@@ -493,7 +500,7 @@ test "a bottle is enough beside work under way that a fresh search would leave o
   _ = follow_by_hand(lab.bench, next)
 }
 
-test "such work doesn't keep a canceled test's share of a dilution either" {
+test "work that a fresh search would leave out doesn't keep a canceled test's share of a dilution" {
   tests = [
     needs(100, old_stock),
     needs(200, old_stock),
@@ -610,7 +617,7 @@ fn small_bench(edit rng: random.Rng) -> Bench {
   Bench(random_limits(edit rng), rng.below(100), tubes, tests)
 }
 
-test "and under other limits too" {
+test "a client is asked for hardly more than the plan needs, under other limits" {
   set_time_limit(120s)
   check_padding(margin_ul: 12, total_ul: 135, asked_ul: 481_526, rng => small_bench(edit rng))
 }
@@ -633,14 +640,16 @@ fn limits_of(min_draw: Int, capacity: Int, in_tube: Int, in_bottle: Int) -> meas
 }
 
 // Each test is a volume, and the two parts of its strength.
+fn tests_of(wanted: [(Int, Int, Int)]) -> List<Test> {
+  wanted.map(((volume_ul, part, whole)) => Test { volume_ul, strength: Strength(part, whole) })
+}
+
 fn new_sample(
   bottle_ul: Int,
   wanted: [(Int, Int, Int)],
   limits: measures.Limits = fixtures.usual_limits,
 ) -> Bench {
-  tests =
-    wanted.map(((volume_ul, part, whole)) => Test { volume_ul, strength: Strength(part, whole) })
-  Bench(limits, 1_000, [bottle(bottle_ul)], tests)
+  Bench(limits, 1_000, [bottle(bottle_ul)], tests_of(wanted))
 }
 
 // Returns how much undiluted product the plan takes.
@@ -817,7 +826,7 @@ test "the bottle is enough after four steps of a printed plan" {
   check_is_fulfilled_after(new_sample(1_570, tests, limits_of(100, 2_000, 0, 0)), [0, 1, 2, 3])
 }
 
-test "and after two steps of a printed plan, in small tubes" {
+test "the bottle is enough after two steps of a printed plan, in small tubes" {
   tests = [
     (50, 1, 2),
     (400, 1, 100),
@@ -833,7 +842,7 @@ test "and after two steps of a printed plan, in small tubes" {
   check_is_fulfilled_after(new_sample(1_160, tests, limits_of(10, 200, 20, 100)), [0, 1])
 }
 
-test "and after one step of a printed plan, where a test takes a series of five tubes" {
+test "the bottle is enough after one step of a printed plan, where a test takes five tubes in series" {
   tests = [(50, 1, 250), (400, 1, 2), (50, 1, 4)]
   var bench = new_sample(1_315, tests, limits_of(50, 200, 100, 300))
   bench.receive(461)
@@ -857,31 +866,43 @@ fn Lab.check_keeps_to(self, printed: Plan, has_bottle: Bool) {
   }
 }
 
-// Gets the plan once, and records all of its steps, in any order. The bottle comes at any point.
-fn check_printed_plan(bench: Bench, edit rng: random.Rng) {
+// Gets the plan once, and records the steps at these positions, which are all of them. The bottle
+// that it asks for comes after `steps_before_bottle` of those.
+fn check_printed_plan(bench: Bench, order: [Int], steps_before_bottle: Int) {
   var lab = Lab { bench }, numbers = Map<Int, Int>(), has_bottle = false
   printed = lab.plan()
-  var to_do = copy printed.steps
-  left_at_arrival = rng.below(to_do.size + 1)
-  loop {
-    if to_do.size == left_at_arrival and printed.shortfall_ul > 0 {
+  expect order.sorted() == List.filled_by(printed.steps.size, at => at)
+  for done in 0..=order.size {
+    if done == steps_before_bottle and printed.shortfall_ul > 0 {
       lab.receive(printed.shortfall_ul)
       has_bottle = true
       lab.check_keeps_to(printed, has_bottle)
     }
 
-    if to_do.is_empty() { return }
-
-    rng.shuffle(edit to_do)
-    ready = to_do.find_where(next => {
-      next.draws().all(draw => draw.tube <= bench.tubes.size or numbers.has(draw.tube))
-    })
-
-    step = to_do.remove(ready else panic("the earliest step is always ready"))
+    step = printed.steps[order.get(done) else return]
     if step.new_tube() is some(number) { numbers[number] = lab.bench.tubes.size + 1 }
     lab.record(step.renumbered(numbers))
     lab.check_keeps_to(printed, has_bottle)
   }
+}
+
+// Each step comes after those that make its tubes, and the bottle comes at any point.
+fn check_in_any_order(bench: Bench, edit rng: random.Rng) {
+  printed = for_bench(bench).steps
+  var to_do = List.filled_by(printed.size, at => at), order = List<Int>(), made = Set<Int>()
+  steps_before_bottle = printed.size - rng.below(printed.size + 1)
+  while not to_do.is_empty() {
+    rng.shuffle(edit to_do)
+    ready = to_do.find_where(next => {
+      printed[next].draws().all(draw => draw.tube <= bench.tubes.size or made.has(draw.tube))
+    })
+
+    at = to_do.remove(ready else panic("the earliest step is always ready"))
+    if printed[at].new_tube() is some(number) { made.add(number) }
+    order.push(at)
+  }
+
+  check_printed_plan(bench, order, steps_before_bottle)
 }
 
 // Its tests often take several tubes of one strength, and it has just enough for them, or less.
@@ -910,8 +931,8 @@ fn tight_sample(edit rng: random.Rng) -> Bench {
 
 test "a printed plan loses no test, and its bottle is enough whenever it comes" (seed: u32) {
   var rng = random.new(seed)
-  for _ in 0..10 { check_printed_plan(tight_sample(edit rng), edit rng) }
-  check_printed_plan(scarce_bench(edit rng), edit rng)
+  for _ in 0..10 { check_in_any_order(tight_sample(edit rng), edit rng) }
+  check_in_any_order(scarce_bench(edit rng), edit rng)
 }
 
 test "two tubes of one strength can be made in the other order" {
@@ -934,12 +955,45 @@ test "of two tubes that are made alike, either may be the one that was made firs
     == ["5000 of #1 + 5000 -> #3 at 1/2", "9950 of #3 -> test 1", "950 of #2 -> test 3"]
 }
 
-// The last of these has 17 tubes of 1/12, and more than two of them have to swap their uses.
-test "and so may any of very many" {
-  var rng = random.new(4_119)
-  check_printed_plan(tight_sample(edit rng), edit rng)
-  check_printed_plan(scarce_bench(edit rng), edit rng)
-  check_printed_plan(small_bench(edit rng), edit rng)
+// More than two of its 17 tubes of 1/12 have to swap their uses.
+test "of very many tubes that are made alike, any may be the one that was made first" {
+  limits = limits_of(3, 28, 8, 3)
+  wanted = [(167, 1, 1), (385, 5, 126), (67, 1, 4), (181, 2, 127), (366, 9, 10), (282, 1, 1)]
+  bench = Bench(limits, 70, [bottle(199), tube(183, 8)], tests_of(wanted))
+  expect for_bench(bench).steps.count(step => describe(step).ends_with(" at 1/12")) == 17
+
+  order = [
+    5, 8, 21, 9, 6, 23, 12, 15, 3, 28, 4, 53, 11, 34, 0, 1, 14, 2, 17, 42, 19, 13, 46, 20, 22, 38,
+    16, 39, 47, 49, 52, 55, 36, 32, 35, 27, 33, 10, 29, 18, 26, 7, 25, 24, 45, 30, 40, 31, 50, 43,
+    37, 44, 48, 51, 41, 54,
+  ]
+  check_printed_plan(bench, order, steps_before_bottle: 23)
+}
+
+test "a printed plan of many small tubes stands out of order, with its bottle after one step" {
+  wanted = [
+    (338, 1, 25),
+    (208, 1, 100),
+    (172, 3, 250),
+    (333, 1, 20),
+    (339, 3, 100),
+    (361, 1, 1),
+    (60, 2, 3),
+  ]
+  var bench = new_sample(1_300, wanted, limits_of(50, 200, 100, 300))
+  bench.receive(708)
+  order = [
+    2, 0, 4, 9, 7, 1, 11, 5, 8, 6, 15, 13, 16, 3, 10, 12, 17, 19, 18, 14, 21, 26, 23, 20, 24, 22,
+    28, 25, 27,
+  ]
+  check_printed_plan(bench, order, steps_before_bottle: 1)
+}
+
+test "a printed plan that only draws on stock stands with its runs out of order" {
+  tubes = [bottle(0), tube(97, 3), tube(1_753, 5), bottle(700), bottle(200)]
+  tests = [(2_000, 40), (50, 5_000), (1_000, 1_000), (250, 75), (20, 125), (5, 500)]
+  bench = usual_bench(500, tubes, tests.map(((volume, factor)) => needs(volume, factor)))
+  check_printed_plan(bench, [0, 1, 2, 3, 4, 5, 8, 9, 6, 7, 11, 10], steps_before_bottle: 8)
 }
 
 // A bottle would only help if it came before the first step, which takes the last of the 500 tubes.
