@@ -1,5 +1,6 @@
 import random
 import ./testing/fixtures { dilution, portion, tube, usual_bench }
+import ./testing/generators { random_bench }
 import ./plan
 import ./steps { Dilution }
 import ./strength
@@ -34,7 +35,7 @@ fn ready(steps: [Step], bench: Bench) -> List<Step> {
 
 test "what's left of a plan works, in any order and whatever is done in between" (seed: u32) {
   var rng = random.new(seed)
-  usual = fixtures.random_bench(edit rng, most_tests: 8)
+  usual = random_bench(edit rng, most_tests: 8)
   var bench = usual_bench(500, [tube(5_000, 10_007)] + usual.tubes, usual.tests)
   bench.receive(plan.shortfall_ul(bench) + 1)
 

@@ -1,5 +1,6 @@
 import random
 import ./testing/fixtures { bottle, dilution, draws, needs, pooled_portion, portion, run, tube }
+import ./testing/generators { random_bench }
 import ./plan
 
 fn spill(from: Int, volume_ul: Volume) -> Event { :spill(draws([(from, volume_ul)])) }
@@ -59,7 +60,7 @@ test "the first entry that can't have happened is named" {
 
 test "work that the Bench allows comes out as the Bench has it" (seed: u32) {
   var rng = random.new(seed)
-  tests = fixtures.random_bench(edit rng, most_tests: 8).tests
+  tests = random_bench(edit rng, most_tests: 8).tests
   var bench = fixtures.usual_bench(500, [bottle(9_000)], tests)
   var entries: List<Entry> = [Entry { number: 1, event: :bottle(9_000) }]
   for step in plan.for_bench(bench).steps {

@@ -1,6 +1,7 @@
 import random
 import ./bench { Bench }
 import ./testing/fixtures { bottle, needs, numbers, tube, usual_bench }
+import ./testing/generators { random_bench }
 import ./layout { Sourcing }
 
 fn neat_ul(bench: Bench) -> Int { best_layout(Job(bench), numbers(bench)).neat_ul }
@@ -26,7 +27,7 @@ fn least_neat_ul(job: Job, edit design: Design, stage: Size) -> Int {
 test "on usual samples, the search is within 5% of trying every choice" {
   var rng = random.new(1)
   for _ in 0..150 {
-    bench = fixtures.random_bench(edit rng, most_tests: 5)
+    bench = random_bench(edit rng, most_tests: 5)
     job = Job(bench)
     var least = Int.max_value()
     for sourcing in Sourcing.all {

@@ -1,5 +1,4 @@
 // Builds the samples and steps that tests work with.
-import random
 import ../bench { Bench, Level, Test, Tube }
 import ../measures { BenchVolume, Limits, Volume }
 import ../steps { Dilution, Draw, Portion, Run, Step }
@@ -12,12 +11,24 @@ pub const usual_limits = Limits {
   bottle_residue_ul: 200,
 }
 
+pub fn limits_of(min_draw: Int, capacity: Int, in_tube: Int, in_bottle: Int) -> Limits {
+  Limits {
+    min_draw_ul: min_draw,
+    tube_capacity_ul: capacity,
+    tube_residue_ul: in_tube,
+    bottle_residue_ul: in_bottle,
+  }
+}
+
 pub fn bottle(volume_ul: Level) -> Tube { Tube { container: :bottle, strength: neat, volume_ul } }
 
 // A tube that's diluted to 1/`factor`.
 pub fn tube(volume_ul: Level, factor: Term) -> Tube {
   Tube { container: :tube, strength: Strength(1, factor), volume_ul }
 }
+
+// A dilution that these limits can't make again, as if it dated from before they changed.
+pub const old_stock = 10_007
 
 pub fn needs(volume_ul: BenchVolume, factor: Term) -> Test {
   Test { volume_ul, strength: Strength(1, factor) }
@@ -29,6 +40,19 @@ pub fn usual_bench(
   take tests: List<Test> = [],
 ) -> Bench {
   Bench(usual_limits, reserve_ul, tubes, tests)
+}
+
+// Each test is a volume, and the two parts of its strength.
+pub fn tests_of(wanted: [(Int, Int, Int)]) -> List<Test> {
+  wanted.map(((volume_ul, part, whole)) => Test { volume_ul, strength: Strength(part, whole) })
+}
+
+pub fn new_sample(
+  bottle_ul: Int,
+  wanted: [(Int, Int, Int)],
+  limits: Limits = usual_limits,
+) -> Bench {
+  Bench(limits, 1_000, [bottle(bottle_ul)], tests_of(wanted))
 }
 
 // The tests' numbers, from 1.
@@ -60,25 +84,4 @@ pub fn describe(step: Step) -> Text {
     }
     :run(run) => "{drawn} -> test {run.test}"
   }
-}
-
-const usual_factors: List<Term> = [
-  1, 2, 3, 4, 5, 8, 10, 12, 20, 25, 40, 50, 75, 100, 125, 200, 250, 500, 1_000, 5_000, 100_000,
-]
-
-const usual_volumes: List<BenchVolume> = [5, 20, 50, 100, 250, 500, 1_000, 2_000, 5_000, 12_000]
-
-// A sample as a lab might have it, with up to two dilutions in stock, and an empty bottle.
-pub fn random_bench(edit rng: random.Rng, most_tests: Int) -> Bench {
-  var tubes: List<Tube> = [bottle(0)], tests = List<Test>()
-  for _ in 0..rng.below(3) {
-    tubes.push(tube(1 + rng.below(2_000), usual_factors[rng.below(usual_factors.size)]))
-  }
-
-  for _ in 0..=rng.below(most_tests) {
-    volume_ul = usual_volumes[rng.below(usual_volumes.size)]
-    tests.push(needs(volume_ul, usual_factors[rng.below(usual_factors.size)]))
-  }
-
-  usual_bench(500, tubes, tests)
 }
