@@ -1,7 +1,7 @@
 #!/usr/bin/env python3
 # Corrects and moves a sample that's as large as its quotas allow. Run it after `stet build`:
 #   DATA=$(mktemp -d) PROGRAM=tmp/main URL=http://127.0.0.1:8080 PYTHONPATH=test kit/bin/with-database slow/corrections.py
-from largest import add_client, add_test, call, check_books, move, register, report, send, set_limits, with_server
+from harness import add_client, add_test, call, check_books, move, register, report, send, set_limits, with_server
 
 
 # Each of 500 tubes is made from the first, and 1,000 tests are run on them. The last 10 runs have as

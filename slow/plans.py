@@ -3,7 +3,9 @@
 #   DATA=$(mktemp -d) PROGRAM=tmp/main URL=http://127.0.0.1:8080 PYTHONPATH=test kit/bin/with-database slow/plans.py
 import random
 from fractions import Fraction
-from largest import add_client, add_test, call, report, set_limits, short_sample, with_server
+
+from harness import add_client, add_test, call, report, set_limits, with_server
+from large_samples import short_sample
 
 
 def change_tests(sample):

@@ -6,7 +6,7 @@ from collections import Counter
 from fractions import Fraction
 from types import SimpleNamespace
 
-from largest import add_client, add_test, call, move, register, send, with_server
+from harness import add_client, add_test, call, move, register, send, with_server
 
 outcomes = Counter()
 

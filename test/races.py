@@ -3,7 +3,7 @@
 import random
 from concurrent.futures import ThreadPoolExecutor
 
-from largest import add_client, add_test, call, check_books, register, report, send, with_server
+from harness import add_client, add_test, call, check_books, register, report, send, with_server
 
 
 def analysts_race(client):
