@@ -1,19 +1,19 @@
 // Which dilutions the lab can make exactly, in one tube or in a series of them.
 import ./measures { Limits }
-import ./strength { Strength }
+import ./strength { Strength, Term }
 
 // ## One tube
 
 // To dilute by p/q in whole microliters, a tube gets k * p of the source and k * (q - p) of
 // diluent, for some whole k. That's called the multiple.
 pub data Recipe {
-  p: Int,
-  q: Int,
+  p: Term,
+  q: Term,
   least_multiple: Int,  // Below this, a pipette can't measure both parts.
   most_multiple: Int,   // Above this, the tube overflows.
 }
 
-pub fn Recipe.new(p: Int, q: Int, limits: Limits) -> Recipe {
+pub fn Recipe.new(p: Term, q: Term, limits: Limits) -> Recipe {
   Recipe {
     p,
     q,
@@ -27,10 +27,16 @@ pub fn recipe_for(factor: Strength, limits: Limits) -> Recipe? {
   if factor.is_neat() or factor.denominator > limits.tube_capacity_ul { return none }
 
   recipe = Recipe(factor.numerator, factor.denominator, limits)
-  if recipe.can_give(limits.min_draw_ul, limits) { recipe } else { none }
+  if recipe.least_multiple > recipe.most_multiple { return none }
+  if recipe.gives_ul(recipe.most_multiple, limits) >= limits.min_draw_ul { recipe } else { none }
 }
 
-// Returns the smallest multiple that can be measured, and leaves `volume_ul` above the residue.
+// What can be drawn from a tube that's made with this multiple.
+pub fn Recipe.gives_ul(self, multiple: Int, limits: Limits) -> Int {
+  multiple * @q - limits.tube_residue_ul
+}
+
+// Returns the smallest multiple that can be measured, and can give `volume_ul`.
 pub fn Recipe.multiple_for(self, volume_ul: Int, limits: Limits) -> Int {
   max(@least_multiple, (volume_ul + limits.tube_residue_ul).ceil_div(@q))
 }
@@ -41,12 +47,10 @@ pub fn Recipe.draw_for(self, volume_ul: Int, limits: Limits) -> Int? {
   if multiple <= @most_multiple { multiple * @p } else { none }
 }
 
-fn Recipe.can_give(self, volume_ul: Int, limits: Limits) -> Bool {
-  @draw_for(volume_ul, limits) is not none
-}
-
 // Whether a full tube can give two draws, so that any volume can be split among such tubes.
-pub fn Recipe.is_roomy(self, limits: Limits) -> Bool { @can_give(2 * limits.min_draw_ul, limits) }
+pub fn Recipe.is_roomy(self, limits: Limits) -> Bool {
+  @gives_ul(@most_multiple, limits) >= 2 * limits.min_draw_ul
+}
 
 // ## A series of tubes
 

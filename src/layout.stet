@@ -246,10 +246,13 @@ fn Job.add_batches(
   var taken_ul = 0
   while not needs.is_empty() and layout.batches.size < @room {
     var fullest = recipe.most_multiple
-    if spare_ul is some(limit_ul) { fullest = min(fullest, (limit_ul - taken_ul) / recipe.p) }
-    if fullest < recipe.least_multiple { return }
+    if spare_ul is some(limit_ul) {
+      left_ul = limit_ul - taken_ul
+      if left_ul < recipe.least_multiple * recipe.p { return }
+      fullest = min(fullest, left_ul / recipe.p)
+    }
 
-    most_ul = fullest * recipe.q - limits.tube_residue_ul
+    most_ul = recipe.gives_ul(fullest, limits)
     batch = layout.batches.size
     given_ul = layout.serve(edit needs, :batch(batch), most_ul, limits.min_draw_ul)
     if given_ul == 0 { return }

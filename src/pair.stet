@@ -5,14 +5,14 @@
 // where p is p1 * p2 and q is q1 * q2. The first tube draws at least p1 * x, so x goes up from 1.
 import ./ladder { Recipe, divisors }
 import ./measures { Limits }
-import ./strength { Strength }
+import ./strength { Strength, Term }
 
 // The search is cut off here, counted in the values of q1, p1 and y that it has tried.
 const max_tries = 100_000
 
 data Search {
-  p: Int,
-  q: Int,
+  p: Term,
+  q: Term,
   volume_ul: Int,
   limits: Limits,
   q1_count: Int,
