@@ -86,7 +86,7 @@ pub fn rest_of(kept: [Step], bench: Bench) -> Course? {
 
 // Work under way only gives way if it leaves a test out, though there's a tube ready for each.
 // Neither way of being ready covers the other. Tubes of their own may each be just large enough,
-// and one ample tube may have to serve several tests. Rule 15 in NOTES.md asks for the first, and
+// and one ample tube may have to serve several tests. Rule 14 in NOTES.md asks for the first, and
 // the claim of `for_bench` about tests that are in stock asks for the second.
 pub fn outset_for(job: Job, kept: [Step]) -> Outset {
   claim every test in result.makeable.tests { is_pending(test, job.bench.tests) }
